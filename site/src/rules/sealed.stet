@@ -1,0 +1,87 @@
+// What it means that no air passes through rock or a closed door. None of this runs: air.stet's
+// claims are stated with it.
+import ./grid { Cell, Layer }
+import ./terrain { Terrain }
+
+spec fn has_no_repeats(region: [Cell]) -> Bool {
+  every later in 0..region.size { not region[..later].has(region[later]) }
+}
+
+// Whether a region is shut off: none of it is sky, and it has no open side toward any other cell.
+spec fn is_sealed(terrain: Terrain, region: [Cell]) -> Bool {
+  has_no_repeats(region) and every inside in region {
+    terrain.ground[inside] != :sky and every other: Cell {
+      if terrain.joins(inside, other) { region.has(other) }
+    }
+  }
+}
+
+spec fn total(layer: Layer<Size>, region: [Cell]) -> Int { region.sum(cell => layer[cell]) }
+
+// Whether every sealed region, whatever its shape, holds as much afterward as it did before.
+pub spec fn keep_their_air(terrain: Terrain, before: Layer<Size>, after: Layer<Size>) -> Bool {
+  every region: List<Cell> {
+    if is_sealed(terrain, region) { total(after, region) == total(before, region) }
+  }
+}
+
+// Whether the only change is that `from` lost an amount and `to` gained it. The sky isn't counted.
+spec fn is_move(
+  terrain: Terrain,
+  before: Layer<Size>,
+  after: Layer<Size>,
+  from: Cell,
+  to: Cell,
+  amount: Int,
+) -> Bool {
+  every cell: Cell {
+    terrain.ground[cell] == :sky
+      or after[cell] - before[cell] == share(cell == to, amount) - share(cell == from, amount)
+  }
+}
+
+spec fn share(is_due: Bool, amount: Int) -> Int {
+  if is_due { amount } else { 0 }
+}
+
+// A sealed region has both ends of a move or neither, so it neither gains nor loses.
+pub proof fn one_move(
+  terrain: Terrain,
+  before: Layer<Size>,
+  after: Layer<Size>,
+  from: Cell,
+  to: Cell,
+  amount: Int,
+) {
+  require terrain.joins(from, to), is_move(terrain, before, after, from, to, amount)
+  claim keep_their_air(terrain, before, after)
+
+  prove terrain.joins(to, from)
+  prove every region: List<Cell> {
+    if is_sealed(terrain, region) { total(after, region) == total(before, region) }
+  } by {
+    if is_sealed(terrain, region) {
+      prove region.has(from) == region.has(to)
+      total_after_move(terrain, before, after, from, to, amount, region)
+    }
+  }
+}
+
+proof fn total_after_move(
+  terrain: Terrain,
+  before: Layer<Size>,
+  after: Layer<Size>,
+  from: Cell,
+  to: Cell,
+  amount: Int,
+  region: [Cell],
+) {
+  require is_move(terrain, before, after, from, to, amount), has_no_repeats(region)
+  require every cell in region { terrain.ground[cell] != :sky }
+  claim total(after, region) - total(before, region)
+    == share(region.has(to), amount) - share(region.has(from), amount)
+
+  if region.size > 0 {
+    total_after_move(terrain, before, after, from, to, amount, region[..region.size - 1])
+  }
+}
