@@ -1,0 +1,81 @@
+// The air together with what it carries: its motion, its warmth and its smoke.
+import ./air { Air, Gust, cellful }
+import ./day
+import ./grid { Cell, Layer }
+import ./survey { Survey }
+import ./terrain { Terrain }
+import ./wind { Wind }
+
+// The share of its difference from the rock's warmth that air loses each minute.
+const cooling = 0.009
+
+// The share of the smoke under a ceiling that sticks to it each minute.
+const sticking = 0.002
+
+// Something that uses air. Each minute it adds `warmth` degrees and some smoke to its cell, and
+// turns `spoils` units of air stale.
+pub data Source { cell: Cell, warmth: F64, smoke: F64, spoils: Size }
+
+// `soot` is on the ceiling over a cell.
+pub type Atmosphere {
+  pub readonly air: Air,
+  pub readonly wind: Wind,
+  pub readonly warmth: Layer<F64>,
+  pub readonly smoke: Layer<F64>,
+  pub readonly soot: Layer<F64>,
+}
+
+pub fn Atmosphere.new() -> Atmosphere {
+  Atmosphere {
+    air: Air(),
+    wind: Wind(),
+    warmth: List.filled(grid.cell_count, day.rock_warmth),
+    smoke: List.filled(grid.cell_count, 0.0),
+    soot: List.filled(grid.cell_count, 0.0),
+  }
+}
+
+pub fn Atmosphere.pass_minute(
+  edit self,
+  terrain: Terrain,
+  survey: Survey,
+  sources: [Source],
+  outdoors: F64,
+) {
+  for source in sources { @burn(source) }
+  for mouth in survey.mouths { @warmth[mouth.outside] = outdoors }
+
+  gusts = @wind.step(survey, @air, @warmth, outdoors)
+  @air.blow(terrain, gusts)
+  for gust in gusts {
+    if terrain.ground[gust.to] == :hollow { @waft(gust) }
+  }
+
+  for cell in survey.hollows {
+    @warmth[cell] += (day.rock_warmth - @warmth[cell]) * cooling
+    if terrain.ground[cell - grid.columns] == :rock {
+      stuck = @smoke[cell] * sticking
+      @smoke[cell] -= stuck
+      @soot[cell] += stuck
+    }
+  }
+}
+
+// How well a flame burns in this cell, from 0.0 to 1.0. It gutters as the fresh air runs out.
+pub fn Atmosphere.vigor(self, cell: Cell) -> F64 {
+  (F64(@air.fresh[cell]) / F64(cellful) * 3.0).clamp(0.0, 1.0)
+}
+
+fn Atmosphere.burn(edit self, source: Source) {
+  vigor = @vigor(source.cell)
+  @air.spoil(source.cell, source.spoils)
+  @warmth[source.cell] += source.warmth * vigor
+  @smoke[source.cell] += source.smoke * vigor
+}
+
+// A cell becomes more like the one that its air is coming from.
+fn Atmosphere.waft(edit self, gust: Gust) {
+  share = F64(gust.amount) / F64(cellful)
+  @warmth[gust.to] += (@warmth[gust.from] - @warmth[gust.to]) * share
+  @smoke[gust.to] += (@smoke[gust.from] - @smoke[gust.to]) * share
+}
