@@ -37,9 +37,11 @@ pub fn Terrain.joins(self, a: Cell, b: Cell) -> Bool {
   @is_open(a) and @is_open(b) and grid.touch(a, b)
 }
 
-// A rim of rock is left at the sides and the bottom, so every hollow has four neighbors.
+// This many cells can't be dug at the sides and the bottom, so every hollow has four neighbors.
+pub const rim = 2
+
 pub fn is_within_rim(cell: Cell) -> Bool {
-  0 < grid.column_of(cell) < grid.columns - 1 and 0 < grid.row_of(cell) < grid.rows - 1
+  rim <= grid.column_of(cell) < grid.columns - rim and rim <= grid.row_of(cell) < grid.rows - rim
 }
 
 // Turns those of the cells that are `from` into `to`. Returns whether there were any.
@@ -66,5 +68,5 @@ test "digging everywhere leaves the sky and the rim" {
   expect terrain.dig(everywhere)
   expect not terrain.dig(everywhere)
   expect terrain.ground.count(it => it == :sky) == Terrain().ground.count(it => it == :sky)
-  expect grid.rectangle(0, 30, grid.columns, 1).count(cell => terrain.ground[cell] == :rock) == 2
+  expect grid.rectangle(0, 30, grid.columns, 1).count(cell => terrain.ground[cell] == :rock) == 4
 }

@@ -1,0 +1,110 @@
+// The vaulted rooms that are carved in stories: homes, kitchens and stables.
+import ./air { Air, Blend, cellful }
+import ./atmosphere { Source }
+import ./day
+import ./grid { Cell }
+import ./tenancy { Family, Tenancy }
+
+pub const height = 4
+pub const story_height = 6
+
+// Air is good until more than this share of it is stale.
+pub const stale_limit_percent = 25
+
+pub table Kind | width: Int {
+  home         | 8
+  kitchen      | 8
+  stable       | 10
+}
+
+// `floor` is the row of rock that it stands on.
+pub data Site { kind: Kind, left: Int, floor: Int }
+
+pub fn Site.right(self) -> Int { @left + @kind.width }
+pub fn Site.top(self) -> Int { @floor - height }
+
+// The top corners are left uncut, which makes the vault.
+pub fn Site.cells(self) -> List<Cell> {
+  grid.rectangle(@left + 1, @top(), @kind.width - 2, 1)
+    + grid.rectangle(@left, @top() + 1, @kind.width, height - 1)
+}
+
+// The cell that's `along` columns from the left wall, and `up` rows above the lowest.
+pub fn Site.cell(self, along: Int, up: Int = 0) -> Cell {
+  grid.at(@left + along, @floor - 1 - up) else panic("a chamber reaches off the grid")
+}
+
+pub fn Site.middle(self) -> Cell { @cell(@kind.width / 2) }
+
+// Where a kitchen's oven burns, or a family's lamp.
+pub fn Site.hearth(self) -> Cell {
+  if @kind == :kitchen { @cell(5) } else { @cell(@kind.width / 2, up: 2) }
+}
+
+pub type Chamber {
+  pub readonly site: Site,
+  pub readonly cells: List<Cell>,
+  pub readonly tenancy: Tenancy,
+}
+
+pub fn Chamber.new(site: Site) -> Chamber {
+  Chamber { site, cells: site.cells(), tenancy: Tenancy() }
+}
+
+pub fn Chamber.is_occupied(self) -> Bool { @tenancy.family is not none }
+
+// A chamber that's cut off from the sky when it's carved has no air, good or bad.
+pub fn Chamber.has_enough(self, blend: Blend) -> Bool {
+  (blend.fresh + blend.stale) * 2 >= @cells.size * cellful
+}
+
+pub fn Chamber.has_good_air(self, air: Air) -> Bool {
+  spec fresh = @cells.sum(cell => air.fresh[cell])
+  spec stale = @cells.sum(cell => air.stale[cell])
+
+  // The room is at least half full, and has at least three parts of fresh air to one of stale.
+  claim result == (2 * (fresh + stale) >= @cells.size * cellful and fresh >= 3 * stale)
+
+  blend = air.within(@cells)
+  @has_enough(blend) and blend.stale * 100 <= (blend.fresh + blend.stale) * stale_limit_percent
+}
+
+pub fn Chamber.pass_minute(edit self, air: Air, newcomer: Family?) {
+  claim @site == old @site and @cells == old @cells
+  claim @tenancy.good_minutes == if @has_good_air(air) { old @tenancy.good_minutes + 1 } else { 0 }
+
+  @tenancy.pass_minute(@has_good_air(air), newcomer)
+}
+
+// How hard the ovens burn, from banked embers up to 1.0. Bread is baked at dawn and before dusk.
+pub fn oven_heat(minute: Size) -> F64 {
+  hour = day.hour(minute)
+  from_baking = min((hour - 6.5).abs(), (hour - 18.0).abs())
+  (1.5 - from_baking * 0.5).clamp(0.35, 1.0)
+}
+
+// What warms this chamber and uses its air.
+pub fn Chamber.sources(self, minute: Size) -> List<Source> {
+  match @site.kind {
+    :home if @is_occupied() => [
+      Source { cell: @site.hearth(), warmth: 0.7, smoke: 0.012, spoils: 500 },
+      Source { cell: @site.cell(2), warmth: 0.3, smoke: 0.0, spoils: 500 },
+      Source { cell: @site.cell(5), warmth: 0.3, smoke: 0.0, spoils: 500 },
+    ]
+    :home => []
+    :kitchen => {
+      heat = oven_heat(minute)
+      spoils = (heat * 7000.0).to_int_clamped(0, cellful)
+      [Source { cell: @site.hearth(), warmth: heat * 14.0, smoke: heat * 0.25, spoils }]
+    }
+    :stable => [2, 5, 7].map(along => Source {
+      cell: @site.cell(along),
+      warmth: 1.2,
+      smoke: 0.0,
+      spoils: 1100,
+    })
+  }
+}
+
+expect Site { kind: :home, left: 10, floor: 24 }.cells().size == 30
+expect (oven_heat(6 * 60), oven_heat(12 * 60), oven_heat(18 * 60)) == (1.0, 0.35, 1.0)

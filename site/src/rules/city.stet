@@ -1,0 +1,109 @@
+// The whole refuge, and how a minute passes in it. There's no drawing here or in this folder.
+import ./atmosphere { Atmosphere, Source }
+import ./chambers { Chamber, Kind, Site }
+import ./day
+import ./grid { Cell }
+import ./survey { Survey }
+import ./tenancy { Family }
+import ./terrain { Terrain }
+
+pub const families_per_kitchen = 5
+pub const families_per_stable = 8
+
+// What a family needs besides good air, before it will come.
+pub type Lack = way_in | bread | milk
+
+// `minute` counts from the midnight before the first day.
+pub type City {
+  pub readonly terrain: Terrain,
+  pub readonly survey: Survey,
+  pub readonly atmosphere: Atmosphere,
+  pub readonly chambers: List<Chamber> = [],
+  pub readonly minute: Size,
+  next_family: Family = 0,
+}
+
+pub fn City.new(minute: Size = 0) -> City {
+  terrain = Terrain()
+  City { terrain, survey: Survey.of(terrain), atmosphere: Atmosphere(), minute }
+}
+
+// ## Time
+
+pub fn City.pass_minute(edit self) {
+  // Each room's count of good minutes follows the air that's really in it.
+  claim @chambers.size == old @chambers.size
+  claim every k, chamber in @chambers {
+    chamber.tenancy.good_minutes
+      == if chamber.has_good_air(@atmosphere.air) {
+        (old @chambers)[k].tenancy.good_minutes + 1
+      } else {
+        0
+      }
+  }
+
+  // Nobody is ever left living in bad air.
+  claim every chamber in @chambers {
+    if chamber.is_occupied() { chamber.has_good_air(@atmosphere.air) }
+  }
+
+  @minute += 1
+  @atmosphere.pass_minute(@terrain, @survey, @sources(), day.outdoor_warmth(@minute))
+
+  // Only one family comes in a minute, so that two can't count on the same bread.
+  invited = @chambers.find_where(chamber => @is_ready(chamber))
+  for k in 0..@chambers.size {
+    @chambers[k].pass_minute(@atmosphere.air, if invited == k { @next_family } else { none })
+  }
+
+  if invited is some(k) and @chambers[k].is_occupied() { @next_family += 1 }
+}
+
+fn City.sources(self) -> List<Source> { @chambers.flat_map(chamber => chamber.sources(@minute)) }
+
+// Whether one more good minute would bring this chamber a family.
+fn City.is_ready(self, chamber: Chamber) -> Bool {
+  chamber.site.kind == :home
+    and not chamber.is_occupied()
+    and chamber.tenancy.good_minutes + 1 >= day.minutes_per_day
+    and @lack(chamber) is none
+}
+
+pub fn City.lack(self, home: Chamber) -> Lack? {
+  if not @survey.has_way_to(home.site.middle()) { return :way_in }
+  if @family_count() >= @working(:kitchen) * families_per_kitchen { return :bread }
+  if @family_count() >= @working(:stable) * families_per_stable { return :milk }
+  none
+}
+
+pub fn City.family_count(self) -> Int { @chambers.count(chamber => chamber.is_occupied()) }
+
+// How many chambers of a kind can be reached from outside.
+pub fn City.working(self, kind: Kind) -> Int {
+  @chambers.count(it => it.site.kind == kind and @survey.has_way_to(it.site.middle()))
+}
+
+pub fn City.chamber_at(self, cell: Cell) -> Chamber? {
+  @chambers.first_where(chamber => chamber.cells.has(cell))
+}
+
+// ## Building
+
+pub fn City.dig(edit self, cells: [Cell]) {
+  if @terrain.dig(cells) { @resurvey() }
+}
+
+pub fn City.carve(edit self, site: Site) {
+  @dig(site.cells())
+  @chambers.push(Chamber(site))
+}
+
+// The air that was in the cells stays trapped in the rubble until they're dug again. A chamber that
+// loses any of its cells is just a cave.
+pub fn City.fill(edit self, cells: [Cell]) {
+  if not @terrain.fill(cells) { return }
+  @chambers.retain(chamber => not cells.any(cell => chamber.cells.has(cell)))
+  @resurvey()
+}
+
+fn City.resurvey(edit self) { @survey = Survey.of(@terrain) }

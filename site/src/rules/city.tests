@@ -1,0 +1,73 @@
+// A passage from a well in the valley to a shaft on the plateau. It leads through some homes, and
+// then a stable and a kitchen.
+fn street(homes: Int, has_kitchen: Bool = true, has_stable: Bool = true) -> City {
+  var city = City()
+  city.dig(
+    grid.rectangle(2, 0, 2, 24) + grid.rectangle(2, 22, 76, 2) + grid.rectangle(76, 0, 2, 24)
+  )
+  for k in 0..homes { city.carve(Site { kind: :home, left: 6 + k * 8, floor: 24 }) }
+  if has_stable { city.carve(Site { kind: :stable, left: 56, floor: 24 }) }
+  if has_kitchen { city.carve(Site { kind: :kitchen, left: 68, floor: 18 }) }
+  city.dig(grid.rectangle(74, 16, 2, 2))
+  city
+}
+
+fn pass_hours(edit city: City, hours: Int) {
+  for _ in 0..hours * 60 { city.pass_minute() }
+}
+
+test "a family comes exactly a day after a home's air turns good" {
+  var city = street(1)
+  while not city.chambers[0].has_good_air(city.atmosphere.air) { city.pass_minute() }
+  for _ in 0..1438 { city.pass_minute() }
+  expect city.family_count() == 0
+  city.pass_minute()
+  expect city.chambers.map(it => it.tenancy.family) == [some(0), none, none]
+}
+
+test "a family that's walled in uses up its air and goes" {
+  var city = street(1)
+  pass_hours(edit city, 30)
+  city.fill(grid.rectangle(4, 22, 2, 2) + grid.rectangle(14, 22, 2, 2))
+  pass_hours(edit city, 2)
+  expect city.family_count() == 1
+  pass_hours(edit city, 10)
+  expect city.family_count() == 0
+  expect not city.chambers[0].has_good_air(city.atmosphere.air)
+}
+
+test "a home that no passage reaches has no air, and never counts a good minute" {
+  var city = street(0)
+  city.carve(Site { kind: :home, left: 30, floor: 36 })
+  pass_hours(edit city, 3)
+  expect city.chambers[2].tenancy.good_minutes == 0
+}
+
+test "nobody comes without bread, milk and a way in" {
+  var walled_in = street(1)
+  pass_hours(edit walled_in, 4)
+  walled_in.fill(grid.rectangle(4, 22, 2, 2) + grid.rectangle(14, 22, 2, 2))
+  cities = [walled_in, street(1, has_kitchen: false), street(1, has_stable: false)]
+  for k, lack in [Lack.way_in, :bread, :milk] {
+    var city = copy cities[k]
+    pass_hours(edit city, 30)
+    expect city.chambers[0].tenancy.good_minutes > 1440
+    expect (city.family_count(), city.lack(city.chambers[0])) == (0, some(lack))
+  }
+}
+
+test "one kitchen feeds five families" {
+  var city = street(6), most = 0
+  for _ in 0..48 {
+    pass_hours(edit city, 1)
+    most = max(most, city.family_count())
+  }
+
+  expect most == 5
+}
+
+test "filling part of a chamber does away with it" {
+  var city = street(2)
+  city.fill(grid.rectangle(8, 20, 2, 2))
+  expect city.chambers.map(it => it.site.left) == [14, 56, 68]
+}
