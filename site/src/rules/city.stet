@@ -2,6 +2,7 @@
 import ./atmosphere { Atmosphere, Source }
 import ./chambers { Chamber, Kind, Site }
 import ./day
+import ./doors { Door }
 import ./grid { Cell }
 import ./survey { Survey }
 import ./tenancy { Family }
@@ -19,6 +20,8 @@ pub type City {
   pub readonly survey: Survey,
   pub readonly atmosphere: Atmosphere,
   pub readonly chambers: List<Chamber> = [],
+  pub readonly doors: List<Door> = [],
+  pub readonly lamps: List<Cell> = [],
   pub readonly minute: Size,
   next_family: Family = 0,
 }
@@ -59,7 +62,10 @@ pub fn City.pass_minute(edit self) {
   if invited is some(k) and @chambers[k].is_occupied() { @next_family += 1 }
 }
 
-fn City.sources(self) -> List<Source> { @chambers.flat_map(chamber => chamber.sources(@minute)) }
+fn City.sources(self) -> List<Source> {
+  @chambers.flat_map(chamber => chamber.sources(@minute))
+    + @lamps.map(cell => Source { cell, warmth: 3.0, smoke: 0.04, spoils: 700 })
+}
 
 // Whether one more good minute would bring this chamber a family.
 fn City.is_ready(self, chamber: Chamber) -> Bool {
@@ -99,10 +105,31 @@ pub fn City.carve(edit self, site: Site) {
 }
 
 // The air that was in the cells stays trapped in the rubble until they're dug again. A chamber that
-// loses any of its cells is just a cave.
+// loses any of its cells is just a cave, and a lamp or a door that's buried is gone.
 pub fn City.fill(edit self, cells: [Cell]) {
+  for door in copy @doors {
+    if door.cells.any(cell => cells.has(cell)) { @remove_door(door) }
+  }
+
   if not @terrain.fill(cells) { return }
   @chambers.retain(chamber => not cells.any(cell => chamber.cells.has(cell)))
+  @lamps.retain(lamp => not cells.has(lamp))
+  @resurvey()
+}
+
+pub fn City.light_lamp(edit self, cell: Cell) { @lamps.push(cell) }
+pub fn City.remove_lamp(edit self, cell: Cell) { @lamps.retain(lamp => lamp != cell) }
+
+// A new door is open.
+pub fn City.add_door(edit self, door: Door) { @doors.push(door) }
+
+pub fn City.remove_door(edit self, door: Door) {
+  if @terrain.unblock(door.cells) { @resurvey() }
+  @doors.retain(other => other != door)
+}
+
+pub fn City.roll_door(edit self, door: Door) {
+  if door.is_closed(@terrain) { @terrain.unblock(door.cells) } else { @terrain.block(door.cells) }
   @resurvey()
 }
 

@@ -1,0 +1,50 @@
+// Round stone doors. A door has no flag for being closed: it's closed when the terrain has stone in
+// its cells, so what's drawn and what stops the air can't disagree.
+import ./grid { Cell }
+import ./terrain { Terrain }
+
+// A door covers a gap of up to this many cells.
+const widest_gap = 2
+
+// An upright door closes a passage, and the other kind closes a shaft.
+pub data Door { cells: List<Cell>, is_upright: Bool } where cells.size > 0
+
+// The door that would fit across the passage or shaft at this cell, if it's narrow enough.
+pub fn Door.across(terrain: Terrain, cell: Cell) -> Door? {
+  if gap(terrain, cell, 0, 1) is some(cells) { return Door { cells, is_upright: true } }
+  Door { cells: try gap(terrain, cell, 1, 0), is_upright: false }
+}
+
+// The line of hollows through a cell, if it's short and has rock at both ends.
+fn gap(terrain: Terrain, cell: Cell, right: Int, down: Int) -> List<Cell>? {
+  var first = cell
+  while terrain.ground[first] == :hollow { first = try grid.beside(first, -right, -down) }
+
+  var cells = List<Cell>(), next = try grid.beside(first, right, down)
+  while terrain.ground[next] == :hollow {
+    cells.push(next)
+    next = try grid.beside(next, right, down)
+  }
+
+  is_walled = terrain.ground[first] == :rock and terrain.ground[next] == :rock
+  if is_walled and cells.has(cell) and cells.size <= widest_gap { cells } else { none }
+}
+
+pub fn Door.is_closed(self, terrain: Terrain) -> Bool { terrain.ground[@cells[0]] == :stone }
+
+// Whether a cell is in the doorway, or next to it.
+pub fn Door.is_near(self, cell: Cell) -> Bool {
+  @cells.any(it => it == cell or grid.touch(it, cell))
+}
+
+test "a door fits across a passage or a shaft, but not a hall, a junction or solid rock" {
+  var terrain = Terrain()
+  passage = grid.rectangle(10, 30, 12, 2)
+  shaft = grid.rectangle(14, 24, 2, 6)
+  hall = grid.rectangle(30, 30, 3, 3)
+  terrain.dig(passage + shaft + hall)
+  expect Door.across(terrain, passage[1])
+    == Door { cells: [passage[1], passage[13]], is_upright: true }
+  expect Door.across(terrain, shaft[3]) == Door { cells: [shaft[2], shaft[3]], is_upright: false }
+  for cell in [hall[4], passage[4], passage[0] - 1, 0] { expect Door.across(terrain, cell) is none }
+}

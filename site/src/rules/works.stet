@@ -1,0 +1,117 @@
+// What each tool would do at a place. The page shows a plan under the pointer, and carries out the
+// same plan on a press, so the preview can't promise something else.
+import ./chambers { Kind, Site }
+import ./city { City }
+import ./doors { Door }
+import ./grid { Cell }
+import ./terrain { is_within_rim, rim, top_row }
+
+pub type Tool = look | dig | home | kitchen | stable | lamp | door | fill
+
+pub type Work =
+  | nothing
+  | dig(List<Cell>)
+  | fill(List<Cell>)
+  | carve(Site)
+  | light_lamp(Cell)
+  | remove_lamp(Cell)
+  | add_door(Door)
+  | roll_door(Door)
+  | remove_door(Door)
+  | refuse(Refusal)
+
+pub table Refusal | reason: Str {
+  no_roof         | "A chamber needs rock over its head. Go a story deeper."
+  overlaps        | "There's a chamber or a door in the way."
+  lamp_needs_room | "A lamp needs an open place under the ground, away from doors."
+  door_needs_gap  | "A door fits across a narrow passage or shaft, clear of lamps and other doors."
+}
+
+pub fn plan(city: City, tool: Tool, cell: Cell) -> Work {
+  door = city.doors.first_where(it => it.is_near(cell))
+  lamp = city.lamps.first_where(it => it == cell or grid.touch(it, cell))
+  match tool {
+    :look | :door if door is some(found) => :roll_door(found)
+    :lamp | :fill if lamp is some(found) => :remove_lamp(found)
+    :fill if door is some(found) => :remove_door(found)
+    :look => :nothing
+    :dig => :dig(block_at(cell))
+    :fill => :fill(block_at(cell))
+    :home => plan_chamber(city, :home, cell)
+    :kitchen => plan_chamber(city, :kitchen, cell)
+    :stable => plan_chamber(city, :stable, cell)
+    :lamp if city.terrain.ground[cell] == :hollow and door is none => :light_lamp(cell)
+    :lamp => :refuse(:lamp_needs_room)
+    :door => plan_door(city, cell)
+  }
+}
+
+pub fn carry_out(edit city: City, work: Work) {
+  match work {
+    :nothing | :refuse(_) => {}
+    :dig(cells) => city.dig(cells)
+    :fill(cells) => city.fill(cells)
+    :carve(site) => city.carve(site)
+    :light_lamp(cell) => city.light_lamp(cell)
+    :remove_lamp(cell) => city.remove_lamp(cell)
+    :add_door(door) => city.add_door(door)
+    :roll_door(door) => city.roll_door(door)
+    :remove_door(door) => city.remove_door(door)
+  }
+}
+
+// Digging goes by blocks of two cells by two. They line up with the stories, and make passages that
+// a door fits, however shaky the hand.
+fn block_at(cell: Cell) -> List<Cell> {
+  grid.rectangle(grid.column_of(cell) / 2 * 2, grid.row_of(cell) / 2 * 2, 2, 2)
+    .filter(is_within_rim)
+}
+
+// The cells that a drag crosses after `from`. Each shares a side with the last, so a quick or
+// slanting drag still digs a way that air can follow.
+pub fn stroke(from: Cell, to: Cell) -> List<Cell> {
+  across = grid.column_of(to) - grid.column_of(from)
+  down = grid.row_of(to) - grid.row_of(from)
+  var cells = List<Cell>(), (x, y) = (0, 0)
+  while (x, y) != (across, down) {
+    if (2 * x.abs() + 1) * down.abs() < (2 * y.abs() + 1) * across.abs() {
+      x += across.clamp(-1, 1)
+    } else {
+      y += down.clamp(-1, 1)
+    }
+
+    cells.push(from + y * grid.columns + x)
+  }
+
+  cells
+}
+
+// The place on the nearest story for a chamber that's centered on this cell.
+pub fn site_at(kind: Kind, cell: Cell) -> Site {
+  left = (grid.column_of(cell) - kind.width / 2 + 1).floor_div(2) * 2
+  floor =
+    (grid.row_of(cell) + chambers.story_height - 1) / chambers.story_height * chambers.story_height
+  Site {
+    kind,
+    left: left.clamp(rim, grid.columns - rim - kind.width),
+    floor: floor.clamp(chambers.story_height, grid.rows - rim),
+  }
+}
+
+fn plan_chamber(city: City, kind: Kind, cell: Cell) -> Work {
+  site = site_at(kind, cell)
+  for column in site.left..site.right() {
+    if top_row(column) >= site.top() { return :refuse(:no_roof) }
+  }
+
+  is_taken = site.cells()
+    .any(it => city.chamber_at(it) is not none or city.doors.any(door => door.cells.has(it)))
+  if is_taken { :refuse(:overlaps) } else { :carve(site) }
+}
+
+fn plan_door(city: City, cell: Cell) -> Work {
+  door = Door.across(city.terrain, cell) else return :refuse(:door_needs_gap)
+  is_crowded = city.lamps.any(lamp => door.cells.has(lamp))
+    or city.doors.any(other => door.cells.any(it => other.is_near(it)))
+  if is_crowded { :refuse(:door_needs_gap) } else { :add_door(door) }
+}

@@ -1,0 +1,92 @@
+import ./air { cellful }
+
+fn cell(column: Int, row: Int) -> Cell { grid.at(column, row) else panic("off the grid") }
+
+fn use_tool(edit city: City, tool: Tool, at: Cell) { carry_out(edit city, plan(city, tool, at)) }
+
+fn drag(edit city: City, from: Cell, to: Cell) {
+  for at in [from] + stroke(from, to) { use_tool(edit city, :dig, at) }
+}
+
+// Two shafts on the plateau, with a passage between them along rows 22 and 23.
+fn loop_of_shafts() -> City {
+  var city = City(minute: 8 * 60)
+  drag(edit city, cell(50, 5), cell(50, 22))
+  drag(edit city, cell(50, 22), cell(70, 22))
+  drag(edit city, cell(70, 22), cell(70, 5))
+  city
+}
+
+test "a stroke ends where the pointer does, and has no gaps" (from: Cell, to: Cell) {
+  cells = [from] + stroke(from, to)
+  expect cells.last() == to
+  for k in 1..cells.size { expect grid.touch(cells[k - 1], cells[k]) }
+}
+
+test "a chamber snaps to the story that's pointed at" {
+  for row in 19..=24 {
+    expect plan(City(), :home, cell(60, row)) == :carve(Site { kind: :home, left: 56, floor: 24 })
+  }
+
+  expect site_at(:stable, cell(79, 49)) == Site { kind: :stable, left: 68, floor: 48 }
+}
+
+test "a chamber is refused in the open, and over another" {
+  var city = City()
+  expect plan(city, :home, cell(6, 16)) == :refuse(:no_roof)
+  use_tool(edit city, :home, cell(60, 22))
+  expect plan(city, :kitchen, cell(66, 22)) == :refuse(:overlaps)
+  expect plan(city, :kitchen, cell(68, 22)) is :carve(_)
+}
+
+test "a door is put in, rolled shut, rolled open and taken out" {
+  var city = loop_of_shafts()
+  doorway = cell(60, 22)
+  for (tool, is_open) in [
+    (Tool.door, true),
+    (Tool.door, false),
+    (Tool.look, true),
+    (Tool.look, false),
+  ] {
+    use_tool(edit city, tool, doorway)
+    expect city.terrain.is_open(doorway) == is_open
+  }
+
+  use_tool(edit city, :fill, doorway)
+  expect city.doors.is_empty() and city.terrain.ground[doorway] == :hollow
+}
+
+test "a lamp is lit in a hollow but not in rock, and a second press takes it away" {
+  var city = loop_of_shafts()
+  expect plan(city, :lamp, cell(60, 30)) == :refuse(:lamp_needs_room)
+  use_tool(edit city, :lamp, cell(60, 22))
+  expect city.lamps == [cell(60, 22)]
+  use_tool(edit city, :lamp, cell(61, 22))
+  expect city.lamps.is_empty()
+}
+
+test "lamps in one shaft draw fresh air down the other" {
+  var city = loop_of_shafts()
+  for row in [18, 21] { use_tool(edit city, :lamp, cell(70, row)) }
+  for _ in 0..1440 { city.pass_minute() }
+  expect city.atmosphere.wind.at(cell(60, 22)).0 > 0.05
+}
+
+// Presses are kept to the ground around the shafts, where they get in each other's way.
+type Column = Int where 48 <= it < 80
+type Row = Int where 8 <= it < 32
+
+test "any presses leave a city that makes sense" (presses: List<(Tool, Column, Row)>) {
+  var city = loop_of_shafts()
+  for (tool, column, row) in presses {
+    use_tool(edit city, tool, cell(column, row))
+    for _ in 0..3 { city.pass_minute() }
+  }
+
+  ground = city.terrain.ground
+  closed = city.doors.filter(door => door.is_closed(city.terrain)).flat_map(door => door.cells)
+  expect closed.all(it => ground[it] == :stone) and closed.size == ground.count(it => it == :stone)
+  expect city.lamps.all(lamp => ground[lamp] == :hollow)
+  expect city.chambers.all(chamber => chamber.cells.all(it => ground[it] == :hollow))
+  expect city.survey.hollows.all(it => city.atmosphere.air.amount(it) < 3 * cellful)
+}
