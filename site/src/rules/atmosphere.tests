@@ -43,6 +43,13 @@ test "air leaves by the higher mouth on a cold night, and by the lower one on a 
   expect eastward(settle(terrain, [], 30.0), 25) < -0.05
 }
 
+test "a draft crosses a hall as well as it does a passage" {
+  var terrain = two_shafts(12, 40)
+  without_hall = eastward(settle(terrain, [], 0.0), 35)
+  terrain.dig(grid.rectangle(20, 21, 10, 5))
+  expect eastward(settle(terrain, [], 0.0), 35) > without_hall * 0.8
+}
+
 test "a closed door stops the draft" {
   var terrain = two_shafts(12, 40)
   terrain.block(grid.rectangle(30, 24, 1, 2))

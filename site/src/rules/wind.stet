@@ -6,16 +6,19 @@ import ./grid { Cell, Layer, columns }
 import ./survey { Mouth, Survey }
 
 // How fast air gains speed upward, for each degree that it's warmer than the outdoors.
-const lift = 0.0022
-const drag = 0.003
-const viscosity = 0.009
-const top_speed = 0.45
+const lift = 0.004
+const drag = 0.002
+const viscosity = 0.007
+const top_speed = 0.48
 
 // Pressure spreads as sound does, and may cross less than a cell in a step. So a minute is cut into
 // several steps, which lets it outrun the wind. The damping keeps the caves from ringing.
-const pressure_steps = 6
-const stiffness = 11.0
-const damping = 1.0
+const pressure_steps = 8
+const stiffness = 21.0
+const damping = 0.55
+
+// Past this limit the steps overshoot, and the air in a hall shivers in place of flowing.
+expect stiffness / F64(pressure_steps).powi(2) + 2.0 * damping / F64(pressure_steps) < 0.5
 
 // Even in still air, neighbors trade this share of a cellful each minute.
 const mixing = 0.012
