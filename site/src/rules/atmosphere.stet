@@ -7,7 +7,7 @@ import ./terrain { Terrain }
 import ./wind { Wind }
 
 // The share of its difference from the rock's warmth that air loses each minute.
-const cooling = 0.009
+const cooling = 0.007
 
 // The share of the smoke under a ceiling that sticks to it each minute.
 const sticking = 0.002

@@ -87,19 +87,19 @@ pub fn oven_heat(minute: Size) -> F64 {
 pub fn Chamber.sources(self, minute: Size) -> List<Source> {
   match @site.kind {
     :home if @is_occupied() => [
-      Source { cell: @site.hearth(), warmth: 0.7, smoke: 0.012, spoils: 500 },
-      Source { cell: @site.cell(2), warmth: 0.3, smoke: 0.0, spoils: 500 },
-      Source { cell: @site.cell(5), warmth: 0.3, smoke: 0.0, spoils: 500 },
+      Source { cell: @site.hearth(), warmth: 0.6, smoke: 0.012, spoils: 330 },
+      Source { cell: @site.cell(2), warmth: 0.2, smoke: 0.0, spoils: 330 },
+      Source { cell: @site.cell(5), warmth: 0.2, smoke: 0.0, spoils: 330 },
     ]
     :home => []
     :kitchen => {
       heat = oven_heat(minute)
       spoils = (heat * 7000.0).to_int_clamped(0, cellful)
-      [Source { cell: @site.hearth(), warmth: heat * 14.0, smoke: heat * 0.25, spoils }]
+      [Source { cell: @site.hearth(), warmth: heat * 18.0, smoke: heat * 0.25, spoils }]
     }
     :stable => [2, 5, 7].map(along => Source {
       cell: @site.cell(along),
-      warmth: 1.2,
+      warmth: 0.8,
       smoke: 0.0,
       spoils: 1100,
     })

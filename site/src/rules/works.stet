@@ -62,7 +62,7 @@ pub fn carry_out(edit city: City, work: Work) {
 
 // Digging goes by blocks of two cells by two. They line up with the stories, and make passages that
 // a door fits, however shaky the hand.
-fn block_at(cell: Cell) -> List<Cell> {
+pub fn block_at(cell: Cell) -> List<Cell> {
   grid.rectangle(grid.column_of(cell) / 2 * 2, grid.row_of(cell) / 2 * 2, 2, 2)
     .filter(is_within_rim)
 }
