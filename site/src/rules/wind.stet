@@ -24,18 +24,21 @@ expect stiffness / F64(pressure_steps).powi(2) + 2.0 * damping / F64(pressure_st
 const mixing = 0.012
 
 // A speed and a flow for one side of every cell. The flow is the average speed over the last
-// minute.
+// minute, and is zero where the side is shut.
 pub type Sides { speed: Layer<F64>, pub readonly flow: Layer<F64> }
 
-pub type Wind { pub readonly east: Sides, pub readonly south: Sides }
-
-fn zeros() -> Layer<F64> { List.filled(grid.cell_count, 0.0) }
+// `pressure` and `pushing` are only used within a step, and are kept to save making them again.
+pub type Wind {
+  pub readonly east: Sides,
+  pub readonly south: Sides,
+  pressure: Layer<F64>,
+  pushing: Layer<F64>,
+}
 
 pub fn Wind.new() -> Wind {
-  Wind {
-    east: Sides { speed: zeros(), flow: zeros() },
-    south: Sides { speed: zeros(), flow: zeros() },
-  }
+  zeros: Layer<F64> = List.filled(grid.cell_count, 0.0)
+  still = Sides { speed: zeros, flow: zeros }
+  Wind { east: still, south: still, pressure: zeros, pushing: zeros }
 }
 
 // Moves the wind on by a minute, and returns the gusts that would carry the air along with it.
@@ -46,30 +49,16 @@ pub fn Wind.step(
   warmth: Layer<F64>,
   outdoors: F64,
 ) -> List<Gust> {
-  east = coast(@east.speed, @south.speed, survey.open_east, 1, columns)
-  south = coast(@south.speed, @east.speed, survey.open_south, columns, 1)
-  (@east, @south) = (Sides { speed: east, flow: zeros() }, Sides { speed: south, flow: zeros() })
-
-  var pressure = zeros(), pushing = zeros()
+  east = survey.open_east.map(cell => coast(@east.speed, @south.speed, cell, 1, columns))
+  south = survey.open_south.map(cell => coast(@south.speed, @east.speed, cell, columns, 1))
+  @east.begin(survey.open_east, east)
+  @south.begin(survey.open_south, south)
   for cell in survey.hollows {
-    pressure[cell] = stiffness * (F64(air.amount(cell)) / F64(cellful) - 1.0)
+    @pressure[cell] = stiffness * (F64(air.amount(cell)) / F64(cellful) - 1.0)
+    @pushing[cell] = @pressure[cell] + damping * @inflow(cell)
   }
 
-  for _ in 0..pressure_steps {
-    for cell in survey.hollows {
-      pushing[cell] = pressure[cell] + damping * inflow(@east.speed, @south.speed, cell)
-    }
-
-    for cell in survey.open_east { @east.push(cell, pushing[cell] - pushing[cell + 1]) }
-    for cell in survey.open_south {
-      rise = lift * ((warmth[cell] + warmth[cell + columns]) / 2.0 - outdoors)
-      @south.push(cell, pushing[cell] - pushing[cell + columns] - rise)
-    }
-
-    for cell in survey.hollows {
-      pressure[cell] += stiffness * inflow(@east.speed, @south.speed, cell) / F64(pressure_steps)
-    }
-  }
+  for _ in 0..pressure_steps { @press(survey, warmth, outdoors) }
 
   var gusts = List<Gust>()
   for cell in survey.open_east { add_gusts(edit gusts, cell, cell + 1, @east.flow[cell]) }
@@ -80,30 +69,45 @@ pub fn Wind.step(
   gusts
 }
 
-// The speeds after a minute with nothing pushing. Moving air carries its speed with it, which makes
-// jets and eddies. `ahead` and `aside` are the steps to the next cell along the speed and across
-// it.
-fn coast(speed: Layer<F64>, cross: Layer<F64>, open: [Cell], ahead: Int, aside: Int) -> Layer<F64> {
-  var next = zeros()
-  for cell in open {
-    (here, far) = (speed[cell], cell + ahead)
-    sideways = (cross[cell] + cross[far] + cross[cell - aside] + cross[far - aside]) / 4.0
-    (behind, before) = (speed[cell - ahead], speed[far])
-    (near_side, far_side) = (speed[cell - aside], speed[cell + aside])
-    carried = here.abs() * ((if here > 0.0 { behind } else { before }) - here)
-      + sideways.abs() * ((if sideways > 0.0 { near_side } else { far_side }) - here)
-    friction = viscosity * (behind + before + near_side + far_side - 4.0 * here) - drag * here
-    next[cell] = here + carried + friction
+// A side's speed after a minute with nothing pushing. Moving air carries its speed with it, which
+// makes jets and eddies. `ahead` and `aside` are the steps to the next cell along it and across it.
+fn coast(speed: Layer<F64>, cross: Layer<F64>, cell: Cell, ahead: Int, aside: Int) -> F64 {
+  (here, far) = (speed[cell], cell + ahead)
+  sideways = (cross[cell] + cross[far] + cross[cell - aside] + cross[far - aside]) / 4.0
+  (behind, before) = (speed[cell - ahead], speed[far])
+  (near_side, far_side) = (speed[cell - aside], speed[cell + aside])
+  carried = here.abs() * ((if here > 0.0 { behind } else { before }) - here)
+    + sideways.abs() * ((if sideways > 0.0 { near_side } else { far_side }) - here)
+  friction = viscosity * (behind + before + near_side + far_side - 4.0 * here) - drag * here
+  here + carried + friction
+}
+
+// Begins a minute with these speeds at the open sides, and none at any that have been shut.
+fn Sides.begin(edit self, open: [Cell], speeds: [F64]) {
+  @speed.fill(0.0)
+  @flow.fill(0.0)
+  for k, cell in open { @speed[cell] = speeds[k] }
+}
+
+// One of a minute's pressure steps. The sky's pressure is always zero.
+fn Wind.press(edit self, survey: Survey, warmth: Layer<F64>, outdoors: F64) {
+  for cell in survey.open_east { @east.push(cell, @pushing[cell] - @pushing[cell + 1]) }
+  for cell in survey.open_south {
+    rise = lift * ((warmth[cell] + warmth[cell + columns]) / 2.0 - outdoors)
+    @south.push(cell, @pushing[cell] - @pushing[cell + columns] - rise)
   }
 
-  next
+  for cell in survey.hollows {
+    inflow = @inflow(cell)
+    @pressure[cell] += stiffness * inflow / F64(pressure_steps)
+    @pushing[cell] = @pressure[cell] + damping * inflow
+  }
 }
 
-fn inflow(east: Layer<F64>, south: Layer<F64>, cell: Cell) -> F64 {
-  east[cell - 1] - east[cell] + south[cell - columns] - south[cell]
+fn Wind.inflow(self, cell: Cell) -> F64 {
+  @east.speed[cell - 1] - @east.speed[cell] + @south.speed[cell - columns] - @south.speed[cell]
 }
 
-// One pressure step for one side.
 fn Sides.push(edit self, cell: Cell, force: F64) {
   speed = (@speed[cell] + force / F64(pressure_steps)).clamp(-top_speed, top_speed)
   @speed[cell] = speed
