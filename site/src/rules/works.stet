@@ -28,7 +28,7 @@ pub table Refusal | reason: Str {
 }
 
 pub fn plan(city: City, tool: Tool, cell: Cell) -> Work {
-  door = city.doors.first_where(it => it.is_near(cell))
+  door: read Door? = city.doors.first_where(it => it.is_near(cell))
   lamp = city.lamps.first_where(it => it == cell or grid.touch(it, cell))
   match tool {
     :look | :door if door is some(found) => :roll_door(found)

@@ -1,0 +1,46 @@
+// Which part of the hill the canvas shows. Places in the hill are measured in cells.
+import shading { Camera2d, Vec2, vec2 }
+import extra/gestures { Motion }
+import extra/zoomable/zoom { Extent, Zoom, point_at }
+import ./rules/grid
+
+const closest_zoom = 6.0
+
+// `width` and `height` are the canvas's, in the same pixels as the pointer's events.
+pub type Viewport { zoom: Zoom, width: F64 = 1.0, height: F64 = 1.0 }
+
+pub fn Viewport.new() -> Viewport { Viewport { zoom: Zoom() } }
+
+pub fn Viewport.resize(edit self, width: F64, height: F64) { (@width, @height) = (width, height) }
+
+// Before any zooming, the whole hill just fits.
+fn Viewport.extents(self) -> (Extent, Extent) {
+  cell_size = min(@width / F64(grid.columns), @height / F64(grid.rows))
+  (Extent(@width, cell_size * F64(grid.columns)), Extent(@height, cell_size * F64(grid.rows)))
+}
+
+pub fn Viewport.follow(edit self, motion: Motion) {
+  (across, down) = @extents()
+  @zoom.follow(motion, across, down, closest_zoom)
+}
+
+// The place in the hill that's drawn at this pixel.
+pub fn Viewport.place_at(self, x: F64, y: F64) -> Vec2 {
+  (across, down) = @extents()
+  vec2(
+    F32(point_at(x, @zoom.x, @zoom.scale, across) * F64(grid.columns)),
+    F32(point_at(y, @zoom.y, @zoom.scale, down) * F64(grid.rows)),
+  )
+}
+
+pub fn Viewport.camera(self) -> Camera2d {
+  top_left = @place_at(0.0, 0.0)
+  Camera2d { top_left, size: @place_at(@width, @height) - top_left }
+}
+
+test "a wide canvas shows the whole hill, in the middle and not stretched" {
+  var viewport = Viewport()
+  viewport.resize(1000.0, 500.0)
+  expect (viewport.camera().top_left - vec2(-10, 0)).length() < 0.001
+  expect (viewport.camera().size - vec2(100, 50)).length() < 0.001
+}
