@@ -32,14 +32,14 @@ task play {
     now = await Window.next_frame()
 
     // A hidden tab gets no frames, so the gap is limited.
-    seconds = min(now - last_frame, 100.0) / 1000.0
+    seconds = min(now - last_frame, 200.0) / 1000.0
     last_frame = now
     if @has_gpu != true { continue }
 
     graphics.resize_to_display(canvas)
     viewport.resize(F64(canvas.client_width), F64(canvas.client_height))
     world.advance(seconds)
-    world.draw(canvas, viewport.camera())
+    world.draw(canvas, viewport.camera(), :plain)
   }
 }
 

@@ -7,10 +7,10 @@ pub fn open_page() -> BrowserTab {
   tab = open_blank_tab()
   tab.add_gpu()
   tab.resize(900, 620)
-  tab.set_frame_rate(10)
+  tab.set_frame_rate(5)
   tab.set_gpu_drawing(false)
   tab.visit("/")
-  watch(tab, 100ms)
+  watch(tab, 400ms)
   tab
 }
 
@@ -38,3 +38,11 @@ pub fn brightness(tab: BrowserTab, x: F64, y: F64) -> Int {
   seen = color(tab, x, y)
   (seen.r + seen.g + seen.b) / 3
 }
+
+// Ten colors from a short upright line, for finding something thin or moving.
+pub fn column(tab: BrowserTab, x: F64, top: F64, bottom: F64) -> List<TestColor> {
+  List.filled_by(10, k => color(tab, x, top + (bottom - top) * F64(k) / 9.0))
+}
+
+pub fn is_green(seen: TestColor) -> Bool { seen.g > seen.r and seen.g > seen.b + 15 }
+pub fn is_blue(seen: TestColor) -> Bool { seen.b > 120 and seen.b > seen.r + 25 }

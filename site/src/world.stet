@@ -5,17 +5,31 @@ import shading { Camera2d, Rgb, black, exp, transparent }
 import ./rules/city { City }
 import ./rules/day
 import ./scene/fields { Carving, Fields }
+import ./scene/flames
+import ./scene/furniture
+import ./scene/haze { Lens }
 import ./scene/hour { Hour }
+import ./scene/mouths { Plumes }
 import ./scene/rock
 import ./scene/stage { Stage }
+import ./scene/wisps { Wisps }
 
 // At the usual pace, a day and a night take a minute.
 const minutes_per_second = 24.0
 
 // `part_minute` is the time that the city has yet to catch up on.
-pub type World { pub city: City, carving: Carving, time: F64 = 0.0, part_minute: F64 = 0.0 }
+pub type World {
+  pub city: City,
+  carving: Carving,
+  wisps: Wisps,
+  plumes: Plumes,
+  time: F64 = 0.0,
+  part_minute: F64 = 0.0,
+}
 
-pub fn World.new(take city: City) -> World { World { carving: Carving.of(city), city } }
+pub fn World.new(take city: City) -> World {
+  World { carving: Carving.of(city), wisps: Wisps.of(city), plumes: Plumes.of(city), city }
+}
 
 pub fn World.advance(edit self, seconds: F64) {
   @time += seconds
@@ -25,21 +39,41 @@ pub fn World.advance(edit self, seconds: F64) {
     @part_minute -= 1.0
   }
 
+  @stir(F32(seconds * minutes_per_second))
   @carving.follow(@city, F32(seconds))
 }
 
-pub fn World.draw(self, canvas: HTMLCanvasElement, camera: Camera2d) {
+// Moves what rides on the wind, in steps too short to jump a wall.
+fn World.stir(edit self, minutes: F32) {
+  steps = minutes.ceil().to_int_clamped(0, 100)
+  for _ in 0..steps {
+    @wisps.drift(@city, minutes / F32(steps))
+    @plumes.drift(@city, minutes / F32(steps))
+  }
+}
+
+pub fn World.draw(self, canvas: HTMLCanvasElement, camera: Camera2d, lens: Lens) {
   var frame = Frame(canvas)
+  fields = Fields.new(edit frame, @city, @carving)
+  burning = flames.all(@city, F32(@time))
   stage = Stage {
-    fields: Fields.new(edit frame, @city, @carving),
+    fields,
+    firelight: flames.light_map(edit frame, burning, fields),
     hour: Hour(F32(day.hour(@city.minute) + @part_minute / 60.0)),
     time: F32(@time),
+    air_time: F32((F64(@city.minute % day.minutes_per_day) + @part_minute) / minutes_per_second),
     blur: camera.size.y / F32(frame.height),
   }
 
   scene = frame.render_to_texture(frame.width, frame.height, transparent, (edit pass) => {
     pass.camera = camera
     pass.fill(pixel => rock.backdrop(pixel.position_2d(), stage))
+    furniture.draw(edit pass, @city, stage)
+    pass.fill_with_alpha(:premultiplied, pixel => haze.color_at(pixel.position_2d(), stage, lens))
+    @wisps.draw(edit pass, stage)
+    flames.draw(edit pass, burning, stage)
+    @plumes.draw(edit pass, stage)
+    mouths.draw_arrows(edit pass, @city, stage)
   })
 
   frame.render_to_screen(
@@ -49,4 +83,6 @@ pub fn World.draw(self, canvas: HTMLCanvasElement, camera: Camera2d) {
 }
 
 // Lets flames and the sun fade gently to white, as they do on film.
-fn develop(light: Rgb) -> Rgb { light.map(amount => 1 - exp(amount * -1.5)) }
+fn develop(light: Rgb) -> Rgb {
+  light.map(amount => (1 - exp(max(amount, 0) * -1.8)).pow(1.15))
+}

@@ -9,14 +9,14 @@ import ./wind { Wind }
 // The share of its difference from the rock's warmth that air loses each minute.
 const cooling = 0.007
 
-// The share of the smoke under a ceiling that sticks to it each minute.
-const sticking = 0.002
+// The share of the smoke that sticks to a ceiling as it passes one cell of it.
+const sticking = 0.02
 
 // Something that uses air. Each minute it adds `warmth` degrees and some smoke to its cell, and
 // turns `spoils` units of air stale.
 pub data Source { cell: Cell, warmth: F64, smoke: F64, spoils: Size }
 
-// `soot` is on the ceiling over a cell.
+// `soot` is on the ceiling over a cell, or the wall beside it.
 pub type Atmosphere {
   pub readonly air: Air,
   pub readonly wind: Wind,
@@ -53,12 +53,18 @@ pub fn Atmosphere.pass_minute(
 
   for cell in survey.hollows {
     @warmth[cell] += (day.rock_warmth - @warmth[cell]) * cooling
-    if terrain.ground[cell - grid.columns] == :rock {
-      stuck = @smoke[cell] * sticking
-      @smoke[cell] -= stuck
-      @soot[cell] += stuck
-    }
+    (east, south) = @wind.at(cell)
+    stuck = @smoke[cell] * sticking * exposure(terrain, cell) * (0.02 + east.abs() + south.abs())
+    @smoke[cell] -= stuck
+    @soot[cell] += stuck
   }
+}
+
+// Smoke presses against a ceiling, and only brushes the side of a shaft.
+fn exposure(terrain: Terrain, cell: Cell) -> F64 {
+  if terrain.ground[cell - grid.columns] == :rock { return 1.0 }
+  is_by_wall = terrain.ground[cell - 1] == :rock or terrain.ground[cell + 1] == :rock
+  if is_by_wall and terrain.ground[cell + grid.columns] != :rock { 0.3 } else { 0.0 }
 }
 
 // How well a flame burns in this cell, from 0.0 to 1.0. It gutters as the fresh air runs out.

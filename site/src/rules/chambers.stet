@@ -36,7 +36,7 @@ pub fn Site.cell(self, along: Int, up: Int = 0) -> Cell {
 
 pub fn Site.middle(self) -> Cell { @cell(@kind.width / 2) }
 
-// Where a kitchen's oven burns, or a family's lamp.
+// Where a kitchen's oven burns, or another chamber's lamp.
 pub fn Site.hearth(self) -> Cell {
   if @kind == :kitchen { @cell(5) } else { @cell(@kind.width / 2, up: 2) }
 }
@@ -87,7 +87,7 @@ pub fn oven_heat(minute: Size) -> F64 {
 pub fn Chamber.sources(self, minute: Size) -> List<Source> {
   match @site.kind {
     :home if @is_occupied() => [
-      Source { cell: @site.hearth(), warmth: 0.6, smoke: 0.012, spoils: 330 },
+      Source { cell: @site.hearth(), warmth: 0.6, smoke: 0.007, spoils: 330 },
       Source { cell: @site.cell(2), warmth: 0.2, smoke: 0.0, spoils: 330 },
       Source { cell: @site.cell(5), warmth: 0.2, smoke: 0.0, spoils: 330 },
     ]
@@ -95,7 +95,7 @@ pub fn Chamber.sources(self, minute: Size) -> List<Source> {
     :kitchen => {
       heat = oven_heat(minute)
       spoils = (heat * 7000.0).to_int_clamped(0, cellful)
-      [Source { cell: @site.hearth(), warmth: heat * 18.0, smoke: heat * 0.25, spoils }]
+      [Source { cell: @site.hearth(), warmth: heat * 18.0, smoke: heat * 0.3, spoils }]
     }
     :stable => [2, 5, 7].map(along => Source {
       cell: @site.cell(along),

@@ -27,9 +27,8 @@ const presses: List<(Tool, Int, Int)> = [
   (:door, 29, 16),
   (:door, 47, 22),
   (:door, 8, 24),
-  (:lamp, 37, 33),
-  (:lamp, 52, 26),
-  (:lamp, 27, 20),
+  (:lamp, 36, 33),
+  (:lamp, 53, 19),
 ]
 
 fn cell(column: Int, row: Int) -> Cell { grid.at(column, row) else panic("off the grid") }
@@ -40,7 +39,7 @@ fn use_tool(edit city: City, tool: Tool, at: Cell) {
 
 // The village as it's first dug, with no air in it yet.
 fn freshly_dug() -> City {
-  var city = City(minute: 12 * 60)
+  var city = City()
   for corners in passages {
     for k in 1..corners.size {
       (from, to) = (cell(corners[k - 1].0, corners[k - 1].1), cell(corners[k].0, corners[k].1))
@@ -54,7 +53,7 @@ fn freshly_dug() -> City {
 
 pub fn village() -> City {
   var city = freshly_dug()
-  for _ in 0..day.minutes_per_day + 4 * 60 { city.pass_minute() }
+  for _ in 0..day.minutes_per_day + 6 * 60 { city.pass_minute() }
   city
 }
 
@@ -70,4 +69,15 @@ test "the village has families, and one stuffy room to mend" {
   homes = city.chambers.filter(it => it.site.kind == :home)
   expect homes.map(home => home.is_occupied()) == [true, true, true, true, false]
   expect not homes[4].has_good_air(city.atmosphere.air)
+}
+
+test "left alone, the village keeps its families, and the gate breathes in by night and out by day" {
+  var city = village()
+  gate = cell(22, 17)
+  for _ in 0..3 * day.minutes_per_day {
+    city.pass_minute()
+    expect city.family_count() == 4
+    if day.clock(city.minute) == "03:00" { expect city.atmosphere.wind.at(gate).0 > 0.05 }
+    if day.clock(city.minute) == "14:00" { expect city.atmosphere.wind.at(gate).0 < -0.05 }
+  }
 }

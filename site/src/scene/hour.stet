@@ -10,7 +10,7 @@ pub fn Hour.new(hour: F32) -> Hour {
   height = cos(angle)
   daylight = smoothstep(-0.3, 0.3, height)
   twilight = smoothstep(0.5, 0.0, (height + 0.02).abs())
-  swing = vec2(sin(angle) * 37, height * -9.5)
+  swing = vec2(sin(angle) * 35, height * -9.5)
   Hour {
     sun: vec2(40, 12) + swing,
     moon: vec2(40, 12) - swing,

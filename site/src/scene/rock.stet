@@ -4,6 +4,8 @@ import ../rules/terrain { surface }
 import ./sky
 import ./stage { Stage }
 
+const lampblack = rgb(0.004, 0.0035, 0.004)
+
 // The color of any place, before anything is put in front of it.
 pub fn backdrop(at: Vec2, stage: Stage) -> Rgb {
   depth = at.y - surface(at.x)
@@ -18,23 +20,32 @@ pub fn backdrop(at: Vec2, stage: Stage) -> Rgb {
 }
 
 fn underground(at: Vec2, depth: F32, stage: Stage) -> Rgb {
-  // Hand tools leave no wall quite straight.
-  hewn = at + (vec2(noise(at * 1.1), noise(at * 0.9 + 17)) - 0.5) * vec2(0.3, 0.16)
-  carved = stage.fields.carved_around(hewn, 0.38)
+  carved = stage.fields.hewn(at)
   stone = strata(at)
-  face = cut_face(at, depth, stone, carved, stage)
-  if carved < 0.4 { return face }
+  var color = cut_face(at, depth, stone, carved, stage)
+  if carved > 0.3 {
+    color = color.mix(back_wall(at, stone, stage), saturate(0.5 + (carved - 0.5) / stage.blur))
+  }
 
-  face.mix(back_wall(at, stone, stage), saturate(0.5 + (carved - 0.5) / stage.blur))
+  color.mix(lampblack, soot(at, carved, stage))
+}
+
+// Soot hangs down the wall in ragged streaks, and soaks a little way into the cut edge.
+fn soot(at: Vec2, carved: F32, stage: Stage) -> F32 {
+  streaks = noise(at * vec2(1.5, 0.8)) * 0.75 + noise(at * vec2(6, 1.5)) * 0.25
+  near = stage.fields.cave_at(at).soot
+  above = stage.fields.cave_at(at - vec2(0, streaks * 0.9)).soot * smoothstep(0.4, 0.6, carved)
+  saturate(max(near * 1.7, above * 1.2)) * smoothstep(0.04, 0.3, carved + streaks * 0.1 - 0.05)
+    * 0.96
 }
 
 // The hill is layers of ash from many eruptions, with pebbles of pumice in them.
 fn strata(at: Vec2) -> Rgb {
   level = at.y + at.x * 0.045 + noise(at * vec2(0.05, 0.09)) * 4 + noise(at * 0.6) * 0.35
-  (thick, thin) = (noise(vec2(level * 0.24, 0.5)), noise(vec2(level * 1.7, at.x * 0.03)))
+  (thick, thin) = (noise(vec2(level * 0.33, 0.5)), noise(vec2(level * 1.7, at.x * 0.03)))
   ash = rgb(0.5, 0.25, 0.17)
     .mix(rgb(0.62, 0.42, 0.24), smoothstep(0.3, 0.42, thick))
-    .mix(rgb(0.7, 0.56, 0.42), smoothstep(0.6, 0.66, thick))
+    .mix(rgb(0.76, 0.56, 0.38), smoothstep(0.6, 0.66, thick))
   grit = noise(at * 13) * 0.1 + noise(at * 4.3) * 0.07
   pebbles = smoothstep(0.86, 0.9, noise(at.rotate(vec2(2.1, 1.3)))) * smoothstep(0.4, 0.7, thin)
   ash * (0.8 + thin * 0.24 + grit - pebbles * 0.28)
@@ -45,9 +56,9 @@ fn cut_face(at: Vec2, depth: F32, stone: Rgb, carved: F32, stage: Stage) -> Rgb 
   turf = smoothstep(0.45, 0.3, depth + (noise(at * 3) - 0.5) * 0.35)
   soil = smoothstep(1.6, 0.3, depth + noise(at * 1.4) * 0.6)
   earth = stone.mix(rgb(0.22, 0.12, 0.06), soil * 0.8).mix(rgb(0.16, 0.2, 0.04), turf)
-  light = rgb(0.095, 0.08, 0.105) + stage.hour.light * (0.05 + exp(depth * -0.11) * 0.55)
+  light = rgb(0.075, 0.046, 0.056) + stage.hour.light * (0.02 + exp(depth * -0.16) * 0.5)
   lip = smoothstep(0.3, 0.42, carved)
-  earth * light * (1 + lip * 0.7)
+  earth * (light + stage.firelight_at(at) * lip * 0.12) * (1 + lip * 0.7)
 }
 
 fn back_wall(at: Vec2, stone: Rgb, stage: Stage) -> Rgb {
