@@ -1,13 +1,21 @@
-// The page: it moves the world on, and draws it on each frame.
+// The page: it passes the player's orders to the world, moves the world on, and draws it on each
+// frame.
 import browser
 import gpu
 import graphics
+import extra/gestures
+import widgets/shortcuts
+import widgets/toasts { ToastList }
+import widgets/tooltips { Tooltips }
+import ./controls { Order }
 import ./rules/founding
-import ./viewport { Viewport }
+import ./rules/works
+import ./toolbar { Toolbar }
 import ./world { World }
 
 var screen: HTMLCanvasElement? = none
 var has_gpu: Bool? = none
+var listener = shortcuts.Listener()
 
 // A browser may take its GPU away, as after a long sleep, and then have none for a while.
 task find_gpu {
@@ -26,7 +34,7 @@ task find_gpu {
 task play {
   run while @screen is some(canvas)
 
-  var world = World(founding.village()), viewport = Viewport()
+  var world = World(founding.village())
   var last_frame = await Window.next_frame()
   loop {
     now = await Window.next_frame()
@@ -37,15 +45,56 @@ task play {
     if @has_gpu != true { continue }
 
     graphics.resize_to_display(canvas)
-    viewport.resize(F64(canvas.client_width), F64(canvas.client_height))
-    world.advance(seconds)
-    world.draw(canvas, viewport.camera(), :plain)
+    controls.resize(F64(canvas.client_width), F64(canvas.client_height))
+    for order in controls.take_orders() { obey(edit world, order) }
+
+    world.advance(seconds, controls.pace.times)
+    world.draw(canvas, controls.viewport.camera(), controls.lens, controls.tool, controls.aim)
   }
 }
 
+fn obey(edit world: World, order: Order) {
+  match order {
+    :drag(tool, from, to) => works.drag(edit world.city, tool, from, to)
+    :press(tool, cell) => {
+      work = works.plan(world.city, tool, cell)
+      if work is :refuse(refusal) { toasts.show(refusal.reason) }
+      works.carry_out(edit world.city, work)
+    }
+  }
+}
+
+fn hear_key(event: KeyEvent) {
+  if @listener.press(event, toolbar.commands) is some(choice) { toolbar.choose(choice) }
+  canvas = @screen else return
+  motion = gestures.key(event, F64(canvas.client_width), F64(canvas.client_height)) else return
+  controls.move_view(motion)
+}
+
 view Page() {
-  <main>
-    <canvas role="img" aria-label="A city carved into a hill" on.mount={@screen = element}></canvas>
-    if @has_gpu == false { <p>"This page needs WebGPU."</p> }
+  <main class="dark" on.keydown={hear_key(event)}>
+    <div class="hill">
+      <Hill/>
+      if @has_gpu == false { <p class="no-gpu">"This page needs WebGPU."</p> }
+    </div>
+    <Toolbar/>
+    <Tooltips/>
+    <ToastList/>
   </main>
+}
+
+view Hill() {
+  <canvas
+    role="img"
+    aria-label="A city carved into a hill, seen from the side, with drafts of air running through it"
+    class.looking={controls.tool == :look}
+    on.mount={@screen = element}
+    on.pointerdown={controls.press(event)}
+    on.pointermove={controls.move(event)}
+    on.pointerup={controls.lift(event)}
+    on.pointercancel={controls.cancel(event)}
+    on.pointerleave={controls.leave(event)}
+    on.contextmenu.prevent={}
+    on.wheel.prevent={controls.move_view(gestures.wheel(event, always_zooms: true))}
+  ></canvas>
 }

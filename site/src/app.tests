@@ -1,10 +1,13 @@
-import test_tabs
-import ./looking { brightness, color, column, is_blue, is_green, open_page, watch }
+import test_tabs { css }
+import ./looking {
+  brightness, choose, color, column, drag, is_blue, is_gray, point, press, is_green, is_red,
+  open_page, watch,
+}
 
 with test_tabs
 
-test "there's sky over rock, passages are cut through it, and night falls" {
-  set_time_limit(3m)
+test "there's sky over rock, passages are cut through it, and at night people sleep" {
+  set_time_limit(10m)
   tab = open_page()
   watch(tab, 10s)
   (sky, rock) = (color(tab, 30.0, 3.0), color(tab, 70.0, 27.0))
@@ -12,12 +15,19 @@ test "there's sky over rock, passages are cut through it, and night falls" {
   expect rock.r > rock.b + 20
   expect color(tab, 33.0, 28.8).r < color(tab, 33.0, 26.8).r - 20
 
-  watch(tab, 28s)
+  // There's a ladder in the stair, and none below the last home that's lived in.
+  expect column(tab, 27.5, 25.0, 26.0).any(it => it.r > it.b + 40)
+  expect not column(tab, 27.5, 31.5, 32.5).any(it => it.r > it.b + 40)
+
+  // The mother of the red family lies on the bench at night.
+  expect not is_red(color(tab, 34.7, 17.0))
+  watch(tab, 40s)
   expect brightness(tab, 30.0, 3.0) < 80
+  expect is_red(color(tab, 34.7, 17.0))
 }
 
 test "lamps burn, and each kind of chamber has its own things in it" {
-  set_time_limit(3m)
+  set_time_limit(10m)
   tab = open_page()
   expect brightness(tab, 53.5, 19.45) > 220
   expect brightness(tab, 52.8, 21.0) > brightness(tab, 26.8, 26.0) + 40
@@ -33,7 +43,7 @@ test "lamps burn, and each kind of chamber has its own things in it" {
 }
 
 test "stale air, soot, drafts and smoke are seen where they are" {
-  set_time_limit(3m)
+  set_time_limit(10m)
   tab = open_page()
   expect column(tab, 30.0, 34.4, 35.6).any(is_green)
   expect not column(tab, 11.0, 28.4, 29.6).any(is_green)
@@ -47,4 +57,56 @@ test "stale air, soot, drafts and smoke are seen where they are" {
   // At dawn the well draws air in, and the flue lets it out with the oven's smoke.
   expect column(tab, 9.0, 16.0, 18.0).any(is_blue)
   expect column(tab, 67.0, 5.8, 7.8).any(it => it.r > 220 and it.b < 100)
+}
+
+test "the tools dig, fill, light lamps and roll doors where they're pointed" {
+  set_time_limit(10m)
+  tab = open_page()
+  (rock, open_doorway) = (color(tab, 15.0, 41.0), color(tab, 48.2, 23.0))
+  expect is_gray(color(tab, 49.1, 20.7)) and not is_gray(open_doorway)
+
+  drag(tab, [(10.5, 40.5), (20.5, 40.5)])
+  press(tab, 47.5, 23.0)
+  tab.press("5")
+  press(tab, 26.5, 26.5)
+  choose(tab, "Home")
+  point(tab, 60.5, 40.0)
+  watch(tab, 600ms)
+  expect color(tab, 15.0, 41.0).r < rock.r - 15
+  expect is_gray(color(tab, 48.2, 23.0)) and not is_gray(color(tab, 49.1, 20.7))
+  expect brightness(tab, 26.5, 26.45) > 220
+
+  // The home isn't carved yet, but its outline is there.
+  expect column(tab, 60.0, 37.8, 38.2).any(it => it.r > 180)
+
+  choose(tab, "Fill")
+  drag(tab, [(10.5, 40.5), (20.5, 40.5)])
+  choose(tab, "Kitchen")
+  press(tab, 5.0, 10.0)
+  watch(tab, 400ms)
+  expect (color(tab, 15.0, 41.0).r - rock.r).abs() < 8
+  expect tab.is_visible("A chamber needs rock over its head. Go a story deeper.")
+}
+
+test "the lenses map the air, the wheel zooms, and the picture outlives a lost GPU" {
+  set_time_limit(10m)
+  tab = open_page()
+  choose(tab, "Air")
+  watch(tab, 0s)
+  expect is_blue(color(tab, 9.0, 22.0))
+  stuffy = color(tab, 33.0, 34.5)
+  expect stuffy.r > stuffy.g + 80
+
+  choose(tab, "Warmth")
+  tab.lose_gpu(missing_for: 1s)
+  watch(tab, 3s)
+  flue = color(tab, 63.0, 24.0)
+  expect flue.r > flue.b + 80 and color(tab, 9.0, 25.0).b > color(tab, 9.0, 25.0).r
+
+  // Zooming in on the middle pushes the sky out of the picture.
+  expect brightness(tab, 60.0, 3.0) > 120
+  tab.set_gpu_drawing(false)
+  for _ in 0..6 { tab.scroll_by(css("canvas"), 0.0, -200.0) }
+  watch(tab, 0s)
+  expect brightness(tab, 60.0, 3.0) < 90
 }

@@ -44,5 +44,28 @@ pub fn column(tab: BrowserTab, x: F64, top: F64, bottom: F64) -> List<TestColor>
   List.filled_by(10, k => color(tab, x, top + (bottom - top) * F64(k) / 9.0))
 }
 
+pub fn is_gray(seen: TestColor) -> Bool { seen.b > 80 and (seen.r - seen.b).abs() < 30 }
 pub fn is_green(seen: TestColor) -> Bool { seen.g > seen.r and seen.g > seen.b + 15 }
 pub fn is_blue(seen: TestColor) -> Bool { seen.b > 120 and seen.b > seen.r + 25 }
+
+pub fn point(tab: BrowserTab, x: F64, y: F64) {
+  (across, down) = pixel_of(tab, x, y)
+  tab.point_at(css("canvas"), across, down)
+}
+
+pub fn press(tab: BrowserTab, x: F64, y: F64) { drag(tab, [(x, y)]) }
+
+pub fn drag(tab: BrowserTab, path: [(F64, F64)]) {
+  tab.set_gpu_drawing(false)
+  point(tab, path[0].0, path[0].1)
+  tab.pointer_down()
+  for (x, y) in path[1..] { point(tab, x, y) }
+  tab.pointer_up()
+}
+
+pub fn is_red(seen: TestColor) -> Bool { seen.r > 120 and seen.r > seen.g * 2 }
+
+pub fn choose(tab: BrowserTab, button: Str) {
+  tab.set_gpu_drawing(false)
+  tab.click(button)
+}

@@ -37,6 +37,19 @@ pub fn Door.is_near(self, cell: Cell) -> Bool {
   @cells.any(it => it == cell or grid.touch(it, cell))
 }
 
+// Whether a cell is at the doorway, or in the slot that the stone is rolled into. That's above an
+// upright door, and to the right of the other kind.
+pub fn Door.is_at(self, cell: Cell) -> Bool {
+  (column, row) = (grid.column_of(@cells[0]), grid.row_of(@cells[0]))
+  slot = if @is_upright {
+    grid.rectangle(column, row - 2, 3, 2)
+  } else {
+    grid.rectangle(column + 2, row - 1, 3, 3)
+  }
+
+  @is_near(cell) or slot.has(cell)
+}
+
 test "a door fits across a passage or a shaft, but not a hall, a junction or solid rock" {
   var terrain = Terrain()
   passage = grid.rectangle(10, 30, 12, 2)

@@ -43,7 +43,7 @@ fn freshly_dug() -> City {
   for corners in passages {
     for k in 1..corners.size {
       (from, to) = (cell(corners[k - 1].0, corners[k - 1].1), cell(corners[k].0, corners[k].1))
-      city.dig(([from] + works.stroke(from, to)).flat_map(works.block_at))
+      works.drag(edit city, :dig, from, to)
     }
   }
 

@@ -28,10 +28,10 @@ pub table Refusal | reason: Str {
 }
 
 pub fn plan(city: City, tool: Tool, cell: Cell) -> Work {
-  door: read Door? = city.doors.first_where(it => it.is_near(cell))
+  door: read Door? = city.doors.first_where(it => it.is_at(cell))
   lamp = city.lamps.first_where(it => it == cell or grid.touch(it, cell))
   match tool {
-    :look | :door if door is some(found) => :roll_door(found)
+    :look | :dig | :door if door is some(found) => :roll_door(found)
     :lamp | :fill if lamp is some(found) => :remove_lamp(found)
     :fill if door is some(found) => :remove_door(found)
     :look => :nothing
@@ -60,16 +60,23 @@ pub fn carry_out(edit city: City, work: Work) {
   }
 }
 
+// Digs or fills all along a drag. The other tools only work by presses.
+pub fn drag(edit city: City, tool: Tool, from: Cell, to: Cell) {
+  cells = ([from] + stroke(from, to)).flat_map(block_at)
+  if tool == :dig { city.dig(cells) }
+  if tool == :fill { city.fill(cells) }
+}
+
 // Digging goes by blocks of two cells by two. They line up with the stories, and make passages that
 // a door fits, however shaky the hand.
-pub fn block_at(cell: Cell) -> List<Cell> {
+fn block_at(cell: Cell) -> List<Cell> {
   grid.rectangle(grid.column_of(cell) / 2 * 2, grid.row_of(cell) / 2 * 2, 2, 2)
     .filter(is_within_rim)
 }
 
 // The cells that a drag crosses after `from`. Each shares a side with the last, so a quick or
 // slanting drag still digs a way that air can follow.
-pub fn stroke(from: Cell, to: Cell) -> List<Cell> {
+fn stroke(from: Cell, to: Cell) -> List<Cell> {
   across = grid.column_of(to) - grid.column_of(from)
   down = grid.row_of(to) - grid.row_of(from)
   var cells = List<Cell>(), (x, y) = (0, 0)

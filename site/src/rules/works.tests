@@ -4,16 +4,12 @@ fn cell(column: Int, row: Int) -> Cell { grid.at(column, row) else panic("off th
 
 fn use_tool(edit city: City, tool: Tool, at: Cell) { carry_out(edit city, plan(city, tool, at)) }
 
-fn drag(edit city: City, from: Cell, to: Cell) {
-  for at in [from] + stroke(from, to) { use_tool(edit city, :dig, at) }
-}
-
 // Two shafts on the plateau, with a passage between them along rows 22 and 23.
 fn loop_of_shafts() -> City {
   var city = City(minute: 8 * 60)
-  drag(edit city, cell(50, 5), cell(50, 22))
-  drag(edit city, cell(50, 22), cell(70, 22))
-  drag(edit city, cell(70, 22), cell(70, 5))
+  drag(edit city, :dig, cell(50, 5), cell(50, 22))
+  drag(edit city, :dig, cell(50, 22), cell(70, 22))
+  drag(edit city, :dig, cell(70, 22), cell(70, 5))
   city
 }
 
@@ -54,6 +50,14 @@ test "a door is put in, rolled shut, rolled open and taken out" {
 
   use_tool(edit city, :fill, doorway)
   expect city.doors.is_empty() and city.terrain.ground[doorway] == :hollow
+}
+
+test "a press on an open door's stone rolls it, but a drag digs past it" {
+  var city = loop_of_shafts()
+  use_tool(edit city, :door, cell(60, 22))
+  expect plan(city, :dig, cell(61, 20)) == :roll_door(city.doors[0])
+  drag(edit city, :dig, cell(58, 20), cell(62, 20))
+  expect city.terrain.is_open(cell(60, 22)) and city.terrain.is_open(cell(61, 20))
 }
 
 test "a lamp is lit in a hollow but not in rock, and a second press takes it away" {

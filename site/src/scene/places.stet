@@ -16,4 +16,8 @@ pub fn cell_at(at: Vec2) -> Cell? {
   grid.at(floor(at.x).to_int_clamped(-1, grid.columns), floor(at.y).to_int_clamped(-1, grid.rows))
 }
 
+pub fn nearest_cell(at: Vec2) -> Cell {
+  at.y.to_int_clamped(0, grid.rows - 1) * grid.columns + at.x.to_int_clamped(0, grid.columns - 1)
+}
+
 expect (cell_at(center(1234)), cell_at(vec2(-0.2, 3))) == (some(1234), none)

@@ -1,6 +1,7 @@
 // The sky, and the country behind the hill: a volcano, far ridges and cones of soft rock.
 import shading {
-  Rgb, Vec2, abs, exp, floor, fract, gray, mix, noise, random, rgb, saturate, sin, smoothstep, vec2,
+  Rgb, Vec2, abs, exp, floor, fract, gray, mix, noise, random, rgb, saturate, sin, smoothstep, tanh,
+  vec2,
 }
 import ../rules/terrain { surface }
 import ./brush { Brush }
@@ -13,9 +14,9 @@ pub fn color_at(at: Vec2, hour: Hour, time: F32, blur: F32) -> Rgb {
   paint_volcano(edit brush, hour, haze)
 
   far_ridge = 11.5 + noise(vec2(at.x * 0.11, 3)) * 3.2 + noise(vec2(at.x * 0.5, 7)) * 0.5
-  brush.cover(far_ridge - at.y, (rgb(0.3, 0.22, 0.24) * hour.light).mix(haze, 0.5))
-  paint_cones(edit brush, hour, haze, 3.1, 0.42)
-  paint_cones(edit brush, hour, haze, 6.7, 0.12)
+  brush.cover(far_ridge - at.y, (rgb(0.2, 0.2, 0.13) * hour.light).mix(haze, 0.3))
+  paint_cones(edit brush, hour, haze, 3.1, 0.3)
+  paint_cones(edit brush, hour, haze, 6.7, 0.05)
   paint_grass(edit brush, hour, time)
   brush.paint.rgb()
 }
@@ -58,8 +59,8 @@ fn paint_volcano(edit brush: Brush, hour: Hour, haze: Rgb) {
   crags = noise(vec2(at.x * 0.8, at.y * 0.25))
   peak = 14 - 9.5 * exp(-abs(at.x - 17) / 10) + crags * 0.5
   snow = smoothstep(0.1, -0.1, at.y - 6.3 - crags * 2.4)
-  slope = rgb(0.16, 0.17, 0.3).mix(gray(1.3), snow) * hour.light
-  brush.cover(max(peak, 5.3) - at.y, slope.mix(haze, 0.45 + smoothstep(6, 14, at.y) * 0.3))
+  slope = rgb(0.08, 0.1, 0.22).mix(gray(1.3), snow) * hour.light
+  brush.cover(max(peak, 5.3) - at.y, slope.mix(haze, 0.25 + smoothstep(6, 14, at.y) * 0.25))
 }
 
 // A row of the tapering towers that the weather leaves, each under a cap of harder stone. They
@@ -73,9 +74,9 @@ fn paint_cones(edit brush: Brush, hour: Hour, haze: Rgb, spacing: F32, hazy: F32
   (aside, down) = (brush.at.x - x, (brush.at.y - tip.y) / height)
 
   half_width = spacing * (0.035 + 0.25 * down * (0.4 + 0.6 * saturate(down)))
-  sunny_side = saturate(0.55 + aside / max(half_width, 0.1) * (hour.sun.x - 40) * 0.011)
+  sunny_side = saturate(0.55 + aside / max(half_width, 0.1) * tanh((hour.sun.x - x) * 0.1) * 0.42)
   streaks = noise(vec2(aside / max(half_width, 0.1) * 3 + x, down * 2))
-  tuff = rgb(0.3, 0.17, 0.15).mix(rgb(0.85, 0.6, 0.38), sunny_side * 0.8 + streaks * 0.2)
+  tuff = rgb(0.16, 0.08, 0.08).mix(rgb(0.66, 0.4, 0.22), sunny_side * 0.8 + streaks * 0.2)
   color = (tuff * hour.light).mix(haze, hazy)
   brush.cover(
     surface(brush.at.x) - hazy * 2.5 + 0.2 - brush.at.y,

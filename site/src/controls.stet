@@ -1,0 +1,68 @@
+// What the player has chosen, and what the pointer is doing. The world takes its orders from here
+// once a frame.
+import extra/gestures { Motion, Pointers }
+import ./rules/grid { Cell }
+import ./rules/works { Tool }
+import ./scene/haze { Lens }
+import ./scene/places
+import ./viewport { Viewport }
+
+pub type Order = press(Tool, Cell) | drag(Tool, Cell, Cell)
+
+pub table Pace | times: F64 {
+  paused       | 0.0
+  usual        | 1.0
+  quick        | 4.0
+}
+
+pub var tool = Tool.dig
+pub var lens = Lens.plain
+pub var pace = Pace.usual
+pub var viewport = Viewport()
+
+// The cell under the pointer.
+pub var aim: Cell? = none
+
+var orders: List<Order> = []
+var pointers = Pointers()
+var is_main_button = true
+
+pub fn choose_tool(chosen: Tool) { @tool = chosen }
+pub fn choose_lens(chosen: Lens) { @lens = chosen }
+pub fn choose_pace(chosen: Pace) { @pace = chosen }
+pub fn resize(width: F64, height: F64) { @viewport.resize(width, height) }
+pub fn move_view(motion: Motion) { @viewport.follow(motion) }
+pub fn take_orders() -> List<Order> { @orders.take() }
+
+// A drag that leaves the hill goes on along its edge.
+fn nearest_cell(x: F64, y: F64) -> Cell { places.nearest_cell(@viewport.place_at(x, y)) }
+
+pub fn press(event: PointerEvent) {
+  @pointers.press(event)
+  @is_main_button = event.button == 0
+}
+
+// One finger or the main button digs or fills. Any other drag moves the view.
+pub fn move(event: PointerEvent) {
+  @aim = places.cell_at(@viewport.place_at(event.x, event.y))
+  motion = @pointers.move(event) else return
+  if motion.pointer_count == 1 and @is_main_button and @tool is :dig | :fill {
+    from = nearest_cell(motion.x - motion.dx, motion.y - motion.dy)
+    @orders.push(:drag(@tool, from, nearest_cell(motion.x, motion.y)))
+  } else {
+    move_view(motion)
+  }
+}
+
+pub fn lift(event: PointerEvent) {
+  is_tap = @pointers.lift(event)
+  @aim = places.cell_at(@viewport.place_at(event.x, event.y))
+  if is_tap and @is_main_button and @aim is some(cell) { @orders.push(:press(@tool, cell)) }
+}
+
+pub fn cancel(event: PointerEvent) { @pointers.cancel(event) }
+
+// A finger leaves as soon as it's lifted, so what it last touched stays in view.
+pub fn leave(event: PointerEvent) {
+  if not event.touch { @aim = none }
+}

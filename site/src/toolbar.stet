@@ -1,0 +1,100 @@
+// The bar of tools under the hill, and the keys that do the same things.
+import icons { Icon }
+import widgets/shortcuts { Command }
+import ./controls { Pace }
+import ./rules/works { Tool }
+import ./scene/haze { Lens }
+
+pub type Choice = tool(Tool) | lens(Lens) | pace(Pace)
+
+data Button {
+  choice: Choice,
+  key label: Text,
+  keys: shortcuts.Keys,
+  icon: icons.Drawing,
+  tip: Text,
+}
+
+fn button(
+  choice: Choice,
+  label: Str,
+  keys: shortcuts.Keys,
+  icon: icons.Drawing,
+  tip: Str,
+) -> Button {
+  Button { choice, label, keys, icon, tip }
+}
+
+const tools: List<Button> = [
+  button(:tool(:dig), "Dig", "1", icons.pickaxe, "Drag to dig passages and shafts"),
+  button(:tool(:home), "Home", "2", icons.house, "Carve a room for a family"),
+  button(
+    :tool(:kitchen),
+    "Kitchen",
+    "3",
+    icons.cooking_pot,
+    "Bread for five families. Hot and smoky",
+  ),
+  button(:tool(:stable), "Stable", "4", icons.milk, "Milk for eight families. Warm and close"),
+  button(:tool(:lamp), "Lamp", "5", icons.flame, "A lamp in a shaft draws air up it"),
+  button(:tool(:door), "Door", "6", icons.disc, "Fit a stone door, or roll one"),
+  button(:tool(:fill), "Fill", "7", icons.brick_wall, "Wall up a passage, or take something out"),
+  button(:tool(:look), "Look", "8", icons.hand, "Drag to move the view"),
+]
+
+const lenses: List<Button> = [
+  button(:lens(:plain), "Plain", "q", icons.eye, "The city as it looks"),
+  button(
+    :lens(:freshness),
+    "Air",
+    "w",
+    icons.wind,
+    "Blue is fresh, and red is too stale to live in",
+  ),
+  button(:lens(:warmth), "Warmth", "e", icons.thermometer, "Blue is cold, and yellow is hot"),
+]
+
+const paces: List<Button> = [
+  button(:pace(:paused), "Pause", "a", icons.pause, "Stop the clock"),
+  button(:pace(:usual), "Play", "s", icons.play, "A day in a minute"),
+  button(:pace(:quick), "Hurry", "d", icons.fast_forward, "A day in fifteen seconds"),
+]
+
+pub const commands: List<Command<Choice>> =
+  (tools + lenses + paces).map(it => Command { id: it.choice, label: it.label, keys: it.keys })
+
+pub fn choose(choice: Choice) {
+  match choice {
+    :tool(tool) => controls.choose_tool(tool)
+    :lens(lens) => controls.choose_lens(lens)
+    :pace(pace) => controls.choose_pace(pace)
+  }
+}
+
+live chosen: List<Choice> = [:tool(controls.tool), :lens(controls.lens), :pace(controls.pace)]
+
+pub view Toolbar() {
+  <footer class="toolbar">
+    <Group label="Tools" buttons={tools}/>
+    <Group label="Lenses" buttons={lenses}/>
+    <Group label="Pace" buttons={paces}/>
+  </footer>
+}
+
+view Group(label: Str, buttons: [Button]) {
+  <div role="group" aria-label={label}>
+    for it in buttons {
+      <button
+        class="ghost"
+        aria-pressed={@chosen.has(it.choice)}
+        data-tip={it.tip}
+        data-tip-keys={it.keys}
+        data-tip-side="top"
+        on.click={choose(it.choice)}
+      >
+        <Icon name={it.icon}/>
+        {it.label}
+      </button>
+    }
+  </div>
+}
