@@ -45,3 +45,22 @@ canvas.looking { cursor: grab; }
   .toolbar { column-gap: 0.75rem; }
   .toolbar button { width: 2.8rem; height: 2.9rem; font-size: 0.68rem; }
 }
+
+/* The words over the picture let the pointer through, so the rock under them can still be dug. */
+.readings, .notes { position: absolute; pointer-events: none; color: #fff3df; }
+
+.readings {
+  top: 0.75rem;
+  left: 0.75rem;
+  padding: 0.45rem 0.9rem 0.55rem;
+  border-radius: 0.6rem;
+  background: rgb(28 18 16 / 0.72);
+}
+
+.readings h1 { margin: 0; font-size: 1.3rem; font-weight: 500; }
+.readings p { margin: 0; font-size: 0.85rem; font-variant-numeric: tabular-nums; color: #ecd5b5; }
+
+.notes { inset: auto 0.75rem 0.6rem; display: grid; justify-items: center; gap: 0.3rem; text-align: center; }
+.notes p { margin: 0; padding: 0.25rem 0.8rem; border-radius: 0.9rem; background: rgb(28 18 16 / 0.72); }
+.advice { font-family: var(--font-heading); font-size: 1rem; }
+.aimed-at { font-size: 0.85rem; font-variant-numeric: tabular-nums; color: #ffd596; }

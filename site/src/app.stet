@@ -8,6 +8,8 @@ import widgets/shortcuts
 import widgets/toasts { ToastList }
 import widgets/tooltips { Tooltips }
 import ./controls { Order }
+import ./panels { Readings }
+import ./report { Report }
 import ./rules/founding
 import ./rules/works
 import ./toolbar { Toolbar }
@@ -15,6 +17,7 @@ import ./world { World }
 
 var screen: HTMLCanvasElement? = none
 var has_gpu: Bool? = none
+var latest: Report? = none
 var listener = shortcuts.Listener()
 
 // A browser may take its GPU away, as after a long sleep, and then have none for a while.
@@ -46,10 +49,13 @@ task play {
 
     graphics.resize_to_display(canvas)
     controls.resize(F64(canvas.client_width), F64(canvas.client_height))
+    families = report.families(world.city)
     for order in controls.take_orders() { obey(edit world, order) }
 
     world.advance(seconds, controls.pace.times)
     world.draw(canvas, controls.viewport.camera(), controls.lens, controls.tool, controls.aim)
+    @latest = Report.of(world.city, controls.aim)
+    for item in report.news(families, report.families(world.city)) { toasts.show(item) }
   }
 }
 
@@ -75,6 +81,7 @@ view Page() {
   <main class="dark" on.keydown={hear_key(event)}>
     <div class="hill">
       <Hill/>
+      if @latest is some(it) { <Readings report={it}/> }
       if @has_gpu == false { <p class="no-gpu">"This page needs WebGPU."</p> }
     </div>
     <Toolbar/>

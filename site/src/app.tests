@@ -1,4 +1,4 @@
-import test_tabs { css }
+import test_tabs { becomes_true, css, wait }
 import ./looking {
   brightness, choose, color, column, drag, is_blue, is_gray, point, press, is_green, is_red,
   open_page, watch,
@@ -94,14 +94,14 @@ test "the lenses map the air, the wheel zooms, and the picture outlives a lost G
   choose(tab, "Air")
   watch(tab, 0s)
   expect is_blue(color(tab, 9.0, 22.0))
-  stuffy = color(tab, 33.0, 34.5)
+  stuffy = color(tab, 34.0, 33.0)
   expect stuffy.r > stuffy.g + 80
 
   choose(tab, "Warmth")
   tab.lose_gpu(missing_for: 1s)
   watch(tab, 3s)
-  flue = color(tab, 63.0, 24.0)
-  expect flue.r > flue.b + 80 and color(tab, 9.0, 25.0).b > color(tab, 9.0, 25.0).r
+  expect column(tab, 63.0, 23.0, 25.0).any(it => it.r > it.b + 80)
+  expect column(tab, 9.0, 26.0, 28.0).count(it => it.b > it.r) >= 8
 
   // Zooming in on the middle pushes the sky out of the picture.
   expect brightness(tab, 60.0, 3.0) > 120
@@ -109,4 +109,30 @@ test "the lenses map the air, the wheel zooms, and the picture outlives a lost G
   for _ in 0..6 { tab.scroll_by(css("canvas"), 0.0, -200.0) }
   watch(tab, 0s)
   expect brightness(tab, 60.0, 3.0) < 90
+}
+
+test "a stuffy home's dial fills once it's aired, and the page says who moves in" {
+  set_time_limit(10m)
+  tab = open_page()
+  expect tab.texts(css("h1")) == ["A hamlet of 4 families"]
+  expect tab.has_text(css(".time"), "Day 2, 06:") and tab.has_text(css(".time"), "°C outside")
+  expect tab.has_text(css(".advice"), "A home is too stale to live in.")
+  expect is_red(color(tab, 36.0, 36.95)) and is_blue(color(tab, 18.0, 30.95))
+  expect brightness(tab, 36.54, 36.95) < 110
+
+  drag(tab, [(38.5, 34.5), (52.5, 34.5), (52.5, 28.5)])
+  choose(tab, "Hurry")
+  point(tab, 35.0, 34.0)
+  expect becomes_true(30s, () => tab.has_text(css(".aimed-at"), "fresh for 12 of 24 hours"))
+  watch(tab, 0s)
+  expect brightness(tab, 36.54, 36.95) > 180 and brightness(tab, 35.46, 36.95) < 110
+
+  tab.set_gpu_drawing(false)
+  expect becomes_true(10s, () => tab.is_visible("The Sarkis family is moving in."))
+  expect tab.texts(css("h1")) == ["A hamlet of 5 families"]
+
+  choose(tab, "Pause")
+  time = tab.texts(css(".time"))
+  wait(2s)
+  expect tab.texts(css(".time")) == time
 }

@@ -7,6 +7,7 @@ import ./rules/city { City }
 import ./rules/day
 import ./rules/grid { Cell }
 import ./rules/works { Tool }
+import ./scene/dials
 import ./scene/fields { Carving, Fields }
 import ./scene/figures
 import ./scene/flames
@@ -101,6 +102,7 @@ pub fn World.draw(
     figures.draw(edit pass, @people, @city, stage)
     flames.draw(edit pass, burning, stage)
     @millstones.draw(edit pass, stage)
+    dials.draw(edit pass, @city, stage)
     @plumes.draw(edit pass, stage)
     mouths.draw_arrows(edit pass, @city, stage)
     if aim is some(cell) {

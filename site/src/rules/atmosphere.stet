@@ -7,7 +7,7 @@ import ./terrain { Terrain }
 import ./wind { Wind }
 
 // The share of its difference from the rock's warmth that air loses each minute.
-const cooling = 0.007
+const cooling = 0.0055
 
 // The share of the smoke that sticks to a ceiling as it passes one cell of it.
 const sticking = 0.02

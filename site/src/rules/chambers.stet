@@ -80,31 +80,31 @@ pub fn Chamber.pass_minute(edit self, air: Air, newcomer: Family?) {
 pub fn oven_heat(minute: Size) -> F64 {
   hour = day.hour(minute)
   from_baking = min((hour - 6.5).abs(), (hour - 18.0).abs())
-  (1.5 - from_baking * 0.5).clamp(0.35, 1.0)
+  (1.5 - from_baking * 0.5).clamp(0.4, 1.0)
 }
 
 // What warms this chamber and uses its air.
 pub fn Chamber.sources(self, minute: Size) -> List<Source> {
   match @site.kind {
     :home if @is_occupied() => [
-      Source { cell: @site.hearth(), warmth: 0.6, smoke: 0.007, spoils: 330 },
-      Source { cell: @site.cell(2), warmth: 0.2, smoke: 0.0, spoils: 330 },
-      Source { cell: @site.cell(5), warmth: 0.2, smoke: 0.0, spoils: 330 },
+      Source { cell: @site.hearth(), warmth: 0.6, smoke: 0.007, spoils: 280 },
+      Source { cell: @site.cell(2), warmth: 0.2, smoke: 0.0, spoils: 280 },
+      Source { cell: @site.cell(5), warmth: 0.2, smoke: 0.0, spoils: 280 },
     ]
     :home => []
     :kitchen => {
       heat = oven_heat(minute)
-      spoils = (heat * 7000.0).to_int_clamped(0, cellful)
-      [Source { cell: @site.hearth(), warmth: heat * 18.0, smoke: heat * 0.3, spoils }]
+      spoils = (heat * 6000.0).to_int_clamped(0, cellful)
+      [Source { cell: @site.hearth(), warmth: heat * 30.0, smoke: heat * 0.3, spoils }]
     }
     :stable => [2, 5, 7].map(along => Source {
       cell: @site.cell(along),
       warmth: 0.8,
       smoke: 0.0,
-      spoils: 1100,
+      spoils: 800,
     })
   }
 }
 
 expect Site { kind: :home, left: 10, floor: 24 }.cells().size == 30
-expect (oven_heat(6 * 60), oven_heat(12 * 60), oven_heat(18 * 60)) == (1.0, 0.35, 1.0)
+expect (oven_heat(6 * 60), oven_heat(12 * 60), oven_heat(18 * 60)) == (1.0, 0.4, 1.0)

@@ -64,7 +64,7 @@ pub fn City.pass_minute(edit self) {
 
 fn City.sources(self) -> List<Source> {
   @chambers.flat_map(chamber => chamber.sources(@minute))
-    + @lamps.map(cell => Source { cell, warmth: 3.0, smoke: 0.022, spoils: 1000 })
+    + @lamps.map(cell => Source { cell, warmth: 4.0, smoke: 0.022, spoils: 1000 })
 }
 
 // Whether one more good minute would bring this chamber a family.

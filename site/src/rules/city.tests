@@ -31,7 +31,7 @@ test "a family that's walled in uses up its air and goes" {
   city.fill(grid.rectangle(4, 22, 2, 2) + grid.rectangle(14, 22, 2, 2))
   pass_hours(edit city, 2)
   expect city.family_count() == 1
-  pass_hours(edit city, 10)
+  pass_hours(edit city, 16)
   expect city.family_count() == 0
   expect not city.chambers[0].has_good_air(city.atmosphere.air)
 }

@@ -55,8 +55,8 @@ fn curl(at: Vec2) -> F32 {
 pub fn freshness_color(stale: F32) -> Rgb {
   rgb(0.03, 0.32, 0.8)
     .mix(rgb(0.08, 0.6, 0.4), smoothstep(0.02, stale_limit * 0.5, stale))
-    .mix(rgb(1, 0.7, 0.06), smoothstep(stale_limit * 0.5, stale_limit * 0.9, stale))
-    .mix(rgb(0.75, 0.03, 0.04), smoothstep(stale_limit * 0.95, stale_limit * 1.15, stale))
+    .mix(rgb(1, 0.7, 0.06), smoothstep(stale_limit * 0.5, stale_limit * 0.8, stale))
+    .mix(rgb(0.75, 0.03, 0.04), smoothstep(stale_limit * 0.88, stale_limit, stale))
 }
 
 fn warmth_color(degrees: F32) -> Rgb {

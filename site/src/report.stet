@@ -1,0 +1,136 @@
+// The city put into words, for the page to show.
+import ./rules/air { Blend }
+import ./rules/chambers { Chamber, stale_limit_percent }
+import ./rules/city { City, families_per_kitchen, families_per_stable }
+import ./rules/day
+import ./rules/grid { Cell }
+import ./rules/tenancy { Family }
+
+// `aimed_at` describes what's under the pointer.
+pub data Report { time: Text, standing: Text, advice: Text, aimed_at: Text?, books: List<Entry> }
+
+// A line of the air's accounts.
+pub data Entry { key label: Text, units: Int }
+
+pub fn Report.of(city: City, aim: Cell?) -> Report {
+  families = city.family_count()
+  outdoors = degrees(day.outdoor_warmth(city.minute))
+  Report {
+    time: "Day {day.number(city.minute)}, {day.clock(city.minute)} · {outdoors} outside",
+    standing: "{rank(families)} of {families.with_noun("family", "families")}",
+    advice: advise(city),
+    aimed_at: if aim is some(cell) { describe(city, cell) } else { none },
+    books: books(city),
+  }
+}
+
+table rank(families: Int) -> Str {
+  0       => "A hill"
+  1..=5   => "A hamlet"
+  6..=10  => "A village"
+  11..=17 => "A town"
+  else    => "A city"
+}
+
+const surnames = """
+  Demir Petrou Kaya Aslan Sarkis Toprak Anesti Yildiz Baran Mikhail Duman Sahin Lazar Erdem Vasil
+  Korkut Tekin Iordan Bulut Haris Akar Melik Savas Orhan Kosma Ekin Levon Ozan Zeno
+  """
+
+fn name(family: Family) -> Text {
+  names = surnames.words().list()
+  "The {names[family % names.size]} family"
+}
+
+fn degrees(warmth: F64) -> Text { "{warmth.round().to_int_clamped()}°C" }
+
+// It's rounded up, so that air that's past the limit never reads as being at it.
+fn stale_percent(blend: Blend) -> Int {
+  (blend.stale * 100).ceil_div(max(blend.fresh + blend.stale, 1))
+}
+
+fn books(city: City) -> List<Entry> {
+  air = city.atmosphere.air
+  [
+    Entry { label: "Drawn in from the sky", units: air.drawn_in },
+    Entry { label: "Below, and fresh", units: air.fresh.sum() },
+    Entry { label: "Below, and stale", units: air.stale.sum() },
+    Entry { label: "Let out fresh", units: air.fresh_let_out },
+    Entry { label: "Let out stale", units: air.stale_let_out },
+  ]
+}
+
+fn describe(city: City, cell: Cell) -> Text? {
+  if city.terrain.ground[cell] != :hollow { return none }
+
+  chamber = city.chamber_at(cell)
+  cells = if chamber is some(it) { it.cells } else { [cell] }
+  blend = city.atmosphere.air.within(cells)
+  warmth = cells.sum(it => city.atmosphere.warmth[it]) / F64(cells.size)
+  reading = if blend == Blend {} {
+    "no air"
+  } else {
+    "{stale_percent(blend)}% stale, {degrees(warmth)}"
+  }
+
+  "{if chamber is some(it) { title(city, it) } else { "A passage" }} · {reading}"
+}
+
+fn title(city: City, chamber: Chamber) -> Text {
+  if chamber.site.kind == :kitchen {
+    return "A kitchen, with bread for {families_per_kitchen} families"
+  }
+
+  if chamber.site.kind == :stable {
+    return "A stable, with milk for {families_per_stable} families"
+  }
+
+  if chamber.tenancy.family is some(family) { return name(family) }
+
+  hours = min(chamber.tenancy.good_minutes / 60, 24)
+  match city.lack(chamber) {
+    some(:way_in) => "A home with no way in"
+    some(lack) if hours == 24 => "A home that waits for {lack.name}"
+    else => "An empty home, fresh for {hours} of 24 hours"
+  }
+}
+
+// The most pressing thing to do next.
+fn advise(city: City) -> Text {
+  air = city.atmosphere.air
+  homes = city.chambers.filter(it => it.site.kind == :home)
+  if city.survey.mouths.is_empty() { return "Drag down from the surface to dig a shaft." }
+  if homes.is_empty() { return "Choose Home, and carve one on a passage." }
+
+  for home in homes {
+    is_close = stale_percent(air.within(home.cells)) > stale_limit_percent - 4
+    if is_close and home.tenancy.family is some(family) {
+      return "{name(family)} needs more of a draft. Try a lamp in the shaft that its air leaves by."
+    }
+  }
+
+  empty = homes.filter(it => not it.is_occupied())
+  likeliest = empty.max_by(it => it.tenancy.good_minutes)
+    else return "Every home is taken. Carve more, and go deeper."
+  match city.lack(likeliest) {
+    some(:way_in) => "A home is cut off. Dig a passage to it, or roll a door open."
+    _ if not likeliest.has_good_air(air) => "A home is too stale to live in. Dig on from it, so that air has a way in and another way out."
+    some(:bread) => "No more families will come without bread. Carve a kitchen, and give it a flue."
+    some(:milk) => "No more families will come without milk. Carve a stable."
+    none => "A family will come if the air stays good for {hours_left(likeliest)}."
+  }
+}
+
+fn hours_left(home: Chamber) -> Text {
+  max(day.minutes_per_day - home.tenancy.good_minutes, 1)
+    .ceil_div(60)
+    .with_noun("more hour", "more hours")
+}
+
+pub fn families(city: City) -> List<Family> { city.chambers.filter_map(it => it.tenancy.family) }
+
+// Who has come and who has gone.
+pub fn news(before: [Family], after: [Family]) -> List<Text> {
+  after.filter(it => not before.has(it)).map(it => "{name(it)} is moving in.")
+    + before.filter(it => not after.has(it)).map(it => "{name(it)} has had to leave.")
+}

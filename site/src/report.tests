@@ -1,0 +1,59 @@
+import ./rules/founding
+import ./rules/works
+
+fn cell(column: Int, row: Int) -> Cell { grid.at(column, row) else panic("off the grid") }
+
+fn press(edit city: City, tool: works.Tool, column: Int, row: Int) {
+  works.carry_out(edit city, works.plan(city, tool, cell(column, row)))
+}
+
+fn pass_hours(edit city: City, hours: Int) {
+  for _ in 0..hours * 60 { city.pass_minute() }
+}
+
+test "following the advice turns a bare hill into a home" {
+  var city = founding.bare_hill()
+  expect advise(city).starts_with("Drag down from the surface")
+  works.drag(edit city, :dig, cell(14, 16), cell(70, 16))
+  expect advise(city).starts_with("Choose Home")
+  press(edit city, :home, 40, 22)
+  expect advise(city).starts_with("A home is cut off")
+  expect describe(city, cell(40, 22)) == "A home with no way in · no air"
+
+  works.drag(edit city, :fill, cell(40, 22), cell(40, 22))
+  works.drag(edit city, :dig, cell(70, 16), cell(70, 5))
+  press(edit city, :home, 36, 16)
+  pass_hours(edit city, 26)
+  expect advise(city).contains("without bread")
+  expect title(city, city.chambers[0]) == "A home that waits for bread"
+  press(edit city, :kitchen, 68, 16)
+  expect advise(city).contains("without milk")
+  press(edit city, :stable, 56, 16)
+  expect advise(city) == "A family will come if the air stays good for 1 more hour."
+  city.pass_minute()
+  expect Report.of(city, none).standing == "A hamlet of 1 family"
+}
+
+test "the village's stuffy home is mended by digging on from it to a shaft with a lamp in it" {
+  var city = founding.village()
+  expect advise(city).starts_with("A home is too stale")
+  works.drag(edit city, :dig, cell(38, 34), cell(52, 34))
+  works.drag(edit city, :dig, cell(52, 34), cell(52, 28))
+  press(edit city, :lamp, 52, 32)
+  pass_hours(edit city, 24)
+  for _ in 0..24 {
+    pass_hours(edit city, 3)
+    expect Report.of(city, none).standing == "A hamlet of 5 families"
+  }
+}
+
+test "the books balance" {
+  entries = books(founding.village())
+  expect entries.all(entry => entry.units > 0)
+  expect entries[0].units == entries[1..].sum(entry => entry.units)
+}
+
+expect news([0, 1], [1, 2])
+  == ["The Kaya family is moving in.", "The Demir family has had to leave."]
+
+expect stale_percent(Blend { fresh: 7499, stale: 2501 }) == 26
