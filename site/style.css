@@ -43,7 +43,7 @@ canvas.looking { cursor: grab; }
 
 @media (max-width: 62rem) {
   .toolbar { column-gap: 0.75rem; }
-  .toolbar button { width: 2.8rem; height: 2.9rem; font-size: 0.68rem; }
+  .toolbar button { width: 2.6rem; height: 2.9rem; font-size: 0.68rem; }
 }
 
 /* The words over the picture let the pointer through, so the rock under them can still be dug. */
@@ -64,3 +64,17 @@ canvas.looking { cursor: grab; }
 .notes p { margin: 0; padding: 0.25rem 0.8rem; border-radius: 0.9rem; background: rgb(28 18 16 / 0.72); }
 .advice { font-family: var(--font-heading); font-size: 1rem; }
 .aimed-at { font-size: 0.85rem; font-variant-numeric: tabular-nums; color: #ffd596; }
+
+.open-guide { position: absolute; top: 0.75rem; right: 0.75rem; border: none; color: #fff3df; background: rgb(28 18 16 / 0.72); }
+
+.guide { width: min(40rem, 100vw - 1.5rem); }
+.guide header { display: flex; align-items: center; justify-content: space-between; gap: 1rem; }
+.guide h2, .guide h3 { margin: 0; font-weight: 500; }
+.guide ul { display: grid; gap: 0.5rem; padding-left: 1.2rem; }
+.guide footer { display: flex; flex-wrap: wrap; gap: 0.5rem; }
+
+/* The first line of the books is the sum of the rest. */
+.books { display: block; font-variant-numeric: tabular-nums; }
+.books div { display: flex; justify-content: space-between; padding: 0.1rem 0; }
+.books div:first-child { border-bottom: 1px solid var(--border); font-weight: 600; }
+.books dd { margin: 0; }

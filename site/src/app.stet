@@ -49,18 +49,20 @@ task play {
 
     graphics.resize_to_display(canvas)
     controls.resize(F64(canvas.client_width), F64(canvas.client_height))
-    families = report.families(world.city)
     for order in controls.take_orders() { obey(edit world, order) }
 
+    families = report.families(world.city)
     world.advance(seconds, controls.pace.times)
+    for item in report.news(families, report.families(world.city)) { toasts.show(item) }
+
     world.draw(canvas, controls.viewport.camera(), controls.lens, controls.tool, controls.aim)
     @latest = Report.of(world.city, controls.aim)
-    for item in report.news(families, report.families(world.city)) { toasts.show(item) }
   }
 }
 
 fn obey(edit world: World, order: Order) {
   match order {
+    :start_over(start) => world = World(start.city())
     :drag(tool, from, to) => works.drag(edit world.city, tool, from, to)
     :press(tool, cell) => {
       work = works.plan(world.city, tool, cell)

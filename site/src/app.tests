@@ -1,4 +1,4 @@
-import test_tabs { becomes_true, css, wait }
+import test_tabs { becomes_true, css, open_tab, wait }
 import ./looking {
   brightness, choose, color, column, drag, is_blue, is_gray, point, press, is_green, is_red,
   open_page, watch,
@@ -135,4 +135,27 @@ test "a stuffy home's dial fills once it's aired, and the page says who moves in
   time = tab.texts(css(".time"))
   wait(2s)
   expect tab.texts(css(".time")) == time
+}
+
+test "the guide's books balance, it starts over on a bare hill, and the page fits a phone" {
+  set_time_limit(10m)
+  tab = open_page()
+  choose(tab, "Guide")
+  units = tab.texts(css(".books dd")).filter_map(text => text.replace(",", "").to_int())
+  expect units.size == 5 and units[0] > 0 and units[0] == units[1..].sum()
+
+  choose(tab, "Start over with a bare hill")
+  watch(tab, 200ms)
+  expect tab.texts(css("h1")) == ["An empty hill"]
+  expect tab.is_visible("Drag down from the surface to dig a shaft.")
+  expect brightness(tab, 63.5, 29.6) < 100
+
+  tab.set_gpu_drawing(false)
+  tab.resize(360, 700)
+  expect tab.bounding_boxes(css("button")).all(it => it.x >= 0.0 and it.x + it.width <= 360.0)
+}
+
+test "a browser with no GPU is told so" {
+  tab = open_tab("/")
+  expect becomes_true(5s, () => tab.is_visible("This page needs WebGPU."))
 }

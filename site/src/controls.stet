@@ -1,13 +1,14 @@
 // What the player has chosen, and what the pointer is doing. The world takes its orders from here
 // once a frame.
 import extra/gestures { Motion, Pointers }
+import ./rules/founding { Start }
 import ./rules/grid { Cell }
 import ./rules/works { Tool }
 import ./scene/haze { Lens }
 import ./scene/places
 import ./viewport { Viewport }
 
-pub type Order = press(Tool, Cell) | drag(Tool, Cell, Cell)
+pub type Order = press(Tool, Cell) | drag(Tool, Cell, Cell) | start_over(Start)
 
 pub table Pace | times: F64 {
   paused       | 0.0
@@ -32,6 +33,7 @@ pub fn choose_lens(chosen: Lens) { @lens = chosen }
 pub fn choose_pace(chosen: Pace) { @pace = chosen }
 pub fn resize(width: F64, height: F64) { @viewport.resize(width, height) }
 pub fn move_view(motion: Motion) { @viewport.follow(motion) }
+pub fn start_over(start: Start) { @orders.push(:start_over(start)) }
 pub fn take_orders() -> List<Order> { @orders.take() }
 
 // A drag that leaves the hill goes on along its edge.

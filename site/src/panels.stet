@@ -1,13 +1,71 @@
 // The words that lie over the picture.
-import ./report { Report }
+import icons { Icon }
+import widgets/dialog { Dialog }
+import widgets/shortcuts
+import ./controls
+import ./report { Entry, Report }
+import ./rules/chambers { stale_limit_percent }
+import ./rules/founding { Start }
+import ./toolbar
 
 pub view Readings(report: Report) {
+  var shows_guide = false
+
   <header class="readings">
     <h1>{report.standing}</h1>
     <p class="time">{report.time}</p>
   </header>
+  <button class="open-guide" on.click={@shows_guide = true}><Icon name={icons.book_open}/>"Guide"</button>
+  if @shows_guide { <Guide books={report.books} on.close={@shows_guide = false}/> }
   <div class="notes">
     if report.aimed_at is some(words) { <p class="aimed-at">{words}</p> }
     <p class="advice">{report.advice}</p>
   </div>
+}
+
+view Guide(books: [Entry], on.close) {
+  fn start_over(start: Start) {
+    controls.start_over(start)
+    on.close()
+  }
+
+  <Dialog class="guide" aria-label="Guide" on.close={on.close()}>
+    <header>
+      <h2>"Air for an Underground City"</h2>
+      <button class="primary" on.click={on.close()}>"Close"</button>
+    </header>
+    <Lessons/>
+    <h3>"Every unit of air so far"</h3>
+    <dl class="books">
+      for entry in books { <div><dt>{entry.label}</dt><dd>{entry.units.with_commas()}</dd></div> }
+    </dl>
+    <details>
+      <summary>"Keys"</summary>
+      <p>"The wheel, a pinch, + and - zoom. The arrows and the right button move the view."</p>
+      <shortcuts.Sheet commands={toolbar.commands}/>
+    </details>
+    <footer>
+      <button on.click={start_over(:village)}>"Start over with the village"</button>
+      <button on.click={start_over(:bare_hill)}>"Start over with a bare hill"</button>
+    </footer>
+  </Dialog>
+}
+
+view Lessons() {
+  <ul>
+    <li>
+      "A family moves into a home once its air has been good for a whole day and night, and leaves "
+      "the minute that more than {stale_limit_percent}% of it is stale. The dial under a home "
+      "counts the hours. Families also need a way in, a kitchen and a stable."
+    </li>
+    <li>
+      "Air needs a way in and another way out. Warm air rises, so a lamp or an oven at the foot of "
+      "a shaft draws air through all that leads to it."
+    </li>
+    <li>
+      "On a cold night the caves are warmer than the sky, and breathe out by their highest mouths. "
+      "On a hot day they're cooler, and the draft may turn around."
+    </li>
+    <li>"Press a stone door to roll it. Closing a short cut sends air the long way."</li>
+  </ul>
 }

@@ -17,7 +17,7 @@ pub fn Report.of(city: City, aim: Cell?) -> Report {
   outdoors = degrees(day.outdoor_warmth(city.minute))
   Report {
     time: "Day {day.number(city.minute)}, {day.clock(city.minute)} · {outdoors} outside",
-    standing: "{rank(families)} of {families.with_noun("family", "families")}",
+    standing: if families == 0 { "An empty hill" } else { "{rank(families)} of {families.with_noun("family", "families")}" },
     advice: advise(city),
     aimed_at: if aim is some(cell) { describe(city, cell) } else { none },
     books: books(city),
@@ -25,8 +25,7 @@ pub fn Report.of(city: City, aim: Cell?) -> Report {
 }
 
 table rank(families: Int) -> Str {
-  0       => "A hill"
-  1..=5   => "A hamlet"
+  0..=5   => "A hamlet"
   6..=10  => "A village"
   11..=17 => "A town"
   else    => "A city"

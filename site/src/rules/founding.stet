@@ -59,6 +59,10 @@ pub fn village() -> City {
 
 pub fn bare_hill() -> City { City(minute: 8 * 60) }
 
+pub type Start = village | bare_hill
+
+pub fn Start.city(self) -> City { if self == :village { village() } else { bare_hill() } }
+
 test "every press of the plan builds something" {
   city = freshly_dug()
   expect city.chambers.size + city.doors.size + city.lamps.size == presses.size
