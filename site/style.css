@@ -4,7 +4,6 @@
 
 :root {
   --font-heading: "Iowan Old Style", "Palatino Linotype", Palatino, Georgia, serif;
-  --toasts-inset: auto 1rem 5.5rem auto;
 }
 
 html, body { margin: 0; height: 100%; overflow: hidden; background: #1c1210; }
@@ -78,3 +77,13 @@ canvas.looking { cursor: grab; }
 .books div { display: flex; justify-content: space-between; padding: 0.1rem 0; }
 .books div:first-child { border-bottom: 1px solid var(--border); font-weight: 600; }
 .books dd { margin: 0; }
+
+/* On a wide screen the lowest story reaches the toolbar, so the notes go up in the sky. */
+@media (min-width: 62rem) {
+  .notes { inset: 0.75rem 16rem auto; }
+  .aimed-at { order: 1; }
+}
+
+/* News goes in the sky too, where it can't cover the tools or anything that's being dug. */
+.toasts { --toasts-inset: 5.2rem auto auto 0.75rem; width: 17rem; }
+.toast { padding-block: 0.2rem; font-size: 0.8rem; background: rgb(28 18 16 / 0.85); }

@@ -15,8 +15,12 @@ pub view Readings(report: Report) {
     <h1>{report.standing}</h1>
     <p class="time">{report.time}</p>
   </header>
-  <button class="open-guide" on.click={@shows_guide = true}><Icon name={icons.book_open}/>"Guide"</button>
-  if @shows_guide { <Guide books={report.books} on.close={@shows_guide = false}/> }
+  <button class="open-guide" on.click={@shows_guide = true}>
+    <Icon name={icons.book_open}/>"Guide"
+  </button>
+  if @shows_guide {
+    <Guide books={report.books} on.close={@shows_guide = false}/>
+  }
   <div class="notes">
     if report.aimed_at is some(words) { <p class="aimed-at">{words}</p> }
     <p class="advice">{report.advice}</p>
@@ -37,7 +41,9 @@ view Guide(books: [Entry], on.close) {
     <Lessons/>
     <h3>"Every unit of air so far"</h3>
     <dl class="books">
-      for entry in books { <div><dt>{entry.label}</dt><dd>{entry.units.with_commas()}</dd></div> }
+      for entry in books {
+        <div><dt>{entry.label}</dt><dd>{entry.units.with_commas()}</dd></div>
+      }
     </dl>
     <details>
       <summary>"Keys"</summary>

@@ -17,7 +17,11 @@ pub fn Report.of(city: City, aim: Cell?) -> Report {
   outdoors = degrees(day.outdoor_warmth(city.minute))
   Report {
     time: "Day {day.number(city.minute)}, {day.clock(city.minute)} · {outdoors} outside",
-    standing: if families == 0 { "An empty hill" } else { "{rank(families)} of {families.with_noun("family", "families")}" },
+    standing: if families == 0 {
+      "An empty hill"
+    } else {
+      "{rank(families)} of {families.with_noun("family", "families")}"
+    },
     advice: advise(city),
     aimed_at: if aim is some(cell) { describe(city, cell) } else { none },
     books: books(city),

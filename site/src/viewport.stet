@@ -11,7 +11,11 @@ pub type Viewport { zoom: Zoom, width: F64 = 1.0, height: F64 = 1.0 }
 
 pub fn Viewport.new() -> Viewport { Viewport { zoom: Zoom() } }
 
-pub fn Viewport.resize(edit self, width: F64, height: F64) { (@width, @height) = (width, height) }
+pub fn Viewport.resize(edit self, width: F64, height: F64) {
+  // On a phone the whole hill is too small to dig in, so the view begins closer.
+  if @width == 1.0 and height > width { @zoom = Zoom(scale: 2.0, x: 0.46) }
+  (@width, @height) = (width, height)
+}
 
 // Before any zooming, the whole hill just fits.
 fn Viewport.extents(self) -> (Extent, Extent) {
@@ -43,4 +47,10 @@ test "a wide canvas shows the whole hill, in the middle and not stretched" {
   viewport.resize(1000.0, 500.0)
   expect (viewport.camera().top_left - vec2(-10, 0)).length() < 0.001
   expect (viewport.camera().size - vec2(100, 50)).length() < 0.001
+}
+
+test "a tall canvas begins on half of the hill's width" {
+  var viewport = Viewport()
+  viewport.resize(400.0, 700.0)
+  expect (viewport.camera().size.x - 40).abs() < 0.001
 }

@@ -51,6 +51,7 @@ fn Ways.effort(self, terrain: Terrain, from: Cell, to: Cell) -> Int? {
     return if @ladders.has(max(from, to)) { 3 } else { 9 }
   }
 
+  if has_floor(terrain, from) and not has_floor(terrain, to) { return 3 }
   if has_floor(terrain, to) {
     2
   } else if @planks.has(to) or @ladders.has(to + grid.columns) {

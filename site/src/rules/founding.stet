@@ -61,7 +61,9 @@ pub fn bare_hill() -> City { City(minute: 8 * 60) }
 
 pub type Start = village | bare_hill
 
-pub fn Start.city(self) -> City { if self == :village { village() } else { bare_hill() } }
+pub fn Start.city(self) -> City {
+  if self == :village { village() } else { bare_hill() }
+}
 
 test "every press of the plan builds something" {
   city = freshly_dug()

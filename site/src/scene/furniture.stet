@@ -11,20 +11,20 @@ import ./stage { Stage }
 
 const wood = rgb(0.2, 0.09, 0.04)
 const clay = rgb(0.55, 0.2, 0.09)
-const ledge = rgb(0.46, 0.34, 0.24)
+const ledge = rgb(0.26, 0.17, 0.12)
 const recess = rgb(0.1, 0.06, 0.045)
 const straw = rgb(0.75, 0.55, 0.14)
 const linen = rgb(0.85, 0.78, 0.62)
 
 // A family brings its own things, so only a home that `is_furnished` has them.
-data Room { floor: Vec2, kind: Kind, is_furnished: Bool, dye: Rgb }
+data Room { floor: Vec2, kind: Kind, is_furnished: Bool, family: Int }
 
 pub fn draw(edit pass: RenderPass, city: City, stage: Stage) {
   rooms = city.chambers.map(chamber => Room {
     floor: places.floor_of(chamber.site),
     kind: chamber.site.kind,
     is_furnished: chamber.is_occupied(),
-    dye: dye(chamber.tenancy.family else 0),
+    family: chamber.tenancy.family else 0,
   })
 
   pass.draw_quads(
@@ -54,7 +54,7 @@ fn Room.color_at(self, at: Vec2, stage: Stage) -> Rgba {
   match @kind {
     :home => {
       paint_home(edit brush)
-      if @is_furnished { paint_belongings(edit brush, @dye) }
+      if @is_furnished { paint_belongings(edit brush, @family) }
     }
     :kitchen => paint_kitchen(edit brush)
     :stable => paint_stable(edit brush, stage.time + @floor.x)
@@ -78,21 +78,23 @@ fn paint_jar(edit brush: Brush, base: Vec2, size: F32, color: Rgb) {
 // The bench and the niches are cut from the rock, and are there before anyone is.
 fn paint_home(edit brush: Brush) {
   paint_niche(edit brush, vec2(2.1, -1.75), 0.5, 1.05)
-  brush.box(vec2(-1.9, -0.22), vec2(1.25, 0.28), ledge)
+  brush.box(vec2(-1.9, -0.25), vec2(1.25, 0.25), ledge)
 }
 
-fn paint_belongings(edit brush: Brush, dye: Rgb) {
-  // A kilim hangs on the wall, woven in diamonds.
+fn paint_belongings(edit brush: Brush, family: Int) {
+  // A kilim hangs on the wall, woven in the family's own pattern of diamonds.
+  color = dye(family)
   weave = brush.at - vec2(-1.6, -2.25)
-  diamonds = abs(fract(weave.x * 1.25 + 0.5) - 0.5) + abs(weave.y) * 0.9
-  pattern = dye.mix(linen, smoothstep(0.06, 0.02, abs(diamonds - 0.27)))
-  brush.box(vec2(-1.6, -2.25), vec2(0.9, 0.62), dye * 0.35)
+  diamonds = abs(fract(weave.x * (0.8 + random(family) * 1.6) + 0.5) - 0.5)
+    + abs(weave.y) * (0.75 + random(family +% 50))
+  pattern = color.mix(linen, smoothstep(0.06, 0.02, abs(diamonds - 0.27)))
+  brush.box(vec2(-1.6, -2.25), vec2(0.9, 0.62), color * 0.35)
   brush.box(vec2(-1.6, -2.25), vec2(0.8, 0.5), pattern)
 
-  brush.line(vec2(-2.9, -0.58), vec2(-0.85, -0.58), 0.13, 0.13, dye)
+  brush.line(vec2(-2.9, -0.58), vec2(-0.85, -0.58), 0.13, 0.13, color)
   brush.oval(vec2(-2.7, -0.8), vec2(0.32, 0.17), linen)
   paint_jar(edit brush, vec2(2.1, -1.75), 0.65, linen)
-  paint_jar(edit brush, vec2(3.1, 0), 1.05, clay)
+  paint_jar(edit brush, vec2(3.1, 0), 0.75 + random(family +% 9) * 0.5, clay)
   brush.box(vec2(1.3, -0.2), vec2(0.45, 0.22), wood * 0.6)
   brush.box(vec2(1.3, -0.45), vec2(0.7, 0.06), wood)
   brush.oval(vec2(1.3, -0.58), vec2(0.26, 0.1), straw)
