@@ -42,7 +42,16 @@ pub fn Atmosphere.pass_minute(
   sources: [Source],
   outdoors: F64,
 ) {
-  for source in sources { @burn(source) }
+  claim every cell: Cell {
+    terrain.is_open(cell) or @air.amount(cell) == (old @air).amount(cell)
+  }
+
+  for source in sources {
+    invariant every cell: Cell { @air.amount(cell) == (old @air).amount(cell) }
+
+    @burn(source)
+  }
+
   for mouth in survey.mouths { @warmth[mouth.outside] = outdoors }
 
   gusts = @wind.step(survey, @air, @warmth, outdoors)

@@ -34,6 +34,13 @@ pub fn City.new(minute: Size = 0) -> City {
 // ## Time
 
 pub fn City.pass_minute(edit self) {
+  claim @minute == old @minute + 1
+
+  // Whatever burns or blows, rock and closed doors end the minute with the air that they had.
+  claim every cell: Cell {
+    @terrain.is_open(cell) or @atmosphere.air.amount(cell) == (old @atmosphere).air.amount(cell)
+  }
+
   // Each room's count of good minutes follows the air that's really in it.
   claim @chambers.size == old @chambers.size
   claim every k, chamber in @chambers {

@@ -71,3 +71,17 @@ test "filling part of a chamber does away with it" {
   city.fill(grid.rectangle(8, 20, 2, 2))
   expect city.chambers.map(it => it.site.left) == [14, 56, 68]
 }
+
+test "a hill that's dug out whole and full of lamps stays calm enough to count" {
+  var city = City()
+  city.dig(grid.rectangle(0, 0, grid.columns, grid.rows))
+  for k, cell in copy city.survey.hollows {
+    if k % 17 == 0 { city.light_lamp(cell) }
+  }
+
+  pass_hours(edit city, 24)
+  for cell in city.survey.hollows {
+    expect 0.0 <= city.atmosphere.warmth[cell] < 200.0
+    expect 70_000 < city.atmosphere.air.amount(cell) < 130_000
+  }
+}

@@ -7,11 +7,18 @@ spec fn has_no_repeats(region: [Cell]) -> Bool {
   every later in 0..region.size { not region[..later].has(region[later]) }
 }
 
+// This says the same as Terrain.joins in other words, so that a slip there can't weaken the claims.
+spec fn is_gap(terrain: Terrain, a: Cell, b: Cell) -> Bool {
+  (a % grid.columns - b % grid.columns).abs() + (a / grid.columns - b / grid.columns).abs() == 1
+    and terrain.ground[a] is not :rock | :stone
+    and terrain.ground[b] is not :rock | :stone
+}
+
 // Whether a region is shut off: none of it is sky, and it has no open side toward any other cell.
 spec fn is_sealed(terrain: Terrain, region: [Cell]) -> Bool {
   has_no_repeats(region) and every inside in region {
     terrain.ground[inside] != :sky and every other: Cell {
-      if terrain.joins(inside, other) { region.has(other) }
+      if is_gap(terrain, inside, other) { region.has(other) }
     }
   }
 }
@@ -56,7 +63,7 @@ pub proof fn one_move(
   require terrain.joins(from, to), is_move(terrain, before, after, from, to, amount)
   claim keep_their_air(terrain, before, after)
 
-  prove terrain.joins(to, from)
+  prove is_gap(terrain, from, to) and is_gap(terrain, to, from)
   prove every region: List<Cell> {
     if is_sealed(terrain, region) { total(after, region) == total(before, region) }
   } by {

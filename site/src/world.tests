@@ -1,0 +1,31 @@
+import random
+import ./report { Report }
+import ./rules/founding
+
+// The drawing is tested in app.tests. This is for all that moves between frames.
+test "the world goes on through any amount of meddling" {
+  var world = World(founding.village()), dice = random.new(7)
+  for _ in 0..1500 {
+    (tool, cell) = (Tool.all[dice.below(Tool.all.size)], dice.below(grid.cell_count))
+    if dice.below(4) == 0 {
+      works.drag(edit world.city, tool, cell, grid.beside(cell, dice.below(21) - 10, 3) else cell)
+    } else {
+      works.carry_out(edit world.city, works.plan(world.city, tool, cell))
+    }
+
+    world.advance(0.1, 1.0)
+    expect Report.of(world.city, cell).advice.size > 0
+    city = world.city
+    expect world.people.all.all(person => person.is_leaving or city.terrain.is_open(person.cell))
+  }
+
+  expect world.city.minute - founding.village().minute >= 3599
+}
+
+test "a day takes a minute, or a quarter of that in a hurry, and a pause stops it" {
+  for (pace, minutes) in [(1.0, 1440), (4.0, 5760), (0.0, 0)] {
+    var world = World(City())
+    for _ in 0..480 { world.advance(0.125, pace) }
+    expect world.city.minute == minutes
+  }
+}
