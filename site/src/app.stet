@@ -13,7 +13,7 @@ import ./report { Report }
 import ./rules/founding
 import ./rules/works
 import ./toolbar { Toolbar }
-import ./world { World }
+import ./world { Sight, World }
 
 var screen: HTMLCanvasElement? = none
 var has_gpu: Bool? = none
@@ -55,7 +55,14 @@ task play {
     world.advance(seconds, controls.pace.times)
     for item in report.news(families, report.families(world.city)) { toasts.show(item) }
 
-    world.draw(canvas, controls.viewport.camera(), controls.lens, controls.tool, controls.aim)
+    camera = controls.viewport.camera()
+    world.draw(canvas, Sight {
+      camera,
+      lens: controls.lens,
+      tool: controls.tool,
+      aim: controls.aim,
+    })
+
     @latest = Report.of(world.city, controls.aim)
   }
 }

@@ -24,6 +24,10 @@ test "there's sky over rock, passages are cut through it, and at night people sl
   watch(tab, 40s)
   expect brightness(tab, 30.0, 3.0) < 80
   expect is_red(color(tab, 34.7, 17.0))
+
+  // The flue's smoke is gray against the dark, and there's none over the well, which is drawing.
+  expect column(tab, 68.0, 3.5, 5.5).count(it => it.r > 70) >= 5
+  expect column(tab, 10.0, 13.0, 15.0).count(it => it.r > 90) < 3
 }
 
 test "lamps burn, and each kind of chamber has its own things in it" {
@@ -42,7 +46,7 @@ test "lamps burn, and each kind of chamber has its own things in it" {
   expect brightness(tab, 40.8, 29.05) < brightness(tab, 43.5, 28.0) - 40
 }
 
-test "stale air, soot, drafts and smoke are seen where they are" {
+test "stale air, soot and drafts are seen where they are" {
   set_time_limit(10m)
   tab = open_page()
   expect column(tab, 30.0, 34.4, 35.6).any(is_green)
@@ -54,7 +58,7 @@ test "stale air, soot, drafts and smoke are seen where they are" {
   expect [30.0, 33.0, 36.0].any(x => column(tab, x, 28.2, 29.8).any(is_blue))
   expect not column(tab, 33.0, 30.2, 31.8).any(is_blue)
 
-  // At dawn the well draws air in, and the flue lets it out with the oven's smoke.
+  // At dawn the well draws air in, and the flue lets it out.
   expect column(tab, 9.0, 16.0, 18.0).any(is_blue)
   expect column(tab, 67.0, 5.8, 7.8).any(it => it.r > 220 and it.b < 100)
 }

@@ -1,6 +1,6 @@
 // The city, together with all that only moves for the eye, and the order that it's drawn in.
 import browser
-import graphics { Frame }
+import graphics { Frame, RenderPass }
 import shading { Camera2d, Rgb, black, exp, transparent }
 import ./folk/people { People }
 import ./rules/city { City }
@@ -10,7 +10,7 @@ import ./rules/works { Tool }
 import ./scene/dials
 import ./scene/fields { Carving, Fields }
 import ./scene/figures
-import ./scene/flames
+import ./scene/flames { Flame }
 import ./scene/furniture
 import ./scene/haze { Lens }
 import ./scene/hour { Hour }
@@ -72,48 +72,57 @@ fn World.stir(edit self, minutes: F32) {
   }
 }
 
-pub fn World.draw(
-  self,
-  canvas: HTMLCanvasElement,
-  camera: Camera2d,
-  lens: Lens,
-  tool: Tool,
-  aim: Cell?,
-) {
-  var frame = Frame(canvas)
-  fields = Fields.new(edit frame, @city, @carving)
-  burning = flames.all(@city, F32(@time))
-  stage = Stage {
-    fields,
-    firelight: flames.light_map(edit frame, burning, fields),
-    hour: Hour(F32(day.hour(@city.minute) + @part_minute / 60.0)),
-    time: F32(@time),
-    air_time: F32((F64(@city.minute % day.minutes_per_day) + @part_minute) / minutes_per_second),
-    blur: camera.size.y / F32(frame.height),
-  }
+// How the player is looking at the world, and which cell their tool is over.
+pub data Sight { camera: Camera2d, lens: Lens, tool: Tool, aim: Cell? }
 
+pub fn World.draw(self, canvas: HTMLCanvasElement, sight: Sight) {
+  var frame = Frame(canvas)
+  burning = flames.all(@city, F32(@time))
+  stage = @set_stage(edit frame, burning, sight.camera)
   scene = frame.render_to_texture(frame.width, frame.height, transparent, (edit pass) => {
-    pass.camera = camera
-    pass.fill(pixel => rock.backdrop(pixel.position_2d(), stage))
-    furniture.draw(edit pass, @city, stage)
-    figures.draw_timbers(edit pass, @people, @city, stage)
-    pass.fill_with_alpha(:premultiplied, pixel => haze.color_at(pixel.position_2d(), stage, lens))
-    @wisps.draw(edit pass, stage)
-    figures.draw(edit pass, @people, @city, stage)
-    flames.draw(edit pass, burning, stage)
-    @millstones.draw(edit pass, stage)
-    dials.draw(edit pass, @city, stage)
-    @plumes.draw(edit pass, stage)
-    mouths.draw_arrows(edit pass, @city, stage)
-    if aim is some(cell) {
-      marks.draw(edit pass, works.plan(@city, tool, cell), cell, @city, stage)
-    }
+    pass.camera = sight.camera
+    @draw_hill(edit pass, stage, burning, sight.lens)
+    @draw_signs(edit pass, stage, sight)
   })
 
   frame.render_to_screen(
     black,
     (edit pass) => pass.fill(pixel => develop(pixel.sample(scene, pixel.uv).rgb())),
   )
+}
+
+fn World.set_stage(self, edit frame: Frame, burning: [Flame], camera: Camera2d) -> Stage {
+  fields = Fields.new(edit frame, @city, @carving)
+  since_midnight = F64(@city.minute % day.minutes_per_day) + @part_minute
+  Stage {
+    fields,
+    firelight: flames.light_map(edit frame, burning, fields),
+    hour: Hour(F32(since_midnight / 60.0)),
+    time: F32(@time),
+    air_time: F32(since_midnight / minutes_per_second),
+    blur: camera.size.y / F32(frame.height),
+  }
+}
+
+// From back to front. People and flames are in front of the haze, so that it never hides them.
+fn World.draw_hill(self, edit pass: RenderPass, stage: Stage, burning: [Flame], lens: Lens) {
+  pass.fill(pixel => rock.backdrop(pixel.position_2d(), stage))
+  furniture.draw(edit pass, @city, stage)
+  figures.draw_timbers(edit pass, @people, @city, stage)
+  pass.fill_with_alpha(:premultiplied, pixel => haze.color_at(pixel.position_2d(), stage, lens))
+  @wisps.draw(edit pass, stage)
+  figures.draw(edit pass, @people, @city, stage)
+  flames.draw(edit pass, burning, stage)
+  @millstones.draw(edit pass, stage)
+  @plumes.draw(edit pass, stage)
+}
+
+// What's only there to tell the player something.
+fn World.draw_signs(self, edit pass: RenderPass, stage: Stage, sight: Sight) {
+  dials.draw(edit pass, @city, stage)
+  mouths.draw_arrows(edit pass, @city, stage)
+  cell = sight.aim else return
+  marks.draw(edit pass, works.plan(@city, sight.tool, cell), cell, @city, stage)
 }
 
 // Lets flames and the sun fade gently to white, as they do on film.
