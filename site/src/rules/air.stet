@@ -66,12 +66,7 @@ pub fn Air.blow(edit self, terrain: Terrain, gusts: [Gust]) {
   claim sealed.keep_their_air(terrain, old @stale, @stale)
   claim @spoiled == old @spoiled
 
-  for gust in gusts {
-    invariant sealed.keep_their_air(terrain, old @fresh, @fresh)
-    invariant sealed.keep_their_air(terrain, old @stale, @stale)
-
-    @carry(terrain, gust)
-  }
+  for gust in gusts { @carry(terrain, gust) }
 }
 
 fn Air.carry(edit self, terrain: Terrain, gust: Gust) {

@@ -46,11 +46,7 @@ pub fn Atmosphere.pass_minute(
     terrain.is_open(cell) or @air.amount(cell) == (old @air).amount(cell)
   }
 
-  for source in sources {
-    invariant every cell: Cell { @air.amount(cell) == (old @air).amount(cell) }
-
-    @burn(source)
-  }
+  for source in sources { @burn(source) }
 
   for mouth in survey.mouths { @warmth[mouth.outside] = outdoors }
 

@@ -64,31 +64,4 @@ pub proof fn one_move(
   claim keep_their_air(terrain, before, after)
 
   prove is_gap(terrain, from, to) and is_gap(terrain, to, from)
-  prove every region: List<Cell> {
-    if is_sealed(terrain, region) { total(after, region) == total(before, region) }
-  } by {
-    if is_sealed(terrain, region) {
-      prove region.has(from) == region.has(to)
-      total_after_move(terrain, before, after, from, to, amount, region)
-    }
-  }
-}
-
-proof fn total_after_move(
-  terrain: Terrain,
-  before: Layer<Size>,
-  after: Layer<Size>,
-  from: Cell,
-  to: Cell,
-  amount: Int,
-  region: [Cell],
-) {
-  require is_move(terrain, before, after, from, to, amount), has_no_repeats(region)
-  require every cell in region { terrain.ground[cell] != :sky }
-  claim total(after, region) - total(before, region)
-    == share(region.has(to), amount) - share(region.has(from), amount)
-
-  if region.size > 0 {
-    total_after_move(terrain, before, after, from, to, amount, region[..region.size - 1])
-  }
 }
