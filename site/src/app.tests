@@ -19,6 +19,9 @@ test "there's sky over rock, passages are cut through it, and at night people sl
   expect column(tab, 27.5, 25.0, 26.0).any(it => it.r > it.b + 40)
   expect not column(tab, 27.5, 31.5, 32.5).any(it => it.r > it.b + 40)
 
+  // A plank crosses the head of the stair.
+  expect column(tab, 26.6, 17.9, 18.2).any(it => it.r > it.b + 55)
+
   // The mother of the red family lies on the bench at night.
   expect not is_red(color(tab, 34.7, 17.0))
   watch(tab, 40s)
@@ -41,6 +44,10 @@ test "lamps burn, and each kind of chamber has its own things in it" {
   (kilim, bare) = (color(tab, 34.4, 15.35), color(tab, 34.4, 33.35))
   expect kilim.r > kilim.g * 3
   expect bare.r < bare.g * 2
+
+  // The oven's dome is red clay, where the wall beside it is pale.
+  (dome, wall) = (color(tab, 62.5, 29.3), color(tab, 61.4, 28.6))
+  expect dome.r - dome.b > wall.r - wall.b + 10
 
   // The donkey is dark against the stable's wall.
   expect brightness(tab, 40.8, 29.05) < brightness(tab, 43.5, 28.0) - 40
