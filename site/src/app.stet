@@ -10,6 +10,7 @@ import widgets/tooltips { Tooltips }
 import ./controls { Order }
 import ./panels { Readings }
 import ./report { Report }
+import ./rules/city { is_same_moment }
 import ./rules/founding
 import ./rules/works
 import ./toolbar { Toolbar }
@@ -68,6 +69,8 @@ task play {
 }
 
 fn obey(edit world: World, order: Order) {
+  claim order is :start_over(_) or is_same_moment(old world.city, world.city)
+
   match order {
     :start_over(start) => world = World(start.city())
     :drag(tool, from, to) => works.drag(edit world.city, tool, from, to)

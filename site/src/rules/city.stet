@@ -25,6 +25,13 @@ pub type City {
   pub readonly minute: Size,
   next_family: Family = 0,
 }
+  // Only time changes the air. That goes for any tool that's added later, too.
+  claim every method except [pass_minute] { is_same_moment(old self, self) }
+
+// Whether the clock, the air and its books, the wind, the warmth and the soot are all as they were.
+pub spec fn is_same_moment(before: City, after: City) -> Bool {
+  after.minute == before.minute and identical(after.atmosphere, before.atmosphere)
+}
 
 pub fn City.new(minute: Size = 0) -> City {
   terrain = Terrain()

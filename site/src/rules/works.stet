@@ -1,7 +1,7 @@
 // What each tool would do at a place. The page shows a plan under the pointer, and carries out the
 // same plan on a press, so the preview can't promise something else.
 import ./chambers { Kind, Site }
-import ./city { City }
+import ./city { City, is_same_moment }
 import ./doors { Door }
 import ./grid { Cell }
 import ./terrain { is_within_rim, rim, top_row }
@@ -47,6 +47,8 @@ pub fn plan(city: City, tool: Tool, cell: Cell) -> Work {
 }
 
 pub fn carry_out(edit city: City, work: Work) {
+  claim is_same_moment(old city, city)
+
   match work {
     :nothing | :refuse(_) => {}
     :dig(cells) => city.dig(cells)
@@ -62,6 +64,8 @@ pub fn carry_out(edit city: City, work: Work) {
 
 // Digs or fills all along a drag. The other tools only work by presses.
 pub fn drag(edit city: City, tool: Tool, from: Cell, to: Cell) {
+  claim is_same_moment(old city, city)
+
   cells = ([from] + stroke(from, to)).flat_map(block_at)
   if tool == :dig { city.dig(cells) }
   if tool == :fill { city.fill(cells) }

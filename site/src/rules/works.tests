@@ -94,3 +94,18 @@ test "any presses leave a city that makes sense" (presses: List<(Tool, Column, R
   expect city.chambers.all(chamber => chamber.cells.all(it => ground[it] == :hollow))
   expect city.survey.hollows.all(it => city.atmosphere.air.amount(it) < 3 * cellful)
 }
+
+test "air that's buried by a fill is still there when it's dug out again" {
+  var city = loop_of_shafts()
+  use_tool(edit city, :lamp, cell(70, 18))
+  for _ in 0..300 { city.pass_minute() }
+  (air, rubble) = (copy city.atmosphere.air, block_at(cell(60, 22)))
+  use_tool(edit city, :fill, cell(60, 22))
+  expect city.lamps.size == 1 and rubble.all(it => city.terrain.ground[it] == :rock)
+  expect city.atmosphere.air == air
+
+  for _ in 0..300 { city.pass_minute() }
+  use_tool(edit city, :dig, cell(60, 22))
+  expect rubble.all(it => city.terrain.ground[it] == :hollow and air.amount(it) > cellful / 2)
+  expect city.atmosphere.air.within(rubble) == air.within(rubble)
+}
