@@ -25,6 +25,8 @@ pub type City {
   pub readonly minute: Size,
   next_family: Family = 0,
 }
+  // The wind and the way in go by the survey, so it always has to be of the terrain as it is now.
+  claim @survey == Survey.of(@terrain)
   // Only time changes the air. That goes for any tool that's added later, too.
   claim every method except [pass_minute] { is_same_moment(old self, self) }
 
@@ -110,7 +112,7 @@ pub fn City.chamber_at(self, cell: Cell) -> Chamber? {
 // ## Building
 
 pub fn City.dig(edit self, cells: [Cell]) {
-  if @terrain.dig(cells) { @resurvey() }
+  if @terrain.dig(cells) { @survey = Survey.of(@terrain) }
 }
 
 pub fn City.carve(edit self, site: Site) {
@@ -128,7 +130,7 @@ pub fn City.fill(edit self, cells: [Cell]) {
   if not @terrain.fill(cells) { return }
   @chambers.retain(chamber => not cells.any(cell => chamber.cells.has(cell)))
   @lamps.retain(lamp => not cells.has(lamp))
-  @resurvey()
+  @survey = Survey.of(@terrain)
 }
 
 pub fn City.light_lamp(edit self, cell: Cell) { @lamps.push(cell) }
@@ -138,13 +140,11 @@ pub fn City.remove_lamp(edit self, cell: Cell) { @lamps.retain(lamp => lamp != c
 pub fn City.add_door(edit self, door: Door) { @doors.push(door) }
 
 pub fn City.remove_door(edit self, door: Door) {
-  if @terrain.unblock(door.cells) { @resurvey() }
+  if @terrain.unblock(door.cells) { @survey = Survey.of(@terrain) }
   @doors.retain(other => other != door)
 }
 
 pub fn City.roll_door(edit self, door: Door) {
   if door.is_closed(@terrain) { @terrain.unblock(door.cells) } else { @terrain.block(door.cells) }
-  @resurvey()
+  @survey = Survey.of(@terrain)
 }
-
-fn City.resurvey(edit self) { @survey = Survey.of(@terrain) }

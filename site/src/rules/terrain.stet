@@ -46,6 +46,17 @@ pub fn is_within_rim(cell: Cell) -> Bool {
 
 // Turns those of the cells that are `from` into `to`. Returns whether there were any.
 fn Terrain.turn(edit self, cells: [Cell], from: Ground, to: Ground) -> Bool {
+  claim every cell: Cell {
+    @ground[cell]
+      == if cells.has(cell) and (old @ground)[cell] == from and is_within_rim(cell) {
+        to
+      } else {
+        (old @ground)[cell]
+      }
+  }
+
+  claim result or identical(self, old self)
+
   var has_changed = false
   for cell in cells {
     if @ground[cell] == from and is_within_rim(cell) {

@@ -1,0 +1,107 @@
+// Doors that are rolled while the city lives, by the player's own tools.
+import ./city { City }
+import ./day
+import ./works { Tool }
+
+fn cell(column: Int, row: Int) -> Cell { grid.at(column, row) else panic("off the grid") }
+
+fn press(edit city: City, tool: Tool, at: Cell) {
+  works.carry_out(edit city, works.plan(city, tool, at))
+}
+
+fn pass_hours(edit city: City, hours: Int) {
+  for _ in 0..hours * 60 { city.pass_minute() }
+}
+
+const near_shaft = 50
+const far_shaft = 70
+const near_door = cell(near_shaft, 20)
+const far_door = cell(60, 28)
+
+// A street runs from a well in the valley, past a lamp, to two shafts. Each has a door on its way.
+fn fork() -> City {
+  var city = City()
+  works.drag(edit city, :dig, cell(8, 16), cell(8, 28))
+  works.drag(edit city, :dig, cell(8, 28), cell(far_shaft, 28))
+  for shaft in [near_shaft, far_shaft] {
+    works.drag(edit city, :dig, cell(shaft, 28), cell(shaft, 5))
+  }
+
+  press(edit city, :lamp, cell(30, 29))
+  for doorway in [near_door, far_door] { press(edit city, :door, doorway) }
+  city
+}
+
+// How fast the air is rising near the top of a shaft.
+fn draft(city: City, shaft: Int) -> F64 {
+  [shaft, shaft + 1].sum(column => -city.atmosphere.wind.at(cell(column, 16)).1) / 2.0
+}
+
+test "doors stop a draft, send it another way and let it come back" {
+  // The drafts are read at four each morning, so that the weather is the same.
+  var city = fork()
+  pass_hours(edit city, 28)
+  (near, far) = (draft(city, near_shaft), draft(city, far_shaft))
+  expect near > 0.08 and far > 0.2
+
+  press(edit city, :look, far_door)
+  pass_hours(edit city, 24)
+  expect draft(city, far_shaft).abs() < 0.01 and draft(city, near_shaft) > near * 2.0
+
+  press(edit city, :look, near_door)
+  pass_hours(edit city, 24)
+  expect draft(city, far_shaft).abs() < 0.01 and draft(city, near_shaft).abs() < 0.01
+
+  press(edit city, :look, far_door)
+  pass_hours(edit city, 24)
+  expect draft(city, far_shaft) > far * 1.2 and draft(city, near_shaft).abs() < 0.01
+
+  // Taking a closed door out is as good as opening it.
+  press(edit city, :fill, near_door)
+  pass_hours(edit city, 24)
+  expect city.doors.size == 1
+  expect (draft(city, near_shaft) - near).abs() < 0.01
+  expect (draft(city, far_shaft) - far).abs() < 0.01
+}
+
+// A kitchen on a shaft, and beyond it a door into a dead end.
+const cellar_door = cell(66, 28)
+const cellar = grid.rectangle(67, 28, 3, 2)
+
+fn kitchen_and_cellar() -> City {
+  var city = City()
+  works.drag(edit city, :dig, cell(54, 5), cell(54, 28))
+  works.drag(edit city, :dig, cell(54, 28), cell(68, 28))
+  press(edit city, :kitchen, cell(60, 28))
+  press(edit city, :door, cellar_door)
+  city
+}
+
+test "warmth, smoke, soot and people's way in all wait for a door to be opened or taken out" {
+  var city = kitchen_and_cellar()
+  expect city.survey.has_way_to(cellar[0])
+  press(edit city, :look, cellar_door)
+  pass_hours(edit city, 7)
+  expect not city.survey.has_way_to(cellar[0])
+  shut = copy city.atmosphere
+  expect shut.smoke[cellar_door - 1] > 0.1 and shut.warmth[cellar_door - 1] > day.rock_warmth + 5.0
+  for it in cellar {
+    expect (shut.warmth[it], shut.smoke[it], shut.soot[it]) == (day.rock_warmth, 0.0, 0.0)
+  }
+
+  press(edit city, each(Tool.look, Tool.fill), cellar_door)
+  expect city.survey.has_way_to(cellar[0])
+  pass_hours(edit city, 1)
+  opened = city.atmosphere
+  expect opened.warmth[cellar[0]] > day.rock_warmth + 1.0
+  expect opened.smoke[cellar[0]] > 0.01 and opened.soot[cellar[0]] > 0.0
+}
+
+test "a door that's rolled shut in a draft stills the wind in its doorway at once" {
+  var city = fork()
+  pass_hours(edit city, 28)
+  expect city.atmosphere.wind.at(far_door).0 > 0.1
+  press(edit city, :look, far_door)
+  city.pass_minute()
+  expect city.atmosphere.wind.at(far_door) == (0.0, 0.0)
+}
