@@ -24,6 +24,8 @@ pub fn beside(cell: Cell, right: Int, down: Int) -> Cell? {
 
 // The cells that share a side with this one.
 pub fn neighbors(cell: Cell) -> List<Cell> {
+  claim every other: Cell { result.has(other) == touch(cell, other) }
+
   [(-1, 0), (1, 0), (0, -1), (0, 1)].filter_map(((right, down)) => beside(cell, right, down))
 }
 
@@ -35,11 +37,29 @@ pub fn touch(a: Cell, b: Cell) -> Bool {
   gap == columns or (gap == 1 and max(a, b) % columns != 0)
 }
 
+pub spec fn is_within(cell: Cell, left: Int, top: Int, width: Int, height: Int) -> Bool {
+  left <= cell % columns < left + width and top <= cell / columns < top + height
+}
+
 // The cells of a rectangle, without any that are off the grid.
 pub fn rectangle(left: Int, top: Int, width: Int, height: Int) -> List<Cell> {
+  claim every cell: Cell {
+    result.has(cell) == is_within(cell, left, top, width, height)
+  }
+
   var cells = List<Cell>()
   for row in top..top + height {
+    invariant every cell: Cell {
+      cells.has(cell) == is_within(cell, left, top, width, row - top)
+    }
+
     for column in left..left + width {
+      invariant every cell: Cell {
+        cells.has(cell)
+          == (is_within(cell, left, top, width, row - top)
+            or is_within(cell, left, row, column - left, 1))
+      }
+
       if at(column, row) is some(cell) { cells.push(cell) }
     }
   }

@@ -1,5 +1,5 @@
-// What it means that no air passes through rock or a closed door. None of this runs: air.stet's
-// claims are stated with it.
+// What it means that nothing passes through rock or a closed door. None of this runs: other
+// modules' claims are stated with it.
 import ./grid { Cell, Layer }
 import ./terrain { Terrain }
 
@@ -8,19 +8,24 @@ spec fn has_no_repeats(region: [Cell]) -> Bool {
 }
 
 // This says the same as Terrain.joins in other words, so that a slip there can't weaken the claims.
-spec fn is_gap(terrain: Terrain, a: Cell, b: Cell) -> Bool {
+pub spec fn is_gap(terrain: Terrain, a: Cell, b: Cell) -> Bool {
   (a % grid.columns - b % grid.columns).abs() + (a / grid.columns - b / grid.columns).abs() == 1
     and terrain.ground[a] is not :rock | :stone
     and terrain.ground[b] is not :rock | :stone
 }
 
 // Whether a region is shut off: none of it is sky, and it has no open side toward any other cell.
-spec fn is_sealed(terrain: Terrain, region: [Cell]) -> Bool {
+pub spec fn is_sealed(terrain: Terrain, region: [Cell]) -> Bool {
   has_no_repeats(region) and every inside in region {
     terrain.ground[inside] != :sky and every other: Cell {
       if is_gap(terrain, inside, other) { region.has(other) }
     }
   }
+}
+
+// Whether rock and closed doors cut a cell off from the sky.
+pub spec fn is_walled_off(terrain: Terrain, cell: Cell) -> Bool {
+  any region: List<Cell> { is_sealed(terrain, region) and region.has(cell) }
 }
 
 spec fn total(layer: Layer<Size>, region: [Cell]) -> Int { region.sum(cell => layer[cell]) }
