@@ -16,6 +16,8 @@ const sticking = 0.02
 // turns `spoils` units of air stale.
 pub data Source { cell: Cell, warmth: F64, smoke: F64, spoils: Size }
 
+pub spec fn Source.warms_and_spoils(self) -> Bool { @warmth > 0.0 and @spoils > 0 }
+
 // `soot` is on the ceiling over a cell, or the wall beside it.
 pub type Atmosphere {
   pub readonly air: Air,

@@ -24,7 +24,15 @@ pub fn Site.right(self) -> Int { @left + @kind.width }
 pub fn Site.top(self) -> Int { @floor - height }
 
 // The top corners are left uncut, which makes the vault.
+pub spec fn Site.covers(self, cell: Cell) -> Bool {
+  (along, up) = (cell % grid.columns - @left, @floor - 1 - cell / grid.columns)
+  is_corner = up == height - 1 and (along == 0 or along == @kind.width - 1)
+  0 <= along < @kind.width and 0 <= up < height and not is_corner
+}
+
 pub fn Site.cells(self) -> List<Cell> {
+  claim every cell: Cell { result.has(cell) == @covers(cell) }
+
   grid.rectangle(@left + 1, @top(), @kind.width - 2, 1)
     + grid.rectangle(@left, @top() + 1, @kind.width, height - 1)
 }
@@ -46,12 +54,16 @@ pub type Chamber {
   pub readonly cells: List<Cell>,
   pub readonly tenancy: Tenancy,
 }
+  // The air that's judged is the air of the room that's drawn.
+  claim every cell: Cell { @cells.has(cell) == @site.covers(cell) }
 
 pub fn Chamber.new(site: Site) -> Chamber {
   Chamber { site, cells: site.cells(), tenancy: Tenancy() }
 }
 
 pub fn Chamber.is_occupied(self) -> Bool { @tenancy.family is not none }
+
+pub spec fn Chamber.is_in_use(self) -> Bool { @site.kind != :home or @tenancy.family is not none }
 
 // A chamber that's cut off from the sky when it's carved has no air, good or bad.
 pub fn Chamber.has_enough(self, blend: Blend) -> Bool {
@@ -78,6 +90,8 @@ pub fn Chamber.pass_minute(edit self, air: Air, newcomer: Family?) {
 
 // How hard the ovens burn, from banked embers up to 1.0. Bread is baked at dawn and before dusk.
 pub fn oven_heat(minute: Size) -> F64 {
+  claim 0.4 <= result <= 1.0
+
   hour = day.hour(minute)
   from_baking = min((hour - 6.5).abs(), (hour - 18.0).abs())
   (1.5 - from_baking * 0.5).clamp(0.4, 1.0)
@@ -85,6 +99,11 @@ pub fn oven_heat(minute: Size) -> F64 {
 
 // What warms this chamber and uses its air.
 pub fn Chamber.sources(self, minute: Size) -> List<Source> {
+  // Every oven, stable and family warms the air and makes it stale, at all hours and in its own
+  // room.
+  claim result.is_empty() == not @is_in_use()
+  claim every source in result { source.warms_and_spoils() and @cells.has(source.cell) }
+
   match @site.kind {
     :home if @is_occupied() => [
       Source { cell: @site.hearth(), warmth: 0.6, smoke: 0.007, spoils: 280 },

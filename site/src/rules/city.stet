@@ -67,7 +67,7 @@ pub fn City.pass_minute(edit self) {
   }
 
   @minute += 1
-  @atmosphere.pass_minute(@terrain, @survey, @sources(), day.outdoor_warmth(@minute))
+  @atmosphere.pass_minute(@terrain, @survey, @sources(@minute), day.outdoor_warmth(@minute))
 
   // Only one family comes in a minute, so that two can't count on the same bread.
   invited = @chambers.find_where(chamber => @is_ready(chamber))
@@ -78,8 +78,24 @@ pub fn City.pass_minute(edit self) {
   if invited is some(k) and @chambers[k].is_occupied() { @next_family += 1 }
 }
 
-fn City.sources(self) -> List<Source> {
-  @chambers.flat_map(chamber => chamber.sources(@minute))
+fn City.sources(self, minute: Size) -> List<Source> {
+  // No lamp, oven, stable or family is left out, and nothing else uses any air.
+  claim every lamp in @lamps {
+    any source in result { source.cell == lamp and source.warms_and_spoils() }
+  }
+
+  claim every chamber in @chambers {
+    if chamber.is_in_use() {
+      any source in result { chamber.cells.has(source.cell) and source.warms_and_spoils() }
+    }
+  }
+
+  claim every source in result {
+    @lamps.has(source.cell)
+      or any chamber in @chambers { chamber.is_in_use() and chamber.cells.has(source.cell) }
+  }
+
+  @chambers.flat_map(chamber => chamber.sources(minute))
     + @lamps.map(cell => Source { cell, warmth: 4.0, smoke: 0.022, spoils: 1000 })
 }
 

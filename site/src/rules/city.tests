@@ -85,3 +85,16 @@ test "a hill that's dug out whole and full of lamps stays calm enough to count" 
     expect 70_000 < city.atmosphere.air.amount(cell) < 130_000
   }
 }
+
+test "a family warms its home, and uses its air from the minute that it's admitted" {
+  var city = street(1)
+  while city.family_count() == 0 { city.pass_minute() }
+
+  // With the stable and the kitchen gone and the home walled up, only the family is left.
+  city.fill(city.survey.hollows.filter(cell => not city.chambers[0].cells.has(cell)))
+  spoiled = city.atmosphere.air.spoiled
+  pass_hours(edit city, 8)
+  expect (city.chambers.size, city.family_count()) == (1, 1)
+  expect city.atmosphere.air.spoiled - spoiled == 8 * 60 * 840
+  expect city.chambers[0].cells.all(cell => city.atmosphere.warmth[cell] > day.rock_warmth + 2.0)
+}
