@@ -45,6 +45,7 @@ pub fn Air.spoil(edit self, cell: Cell, wanted: Size) -> ignorable Size {
   claim result == min(wanted, old @fresh[cell])
   claim @fresh == (old @fresh).with_item_at(cell, old @fresh[cell] - result)
   claim @stale == (old @stale).with_item_at(cell, old @stale[cell] + result)
+  claim @spoiled == old @spoiled + result
 
   used = min(wanted, @fresh[cell])
   @fresh[cell] -= used
@@ -54,9 +55,9 @@ pub fn Air.spoil(edit self, cell: Cell, wanted: Size) -> ignorable Size {
 }
 
 pub fn Air.blow(edit self, terrain: Terrain, gusts: [Gust]) {
-  // No air enters or leaves rock, or a closed door.
+  // No air enters or leaves rock or a closed door, and none is kept in the sky.
   claim every cell: Cell {
-    if not terrain.is_open(cell) {
+    if terrain.ground[cell] != :hollow {
       @fresh[cell] == (old @fresh)[cell] and @stale[cell] == (old @stale)[cell]
     }
   }
@@ -65,6 +66,16 @@ pub fn Air.blow(edit self, terrain: Terrain, gusts: [Gust]) {
   claim sealed.keep_their_air(terrain, old @fresh, @fresh)
   claim sealed.keep_their_air(terrain, old @stale, @stale)
   claim @spoiled == old @spoiled
+
+  // All that's asked of the sky through an open side is drawn in, and nothing else is.
+  claim @drawn_in - old @drawn_in
+    == gusts.sum(
+      gust => if terrain.ground[gust.from] == :sky and sealed.is_gap(terrain, gust.from, gust.to) {
+        gust.amount
+      } else {
+        0
+      }
+    )
 
   for gust in gusts { @carry(terrain, gust) }
 }
@@ -110,6 +121,9 @@ fn Air.carry(edit self, terrain: Terrain, gust: Gust) {
 fn scoop(fresh: Size, stale: Size, amount: Size) -> (Size, Size) {
   claim result.0 <= fresh and result.1 <= stale
   claim result.0 + result.1 == min(amount, fresh + stale)
+
+  // It's as stale as the mixture, to within a unit, so a draft can't pick out one kind of air.
+  claim fresh + stale == 0 or (result.1 * fresh - result.0 * stale).abs() < fresh + stale
 
   if amount >= fresh + stale { return (fresh, stale) }
   stale_part = amount * stale / (fresh + stale)

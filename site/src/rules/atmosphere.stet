@@ -2,6 +2,7 @@
 import ./air { Air, Gust, cellful }
 import ./day
 import ./grid { Cell, Layer }
+import ./sealed { is_sealed, total }
 import ./survey { Survey }
 import ./terrain { Terrain }
 import ./wind { Wind }
@@ -17,6 +18,33 @@ const sticking = 0.02
 pub data Source { cell: Cell, warmth: F64, smoke: F64, spoils: Size }
 
 pub spec fn Source.warms_and_spoils(self) -> Bool { @warmth > 0.0 and @spoils > 0 }
+
+// What the sources in a cell spoil in a minute: all that they ask for, if there's that much.
+pub spec fn used_up(air: Air, sources: [Source], cell: Cell) -> Int {
+  min(sources.sum(source => if source.cell == cell { source.spoils } else { 0 }), air.fresh[cell])
+}
+
+// Whether the only change in each sealed region is that its own sources turned fresh air stale.
+pub spec fn sealed_air_only_spoils(
+  terrain: Terrain,
+  sources: [Source],
+  before: Air,
+  after: Air,
+) -> Bool {
+  every region: List<Cell> {
+    if is_sealed(terrain, region) {
+      used = region.sum(cell => used_up(before, sources, cell))
+      total(after.fresh, region) == total(before.fresh, region) - used
+        and total(after.stale, region) == total(before.stale, region) + used
+    }
+  }
+}
+
+// Whether the books have gained just what these sources spoiled, all through the hill.
+pub spec fn spoiling_is_booked(sources: [Source], before: Air, after: Air) -> Bool {
+  after.spoiled - before.spoiled
+    == range_list(0, grid.cell_count).sum(cell => used_up(before, sources, cell))
+}
 
 // `soot` is on the ceiling over a cell, or the wall beside it.
 pub type Atmosphere {
@@ -48,7 +76,15 @@ pub fn Atmosphere.pass_minute(
     terrain.is_open(cell) or @air.amount(cell) == (old @air).amount(cell)
   }
 
-  for source in sources { @burn(source) }
+  claim sealed_air_only_spoils(terrain, sources, old @air, @air)
+  claim spoiling_is_booked(sources, old @air, @air)
+
+  @burn_all(sources)
+  prove every region: List<Cell> {
+    used = region.sum(cell => used_up(old @air, sources, cell))
+    total(@air.fresh, region) == total((old @air).fresh, region) - used
+      and total(@air.stale, region) == total((old @air).stale, region) + used
+  }
 
   for mouth in survey.mouths { @warmth[mouth.outside] = outdoors }
 
@@ -77,6 +113,26 @@ fn exposure(terrain: Terrain, cell: Cell) -> F64 {
 // How well a flame burns in this cell, from 0.0 to 1.0. It gutters as the fresh air runs out.
 pub fn Atmosphere.vigor(self, cell: Cell) -> F64 {
   (F64(@air.fresh[cell]) / F64(cellful) * 3.0).clamp(0.0, 1.0)
+}
+
+fn Atmosphere.burn_all(edit self, sources: [Source]) {
+  claim every cell: Cell {
+    @air.fresh[cell] == (old @air).fresh[cell] - used_up(old @air, sources, cell)
+      and @air.stale[cell] == (old @air).stale[cell] + used_up(old @air, sources, cell)
+  }
+
+  claim spoiling_is_booked(sources, old @air, @air)
+
+  for k, source in sources {
+    invariant every cell: Cell {
+      @air.fresh[cell] == (old @air).fresh[cell] - used_up(old @air, sources[..k], cell)
+        and @air.stale[cell] == (old @air).stale[cell] + used_up(old @air, sources[..k], cell)
+    }
+
+    invariant spoiling_is_booked(sources[..k], old @air, @air)
+
+    @burn(source)
+  }
 }
 
 fn Atmosphere.burn(edit self, source: Source) {

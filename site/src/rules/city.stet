@@ -1,9 +1,10 @@
 // The whole refuge, and how a minute passes in it. There's no drawing here or in this folder.
-import ./atmosphere { Atmosphere, Source }
+import ./atmosphere { Atmosphere, Source, sealed_air_only_spoils, spoiling_is_booked }
 import ./chambers { Chamber, Kind, Site }
 import ./day
 import ./doors { Door }
 import ./grid { Cell }
+import ./sealed { is_sealed, total }
 import ./survey { Survey }
 import ./tenancy { Family }
 import ./terrain { Terrain }
@@ -44,11 +45,31 @@ pub fn City.new(minute: Size = 0) -> City {
 
 pub fn City.pass_minute(edit self) {
   claim @minute == old @minute + 1
+  claim @terrain == old @terrain and @doors == old @doors and @lamps == old @lamps
 
   // Whatever burns or blows, rock and closed doors end the minute with the air that they had.
   claim every cell: Cell {
     @terrain.is_open(cell) or @atmosphere.air.amount(cell) == (old @atmosphere).air.amount(cell)
   }
+
+  // A place that's shut off keeps all of its air, and none of that gets any fresher.
+  claim every region: List<Cell> {
+    if is_sealed(@terrain, region) {
+      (before, after) = ((old @atmosphere).air, @atmosphere.air)
+      total(after.fresh, region) + total(after.stale, region)
+          == total(before.fresh, region) + total(before.stale, region)
+        and total(after.fresh, region) <= total(before.fresh, region)
+    }
+  }
+
+  // What goes stale, there and in the whole hill, is just what flames and breath have used.
+  claim sealed_air_only_spoils(
+    @terrain,
+    (old self).sources(@minute),
+    (old @atmosphere).air,
+    @atmosphere.air,
+  )
+  claim spoiling_is_booked((old self).sources(@minute), (old @atmosphere).air, @atmosphere.air)
 
   // Each room's count of good minutes follows the air that's really in it.
   claim @chambers.size == old @chambers.size

@@ -105,3 +105,17 @@ test "a door that's rolled shut in a draft stills the wind in its doorway at onc
   city.pass_minute()
   expect city.atmosphere.wind.at(far_door) == (0.0, 0.0)
 }
+
+test "a street between two closed doors keeps its air, while its lamp turns it stale" {
+  var city = fork()
+  press(edit city, :door, cell(20, 28))
+  press(edit city, :door, cell(40, 28))
+  pass_hours(edit city, 6)
+  for column in [20, 40] { press(edit city, :look, cell(column, 28)) }
+
+  street = grid.rectangle(21, 28, 19, 2)
+  before = city.atmosphere.air.within(street)
+  pass_hours(edit city, 2)
+  after = city.atmosphere.air.within(street)
+  expect (after.fresh - before.fresh, after.stale - before.stale) == (-120_000, 120_000)
+}

@@ -28,7 +28,7 @@ pub spec fn is_walled_off(terrain: Terrain, cell: Cell) -> Bool {
   any region: List<Cell> { is_sealed(terrain, region) and region.has(cell) }
 }
 
-spec fn total(layer: Layer<Size>, region: [Cell]) -> Int { region.sum(cell => layer[cell]) }
+pub spec fn total(layer: Layer<Size>, region: [Cell]) -> Int { region.sum(cell => layer[cell]) }
 
 // Whether every sealed region, whatever its shape, holds as much afterward as it did before.
 pub spec fn keep_their_air(terrain: Terrain, before: Layer<Size>, after: Layer<Size>) -> Bool {
