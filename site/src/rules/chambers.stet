@@ -84,6 +84,14 @@ pub fn Chamber.has_good_air(self, air: Air) -> Bool {
 pub fn Chamber.pass_minute(edit self, air: Air, newcomer: Family?) {
   claim @site == old @site and @cells == old @cells
   claim @tenancy.good_minutes == if @has_good_air(air) { old @tenancy.good_minutes + 1 } else { 0 }
+  claim @tenancy.family
+    == if @tenancy.good_minutes < 1440 {
+      none
+    } else if old @is_occupied() {
+      old @tenancy.family
+    } else {
+      newcomer
+    }
 
   @tenancy.pass_minute(@has_good_air(air), newcomer)
 }

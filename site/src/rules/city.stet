@@ -28,6 +28,14 @@ pub type City {
 }
   // The wind and the way in go by the survey, so it always has to be of the terrain as it is now.
   claim @survey == Survey.of(@terrain)
+  // Nobody lives in a kitchen or a stable, and no family has two homes.
+  claim every k, chamber in @chambers {
+    if chamber.tenancy.family is some(family) {
+      chamber.site.kind == :home
+        and family < @next_family
+        and every other in 0..k { @chambers[other].tenancy.family != family }
+    }
+  }
   // Only time changes the air. That goes for any tool that's added later, too.
   claim every method except [pass_minute] { is_same_moment(old self, self) }
 
@@ -87,6 +95,30 @@ pub fn City.pass_minute(edit self) {
     if chamber.is_occupied() { chamber.has_good_air(@atmosphere.air) }
   }
 
+  // A family stays for as long as its air is good, and only comes to a home that lacks nothing.
+  claim every k, chamber in @chambers {
+    was = (old @chambers)[k]
+    if was.is_occupied() {
+      chamber.tenancy.family
+        == if chamber.has_good_air(@atmosphere.air) { was.tenancy.family } else { none }
+    } else if chamber.is_occupied() {
+      (old self).is_due(was)
+    } else {
+      true
+    }
+  }
+
+  // The first home that's due does get a family, if its air is good for this minute too.
+  claim every k, chamber in @chambers {
+    if (old self).is_due((old @chambers)[k]) and chamber.has_good_air(@atmosphere.air) {
+      chamber.is_occupied() or any earlier in 0..k { (old self).is_due((old @chambers)[earlier]) }
+    }
+  }
+
+  // The city never grows past what its kitchens and stables can feed.
+  claim @families() <= old @families()
+    or (@families() <= 5 * @reachable(:kitchen) and @families() <= 8 * @reachable(:stable))
+
   @minute += 1
   @atmosphere.pass_minute(@terrain, @survey, @sources(@minute), day.outdoor_warmth(@minute))
 
@@ -122,6 +154,8 @@ fn City.sources(self, minute: Size) -> List<Source> {
 
 // Whether one more good minute would bring this chamber a family.
 fn City.is_ready(self, chamber: Chamber) -> Bool {
+  claim result == @is_due(chamber)
+
   chamber.site.kind == :home
     and not chamber.is_occupied()
     and chamber.tenancy.good_minutes + 1 >= day.minutes_per_day
@@ -129,6 +163,8 @@ fn City.is_ready(self, chamber: Chamber) -> Bool {
 }
 
 pub fn City.lack(self, home: Chamber) -> Lack? {
+  claim (result is none) == @provides_for(home)
+
   if not @survey.has_way_to(home.site.middle()) { return :way_in }
   if @family_count() >= @working(:kitchen) * families_per_kitchen { return :bread }
   if @family_count() >= @working(:stable) * families_per_stable { return :milk }
@@ -140,6 +176,35 @@ pub fn City.family_count(self) -> Int { @chambers.count(chamber => chamber.is_oc
 // How many chambers of a kind can be reached from outside.
 pub fn City.working(self, kind: Kind) -> Int {
   @chambers.count(it => it.site.kind == kind and @survey.has_way_to(it.site.middle()))
+}
+
+// The same rules again for the claims, in README.md's numbers, so that a slip above can't change
+// both.
+spec fn City.is_due(self, chamber: Chamber) -> Bool {
+  chamber.site.kind == :home
+    and chamber.tenancy.family is none
+    and chamber.tenancy.good_minutes >= 1439
+    and @provides_for(chamber)
+}
+
+spec fn City.provides_for(self, home: Chamber) -> Bool {
+  @reaches(home.site)
+    and @families() < 5 * @reachable(:kitchen)
+    and @families() < 8 * @reachable(:stable)
+}
+
+spec fn City.families(self) -> Int { @chambers.count(it => it.tenancy.family is not none) }
+
+spec fn City.reachable(self, kind: Kind) -> Int {
+  @chambers.count(it => it.site.kind == kind and @reaches(it.site))
+}
+
+// Whether there's an open way from the sky to the middle of a chamber's floor.
+spec fn City.reaches(self, site: Site) -> Bool {
+  (column, row) = (site.left + site.kind.width / 2, site.floor - 1)
+  0 <= column < grid.columns
+    and 0 <= row < grid.rows
+    and @survey.steps_in[row * grid.columns + column] is not none
 }
 
 pub fn City.chamber_at(self, cell: Cell) -> Chamber? {

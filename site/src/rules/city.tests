@@ -66,6 +66,59 @@ test "one kitchen feeds five families" {
   expect most == 5
 }
 
+// A street of nine homes. Over it are two kitchens and a stable, which each have a shaft of their
+// own with a door in it, so that they foul nobody's air.
+fn long_street() -> City {
+  var city = street(0, has_kitchen: false, has_stable: false)
+  city.fill(grid.rectangle(74, 16, 2, 2))
+  for k in 0..9 { city.carve(Site { kind: :home, left: 4 + k * 8, floor: 24 }) }
+  for (kind, left) in [(Kind.kitchen, 42), (Kind.kitchen, 52), (Kind.stable, 62)] {
+    city.carve(Site { kind, left, floor: 18 })
+    city.dig(grid.rectangle(left + 2, 0, 2, 14))
+    city.add_door(Door { cells: grid.rectangle(left + 2, 13, 2, 1), is_upright: false })
+  }
+
+  city
+}
+
+// What the homes that have earned a family are still waiting for.
+fn lacks(city: City) -> List<Lack?> {
+  city.chambers
+    .filter(it => it.site.kind == :home and not it.is_occupied() and it.tenancy.good_minutes > 1440)
+    .map(home => city.lack(home))
+}
+
+test "one stable feeds eight families, who come one at a time" {
+  var city = long_street()
+  for _ in 0..28 * 60 {
+    before = city.family_count()
+    city.pass_minute()
+    expect before <= city.family_count() <= before + 1
+  }
+
+  expect city.chambers.filter_map(it => it.tenancy.family).sorted() == [0, 1, 2, 3, 4, 5, 6, 7]
+  expect lacks(city) == [some(:milk)]
+}
+
+test "a kitchen or a stable behind a closed door feeds no newcomer until it's opened" {
+  var city = long_street()
+  doors = copy city.doors
+  for door in doors { city.roll_door(door) }
+  pass_hours(edit city, 28)
+  expect (city.family_count(), lacks(city)) == (0, List.filled(9, some(Lack.bread)))
+
+  for (door, families, lack) in [(0, 0, Lack.milk), (2, 5, Lack.bread), (1, 8, Lack.milk)] {
+    city.roll_door(doors[door])
+    for _ in 0..10 { city.pass_minute() }
+    expect (city.family_count(), lacks(city)) == (families, List.filled(9 - families, some(lack)))
+  }
+
+  // Bread and milk are only needed to move in.
+  for door in doors { city.roll_door(door) }
+  pass_hours(edit city, 1)
+  expect (city.family_count(), lacks(city)) == (8, [some(Lack.bread)])
+}
+
 test "filling part of a chamber does away with it" {
   var city = street(2)
   city.fill(grid.rectangle(8, 20, 2, 2))
