@@ -21,7 +21,20 @@ pub spec fn Source.warms_and_spoils(self) -> Bool { @warmth > 0.0 and @spoils > 
 
 // What the sources in a cell spoil in a minute: all that they ask for, if there's that much.
 pub spec fn used_up(air: Air, sources: [Source], cell: Cell) -> Int {
+  claim result >= 0
+
   min(sources.sum(source => if source.cell == cell { source.spoils } else { 0 }), air.fresh[cell])
+}
+
+// Whether each sealed region has as much air as it had, and no more of it is fresh.
+pub spec fn sealed_air_stays(terrain: Terrain, before: Air, after: Air) -> Bool {
+  every region: List<Cell> {
+    if is_sealed(terrain, region) {
+      total(after.fresh, region) + total(after.stale, region)
+          == total(before.fresh, region) + total(before.stale, region)
+        and total(after.fresh, region) <= total(before.fresh, region)
+    }
+  }
 }
 
 // Whether the only change in each sealed region is that its own sources turned fresh air stale.
@@ -76,6 +89,7 @@ pub fn Atmosphere.pass_minute(
     terrain.is_open(cell) or @air.amount(cell) == (old @air).amount(cell)
   }
 
+  claim sealed_air_stays(terrain, old @air, @air)
   claim sealed_air_only_spoils(terrain, sources, old @air, @air)
   claim spoiling_is_booked(sources, old @air, @air)
 

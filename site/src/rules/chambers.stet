@@ -70,12 +70,15 @@ pub fn Chamber.has_enough(self, blend: Blend) -> Bool {
   (blend.fresh + blend.stale) * 2 >= @cells.size * cellful
 }
 
-pub fn Chamber.has_good_air(self, air: Air) -> Bool {
-  spec fresh = @cells.sum(cell => air.fresh[cell])
-  spec stale = @cells.sum(cell => air.stale[cell])
+// The room is at least half full, and has at least three parts of fresh air to one of stale.
+pub spec fn is_good(air: Air, cells: [Cell]) -> Bool {
+  fresh = cells.sum(cell => air.fresh[cell])
+  stale = cells.sum(cell => air.stale[cell])
+  2 * (fresh + stale) >= cells.size * cellful and fresh >= 3 * stale
+}
 
-  // The room is at least half full, and has at least three parts of fresh air to one of stale.
-  claim result == (2 * (fresh + stale) >= @cells.size * cellful and fresh >= 3 * stale)
+pub fn Chamber.has_good_air(self, air: Air) -> Bool {
+  claim result == is_good(air, @cells)
 
   blend = air.within(@cells)
   @has_enough(blend) and blend.stale * 100 <= (blend.fresh + blend.stale) * stale_limit_percent
@@ -83,7 +86,8 @@ pub fn Chamber.has_good_air(self, air: Air) -> Bool {
 
 pub fn Chamber.pass_minute(edit self, air: Air, newcomer: Family?) {
   claim @site == old @site and @cells == old @cells
-  claim @tenancy.good_minutes == if @has_good_air(air) { old @tenancy.good_minutes + 1 } else { 0 }
+  claim @tenancy.good_minutes
+    == if is_good(air, @cells) { old @tenancy.good_minutes + 1 } else { 0 }
   claim @tenancy.family
     == if @tenancy.good_minutes < 1440 {
       none

@@ -59,6 +59,15 @@ test "an empty home does nothing to the air" {
   expect effect.staled == 0 and effect.warmed.abs() < 0.001 and not effect.is_smoky
 }
 
+test "a home that's carved in a cave of good air still starts its count from nothing" {
+  var city = walled_cave(:home, 0)
+  city.carve(site(:home))
+  expect city.chambers[0].has_good_air(city.atmosphere.air)
+  expect city.chambers[0].tenancy.good_minutes == 0
+  city.pass_minute()
+  expect city.chambers[0].tenancy.good_minutes == 1
+}
+
 test "an oven that has used up its air goes cold, and leaves its soot behind" {
   var city = walled_cave(:kitchen, 0)
   city.carve(site(:kitchen))

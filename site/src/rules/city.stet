@@ -1,10 +1,12 @@
 // The whole refuge, and how a minute passes in it. There's no drawing here or in this folder.
-import ./atmosphere { Atmosphere, Source, sealed_air_only_spoils, spoiling_is_booked }
-import ./chambers { Chamber, Kind, Site }
+import ./air { Air }
+import ./atmosphere {
+  Atmosphere, Source, sealed_air_only_spoils, sealed_air_stays, spoiling_is_booked,
+}
+import ./chambers { Chamber, Kind, Site, is_good }
 import ./day
 import ./doors { Door }
 import ./grid { Cell }
-import ./sealed { is_sealed, total }
 import ./survey { Survey }
 import ./tenancy { Family }
 import ./terrain { Terrain }
@@ -15,7 +17,8 @@ pub const families_per_stable = 8
 // What a family needs besides good air, before it will come.
 pub type Lack = way_in | bread | milk
 
-// `minute` counts from the midnight before the first day.
+// `minute` counts from the midnight before the first day. `past` is the air as it was at the end of
+// each minute so far. It's only for the claims, and takes no time or memory.
 pub type City {
   pub readonly terrain: Terrain,
   pub readonly survey: Survey,
@@ -25,7 +28,17 @@ pub type City {
   pub readonly lamps: List<Cell> = [],
   pub readonly minute: Size,
   next_family: Family = 0,
+  past: ProofOnly<List<Air>> = proof_only([]),
 }
+  // A room is occupied only if its air was good in every minute of the last day and night.
+  claim every chamber in @chambers {
+    if chamber.tenancy.family is not none { was_good_for(@past, chamber.cells, 24 * 60) }
+  }
+  // No room counts a good minute that it didn't have.
+  claim every chamber in @chambers {
+    was_good_for(@past, chamber.cells, chamber.tenancy.good_minutes)
+  }
+  claim @past.is_empty() or identical(@past[@past.size - 1], @atmosphere.air)
   // The wind and the way in go by the survey, so it always has to be of the terrain as it is now.
   claim @survey == Survey.of(@terrain)
   // Nobody lives in a kitchen or a stable, and no family has two homes.
@@ -38,10 +51,18 @@ pub type City {
   }
   // Only time changes the air. That goes for any tool that's added later, too.
   claim every method except [pass_minute] { is_same_moment(old self, self) }
+  // Apart from carving and filling, which say what they do, no tool changes a room or its count.
+  claim every method except [pass_minute, carve, fill] { identical(@chambers, old @chambers) }
+
+spec fn was_good_for(past: [Air], cells: [Cell], minutes: Int) -> Bool {
+  minutes <= past.size and every k in past.size - minutes..past.size { is_good(past[k], cells) }
+}
 
 // Whether the clock, the air and its books, the wind, the warmth and the soot are all as they were.
 pub spec fn is_same_moment(before: City, after: City) -> Bool {
-  after.minute == before.minute and identical(after.atmosphere, before.atmosphere)
+  after.minute == before.minute
+    and identical(after.atmosphere, before.atmosphere)
+    and identical(after.past, before.past)
 }
 
 pub fn City.new(minute: Size = 0) -> City {
@@ -52,7 +73,7 @@ pub fn City.new(minute: Size = 0) -> City {
 // ## Time
 
 pub fn City.pass_minute(edit self) {
-  claim @minute == old @minute + 1
+  claim @minute == old @minute + 1 and identical(@past, old @past + [@atmosphere.air])
   claim @terrain == old @terrain and @doors == old @doors and @lamps == old @lamps
 
   // Whatever burns or blows, rock and closed doors end the minute with the air that they had.
@@ -61,14 +82,7 @@ pub fn City.pass_minute(edit self) {
   }
 
   // A place that's shut off keeps all of its air, and none of that gets any fresher.
-  claim every region: List<Cell> {
-    if is_sealed(@terrain, region) {
-      (before, after) = ((old @atmosphere).air, @atmosphere.air)
-      total(after.fresh, region) + total(after.stale, region)
-          == total(before.fresh, region) + total(before.stale, region)
-        and total(after.fresh, region) <= total(before.fresh, region)
-    }
-  }
+  claim sealed_air_stays(@terrain, (old @atmosphere).air, @atmosphere.air)
 
   // What goes stale, there and in the whole hill, is just what flames and breath have used.
   claim sealed_air_only_spoils(
@@ -82,8 +96,12 @@ pub fn City.pass_minute(edit self) {
   // Each room's count of good minutes follows the air that's really in it.
   claim @chambers.size == old @chambers.size
   claim every k, chamber in @chambers {
+    chamber.site == (old @chambers)[k].site and chamber.cells == (old @chambers)[k].cells
+  }
+
+  claim every k, chamber in @chambers {
     chamber.tenancy.good_minutes
-      == if chamber.has_good_air(@atmosphere.air) {
+      == if is_good(@atmosphere.air, chamber.cells) {
         (old @chambers)[k].tenancy.good_minutes + 1
       } else {
         0
@@ -92,7 +110,7 @@ pub fn City.pass_minute(edit self) {
 
   // Nobody is ever left living in bad air.
   claim every chamber in @chambers {
-    if chamber.is_occupied() { chamber.has_good_air(@atmosphere.air) }
+    if chamber.is_occupied() { is_good(@atmosphere.air, chamber.cells) }
   }
 
   // A family stays for as long as its air is good, and only comes to a home that lacks nothing.
@@ -100,7 +118,7 @@ pub fn City.pass_minute(edit self) {
     was = (old @chambers)[k]
     if was.is_occupied() {
       chamber.tenancy.family
-        == if chamber.has_good_air(@atmosphere.air) { was.tenancy.family } else { none }
+        == if is_good(@atmosphere.air, chamber.cells) { was.tenancy.family } else { none }
     } else if chamber.is_occupied() {
       (old self).is_due(was)
     } else {
@@ -110,7 +128,7 @@ pub fn City.pass_minute(edit self) {
 
   // The first home that's due does get a family, if its air is good for this minute too.
   claim every k, chamber in @chambers {
-    if (old self).is_due((old @chambers)[k]) and chamber.has_good_air(@atmosphere.air) {
+    if (old self).is_due((old @chambers)[k]) and is_good(@atmosphere.air, chamber.cells) {
       chamber.is_occupied() or any earlier in 0..k { (old self).is_due((old @chambers)[earlier]) }
     }
   }
@@ -119,16 +137,27 @@ pub fn City.pass_minute(edit self) {
   claim @families() <= old @families()
     or (@families() <= 5 * @reachable(:kitchen) and @families() <= 8 * @reachable(:stable))
 
-  @minute += 1
-  @atmosphere.pass_minute(@terrain, @survey, @sources(@minute), day.outdoor_warmth(@minute))
-
   // Only one family comes in a minute, so that two can't count on the same bread.
   invited = @chambers.find_where(chamber => @is_ready(chamber))
+  sources = @sources(@minute + 1)
+
+  @minute += 1
+  @atmosphere.pass_minute(@terrain, @survey, sources, day.outdoor_warmth(@minute))
+  @past = proof_only(@past + [@atmosphere.air])
   for k in 0..@chambers.size {
     @chambers[k].pass_minute(@atmosphere.air, if invited == k { @next_family } else { none })
   }
 
   if invited is some(k) and @chambers[k].is_occupied() { @next_family += 1 }
+
+  // Only the invited home can have gained a family, and the kitchens and stables are as they were.
+  prove every k, chamber in @chambers {
+    invited == k or (old @chambers)[k].is_occupied() or not chamber.is_occupied()
+  }
+
+  prove @families() <= old @families() + if invited is none { 0 } else { 1 }
+  prove @reachable(:kitchen) == old @reachable(:kitchen)
+  prove @reachable(:stable) == old @reachable(:stable)
 }
 
 fn City.sources(self, minute: Size) -> List<Source> {
@@ -218,6 +247,16 @@ pub fn City.dig(edit self, cells: [Cell]) {
 }
 
 pub fn City.carve(edit self, site: Site) {
+  // The new room is empty and has no good minutes, however good the air in that cave has been.
+  claim @chambers.size == old @chambers.size + 1
+  claim every k, chamber in @chambers {
+    if k < old @chambers.size {
+      identical(chamber, (old @chambers)[k])
+    } else {
+      chamber.site == site and chamber.tenancy.good_minutes == 0 and not chamber.is_occupied()
+    }
+  }
+
   @dig(site.cells())
   @chambers.push(Chamber(site))
 }
@@ -225,6 +264,12 @@ pub fn City.carve(edit self, site: Site) {
 // The air that was in the cells stays trapped in the rubble until they're dug again. A chamber that
 // loses any of its cells is just a cave, and a lamp or a door that's buried is gone.
 pub fn City.fill(edit self, cells: [Cell]) {
+  // Each room that's left is just as it was, and only one that's filled is lost.
+  claim every chamber in @chambers { (old @chambers).has(chamber) }
+  claim every chamber in old @chambers {
+    @chambers.has(chamber) or any cell in cells { chamber.cells.has(cell) }
+  }
+
   for door in copy @doors {
     if door.cells.any(cell => cells.has(cell)) { @remove_door(door) }
   }
