@@ -5,7 +5,7 @@ import ./atmosphere {
 }
 import ./chambers { Chamber, Kind, Site, is_good }
 import ./day
-import ./doors { Door }
+import ./doors { Door, are_fitted }
 import ./grid { Cell }
 import ./survey { Survey }
 import ./tenancy { Family }
@@ -39,6 +39,8 @@ pub type City {
     was_good_for(@past, chamber.cells, chamber.tenancy.good_minutes)
   }
   claim @past.is_empty() or identical(@past[@past.size - 1], @atmosphere.air)
+  // A door that looks closed has stone all across its doorway, which is what stops the air.
+  claim are_fitted(@doors, @terrain)
   // The wind and the way in go by the survey, so it always has to be of the terrain as it is now.
   claim @survey == Survey.of(@terrain)
   // Nobody lives in a kitchen or a stable, and no family has two homes.
@@ -53,6 +55,12 @@ pub type City {
   claim every method except [pass_minute] { is_same_moment(old self, self) }
   // Apart from carving and filling, which say what they do, no tool changes a room or its count.
   claim every method except [pass_minute, carve, fill] { identical(@chambers, old @chambers) }
+  // Digging, carving and the rest never open a door, or close one.
+  claim every method except [roll_door, remove_door, fill] {
+    every cell: Cell {
+      (@terrain.ground[cell] == :stone) == ((old @terrain).ground[cell] == :stone)
+    }
+  }
 
 spec fn was_good_for(past: [Air], cells: [Cell], minutes: Int) -> Bool {
   minutes <= past.size and every k in past.size - minutes..past.size { is_good(past[k], cells) }
@@ -270,7 +278,26 @@ pub fn City.fill(edit self, cells: [Cell]) {
     @chambers.has(chamber) or any cell in cells { chamber.cells.has(cell) }
   }
 
-  for door in copy @doors {
+  // The same goes for doors, and those that are left haven't rolled.
+  claim every door in @doors {
+    (old @doors).has(door) and door.is_closed(@terrain) == door.is_closed(old @terrain)
+  }
+
+  claim every door in old @doors {
+    @doors.has(door) or any cell in cells { door.cells.has(cell) }
+  }
+
+  for k, door in copy @doors {
+    invariant every other in @doors { other.is_closed(@terrain) == other.is_closed(old @terrain) }
+    invariant every other in old @doors {
+      @doors.has(other) or any cell in cells { other.cells.has(cell) }
+    }
+
+    invariant every other in @doors { (old @doors).has(other) }
+    invariant every other in (old @doors)[..k] {
+      not @doors.has(other) or every cell in other.cells { not cells.has(cell) }
+    }
+
     if door.cells.any(cell => cells.has(cell)) { @remove_door(door) }
   }
 
@@ -284,14 +311,37 @@ pub fn City.light_lamp(edit self, cell: Cell) { @lamps.push(cell) }
 pub fn City.remove_lamp(edit self, cell: Cell) { @lamps.retain(lamp => lamp != cell) }
 
 // A new door is open.
-pub fn City.add_door(edit self, door: Door) { @doors.push(door) }
+pub fn City.add_door(edit self, door: Door) {
+  proved require @has_room_for(door)
+
+  @doors.push(door)
+}
+
+pub spec fn City.has_room_for(self, door: Door) -> Bool {
+  door.is_all(@terrain, :hollow) and every other in @doors { door.is_apart_from(other) }
+}
 
 pub fn City.remove_door(edit self, door: Door) {
+  proved require @doors.has(door) or every other in @doors { door.is_apart_from(other) }
+  claim every other: Door {
+    @doors.has(other) == (other != door and (old @doors).has(other))
+  }
+
+  claim every cell: Cell {
+    door.cells.has(cell) or @terrain.ground[cell] == (old @terrain).ground[cell]
+  }
+
   if @terrain.unblock(door.cells) { @survey = Survey.of(@terrain) }
   @doors.retain(other => other != door)
 }
 
 pub fn City.roll_door(edit self, door: Door) {
+  proved require @doors.has(door)
+  claim door.is_all(@terrain, if door.is_closed(old @terrain) { :hollow } else { :stone })
+  claim every cell: Cell {
+    door.cells.has(cell) or @terrain.ground[cell] == (old @terrain).ground[cell]
+  }
+
   if door.is_closed(@terrain) { @terrain.unblock(door.cells) } else { @terrain.block(door.cells) }
   @survey = Survey.of(@terrain)
 }

@@ -1,7 +1,7 @@
 // Round stone doors. A door has no flag for being closed: it's closed when the terrain has stone in
 // its cells, so what's drawn and what stops the air can't disagree.
 import ./grid { Cell }
-import ./terrain { Terrain }
+import ./terrain { Ground, Terrain }
 
 // A door covers a gap of up to this many cells.
 const widest_gap = 2
@@ -9,14 +9,43 @@ const widest_gap = 2
 // An upright door closes a passage, and the other kind closes a shaft.
 pub data Door { cells: List<Cell>, is_upright: Bool } where cells.size > 0
 
+pub spec fn Door.is_all(self, terrain: Terrain, ground: Ground) -> Bool {
+  every cell in @cells { terrain.ground[cell] == ground }
+}
+
+pub spec fn Door.is_apart_from(self, other: Door) -> Bool {
+  every cell in @cells { not other.cells.has(cell) }
+}
+
+// Whether each door is either shut all across its doorway or wide open, and there's no other stone.
+pub spec fn are_fitted(doors: [Door], terrain: Terrain) -> Bool {
+  (every door in doors {
+    door.is_all(terrain, :stone) or door.is_all(terrain, :hollow)
+  })
+    and (every cell: Cell {
+      if terrain.ground[cell] == :stone {
+        any door in doors { door.cells.has(cell) }
+      }
+    })
+    and (every door in doors {
+      every other in doors { door == other or door.is_apart_from(other) }
+    })
+}
+
 // The door that would fit across the passage or shaft at this cell, if it's narrow enough.
 pub fn Door.across(terrain: Terrain, cell: Cell) -> Door? {
+  claim if result is some(door) { door.is_all(terrain, :hollow) }
+
   if gap(terrain, cell, 0, 1) is some(cells) { return Door { cells, is_upright: true } }
   Door { cells: try gap(terrain, cell, 1, 0), is_upright: false }
 }
 
 // The line of hollows through a cell, if it's short and has rock at both ends.
 fn gap(terrain: Terrain, cell: Cell, right: Int, down: Int) -> List<Cell>? {
+  claim if result is some(found) {
+    every it in found { terrain.ground[it] == :hollow }
+  }
+
   var first = cell
   while terrain.ground[first] == :hollow { first = try grid.beside(first, -right, -down) }
 

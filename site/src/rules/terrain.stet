@@ -5,6 +5,7 @@ import ./grid { Cell, Layer }
 pub type Ground = sky | rock | hollow | stone
 
 pub type Terrain { pub readonly ground: Layer<Ground> }
+  claim every cell: Cell { @ground[cell] is :sky | :rock or is_within_rim(cell) }
 
 // The height of the land, as a row. It climbs from a valley on the left to a plateau on the right,
 // so that two shafts can open at different heights.

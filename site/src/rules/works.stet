@@ -27,7 +27,18 @@ pub table Refusal | reason: Str {
   door_needs_gap  | "A door fits across a narrow passage or shaft, clear of lamps and other doors."
 }
 
+// Whether a plan's door is one that this city has, or has room for.
+pub spec fn Work.suits(self, city: City) -> Bool {
+  match self {
+    :add_door(door) => city.has_room_for(door)
+    :roll_door(door) | :remove_door(door) => city.doors.has(door)
+    else => true
+  }
+}
+
 pub fn plan(city: City, tool: Tool, cell: Cell) -> Work {
+  claim result.suits(city)
+
   door: read Door? = city.doors.first_where(it => it.is_at(cell))
   lamp = city.lamps.first_where(it => it == cell or grid.touch(it, cell))
   match tool {
@@ -47,6 +58,7 @@ pub fn plan(city: City, tool: Tool, cell: Cell) -> Work {
 }
 
 pub fn carry_out(edit city: City, work: Work) {
+  proved require work.suits(city)
   claim is_same_moment(old city, city)
 
   match work {

@@ -60,6 +60,18 @@ test "a press on an open door's stone rolls it, but a drag digs past it" {
   expect city.terrain.is_open(cell(60, 22)) and city.terrain.is_open(cell(61, 20))
 }
 
+test "a drag that fills in a closed door leaves plain rock, which can be dug again" {
+  var city = loop_of_shafts()
+  for column in [56, 56, 64, 64] { use_tool(edit city, :door, cell(column, 22)) }
+  drag(edit city, :fill, cell(54, 22), cell(58, 22))
+  expect city.terrain.ground[cell(56, 22)] == :rock
+  expect city.doors.map(door => (door.cells[0], door.is_closed(city.terrain)))
+    == [(cell(64, 22), true)]
+
+  drag(edit city, :dig, cell(54, 22), cell(66, 22))
+  expect city.survey.has_way_to(cell(56, 22)) and not city.terrain.is_open(cell(64, 22))
+}
+
 test "a lamp is lit in a hollow but not in rock, and a second press takes it away" {
   var city = loop_of_shafts()
   expect plan(city, :lamp, cell(60, 30)) == :refuse(:lamp_needs_room)
