@@ -53,6 +53,24 @@ test "the books balance" {
   expect entries[0].units == entries[1..].sum(entry => entry.units)
 }
 
+test "each line of the books has its own figure" {
+  city = founding.village()
+  air = city.atmosphere.air
+  units = Map.of(books(city), entry => (entry.label, entry.units))
+  expect units["Below, and fresh"] == air.within(city.survey.hollows).fresh
+  expect units["Below, and stale"] + units["Let out stale"] == air.spoiled
+  expect units["Let out fresh"] == air.fresh_let_out
+}
+
+test "a room's reading is of the whole room, so it agrees with whether its air is good" {
+  var city = founding.village()
+  home = city.chambers[4].cells
+  blend = city.atmosphere.air.within(home)
+  for it in home {
+    expect (describe(city, it) else "").contains(" · {stale_percent(blend)}% stale, ")
+  }
+}
+
 expect news([0, 1], [1, 2])
   == ["The Kaya family is moving in.", "The Demir family has had to leave."]
 

@@ -63,9 +63,26 @@ test "soot marks the ceiling downwind of a flame, and not the floor or the way u
   expect soot[cell(18, 24)] < 0.005
 }
 
+test "soot marks the wall of a shaft that smoke goes up, and not of one that air comes down" {
+  soot = settle(two_shafts(12, 40), [flame(25, 25)], 0.0).soot
+  expect soot[cell(40, 16)] > 0.05 and soot[cell(12, 21)] < 0.005
+}
+
+test "in a closed cave, smoke clears by settling as soot" {
+  var terrain = two_shafts(12, 40), atmosphere = settle(terrain, [flame(25, 25)], 0.0)
+  for column in [30, 36] { terrain.block(grid.rectangle(column, 24, 1, 2)) }
+  (survey, cave) = (Survey.of(terrain), grid.rectangle(31, 24, 5, 2))
+  before = copy atmosphere
+  for _ in 0..900 { atmosphere.pass_minute(terrain, survey, [], 0.0) }
+  cleared = cave.sum(it => before.smoke[it] - atmosphere.smoke[it])
+  settled = cave.sum(it => atmosphere.soot[it] - before.soot[it])
+  expect settled > 0.05 and 0.8 < cleared / settled < 1.25
+}
+
 test "a flame that's walled in gives no warmth" {
   var terrain = Terrain()
   terrain.dig(grid.rectangle(30, 30, 3, 3))
   atmosphere = settle(terrain, [flame(31, 31)], 0.0)
   expect (atmosphere.warmth[cell(31, 31)], atmosphere.air.drawn_in) == (day.rock_warmth, 0)
+  expect atmosphere.smoke[cell(31, 31)] == 0.0
 }

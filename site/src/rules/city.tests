@@ -150,4 +150,5 @@ test "a family warms its home, and uses its air from the minute that it's admitt
   expect (city.chambers.size, city.family_count()) == (1, 1)
   expect city.atmosphere.air.spoiled - spoiled == 8 * 60 * 840
   expect city.chambers[0].cells.all(cell => city.atmosphere.warmth[cell] > day.rock_warmth + 2.0)
+  expect city.atmosphere.smoke[city.chambers[0].site.hearth()] > 0.05
 }

@@ -106,6 +106,21 @@ test "a door that's rolled shut in a draft stills the wind in its doorway at onc
   expect city.atmosphere.wind.at(far_door) == (0.0, 0.0)
 }
 
+test "a draft that's shut in between two doors dies away, and its air evens out" {
+  var city = fork()
+  press(edit city, :door, cell(54, 28))
+  pass_hours(edit city, 28)
+  for doorway in [cell(54, 28), far_door] { press(edit city, :look, doorway) }
+  pass_hours(edit city, 4)
+
+  (air, wind) = (city.atmosphere.air, city.atmosphere.wind)
+  for it in grid.rectangle(55, 28, 5, 2) {
+    // Cool air lies a little thicker by the floor, so each cell is compared with its own row.
+    expect (air.amount(it) - air.amount(cell(57, grid.row_of(it)))).abs() < 20
+    expect wind.at(it).0.abs() < 0.005
+  }
+}
+
 test "a street between two closed doors keeps its air, while its lamp turns it stale" {
   var city = fork()
   press(edit city, :door, cell(20, 28))

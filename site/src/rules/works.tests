@@ -81,6 +81,45 @@ test "a lamp is lit in a hollow but not in rock, and a second press takes it awa
   expect city.lamps.is_empty()
 }
 
+test "only the lamp that's pressed or buried goes out" {
+  var city = loop_of_shafts()
+  for column in [54, 60, 66] { use_tool(edit city, :lamp, cell(column, 22)) }
+  use_tool(edit city, :lamp, cell(54, 22))
+  drag(edit city, :fill, cell(66, 22), cell(66, 22))
+  expect city.lamps == [cell(60, 22)]
+}
+
+test "a door, a lamp and a chamber keep out of each other's way" {
+  var city = loop_of_shafts()
+  use_tool(edit city, :lamp, cell(54, 23))
+  use_tool(edit city, :door, cell(64, 22))
+  expect plan(city, :door, cell(54, 22)) == :refuse(:door_needs_gap)
+  expect plan(city, :lamp, cell(64, 23)) == :refuse(:lamp_needs_room)
+  expect plan(city, :home, cell(64, 22)) == :refuse(:overlaps)
+}
+
+test "every chamber that can be carved has rock over all of it" {
+  hill = City()
+  for kind in Kind.all {
+    for at in 0..grid.cell_count {
+      :carve(site) = plan_chamber(hill, kind, at) else continue
+      with_roof = grid.rectangle(site.left, site.top() - 1, kind.width, chambers.height + 1)
+      expect with_roof.all(it => hill.terrain.ground[it] == :rock and is_within_rim(it))
+    }
+  }
+}
+
+test "only digging and filling work by a drag" {
+  var city = loop_of_shafts()
+  drag(
+    edit city,
+    each(Tool.look, Tool.home, Tool.kitchen, Tool.stable, Tool.lamp, Tool.door),
+    cell(60, 18),
+    cell(60, 30),
+  )
+  expect city.terrain == loop_of_shafts().terrain
+}
+
 test "lamps in one shaft draw fresh air down the other" {
   var city = loop_of_shafts()
   for row in [18, 21] { use_tool(edit city, :lamp, cell(70, row)) }
@@ -99,6 +138,43 @@ test "any presses leave a city that makes sense" (presses: List<(Tool, Column, R
     for _ in 0..3 { city.pass_minute() }
   }
 
+  expect_sense(city)
+}
+
+type Deed = press(Tool, Column, Row) | dig(Column, Row, Column) | fill(Column, Row, Column)
+type Deeds = List<Deed> where it.size <= 12
+
+test "any presses and drags in a furnished city leave its air and its rooms' counts alone" (
+  deeds: Deeds,
+) {
+  var city = loop_of_shafts()
+  for (tool, column, row) in [
+    (Tool.home, 56, 22),
+    (Tool.lamp, 70, 18),
+    (Tool.door, 64, 22),
+    (Tool.door, 50, 16),
+  ] {
+    use_tool(edit city, tool, cell(column, row))
+  }
+
+  for _ in 0..60 { city.pass_minute() }
+  for deed in deeds {
+    before = copy city
+    match deed {
+      :press(tool, column, row) => use_tool(edit city, tool, cell(column, row))
+      :dig(from, row, to) => drag(edit city, :dig, cell(from, row), cell(to, row))
+      :fill(from, row, to) => drag(edit city, :fill, cell(from, row), cell(to, row))
+    }
+
+    expect city.atmosphere.air == before.atmosphere.air
+    expect city.chambers.all(it => before.chambers.has(it) or it.tenancy.good_minutes == 0)
+    city.pass_minute()
+  }
+
+  expect_sense(city)
+}
+
+fn expect_sense(city: City) {
   ground = city.terrain.ground
   closed = city.doors.filter(door => door.is_closed(city.terrain)).flat_map(door => door.cells)
   expect closed.all(it => ground[it] == :stone) and closed.size == ground.count(it => it == :stone)
