@@ -54,7 +54,7 @@ pub type Chamber {
   pub readonly cells: List<Cell>,
   pub readonly tenancy: Tenancy,
 }
-  // The air that's judged is the air of the room that's drawn.
+  // The air that's judged is the air of the whole vault, and of nowhere else.
   claim every cell: Cell { @cells.has(cell) == @site.covers(cell) }
 
 pub fn Chamber.new(site: Site) -> Chamber {

@@ -38,6 +38,7 @@ pub type City {
   claim every chamber in @chambers {
     was_good_for(@past, chamber.cells, chamber.tenancy.good_minutes)
   }
+  // The past ends with the air as it is now.
   claim @past.is_empty() or identical(@past[@past.size - 1], @atmosphere.air)
   // A door that looks closed has stone all across its doorway, which is what stops the air.
   claim are_fitted(@doors, @terrain)
@@ -272,7 +273,7 @@ pub fn City.carve(edit self, site: Site) {
 // The air that was in the cells stays trapped in the rubble until they're dug again. A chamber that
 // loses any of its cells is just a cave, and a lamp or a door that's buried is gone.
 pub fn City.fill(edit self, cells: [Cell]) {
-  // Each room that's left is just as it was, and only one that's filled is lost.
+  // Each room that's left is just as it was, and a room is only lost if some of it is filled.
   claim every chamber in @chambers { (old @chambers).has(chamber) }
   claim every chamber in old @chambers {
     @chambers.has(chamber) or any cell in cells { chamber.cells.has(cell) }
@@ -289,10 +290,6 @@ pub fn City.fill(edit self, cells: [Cell]) {
 
   for k, door in copy @doors {
     invariant every other in @doors { other.is_closed(@terrain) == other.is_closed(old @terrain) }
-    invariant every other in old @doors {
-      @doors.has(other) or any cell in cells { other.cells.has(cell) }
-    }
-
     invariant every other in @doors { (old @doors).has(other) }
     invariant every other in (old @doors)[..k] {
       not @doors.has(other) or every cell in other.cells { not cells.has(cell) }

@@ -49,10 +49,6 @@ pub fn rectangle(left: Int, top: Int, width: Int, height: Int) -> List<Cell> {
 
   var cells = List<Cell>()
   for row in top..top + height {
-    invariant every cell: Cell {
-      cells.has(cell) == is_within(cell, left, top, width, row - top)
-    }
-
     for column in left..left + width {
       invariant every cell: Cell {
         cells.has(cell)

@@ -38,7 +38,6 @@ pub fn Survey.of(terrain: Terrain) -> Survey {
   cells = grid.rectangle(0, 0, grid.columns, grid.rows)
   hollows = cells.filter(cell => terrain.ground[cell] == :hollow)
   mouths = hollows.flat_map(inside => mouths_of(terrain, inside))
-  prove every cell: Cell { cells.has(cell) }
   prove every cell: Cell { hollows.has(cell) == (terrain.ground[cell] == :hollow) }
   prove every mouth: Mouth {
     if hollows.has(mouth.inside) and mouths_of(terrain, mouth.inside).has(mouth) {
@@ -107,17 +106,7 @@ fn count_steps(terrain: Terrain, mouths: [Mouth]) -> Layer<Int?> {
     frontier.push_back((mouth.inside, 1))
   }
 
-  prove every cell: Cell { (steps[cell] is not none) == (terrain.ground[cell] == :sky) }
-  prove every cell: Cell {
-    if is_walled_off(terrain, cell) { terrain.ground[cell] != :sky }
-  }
-
-  prove every mouth in mouths {
-    terrain.ground[mouth.outside] == :sky and is_gap(terrain, mouth.inside, mouth.outside)
-  }
-
-  prove every mouth in mouths { not is_walled_off(terrain, mouth.inside) }
-  prove every mouth in mouths { frontier.items().has((mouth.inside, 1)) }
+  // Every way in from the sky is by a mouth.
   prove every from: Cell {
     every to: Cell {
       if is_gap(terrain, from, to) and terrain.ground[from] == :sky and terrain.ground[to] != :sky {
@@ -143,6 +132,7 @@ fn count_steps(terrain: Terrain, mouths: [Mouth]) -> Layer<Int?> {
   steps
 }
 
+// What shows_ways_in says, partway through the search: a cell may still be waiting in the frontier.
 spec fn is_on_course(terrain: Terrain, steps: Layer<Int?>, frontier: [(Cell, Int)]) -> Bool {
   (every cell: Cell {
     if terrain.ground[cell] == :sky { steps[cell] is not none }
