@@ -29,33 +29,58 @@ The brief is SPEC.md. Where it's silent, these were chosen:
   full. Rock holds no air until it's been dug, so a new cave is empty until some flows in.
 - A family leaves in the first minute that its air isn't good, and the count starts again.
 - To move in, a family also needs an open way from outside, bread and milk. A kitchen feeds five
-  families and a stable eight, so a city can't grow without fouling more air.
+  families and a stable eight, so a city can't grow without fouling more air. One that's walled off
+  feeds no newcomer, but a family that's already in stays for as long as its air is good.
 - Air that's in a cell when it's filled, or when a door is rolled over it, stays trapped there.
 - The people that you see follow the tenancies, and not the other way around. A family uses its
   home's air from the minute that it's admitted, wherever its members are walking.
 
 ### Proved
+The claims are in site/src/rules, and those about a whole minute or a whole city are in city.stet.
 - **Air is counted exactly.** Every unit that has come from the sky is still below or has gone back
-  out, and the stale ones are just those that flames and breath have spoiled. Spoiling turns fresh
-  into stale, unit for unit, in one cell. (rules/air.stet)
-- **None passes through rock or a closed door.** Whatever the wind asks for, a region of any shape
-  that's shut off by those keeps exactly its fresh air and its stale air as it blows. No minute
-  changes how much air is in a cell of rock or of a closed door. A gust into an open cave from an
-  open cell beside it delivers all that was asked, if there's that much. (rules/air.stet,
-  rules/sealed.stet, rules/city.stet)
-- **A room is occupied only after its air has been good for a full day and night.** Each minute, a
-  room's count goes up by one if the air in its cells is good, and to zero if it isn't. An occupied
-  room always has a count of at least 1,440, so its air was good in each of the last 1,440 minutes.
-  (rules/tenancy.stet, rules/chambers.stet, rules/city.stet)
+  out. In each minute, what goes stale in a cell is just what its flames and breath ask for, if it
+  has that much fresh air. No tool, press or drag changes the air, its books or the clock, so only
+  starting over does. (air.stet, atmosphere.stet, works.stet, and `obey` in app.stet)
+- **None passes through rock or a closed door.** Through a whole minute, whatever the wind asks for,
+  a region of any shape that's shut off by those keeps all of its air and gains none. Its only change
+  is that its own flames and breath turn fresh air stale. No minute changes how much air is in a cell
+  of rock or of a closed door. A gust into an open cave from an open cell beside it delivers all that
+  was asked, if there's that much. (air.stet, sealed.stet, atmosphere.stet)
+- **A door is shut all across its doorway, or wide open.** Rolling it changes it from one to the
+  other, and changes no other cell. It stays that way until it's rolled, taken out or buried.
+  (doors.stet)
+- **The city's ways follow every change to its rock and doors.** The wind is always given just the
+  caves, open sides and mouths that there are now. A place has a way in just when no rock or closed
+  door cuts it off from the sky. (survey.stet)
+- **A room is occupied only after its air has been good for a full day and night.** The proofs keep
+  the air as it was at the end of every minute, and in each of the last 1,440 it was good in the
+  cells of every occupied room. A new room's count starts at zero, goes up by one in a good minute,
+  and goes back to zero in a bad one. No tool changes a room's count, cells or family, except that
+  filling part of a room does away with it. (tenancy.stet, chambers.stet)
+- **A family comes only to a home with a way in, bread and milk.** A newcomer never takes the city
+  past five families for each kitchen that can be reached, or eight for each such stable. Of the
+  homes that are due a family, the oldest gets one in any minute that its air is good. The family
+  stays until the air turns bad or the home is filled, and never has two homes.
+- **Every lamp, oven, stable and family uses air,** at all hours and where it stands, and nothing
+  else does. Each also has some warmth to give. (chambers.stet)
 
-The proofs are about calls that return, so they don't rule out a panic.
+Where the proofs stop:
+- They're about calls that return, so they don't rule out a panic. Indexes and sums that the compiler
+  couldn't prove safe are checked as the page runs. None of the rules above rests on such a check.
+- They're about a City and the orders that it's given. That the page gives it the right orders, runs
+  its minutes and shows what's in it is only tested.
+- Wind that never blew would keep all of these rules. That air does move is only tested.
 
 ### Only tested
-- The wind, the warmth, the smoke and the soot, which are floats: that a lamp draws air up its shaft,
-  that drafts reverse between night and day, that a door stops one, and that soot settles downwind.
+- The wind, the warmth, the smoke and the soot, which are floats: that a lamp or a kitchen draws air
+  up its shaft, that drafts reverse between night and day, and that soot settles downwind and stays.
   Unlike air, warmth and smoke aren't conserved.
-- That rolling a door puts stone in its cells, and that the tools build what they should.
-- That a family does come when a home has earned one, and the rules about bread, milk and a way in.
+- That rolling doors in a living city stops a draft, sends it another way and lets it come back, and
+  that warmth and smoke wait for a door to open.
+- How much air each lamp, oven, stable and family uses, and that its warmth reaches the air.
+- That the tools build what they should where they're pointed, and keep lamps, doors and chambers out
+  of each other's way.
+- Which lack a waiting home is said to have, and that no more than one family comes in a minute.
 - The people's errands, the words on the page and the picture. app.tests opens the page on a GPU
   that's drawn in software, and looks for each kind of thing where it should be. It hasn't been run
   on a real GPU, and no test uses a finger.
