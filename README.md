@@ -38,14 +38,14 @@ The brief is SPEC.md. Where it's silent, these were chosen:
 ### Proved
 The claims are in site/src/rules, and those about a whole minute or a whole city are in city.stet.
 - **Air is counted exactly.** Every unit that has come from the sky is still below or has gone back
-  out. In each minute, what goes stale in a cell is just what its flames and breath ask for, if it
-  has that much fresh air. No tool, press or drag changes the air, its books or the clock, so only
-  starting over does. (air.stet, atmosphere.stet, works.stet, and `obey` in app.stet)
+  out. In each minute, the air that goes stale is just what flames and breath ask for, as far as
+  their cells have any that's fresh. No tool, press or drag changes the air, its books or the clock.
+  (air.stet, atmosphere.stet, works.stet, and `obey` in app.stet)
 - **None passes through rock or a closed door.** Through a whole minute, whatever the wind asks for,
-  a region of any shape that's shut off by those keeps all of its air and gains none. Its only change
-  is that its own flames and breath turn fresh air stale. No minute changes how much air is in a cell
-  of rock or of a closed door. A gust into an open cave from an open cell beside it delivers all that
-  was asked, if there's that much. (air.stet, sealed.stet, atmosphere.stet)
+  a region of any shape that's shut off by those keeps all of its air and gains none. Its only
+  change is that its own flames and breath turn fresh air stale. No minute changes how much air is
+  in a cell of rock or of a closed door. A gust into an open cave from an open cell beside it
+  delivers all that was asked, if there's that much. (air.stet, sealed.stet, atmosphere.stet)
 - **A door is shut all across its doorway, or wide open.** Rolling it changes it from one to the
   other, and changes no other cell. It stays that way until it's rolled, taken out or buried.
   (doors.stet)
@@ -59,14 +59,14 @@ The claims are in site/src/rules, and those about a whole minute or a whole city
   filling part of a room does away with it. (tenancy.stet, chambers.stet)
 - **A family comes only to a home with a way in, bread and milk.** A newcomer never takes the city
   past five families for each kitchen that can be reached, or eight for each such stable. Of the
-  homes that are due a family, the oldest gets one in any minute that its air is good. The family
+  homes that are due a family, the first gets one in any minute that its air is good. The family
   stays until the air turns bad or the home is filled, and never has two homes.
-- **Every lamp, oven, stable and family uses air,** at all hours and where it stands, and nothing
-  else does. Each also has some warmth to give. (chambers.stet)
+- **Every lamp, oven, stable and family asks for air,** at all hours and where it stands, and
+  nothing else does. Each also has some warmth to give. (chambers.stet)
 
 Where the proofs stop:
-- They're about calls that return, so they don't rule out a panic. Indexes and sums that the compiler
-  couldn't prove safe are checked as the page runs. None of the rules above rests on such a check.
+- They're about calls that return, so they don't rule out a panic. Indexes and sums that the
+  compiler couldn't prove safe are checked as the page runs.
 - They're about a City and the orders that it's given. That the page gives it the right orders, runs
   its minutes and shows what's in it is only tested.
 - Wind that never blew would keep all of these rules. That air does move is only tested.
@@ -78,8 +78,8 @@ Where the proofs stop:
 - That rolling doors in a living city stops a draft, sends it another way and lets it come back, and
   that warmth and smoke wait for a door to open.
 - How much air each lamp, oven, stable and family uses, and that its warmth reaches the air.
-- That the tools build what they should where they're pointed, and keep lamps, doors and chambers out
-  of each other's way.
+- That the tools build what they should where they're pointed, and keep lamps, doors and chambers
+  out of each other's way.
 - Which lack a waiting home is said to have, and that no more than one family comes in a minute.
 - The people's errands, the words on the page and the picture. app.tests opens the page on a GPU
   that's drawn in software, and looks for each kind of thing where it should be. It hasn't been run
