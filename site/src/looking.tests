@@ -4,13 +4,20 @@ import test_tabs { BrowserTab, TestColor, css, open_blank_tab, wait }
 with test_tabs
 
 pub fn open_page() -> BrowserTab {
+  tab = open_undrawn_page()
+  watch(tab, 0s)
+  tab
+}
+
+// It's much quicker, for a test that only reads the page's words.
+pub fn open_undrawn_page() -> BrowserTab {
   tab = open_blank_tab()
   tab.add_gpu()
   tab.resize(900, 620)
   tab.set_frame_rate(5)
   tab.set_gpu_drawing(false)
   tab.visit("/")
-  watch(tab, 400ms)
+  wait(400ms)
   tab
 }
 
