@@ -1,3 +1,4 @@
+import random
 import test_tabs { BrowserTab, css, wait }
 import ./looking { open_undrawn_page, pixel_of }
 
@@ -20,4 +21,38 @@ test "the finger that's left at the end of a pinch doesn't fill the home under i
   tab.finger_move(css("canvas"), x + 2.0, y)
   tab.finger_up()
   expect standing(tab) == "A hamlet of 4 families"
+}
+
+test "one finger fills, but no touch does once it has had two, however they come and go" {
+  set_time_limit(5m)
+  tab = open_undrawn_page()
+  tab.press("7")
+  var dice = random.new(1)
+  for _ in 0..6 {
+    // The first two fingers land, and then any of three lands, moves or lifts, over the top street.
+    var down = Set<Int>()
+    for step in 0..10 {
+      finger = if step < 2 { step + 1 } else { dice.below(3) + 1 }
+      (x, y) = pixel_of(tab, 33.0 + dice.float() * 16.0, 14.0 + dice.float() * 4.0)
+      if not down.has(finger) {
+        tab.finger_down(css("canvas"), x, y, finger: finger)
+        down.add(finger)
+      } else if dice.below(2) == 0 or down.size == 1 {
+        tab.finger_move(css("canvas"), x, y, finger: finger)
+      } else {
+        tab.finger_up(finger: finger)
+        _ = down.swap_remove(finger)
+      }
+    }
+
+    for finger in down { tab.finger_up(finger: finger) }
+    expect standing(tab) == "A hamlet of 4 families"
+    tab.press("0")
+  }
+
+  (x, y) = pixel_of(tab, 36.0, 16.0)
+  tab.finger_down(css("canvas"), x, y)
+  tab.finger_move(css("canvas"), x + 25.0, y)
+  tab.finger_up()
+  expect standing(tab) == "A hamlet of 3 families"
 }
