@@ -26,7 +26,9 @@ pub var aim: Cell? = none
 
 var orders: List<Order> = []
 var pointers = Pointers()
-var is_main_button = true
+
+// Whether this touch works the tool. A pinch never does, even when it's down to its last finger.
+var holds_tool = true
 
 pub fn choose_tool(chosen: Tool) { @tool = chosen }
 pub fn choose_lens(chosen: Lens) { @lens = chosen }
@@ -41,14 +43,14 @@ fn nearest_cell(x: F64, y: F64) -> Cell { places.nearest_cell(@viewport.place_at
 
 pub fn press(event: PointerEvent) {
   @pointers.press(event)
-  @is_main_button = event.button == 0
+  @holds_tool = event.button == 0 and @pointers.count() == 1
 }
 
 // One finger or the main button digs or fills. Any other drag moves the view.
 pub fn move(event: PointerEvent) {
   @aim = places.cell_at(@viewport.place_at(event.x, event.y))
   motion = @pointers.move(event) else return
-  if motion.pointer_count == 1 and @is_main_button and @tool is :dig | :fill {
+  if @holds_tool and @tool is :dig | :fill {
     from = nearest_cell(motion.x - motion.dx, motion.y - motion.dy)
     @orders.push(:drag(@tool, from, nearest_cell(motion.x, motion.y)))
   } else {
@@ -59,7 +61,7 @@ pub fn move(event: PointerEvent) {
 pub fn lift(event: PointerEvent) {
   is_tap = @pointers.lift(event)
   @aim = places.cell_at(@viewport.place_at(event.x, event.y))
-  if is_tap and @is_main_button and @aim is some(cell) { @orders.push(:press(@tool, cell)) }
+  if is_tap and @holds_tool and @aim is some(cell) { @orders.push(:press(@tool, cell)) }
 }
 
 pub fn cancel(event: PointerEvent) { @pointers.cancel(event) }
