@@ -1,12 +1,18 @@
 import random
 import test_tabs { BrowserTab, css, wait }
-import ./looking { open_undrawn_page, pixel_of }
+import ./looking { open_undrawn_page, pixel_of, point }
 
 with test_tabs
 
 fn standing(tab: BrowserTab) -> Text {
   wait(200ms)
   tab.texts(css("h1")).join("")
+}
+
+// The name of what's under the pointer, without its readings. It's empty for rock and sky.
+fn aimed_at(tab: BrowserTab) -> Text {
+  wait(200ms)
+  tab.texts(css(".aimed-at")).join("").cut_text(" · ").0
 }
 
 test "the finger that's left at the end of a pinch doesn't fill the home under it" {
@@ -55,4 +61,13 @@ test "one finger fills, but no touch does once it has had two, however they come
   tab.finger_move(css("canvas"), x + 25.0, y)
   tab.finger_up()
   expect standing(tab) == "A hamlet of 3 families"
+}
+
+test "zooming by a key brings the next home under a resting pointer" {
+  set_time_limit(5m)
+  tab = open_undrawn_page()
+  point(tab, 30.5, 16.5)
+  expect aimed_at(tab) == "A passage"
+  for _ in 0..3 { tab.press("+") }
+  expect aimed_at(tab) == "The Kaya family"
 }
