@@ -71,3 +71,26 @@ test "zooming by a key brings the next home under a resting pointer" {
   for _ in 0..3 { tab.press("+") }
   expect aimed_at(tab) == "The Kaya family"
 }
+
+test "however the view has moved, a press lands on what the page says is under the pointer" {
+  set_time_limit(5m)
+  tab = open_undrawn_page()
+  tab.press("8")
+  point(tab, 36.5, 17.5)
+  var dice = random.new(2), seen = Set<Text>()
+  for _ in 0..24 {
+    match dice.below(6) {
+      0 => tab.resize(800 + dice.below(200), 560 + dice.below(100))
+      1 | 2 => tab.press("+")
+      else => tab.press(["-", "0", "left", "right", "up", "down"][dice.below(6)])
+    }
+
+    promised = aimed_at(tab)
+    tab.pointer_down()
+    tab.pointer_up()
+    expect aimed_at(tab) == promised
+    seen.add(promised)
+  }
+
+  expect seen.size >= 3
+}
