@@ -21,8 +21,14 @@ pub var lens = Lens.plain
 pub var pace = Pace.usual
 pub var viewport = Viewport()
 
-// The cell under the pointer.
-pub var aim: Cell? = none
+// The pixel that the pointer is on, and the cell that the view has there now.
+var pointer: (F64, F64)? = none
+
+pub live aim = if @pointer is some((x, y)) {
+  places.cell_at(@viewport.place_at(x, y))
+} else {
+  none
+}
 
 var orders: List<Order> = []
 var pointers = Pointers()
@@ -48,7 +54,7 @@ pub fn press(event: PointerEvent) {
 
 // One finger or the main button digs or fills. Any other drag moves the view.
 pub fn move(event: PointerEvent) {
-  @aim = places.cell_at(@viewport.place_at(event.x, event.y))
+  @pointer = (event.x, event.y)
   motion = @pointers.move(event) else return
   if @holds_tool and @tool is :dig | :fill {
     from = nearest_cell(motion.x - motion.dx, motion.y - motion.dy)
@@ -60,7 +66,7 @@ pub fn move(event: PointerEvent) {
 
 pub fn lift(event: PointerEvent) {
   is_tap = @pointers.lift(event)
-  @aim = places.cell_at(@viewport.place_at(event.x, event.y))
+  @pointer = (event.x, event.y)
   if is_tap and @holds_tool and @aim is some(cell) { @orders.push(:press(@tool, cell)) }
 }
 
@@ -68,5 +74,5 @@ pub fn cancel(event: PointerEvent) { @pointers.cancel(event) }
 
 // A finger leaves as soon as it's lifted, so what it last touched stays in view.
 pub fn leave(event: PointerEvent) {
-  if not event.touch { @aim = none }
+  if not event.touch { @pointer = none }
 }
