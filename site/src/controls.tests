@@ -1,6 +1,6 @@
 import random
 import test_tabs { BrowserTab, css, wait }
-import ./looking { open_undrawn_page, pixel_of, point }
+import ./looking { choose, open_undrawn_page, pixel_of, point }
 
 with test_tabs
 
@@ -93,4 +93,13 @@ test "however the view has moved, a press lands on what the page says is under t
   }
 
   expect seen.size >= 3
+}
+
+test "+ still zooms after a tool's button has been clicked" {
+  set_time_limit(5m)
+  tab = open_undrawn_page()
+  choose(tab, "Look")
+  for _ in 0..3 { tab.press("+") }
+  point(tab, 30.5, 16.5)
+  expect aimed_at(tab) == "The Kaya family"
 }
