@@ -103,3 +103,18 @@ test "+ still zooms after a tool's button has been clicked" {
   point(tab, 30.5, 16.5)
   expect aimed_at(tab) == "The Kaya family"
 }
+
+test "each of the view's keys works, whichever button has the focus" {
+  set_time_limit(5m)
+  tab = open_undrawn_page()
+  point(tab, 30.5, 16.5)
+  for button in ["Guide", "Fill", "Air", "Pause"] {
+    tab.focus(button)
+
+    // The keys take turns to bring a home under the pointer, and to take it away.
+    for k, key in ["+", "left", "right", "down", "up", "-", "+", "0"] {
+      for _ in 0..5 { tab.press(key) }
+      expect (aimed_at(tab) == "The Kaya family") == (k % 2 == 0)
+    }
+  }
+}
