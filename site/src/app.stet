@@ -85,7 +85,10 @@ fn obey(edit world: World, order: Order) {
 fn hear_key(event: KeyEvent) {
   if @listener.press(event, toolbar.commands) is some(choice) { toolbar.choose(choice) }
   canvas = @screen else return
-  motion = gestures.key(event, F64(canvas.client_width), F64(canvas.client_height)) else return
+
+  // gestures leaves a key to whatever has the focus, but a button has no use for these.
+  as_own = KeyEvent { ..event, target_is_self: true }
+  motion = gestures.key(as_own, F64(canvas.client_width), F64(canvas.client_height)) else return
   controls.move_view(motion)
 }
 
