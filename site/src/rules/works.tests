@@ -60,6 +60,27 @@ test "a press on an open door's stone rolls it, but a drag digs past it" {
   expect city.terrain.is_open(cell(60, 22)) and city.terrain.is_open(cell(61, 20))
 }
 
+test "of two doors at the foot of a shaft, the one that's pressed is the one that rolls" {
+  var city = loop_of_shafts()
+  use_tool(edit city, :door, cell(68, 22))
+  use_tool(edit city, :door, cell(71, 20))
+  use_tool(edit city, :look, cell(70, 20))
+  expect city.doors.map(door => door.is_closed(city.terrain)) == [false, true]
+
+  // With both shut, the edge of the shaft's stone is in front of the other door's empty slot.
+  use_tool(edit city, :look, cell(68, 22))
+  use_tool(edit city, :look, cell(70, 21))
+  expect city.doors.map(door => door.is_closed(city.terrain)) == [true, false]
+}
+
+test "Fill in a doorway takes out the door, and not the lamp beside it" {
+  var city = loop_of_shafts()
+  use_tool(edit city, :lamp, cell(59, 22))
+  use_tool(edit city, :door, cell(60, 22))
+  use_tool(edit city, :fill, cell(60, 22))
+  expect (city.doors.size, city.lamps.size) == (0, 1)
+}
+
 test "a drag that fills in a closed door leaves plain rock, which can be dug again" {
   var city = loop_of_shafts()
   for column in [56, 56, 64, 64] { use_tool(edit city, :door, cell(column, 22)) }
