@@ -39,6 +39,17 @@ pub spec fn Work.suits(self, city: City) -> Bool {
 pub fn plan(city: City, tool: Tool, cell: Cell) -> Work {
   claim result.suits(city)
 
+  // A press in a doorway works that door, whatever else is near.
+  claim every pressed in city.doors {
+    if pressed.cells.has(cell) {
+      match tool {
+        :look | :dig | :door => result == :roll_door(pressed)
+        :fill => result == :remove_door(pressed)
+        else => true
+      }
+    }
+  }
+
   door: read Door? = city.doors.first_where(it => it.is_at(cell))
   lamp = city.lamps.first_where(it => it == cell or grid.touch(it, cell))
   match tool {
