@@ -66,9 +66,9 @@ pub fn Door.is_near(self, cell: Cell) -> Bool {
   @cells.any(it => it == cell or grid.touch(it, cell))
 }
 
-// Whether a cell is at the doorway, or in the slot that the stone is rolled into. That's above an
-// upright door, and to the right of the other kind.
-pub fn Door.is_at(self, cell: Cell) -> Bool {
+// Whether a cell is in the slot that the stone is rolled into. That's above an upright door, and to
+// the right of the other kind.
+fn Door.has_slot_at(self, cell: Cell) -> Bool {
   (column, row) = (grid.column_of(@cells[0]), grid.row_of(@cells[0]))
   slot = if @is_upright {
     grid.rectangle(column, row - 2, 3, 2)
@@ -76,7 +76,19 @@ pub fn Door.is_at(self, cell: Cell) -> Bool {
     grid.rectangle(column + 2, row - 1, 3, 3)
   }
 
-  @is_near(cell) or slot.has(cell)
+  slot.has(cell)
+}
+
+fn Door.has_stone_at(self, terrain: Terrain, cell: Cell) -> Bool {
+  if @is_closed(terrain) { @is_near(cell) } else { @has_slot_at(cell) }
+}
+
+// The door that a press on this cell means. Where doors crowd together, a doorway comes first, then
+// a stone, and last the place that a stone would roll to.
+pub fn Door.at(doors: [Door], terrain: Terrain, cell: Cell) -> Door? {
+  if doors.first_where(it => it.cells.has(cell)) is some(door) { return door }
+  if doors.first_where(it => it.has_stone_at(terrain, cell)) is some(door) { return door }
+  doors.first_where(it => it.is_near(cell) or it.has_slot_at(cell))
 }
 
 test "a door fits across a passage or a shaft, but not a hall, a junction or solid rock" {

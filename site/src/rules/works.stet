@@ -50,12 +50,12 @@ pub fn plan(city: City, tool: Tool, cell: Cell) -> Work {
     }
   }
 
-  door: read Door? = city.doors.first_where(it => it.is_at(cell))
+  door = Door.at(city.doors, city.terrain, cell)
   lamp = city.lamps.first_where(it => it == cell or grid.touch(it, cell))
   match tool {
     :look | :dig | :door if door is some(found) => :roll_door(found)
+    :fill if door is some(found) and (lamp is none or found.cells.has(cell)) => :remove_door(found)
     :lamp | :fill if lamp is some(found) => :remove_lamp(found)
-    :fill if door is some(found) => :remove_door(found)
     :look => :nothing
     :dig => :dig(block_at(cell))
     :fill => :fill(block_at(cell))
