@@ -47,6 +47,28 @@ test "the village's stuffy home is mended by digging on from it to a shaft with 
   }
 }
 
+// A shaft on the plateau, with a new home at its foot.
+fn lone_home() -> City {
+  var city = founding.bare_hill()
+  works.drag(edit city, :dig, cell(50, 5), cell(50, 22))
+  press(edit city, :home, 54, 22)
+  city
+}
+
+test "a new home that's still filling with fresh air isn't called stale" {
+  var city = lone_home()
+  for _ in 0..15 { city.pass_minute() }
+  expect advise(city) == "A home has too little air to live in. Give it time to flow in."
+  expect (describe(city, cell(54, 22)) else "").contains(" · too little air, 0% stale, ")
+}
+
+test "a city whose only mouth has a closed door in it is told to roll it, and not to dig a shaft" {
+  var city = lone_home()
+  top = grid.row_of(city.survey.mouths[0].inside)
+  for _ in 0..2 { press(edit city, :door, 50, top) }
+  expect advise(city) == "A home is cut off. Dig a passage to it, or roll a door open."
+}
+
 test "the books balance" {
   entries = books(founding.village())
   expect entries.all(entry => entry.units > 0)
