@@ -69,6 +69,54 @@ test "a city whose only mouth has a closed door in it is told to roll it, and no
   expect advise(city) == "A home is cut off. Dig a passage to it, or roll a door open."
 }
 
+// These are kept near the lone home's shaft.
+type Column = Int where 46 <= it < 56
+type Row = Int where 10 <= it < 24
+type Minutes = Int where 0 <= it <= 40
+type Turns = List<(works.Tool, Column, Row, Minutes)> where it.size <= 8
+
+test "whatever is built, the trouble that the page names is trouble that the city has" (
+  turns: Turns,
+) {
+  var city = lone_home()
+  press(edit city, :door, 50, grid.row_of(city.survey.mouths[0].inside))
+  press(edit city, :kitchen, 46, 22)
+  for (tool, column, row, minutes) in turns {
+    press(edit city, tool, column, row)
+    for _ in 0..minutes { city.pass_minute() }
+    expect_true_advice(city)
+    for chamber in city.chambers { expect_true_reading(city, chamber) }
+  }
+}
+
+fn is_stale(city: City, chamber: Chamber) -> Bool {
+  blend = city.atmosphere.air.within(chamber.cells)
+  blend.fresh < 3 * blend.stale
+}
+
+fn is_thin(city: City, chamber: Chamber) -> Bool {
+  chamber.cells.sum(it => city.atmosphere.air.amount(it)) < chamber.cells.size * 50_000
+}
+
+fn expect_true_advice(city: City) {
+  (advice, ground) = (advise(city), city.terrain.ground)
+  homes = city.chambers.filter(it => it.site.kind == :home)
+  dug = city.survey.hollows + city.doors.flat_map(door => door.cells)
+  has_shaft = dug.any(it => grid.neighbors(it).any(next => ground[next] == :sky))
+  expect advice.contains("dig a shaft") == not has_shaft
+  if advice.contains("too stale") { expect homes.any(it => is_stale(city, it)) }
+  if advice.contains("too little air") { expect homes.any(it => is_thin(city, it)) }
+  if advice.contains("cut off") {
+    expect homes.any(it => not city.survey.has_way_to(it.cells[0]))
+  }
+}
+
+fn expect_true_reading(city: City, chamber: Chamber) {
+  reading = describe(city, chamber.cells[0]) else ""
+  expect (reading.contains("no air") or reading.contains("too little air"))
+    == is_thin(city, chamber)
+}
+
 test "the books balance" {
   entries = books(founding.village())
   expect entries.all(entry => entry.units > 0)
