@@ -65,6 +65,10 @@ view Lessons() {
       "counts the hours. Families also need a way in, a kitchen and a stable."
     </li>
     <li>
+      "A new cave is empty, and takes its air from those beside it. A family also leaves if its "
+      "home is less than half full, so dig a large hall a little at a time."
+    </li>
+    <li>
       "Air needs a way in and another way out. Warm air rises, so a lamp or an oven at the foot of "
       "a shaft draws air through all that leads to it."
     </li>

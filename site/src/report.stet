@@ -70,10 +70,13 @@ fn describe(city: City, cell: Cell) -> Text? {
   cells = if chamber is some(it) { it.cells } else { [cell] }
   blend = city.atmosphere.air.within(cells)
   warmth = cells.sum(it => city.atmosphere.warmth[it]) / F64(cells.size)
+  figures = "{stale_percent(blend)}% stale, {degrees(warmth)}"
   reading = if blend == Blend {} {
     "no air"
+  } else if chamber is some(it) and not it.has_enough(blend) {
+    "too little air, {figures}"
   } else {
-    "{stale_percent(blend)}% stale, {degrees(warmth)}"
+    figures
   }
 
   "{if chamber is some(it) { title(city, it) } else { "A passage" }} · {reading}"
@@ -102,7 +105,7 @@ fn title(city: City, chamber: Chamber) -> Text {
 fn advise(city: City) -> Text {
   air = city.atmosphere.air
   homes = city.chambers.filter(it => it.site.kind == :home)
-  if city.survey.mouths.is_empty() { return "Drag down from the surface to dig a shaft." }
+  if not has_shaft(city) { return "Drag down from the surface to dig a shaft." }
   if homes.is_empty() { return "Choose Home, and carve one on a passage." }
 
   for home in homes {
@@ -117,11 +120,19 @@ fn advise(city: City) -> Text {
     else return "Every home is taken. Carve more, and go deeper."
   match city.lack(likeliest) {
     some(:way_in) => "A home is cut off. Dig a passage to it, or roll a door open."
+    _ if not likeliest.has_enough(air.within(likeliest.cells)) =>
+      "A home has too little air to live in. Give it time to flow in."
     _ if not likeliest.has_good_air(air) => "A home is too stale to live in. Dig on from it, so that air has a way in and another way out."
     some(:bread) => "No more families will come without bread. Carve a kitchen, and give it a flue."
     some(:milk) => "No more families will come without milk. Carve a stable."
     none => "A family will come if the air stays good for {hours_left(likeliest)}."
   }
+}
+
+// Whether anything has been dug through to the sky, even if a door has shut it since.
+fn has_shaft(city: City) -> Bool {
+  by_doors = city.doors.flat_map(door => door.cells.flat_map(grid.neighbors))
+  city.survey.mouths.size > 0 or by_doors.any(cell => city.terrain.ground[cell] == :sky)
 }
 
 fn hours_left(home: Chamber) -> Text {
