@@ -1,7 +1,7 @@
 import test_tabs { becomes_true, css, open_tab, wait }
 import ./looking {
   brightness, choose, color, column, drag, is_blue, is_gray, point, press, is_green, is_red,
-  open_page, watch,
+  open_page, open_undrawn_page, watch,
 }
 
 with test_tabs
@@ -164,6 +164,17 @@ test "the guide's books balance, it starts over on a bare hill, and the page fit
   tab.set_gpu_drawing(false)
   tab.resize(360, 700)
   expect tab.bounding_boxes(css("button")).all(it => it.x >= 0.0 and it.x + it.width <= 360.0)
+}
+
+test "every button is on the screen, however narrow the phone" {
+  set_time_limit(5m)
+  tab = open_undrawn_page()
+  for width in [280, 320, 344, 360, 412, 600, 1000] {
+    tab.resize(width, 700)
+    expect tab.bounding_boxes(css("button"))
+      .all(it => it.x >= 0.0 and it.x + it.width <= F64(width))
+    expect tab.bounding_box(css("canvas")).width == F64(width)
+  }
 }
 
 test "a browser with no GPU is told so" {
