@@ -24,7 +24,7 @@ canvas.looking { cursor: grab; }
   border-top: 1px solid #4a3226;
 }
 
-.toolbar > div { display: flex; gap: 2px; }
+.toolbar > div { display: flex; flex-wrap: wrap; justify-content: center; gap: 2px; }
 
 .toolbar button {
   flex-direction: column;
