@@ -1,7 +1,7 @@
 import test_tabs { becomes_true, css, open_tab, wait }
 import ./looking {
   brightness, choose, color, column, drag, is_blue, is_gray, point, press, is_green, is_red,
-  open_page, open_undrawn_page, watch,
+  name_at, open_page, open_undrawn_page, standing, watch,
 }
 
 with test_tabs
@@ -175,6 +175,18 @@ test "every button is on the screen, however narrow the phone" {
       .all(it => it.x >= 0.0 and it.x + it.width <= F64(width))
     expect tab.bounding_box(css("canvas")).width == F64(width)
   }
+}
+
+test "a home that's been carved is still there after a reload" {
+  set_time_limit(5m)
+  tab = open_undrawn_page()
+  choose(tab, "Home")
+  press(tab, 60.5, 40.5)
+  expect name_at(tab, 60.5, 40.5) == "A home with no way in"
+  tab.reload()
+  wait(400ms)
+  expect name_at(tab, 60.5, 40.5) == "A home with no way in"
+  expect standing(tab) == "A hamlet of 4 families"
 }
 
 test "a browser with no GPU is told so" {

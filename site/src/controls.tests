@@ -1,19 +1,8 @@
 import random
-import test_tabs { BrowserTab, css, wait }
-import ./looking { choose, open_undrawn_page, pixel_of, point }
+import test_tabs { css }
+import ./looking { aimed_at, choose, open_undrawn_page, pixel_of, point, standing }
 
 with test_tabs
-
-fn standing(tab: BrowserTab) -> Text {
-  wait(200ms)
-  tab.texts(css("h1")).join("")
-}
-
-// The name of what's under the pointer, without its readings. It's empty for rock and sky.
-fn aimed_at(tab: BrowserTab) -> Text {
-  wait(200ms)
-  tab.texts(css(".aimed-at")).join("").cut_text(" · ").0
-}
 
 test "the finger that's left at the end of a pinch doesn't fill the home under it" {
   set_time_limit(5m)

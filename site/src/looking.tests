@@ -76,3 +76,19 @@ pub fn choose(tab: BrowserTab, button: Str) {
   tab.set_gpu_drawing(false)
   tab.click(button)
 }
+
+pub fn standing(tab: BrowserTab) -> Text {
+  wait(200ms)
+  tab.texts(css("h1")).join("")
+}
+
+// The name of what's under the pointer, without its readings. It's empty for rock and sky.
+pub fn aimed_at(tab: BrowserTab) -> Text {
+  wait(200ms)
+  tab.texts(css(".aimed-at")).join("").cut_text(" · ").0
+}
+
+pub fn name_at(tab: BrowserTab, x: F64, y: F64) -> Text {
+  point(tab, x, y)
+  aimed_at(tab)
+}
