@@ -189,6 +189,41 @@ test "a home that's been carved is still there after a reload" {
   expect standing(tab) == "A hamlet of 4 families"
 }
 
+test "every tool's work is kept, whichever of two tabs it was done in" {
+  set_time_limit(5m)
+  tabs = [open_undrawn_page(), open_undrawn_page()]
+  deeds: List<(Text, List<(F64, F64)>)> = [
+    ("Dig", [(72.5, 5.5), (72.5, 40.5), (30.5, 40.5)]),
+    ("Home", [(60.5, 40.5)]),
+    ("Kitchen", [(50.5, 40.5)]),
+    ("Stable", [(40.5, 40.5)]),
+    ("Fill", [(30.5, 40.5)]),
+    ("Lamp", [(72.5, 20.5)]),
+    ("Door", [(68.5, 40.5)]),
+    ("Look", [(68.5, 40.5)]),
+  ]
+  for k, (tool, path) in deeds {
+    choose(tabs[k % 2], tool)
+    drag(tabs[k % 2], path)
+    wait(400ms)
+  }
+
+  for tab in tabs { tab.close() }
+  tab = open_undrawn_page()
+  expect name_at(tab, 72.5, 30.5) == "A passage"
+  expect name_at(tab, 60.5, 40.5) == "A home with no way in"
+  expect name_at(tab, 50.5, 40.5).starts_with("A kitchen")
+  expect name_at(tab, 40.5, 40.5).starts_with("A stable")
+  expect (name_at(tab, 32.5, 40.5), name_at(tab, 30.5, 40.5)) == ("A passage", "")
+
+  // The door can be rolled open again, and the lamp is in a new door's way.
+  choose(tab, "Door")
+  press(tab, 68.5, 40.5)
+  press(tab, 72.5, 20.5)
+  expect name_at(tab, 60.5, 40.5).starts_with("An empty home")
+  expect tab.screen().contains("clear of lamps")
+}
+
 test "a browser with no GPU is told so" {
   tab = open_tab("/")
   expect becomes_true(5s, () => tab.is_visible("This page needs WebGPU."))
