@@ -21,7 +21,9 @@ You begin with four families and one stuffy room, or with a bare hill if you cho
   good hours. Two lenses map freshness and warmth, and pointing at a place gives its readings. The
   wheel or a pinch zooms, and the clock can be paused or hurried.
 
-The city isn't saved, so a reload starts over.
+All that you build is saved in the browser, and is the same in every tab. The air, the soot and the
+families aren't. After a reload, or a change in another tab, the city first lives through a day and
+a night, so it opens at dawn on day 2 with the families that it has earned.
 
 ## Its rules
 The brief is SPEC.md. Where it's silent, these were chosen:

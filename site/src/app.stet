@@ -3,6 +3,7 @@
 import browser
 import gpu
 import graphics
+import storage
 import extra/gestures
 import widgets/shortcuts
 import widgets/toasts { ToastList }
@@ -12,6 +13,7 @@ import ./panels { Readings }
 import ./report { Report }
 import ./rules/city { is_same_moment }
 import ./rules/founding
+import ./rules/layout { Layout }
 import ./rules/works
 import ./toolbar { Toolbar }
 import ./world { Sight, World }
@@ -20,6 +22,17 @@ var screen: HTMLCanvasElement? = none
 var has_gpu: Bool? = none
 var latest: Report? = none
 var listener = shortcuts.Listener()
+
+// A tab takes up what another has built, or its own next save would undo that.
+var is_behind = false
+
+live saved =
+  storage.slot("layout", Layout.of(founding.freshly_dug()), on.outside_change: @is_behind = true)
+
+fn saved_world() -> World {
+  @is_behind = false
+  World(founding.settled(@saved.value.build()))
+}
 
 // A browser may take its GPU away, as after a long sleep, and then have none for a while.
 task find_gpu {
@@ -38,7 +51,7 @@ task find_gpu {
 task play {
   run while @screen is some(canvas)
 
-  var world = World(founding.village())
+  var world = saved_world()
   var last_frame = await Window.next_frame()
   loop {
     now = await Window.next_frame()
@@ -50,7 +63,10 @@ task play {
 
     graphics.resize_to_display(canvas)
     controls.resize(F64(canvas.client_width), F64(canvas.client_height))
-    for order in controls.take_orders() { obey(edit world, order) }
+    if @is_behind { world = saved_world() }
+    orders = controls.take_orders()
+    for order in orders { obey(edit world, order) }
+    if orders.size > 0 { save(Layout.of(world.city)) }
 
     families = report.families(world.city)
     world.advance(seconds, controls.pace.times)
@@ -66,6 +82,10 @@ task play {
 
     @latest = Report.of(world.city, controls.aim)
   }
+}
+
+fn save(layout: Layout) {
+  if layout != @saved.value { @saved.set(layout) }
 }
 
 fn obey(edit world: World, order: Order) {

@@ -224,6 +224,22 @@ test "every tool's work is kept, whichever of two tabs it was done in" {
   expect tab.screen().contains("clear of lamps")
 }
 
+test "a damaged save gives the village, and play goes on when nothing can be saved" {
+  set_time_limit(5m)
+  tab = open_undrawn_page()
+  tab.store(:local, "layout", `{"caves":[4000]}`)
+  tab.reload()
+  wait(400ms)
+  expect standing(tab) == "A hamlet of 4 families"
+
+  tab.set_storage_full(true)
+  expect not tab.screen().contains("saved")
+  press(tab, 60.5, 40.5)
+  wait(400ms)
+  expect name_at(tab, 60.5, 40.5) == "A passage"
+  expect tab.screen().contains("saved")
+}
+
 test "a browser with no GPU is told so" {
   tab = open_tab("/")
   expect becomes_true(5s, () => tab.is_visible("This page needs WebGPU."))

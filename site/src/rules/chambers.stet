@@ -1,4 +1,5 @@
 // The vaulted rooms that are carved in stories: homes, kitchens and stables.
+import json { Json }
 import ./air { Air, Blend, cellful }
 import ./atmosphere { Source }
 import ./day
@@ -16,6 +17,8 @@ pub table Kind | width: Int {
   kitchen      | 8
   stable       | 10
 }
+
+Kind is Json
 
 // `floor` is the row of rock that it stands on.
 pub data Site { kind: Kind, left: Int, floor: Int }

@@ -1,5 +1,6 @@
 // Round stone doors. A door has no flag for being closed: it's closed when the terrain has stone in
 // its cells, so what's drawn and what stops the air can't disagree.
+import json { Json }
 import ./grid { Cell }
 import ./terrain { Ground, Terrain }
 
@@ -8,6 +9,7 @@ const widest_gap = 2
 
 // An upright door closes a passage, and the other kind closes a shaft.
 pub data Door { cells: List<Cell>, is_upright: Bool } where cells.size > 0
+Door is Json
 
 pub spec fn Door.is_all(self, terrain: Terrain, ground: Ground) -> Bool {
   every cell in @cells { terrain.ground[cell] == ground }

@@ -38,7 +38,7 @@ fn use_tool(edit city: City, tool: Tool, at: Cell) {
 }
 
 // The village as it's first dug, with no air in it yet.
-fn freshly_dug() -> City {
+pub fn freshly_dug() -> City {
   var city = City()
   for corners in passages {
     for k in 1..corners.size {
@@ -51,11 +51,13 @@ fn freshly_dug() -> City {
   city
 }
 
-pub fn village() -> City {
-  var city = freshly_dug()
+// A city that's just been dug, as it is at dawn once it has lived through a day and a night.
+pub fn settled(take city: City) -> City {
   for _ in 0..day.minutes_per_day + 6 * 60 { city.pass_minute() }
   city
 }
+
+pub fn village() -> City { settled(freshly_dug()) }
 
 pub fn bare_hill() -> City { City(minute: 8 * 60) }
 

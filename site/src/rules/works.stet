@@ -132,7 +132,7 @@ pub fn site_at(kind: Kind, cell: Cell) -> Site {
   }
 }
 
-fn plan_chamber(city: City, kind: Kind, cell: Cell) -> Work {
+pub fn plan_chamber(city: City, kind: Kind, cell: Cell) -> Work {
   site = site_at(kind, cell)
   for column in site.left..site.right() {
     if top_row(column) >= site.top() { return :refuse(:no_roof) }
