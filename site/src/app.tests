@@ -240,6 +240,23 @@ test "a damaged save gives the village, and play goes on when nothing can be sav
   expect tab.screen().contains("saved")
 }
 
+test "starting over waits for a yes, and then lasts" {
+  set_time_limit(5m)
+  tab = open_undrawn_page()
+  choose(tab, "Guide")
+  choose(tab, "Start over with a bare hill")
+  expect standing(tab) == "A hamlet of 4 families"
+  choose(tab, "Keep my city")
+  expect standing(tab) == "A hamlet of 4 families"
+
+  choose(tab, "Start over with a bare hill")
+  choose(tab, "Start over")
+  expect standing(tab) == "An empty hill"
+  tab.reload()
+  wait(400ms)
+  expect standing(tab) == "An empty hill"
+}
+
 test "a browser with no GPU is told so" {
   tab = open_tab("/")
   expect becomes_true(5s, () => tab.is_visible("This page needs WebGPU."))
