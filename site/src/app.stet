@@ -5,6 +5,7 @@ import gpu
 import graphics
 import storage
 import extra/gestures
+import widgets/dialog
 import widgets/shortcuts
 import widgets/toasts { ToastList }
 import widgets/tooltips { Tooltips }
@@ -17,6 +18,9 @@ import ./rules/layout { Layout }
 import ./rules/works
 import ./toolbar { Toolbar }
 import ./world { Sight, World }
+
+// Nothing on the page throws the city away unless the player has said yes.
+claim before controls.start_over(_) { dialog.confirm returned true }
 
 var screen: HTMLCanvasElement? = none
 var has_gpu: Bool? = none
