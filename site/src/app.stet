@@ -5,7 +5,7 @@ import gpu
 import graphics
 import storage
 import extra/gestures
-import widgets/dialog
+import widgets/dialog { ConfirmDialog }
 import widgets/shortcuts
 import widgets/toasts { ToastList }
 import widgets/tooltips { Tooltips }
@@ -126,6 +126,7 @@ view Page() {
     <Toolbar/>
     <Tooltips/>
     <ToastList/>
+    <ConfirmDialog/>
   </main>
 }
 

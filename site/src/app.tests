@@ -156,6 +156,7 @@ test "the guide's books balance, it starts over on a bare hill, and the page fit
   expect units.size == 5 and units[0] > 0 and units[0] == units[1..].sum()
 
   choose(tab, "Start over with a bare hill")
+  choose(tab, "Start over")
   watch(tab, 200ms)
   expect tab.texts(css("h1")) == ["An empty hill"]
   expect tab.is_visible("Drag down from the surface to dig a shaft.")

@@ -28,7 +28,17 @@ pub view Readings(report: Report) {
 }
 
 view Guide(books: [Entry], on.close) {
-  fn start_over(start: Start) {
+  action start_over(start: Start) {
+    skip if running
+
+    is_sure = await dialog.confirm(
+      "Give up this city?",
+      detail: "All that you've built will be lost.",
+      accept: "Start over",
+      decline: "Keep my city",
+      is_destructive: true,
+    )
+    if not is_sure { return }
     controls.start_over(start)
     on.close()
   }
