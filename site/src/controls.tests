@@ -107,3 +107,16 @@ test "each of the view's keys works, whichever button has the focus" {
     }
   }
 }
+
+test "a shaft is dug and read with the keyboard alone" {
+  set_time_limit(5m)
+  tab = open_undrawn_page()
+
+  // The aim begins in the middle of the view, which is the rock under a home.
+  for _ in 0..2 { tab.press("i") }
+  expect aimed_at(tab) == "The Kaya family"
+  for _ in 0..16 { tab.press("k") }
+  expect aimed_at(tab) == ""
+  for _ in 0..4 { tab.press("shift+k") }
+  expect aimed_at(tab) == "A passage"
+}
