@@ -1,6 +1,6 @@
 import random
-import test_tabs { css }
-import ./looking { aimed_at, choose, open_undrawn_page, pixel_of, point, standing }
+import test_tabs { BrowserTab, css, wait }
+import ./looking { aimed_at, choose, drag, open_undrawn_page, pixel_of, point, standing }
 
 with test_tabs
 
@@ -119,4 +119,56 @@ test "a shaft is dug and read with the keyboard alone" {
   expect aimed_at(tab) == ""
   for _ in 0..4 { tab.press("shift+k") }
   expect aimed_at(tab) == "A passage"
+}
+
+// Moves the aim by keys, across and then down.
+fn walk(tab: BrowserTab, from: (Int, Int), to: (Int, Int), held: Str = "") {
+  for _ in to.0..from.0 { tab.press("{held}j") }
+  for _ in from.0..to.0 { tab.press("{held}l") }
+  for _ in to.1..from.1 { tab.press("{held}i") }
+  for _ in from.1..to.1 { tab.press("{held}k") }
+}
+
+fn what_is_built(tab: BrowserTab) -> Text? {
+  wait(200ms)
+  tab.stored(:local, "layout")
+}
+
+// A job for each tool: its key, and a drag or a press. A new tool needs a row here.
+table job(tool: Tool) -> (Str, (Int, Int), (Int, Int)) {
+  :look    => ("8", (47, 22), (47, 22))
+  :dig     => ("1", (46, 32), (46, 46))
+  :home    => ("2", (43, 46), (43, 46))
+  :kitchen => ("3", (51, 46), (51, 46))
+  :stable  => ("4", (53, 40), (53, 40))
+  :lamp    => ("5", (47, 38), (47, 38))
+  :door    => ("6", (47, 35), (47, 35))
+  :fill    => ("7", (47, 32), (38, 32))
+}
+
+test "every tool builds by the keys just what it does by the mouse, even past the view's edge" {
+  set_time_limit(5m)
+  tab = open_undrawn_page()
+  var by_mouse = List<Text?>()
+  for (key, from, to) in Tool.all.map(job) {
+    tab.press(key)
+    drag(tab, [from, to].map(((column, row)) => (F64(column) + 0.5, F64(row) + 0.5)))
+    by_mouse.push(what_is_built(tab))
+  }
+
+  expect Set.of(by_mouse).size == Tool.all.size and not by_mouse.has(none)
+  for button in ["Guide", "Start over with the village", "Start over"] { choose(tab, button) }
+  wait(200ms)
+  tab.reload()
+  wait(400ms)
+
+  for _ in 0..5 { tab.press("+") }
+  var at = (40, 25)
+  for k, (key, from, to) in Tool.all.map(job) {
+    tab.press(key)
+    walk(tab, at, from)
+    if from == to { tab.press("u") } else { walk(tab, from, to, held: "shift+") }
+    expect what_is_built(tab) == by_mouse[k]
+    at = to
+  }
 }
