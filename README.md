@@ -20,6 +20,8 @@ You begin with four families and one stuffy room, or with a bare hill if you cho
 - **Watch.** Blue threads are drafts, green murk is stale air, and the dial under a home counts its
   good hours. Two lenses map freshness and warmth, and pointing at a place gives its readings. The
   wheel or a pinch zooms, and the clock can be paused or hurried.
+- **Play by the keyboard.** I, J, K and L move the aim, and with Shift they dig or fill as they go.
+  U uses the tool there. The Guide lists the other keys.
 
 All that you build is saved in the browser, and is the same in every tab. The air, the soot and the
 families aren't. After a reload, or a change in another tab, the city first lives through a day and

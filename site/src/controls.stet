@@ -16,6 +16,13 @@ pub table Pace | times: F64 {
   quick        | 4.0
 }
 
+pub table Heading | columns: Int | rows: Int {
+  up              | 0            | -1
+  left            | -1           | 0
+  down            | 0            | 1
+  right           | 1            | 0
+}
+
 pub var tool = Tool.dig
 pub var lens = Lens.plain
 pub var pace = Pace.usual
@@ -67,7 +74,11 @@ pub fn move(event: PointerEvent) {
 pub fn lift(event: PointerEvent) {
   is_tap = @pointers.lift(event)
   @pointer = (event.x, event.y)
-  if is_tap and @holds_tool and @aim is some(cell) { @orders.push(:press(@tool, cell)) }
+  if is_tap and @holds_tool { use_tool() }
+}
+
+pub fn use_tool() {
+  if @aim is some(cell) { @orders.push(:press(@tool, cell)) }
 }
 
 pub fn cancel(event: PointerEvent) { @pointers.cancel(event) }
@@ -75,4 +86,14 @@ pub fn cancel(event: PointerEvent) { @pointers.cancel(event) }
 // A finger leaves as soon as it's lifted, so what it last touched stays in view.
 pub fn leave(event: PointerEvent) {
   if not event.touch { @pointer = none }
+}
+
+// The keys move the pointer by a cell, from the middle of the view if it's nowhere yet.
+pub fn step(heading: Heading, is_drag: Bool) {
+  (x, y) = @pointer else @viewport.middle()
+  from = nearest_cell(x, y)
+  to = grid.beside(from, heading.columns, heading.rows) else from
+  @viewport.show(places.center(to))
+  @pointer = @viewport.pixel_of(places.center(to))
+  if is_drag { @orders.push(:drag(@tool, from, to)) }
 }

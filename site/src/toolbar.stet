@@ -1,11 +1,11 @@
 // The bar of tools under the hill, and the keys that do the same things.
 import icons { Icon }
 import widgets/shortcuts { Command }
-import ./controls { Pace }
+import ./controls { Heading, Pace }
 import ./rules/works { Tool }
 import ./scene/haze { Lens }
 
-pub type Choice = tool(Tool) | lens(Lens) | pace(Pace)
+pub type Choice = tool(Tool) | lens(Lens) | pace(Pace) | aim(Heading) | drag(Heading) | use_tool
 
 data Button {
   choice: Choice,
@@ -60,7 +60,28 @@ const paces: List<Button> = [
   button(:pace(:quick), "Hurry", "d", icons.fast_forward, "A day in fifteen seconds"),
 ]
 
-pub const commands: List<Command<Choice>> =
+table key_for(heading: Heading) -> Str {
+  :up => "i"
+  :left => "j"
+  :down => "k"
+  :right => "l"
+}
+
+// These stand in for the pointer. They're letters, which work whichever button has the focus.
+fn pointer_commands() -> List<Command<Choice>> {
+  var all: List<Command<Choice>> = [Command { id: :use_tool, label: "Use the tool", keys: "u" }]
+  for it in Heading.all {
+    all.push(Command { id: :aim(it), label: "Aim {it.name}", keys: key_for(it) })
+  }
+
+  for it in Heading.all {
+    all.push(Command { id: :drag(it), label: "Dig or fill {it.name}", keys: "shift+{key_for(it)}" })
+  }
+
+  all
+}
+
+pub const commands: List<Command<Choice>> = pointer_commands() +
   (tools + lenses + paces).map(it => Command { id: it.choice, label: it.label, keys: it.keys })
 
 pub fn choose(choice: Choice) {
@@ -68,6 +89,9 @@ pub fn choose(choice: Choice) {
     :tool(tool) => controls.choose_tool(tool)
     :lens(lens) => controls.choose_lens(lens)
     :pace(pace) => controls.choose_pace(pace)
+    :aim(heading) => controls.step(heading, is_drag: false)
+    :drag(heading) => controls.step(heading, is_drag: true)
+    :use_tool => controls.use_tool()
   }
 }
 

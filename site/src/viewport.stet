@@ -1,7 +1,7 @@
 // Which part of the hill the canvas shows. Places in the hill are measured in cells.
 import shading { Camera2d, Vec2, vec2 }
 import extra/gestures { Motion }
-import extra/zoomable/zoom { Extent, Zoom, point_at }
+import extra/zoomable/zoom { Extent, Zoom, drawn_at, point_at }
 import ./rules/grid
 
 const closest_zoom = 6.0
@@ -37,6 +37,23 @@ pub fn Viewport.place_at(self, x: F64, y: F64) -> Vec2 {
   )
 }
 
+pub fn Viewport.pixel_of(self, place: Vec2) -> (F64, F64) {
+  (across, down) = @extents()
+  (
+    drawn_at(F64(place.x) / F64(grid.columns), @zoom.x, @zoom.scale, across),
+    drawn_at(F64(place.y) / F64(grid.rows), @zoom.y, @zoom.scale, down),
+  )
+}
+
+pub fn Viewport.middle(self) -> (F64, F64) { (@width / 2.0, @height / 2.0) }
+
+// Moves the view just enough to keep a place clear of its edges.
+pub fn Viewport.show(edit self, place: Vec2) {
+  (x, y) = @pixel_of(place)
+  (to_x, to_y) = (x.clamp(@width * 0.15, @width * 0.85), y.clamp(@height * 0.15, @height * 0.85))
+  @follow(Motion { x: to_x, y: to_y, dx: to_x - x, dy: to_y - y })
+}
+
 pub fn Viewport.camera(self) -> Camera2d {
   top_left = @place_at(0.0, 0.0)
   Camera2d { top_left, size: @place_at(@width, @height) - top_left }
@@ -53,4 +70,15 @@ test "a tall canvas begins on half of the hill's width" {
   var viewport = Viewport()
   viewport.resize(400.0, 700.0)
   expect (viewport.camera().size.x - 40).abs() < 0.001
+}
+
+test "any cell can be shown, and is found again at its pixel" (cell: grid.Cell) {
+  var viewport = Viewport()
+  viewport.resize(900.0, 500.0)
+  viewport.follow(Motion { x: 300.0, y: 200.0, scale: each(1.0, 2.5, 6.0) })
+  place = vec2(F32(grid.column_of(cell)) + 0.5, F32(grid.row_of(cell)) + 0.5)
+  viewport.show(place)
+  (x, y) = viewport.pixel_of(place)
+  expect 0.0 < x < 900.0 and 0.0 < y < 500.0
+  expect (viewport.place_at(x, y) - place).length() < 0.001
 }
