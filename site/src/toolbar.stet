@@ -61,9 +61,9 @@ const paces: List<Button> = [
 ]
 
 table key_for(heading: Heading) -> Str {
-  :up => "i"
-  :left => "j"
-  :down => "k"
+  :up    => "i"
+  :left  => "j"
+  :down  => "k"
   :right => "l"
 }
 
@@ -81,8 +81,8 @@ fn pointer_commands() -> List<Command<Choice>> {
   all
 }
 
-pub const commands: List<Command<Choice>> = pointer_commands() +
-  (tools + lenses + paces).map(it => Command { id: it.choice, label: it.label, keys: it.keys })
+pub const commands: List<Command<Choice>> = pointer_commands()
+  + (tools + lenses + paces).map(it => Command { id: it.choice, label: it.label, keys: it.keys })
 
 pub fn choose(choice: Choice) {
   match choice {

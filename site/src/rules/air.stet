@@ -81,6 +81,28 @@ pub fn Air.blow(edit self, terrain: Terrain, gusts: [Gust]) {
 }
 
 fn Air.carry(edit self, terrain: Terrain, gust: Gust) {
+  // A gust does nothing unless it crosses one open side, even if both of its ends are open to the
+  // sky by other ways. It never changes any cell but those two.
+  claim sealed.is_gap(terrain, gust.from, gust.to) or identical(self, old self)
+  claim every cell: Cell {
+    if cell != gust.from and cell != gust.to {
+      @fresh[cell] == (old @fresh)[cell] and @stale[cell] == (old @stale)[cell]
+    }
+  }
+
+  // Air is only booked as let out if it went to the sky.
+  claim terrain.ground[gust.to] == :sky
+    or (@fresh_let_out == old @fresh_let_out and @stale_let_out == old @stale_let_out)
+
+  // A cave gives up what's asked, if it has that much, and as stale as its own air to within a
+  // unit.
+  claim if terrain.ground[gust.from] == :hollow and sealed.is_gap(terrain, gust.from, gust.to) {
+    (had_fresh, had_stale) = (old @fresh[gust.from], old @stale[gust.from])
+    (gave_fresh, gave_stale) = (had_fresh - @fresh[gust.from], had_stale - @stale[gust.from])
+    gave_fresh + gave_stale == min(gust.amount, had_fresh + had_stale)
+      and (gave_stale * had_fresh - gave_fresh * had_stale).abs() <= had_fresh + had_stale
+  }
+
   // Where the way is open, all that was asked for arrives, if there is that much.
   claim if terrain.ground[gust.to] == :hollow and terrain.joins(gust.from, gust.to) {
     @amount(gust.to) - old @amount(gust.to)

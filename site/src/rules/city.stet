@@ -279,7 +279,14 @@ pub fn City.fill(edit self, cells: [Cell]) {
     @chambers.has(chamber) or any cell in cells { chamber.cells.has(cell) }
   }
 
-  // The same goes for doors, and those that are left haven't rolled.
+  // No room or lamp is left where there's new rock, to live on the air that's trapped in it.
+  claim every cell: Cell {
+    if @terrain.ground[cell] == :rock and (old @terrain).ground[cell] != :rock {
+      not @lamps.has(cell) and every chamber in @chambers { not chamber.cells.has(cell) }
+    }
+  }
+
+  // A door is only lost if some of it is filled, and those that are left haven't rolled.
   claim every door in @doors {
     (old @doors).has(door) and door.is_closed(@terrain) == door.is_closed(old @terrain)
   }
@@ -291,6 +298,10 @@ pub fn City.fill(edit self, cells: [Cell]) {
   for k, door in copy @doors {
     invariant every other in @doors { other.is_closed(@terrain) == other.is_closed(old @terrain) }
     invariant every other in @doors { (old @doors).has(other) }
+    invariant every cell: Cell {
+      (@terrain.ground[cell] == :rock) == ((old @terrain).ground[cell] == :rock)
+    }
+
     invariant every other in (old @doors)[..k] {
       not @doors.has(other) or every cell in other.cells { not cells.has(cell) }
     }
