@@ -10,6 +10,21 @@ smoke has been.
     stet test    # runs the tests, some of them in Chromium
     stet prove   # proves the claims
 
+## Open questions
+SPEC.md doesn't settle these.
+1. **Should digging be able to turn a family out?** A new cave is a vacuum. A hall of 22 cells by 4
+   that's dug at once under the village's lowest family leaves their home under half full, and they
+   go, though their air is fresh. Thin air could instead only keep newcomers out.
+2. **Is a stable or a kitchen a room that's "occupied"?** Only homes wait for a day of good air.
+   Animals are there from the first minute, even with no air at all. They could wait too.
+3. **Should a family leave when it loses its bread, its milk or its way in?** It stays, so a player
+   can fill in every kitchen and stable once the homes are taken, and be rid of their foul air.
+4. **Must a room be buried?** A chamber's roof is judged by the hill as it first was, so a home can
+   be carved in an open pit, or have its roof dug away. It could need some share of its roof.
+5. **Should a reload keep the air, the soot and the families?** They're earned again, so a room
+   that's shut off comes back with no air. Keeping them would mean trusting a save's count of good
+   minutes, which no proof could cover.
+
 ## What you can do
 You begin with four families and one stuffy room, or with a bare hill if you choose that in the Guide.
 
@@ -48,11 +63,13 @@ The claims are in site/src/rules, and those about a whole minute or a whole city
 - **None passes through rock or a closed door.** Through a whole minute, whatever the wind asks for,
   a region of any shape that's shut off by those keeps all of its air and gains none. Its only
   change is that its own flames and breath turn fresh air stale. No minute changes how much air is
-  in a cell of rock or of a closed door. A gust into an open cave from an open cell beside it
-  delivers all that was asked, if there's that much. (air.stet, sealed.stet, atmosphere.stet)
+  in a cell of rock or of a closed door. Anywhere else too, a gust does nothing unless it crosses
+  one open side. Then it moves all that was asked, if there's that much, and as stale as the air that
+  it comes from. (air.stet, sealed.stet, atmosphere.stet)
 - **A door is shut all across its doorway, or wide open.** Rolling it changes it from one to the
   other, and changes no other cell. It stays that way until it's rolled, taken out or buried.
-  (doors.stet)
+  A press in a doorway, with a tool that works doors, is planned for that door and no other.
+  (doors.stet, works.stet)
 - **The city's ways follow every change to its rock and doors.** The wind is always given just the
   caves, open sides and mouths that there are now. A place has a way in just when no rock or closed
   door cuts it off from the sky. (survey.stet)
@@ -67,6 +84,7 @@ The claims are in site/src/rules, and those about a whole minute or a whole city
   stays until the air turns bad or the home is filled, and never has two homes.
 - **Every lamp, oven, stable and family asks for air,** at all hours and where it stands, and
   nothing else does. Each also has some warmth to give. (chambers.stet)
+- **The page orders a start over only after the player has said yes.** (app.stet)
 
 Where the proofs stop:
 - They're about calls that return, so they don't rule out a panic. Indexes and sums that the
@@ -84,21 +102,24 @@ Where the proofs stop:
 - How much air each lamp, oven, stable and family uses, and that its warmth reaches the air.
 - That the tools build what they should where they're pointed, and keep lamps, doors and chambers
   out of each other's way.
+- That all that's built is saved and built again, from one tab or two. If two tabs build in the same
+  instant, one's work may be lost.
+- That the keys build what the mouse does, a pinch builds nothing, and the aim follows the view.
 - Which lack a waiting home is said to have, and that no more than one family comes in a minute.
 - The people's errands, the words on the page and the picture. app.tests opens the page on a GPU
   that's drawn in software, and looks for each kind of thing where it should be. It hasn't been run
-  on a real GPU, and no test uses a finger.
+  on a real GPU or a real phone.
 
 ## The code
 It's all in site/src.
 
 - **rules/** is the city, with no drawing in it. Start with city.stet. wind.stet works out how the
-  air would like to move, and air.stet decides what really does.
+  air would like to move, and air.stet decides what really does. layout.stet is what's saved.
 - **folk/** walks the people about.
 - **scene/** has a module for each kind of thing that's drawn. There are no images, since each shape
   is cut out by its shader. world.stet puts them in order.
 - **app.stet** is the page. controls.stet has the pointer, and report.stet the words.
 
-The page uses Stet's look, icons, dialog, toasts, tooltips, shortcuts and gestures. Of extra/zoomable
-it uses the rules but not the view, which takes every drag for panning and enlarges what's in it.
-Here a drag digs, and the hill is drawn again at each zoom.
+The page uses Stet's look, icons, dialog, toasts, tooltips, shortcuts, storage and gestures. Of
+extra/zoomable it uses the rules but not the view, which takes every drag for panning and enlarges
+what's in it. Here a drag digs, and the hill is drawn again at each zoom.
