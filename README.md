@@ -10,21 +10,6 @@ smoke has been.
     stet test    # runs the tests, some of them in Chromium
     stet prove   # proves the claims
 
-## Open questions
-SPEC.md doesn't settle these.
-1. **Should digging be able to turn a family out?** A new cave is a vacuum. A hall of 22 cells by 4
-   that's dug at once under the village's lowest family leaves their home under half full, and they
-   go, though their air is fresh. Thin air could instead only keep newcomers out.
-2. **Is a stable or a kitchen a room that's "occupied"?** Only homes wait for a day of good air.
-   Animals are there from the first minute, even with no air at all. They could wait too.
-3. **Should a family leave when it loses its bread, its milk or its way in?** It stays, so a player
-   can fill in every kitchen and stable once the homes are taken, and be rid of their foul air.
-4. **Must a room be buried?** A chamber's roof is judged by the hill as it first was, so a home can
-   be carved in an open pit, or have its roof dug away. It could need some share of its roof.
-5. **Should a reload keep the air, the soot and the families?** They're earned again, so a room
-   that's shut off comes back with no air. Keeping them would mean trusting a save's count of good
-   minutes, which no proof could cover.
-
 ## What you can do
 You begin with four families and one stuffy room, or with a bare hill if you choose that in the Guide.
 
@@ -38,18 +23,33 @@ You begin with four families and one stuffy room, or with a bare hill if you cho
 - **Play by the keyboard.** I, J, K and L move the aim, and with Shift they dig or fill as they go.
   U uses the tool there. The Guide lists the other keys.
 
-All that you build is saved in the browser, and is the same in every tab. The air, the soot and the
-families aren't. After a reload, or a change in another tab, the city first lives through a day and
-a night, so it opens at dawn on day 2 with the families that it has earned.
+The whole city is saved in the browser as you play, and a reload carries on from there. Only the tab
+that was last opened or used runs it. Another says that it's waiting, and a press or a key there
+first takes up the latest city.
 
 ## Its rules
 The brief is SPEC.md. Where it's silent, these were chosen:
 - A room's air is *good* while no more than a quarter of it is stale, and the room is at least half
   full. Rock holds no air until it's been dug, so a new cave is empty until some flows in.
-- A family leaves in the first minute that its air isn't good, and the count starts again.
-- To move in, a family also needs an open way from outside, bread and milk. A kitchen feeds five
-  families and a stable eight, so a city can't grow without fouling more air. One that's walled off
-  feeds no newcomer, but a family that's already in stays for as long as its air is good.
+- A family leaves in the first minute that its air isn't good, even if it's only thin, and the count
+  starts again. Kitchens and stables work from their first minute.
+- To move in, a family also needs an open way from outside, and the kitchens and stables that can be
+  reached from outside must have enough for it and for every family in the city.
+- A kitchen feeds five families and a stable eight, among the homes that it's joined to by open ways,
+  above or below ground. Rock and closed doors part them. Those who came first are fed first.
+- A family that lacks bread or milk is *hungry*, and leaves in its 1,440th hungry minute on end. One
+  fed minute starts that count again. Its home keeps its good hours. Losing the way in turns nobody
+  out by itself.
+- The news says why a family left. Thin air comes before stale air, and both before hunger.
+- No two families share a name, and each keeps its own.
+- A chamber's *roof* is the row just above it, across its whole width, and at least half of it must
+  be rock. Carving without that is refused. Dig leaves any block that would take a roof below half,
+  and a drag goes on past it, taking blocks in the order that it meets them.
+- A reload keeps the clock, the air and its books, the drafts, warmth, smoke and soot, the families
+  and every count of hours. No time passes while the page is closed. It goes back five seconds of
+  play at most, and not at all after a pause.
+- **A save's word is taken for the hours before it.** A save is damaged if its books don't balance,
+  or a family's home is short of 24 good hours. A saved room with too little roof opens as a cave.
 - Air that's in a cell when it's filled, or when a door is rolled over it, stays trapped there.
 - The people that you see follow the tenancies, and not the other way around. A family uses its
   home's air from the minute that it's admitted, wherever its members are walking.
