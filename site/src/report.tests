@@ -145,3 +145,16 @@ expect news([0, 1], [1, 2])
   == ["The Kaya family is moving in.", "The Demir family has had to leave."]
 
 expect stale_percent(Blend { fresh: 7499, stale: 2501 }) == 26
+
+test "the 30th family doesn't take the name of one that's still at home" {
+  set_time_limit(5m)
+  var city = founding.village()
+  founders = families(city).map(name)
+  press(edit city, :lamp, 36, 33)
+  while not families(city).has(29) { city.pass_minute() }
+  expect Report.of(city, none).time.starts_with("Day 31, 11:40")
+
+  names = families(city).map(name)
+  expect names.size == 5 and names[..4] == founders
+  expect not founders.has(names[4])
+}
