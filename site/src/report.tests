@@ -158,3 +158,11 @@ test "the 30th family doesn't take the name of one that's still at home" {
   expect names.size == 5 and names[..4] == founders
   expect not founders.has(names[4])
 }
+
+// Any of the first families may still be at home, however late the others come.
+test "no two families ever have the same name" (later: u32) {
+  var holders = Map<Text, Family>()
+  for k in 0..1000 {
+    for family in [k, later + k] { expect holders.get_or_insert(name(family), family) == family }
+  }
+}
