@@ -1,4 +1,5 @@
 // The city put into words, for the page to show.
+import ./names { name }
 import ./rules/air { Blend }
 import ./rules/chambers { Chamber, stale_limit_percent }
 import ./rules/city { City, families_per_kitchen, families_per_stable }
@@ -33,16 +34,6 @@ table rank(families: Int) -> Str {
   6..=10  => "A village"
   11..=17 => "A town"
   else    => "A city"
-}
-
-const surnames = """
-  Demir Petrou Kaya Aslan Sarkis Toprak Anesti Yildiz Baran Mikhail Duman Sahin Lazar Erdem Vasil
-  Korkut Tekin Iordan Bulut Haris Akar Melik Savas Orhan Kosma Ekin Levon Ozan Zeno
-  """
-
-fn name(family: Family) -> Text {
-  names = surnames.words().list()
-  "The {names[family % names.size]} family"
 }
 
 fn degrees(warmth: F64) -> Text { "{warmth.round().to_int_clamped()}°C" }
