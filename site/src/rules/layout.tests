@@ -51,3 +51,18 @@ test "a save that a browser already has can be read" {
   expect city.chambers.map(it => it.site) == [chambers.Site { kind: :home, left: 56, floor: 42 }]
   expect city.terrain.ground[2500] == :stone and city.lamps == [2501]
 }
+
+test "a saved room with less than half of its roof opens as a plain cave" {
+  site = chambers.Site { kind: :home, left: 56, floor: 42 }
+  for (dug, rooms) in [(4, 1), (5, 0)] {
+    caves = site.cells() + grid.rectangle(56, 37, dug, 1)
+    city = Layout {
+      caves,
+      rooms: [Room { kind: :home, middle: site.middle() }],
+      doorways: [],
+      lamps: [],
+    }.build()
+
+    expect city.chambers.size == rooms and city.survey.hollows == caves.sorted()
+  }
+}

@@ -1,4 +1,5 @@
 import ./air { cellful }
+import ./founding
 
 fn cell(column: Int, row: Int) -> Cell { grid.at(column, row) else panic("off the grid") }
 
@@ -128,6 +129,32 @@ test "every chamber that can be carved has rock over all of it" {
       expect with_roof.all(it => hill.terrain.ground[it] == :rock and is_within_rim(it))
     }
   }
+}
+
+// Which of the columns from 30 to 43 have rock in a row.
+fn rock_in_row(city: City, row: Int) -> List<Int> {
+  grid.rectangle(30, row, 14, 1).filter(it => city.terrain.ground[it] == :rock).map(grid.column_of)
+}
+
+test "a drag over a home leaves the half of its roof that it comes to last" {
+  for (from, to, left) in [(30, 42, [36, 37, 38, 39]), (42, 30, [32, 33, 34, 35])] {
+    var city = founding.freshly_dug()
+    drag(edit city, :dig, cell(from, 12), cell(to, 12))
+    expect rock_in_row(city, 12) == left and rock_in_row(city, 13) == left
+    expect plan(city, :dig, cell(left[0], 12)) is :refuse(_)
+  }
+}
+
+test "a home is refused in an open pit until half of its roof has been filled in" {
+  var city = founding.bare_hill()
+  city.dig(grid.rectangle(20, 0, 40, 40))
+  for column in [36, 38] {
+    expect plan(city, :home, cell(40, 28)) is :refuse(_)
+    use_tool(edit city, :fill, cell(column, 24))
+  }
+
+  use_tool(edit city, :home, cell(40, 28))
+  expect city.chambers.map(it => it.site) == [Site { kind: :home, left: 36, floor: 30 }]
 }
 
 test "only digging and filling work by a drag" {
