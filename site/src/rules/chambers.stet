@@ -5,6 +5,7 @@ import ./atmosphere { Source }
 import ./day
 import ./grid { Cell }
 import ./tenancy { Family, Tenancy }
+import ./terrain { Terrain }
 
 pub const height = 4
 pub const story_height = 6
@@ -38,6 +39,20 @@ pub fn Site.cells(self) -> List<Cell> {
 
   grid.rectangle(@left + 1, @top(), @kind.width - 2, 1)
     + grid.rectangle(@left, @top() + 1, @kind.width, height - 1)
+}
+
+// The roof is the row just above the vault, across its whole width. At least half of it is rock,
+// not counting any cells that are about to be `dug`.
+pub spec fn Site.is_roofed(self, terrain: Terrain, dug: [Cell]) -> Bool {
+  2 * range_list(0, @kind.width).count(along => @has_rock_over(along, terrain, dug)) >= @kind.width
+}
+
+spec fn Site.has_rock_over(self, along: Int, terrain: Terrain, dug: [Cell]) -> Bool {
+  (column, row) = (@left + along, @floor - 5)
+  0 <= column < grid.columns
+    and 0 <= row < grid.rows
+    and terrain.ground[row * grid.columns + column] == :rock
+    and not dug.has(row * grid.columns + column)
 }
 
 // The cell that's `along` columns from the left wall, and `up` rows above the lowest.

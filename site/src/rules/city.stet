@@ -42,6 +42,8 @@ pub type City {
   claim @past.is_empty() or identical(@past[@past.size - 1], @atmosphere.air)
   // A door that looks closed has stone all across its doorway, which is what stops the air.
   claim are_fitted(@doors, @terrain)
+  // Every chamber has at least half of its roof.
+  claim every chamber in @chambers { chamber.site.is_roofed(@terrain, []) }
   // The wind and the way in go by the survey, so it always has to be of the terrain as it is now.
   claim @survey == Survey.of(@terrain)
   // Nobody lives in a kitchen or a stable, and no family has two homes.
