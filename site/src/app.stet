@@ -97,13 +97,23 @@ fn obey(edit world: World, order: Order) {
 
   match order {
     :start_over(start) => world = World(start.city())
-    :drag(tool, from, to) => works.drag(edit world.city, tool, from, to)
+    :drag(tool, from, to) => {
+      if works.drag(edit world.city, tool, from, to) is some(refusal) { explain_drag(refusal) }
+    }
     :press(tool, cell) => {
       work = works.plan(world.city, tool, cell)
       if work is :refuse(refusal) { toasts.show(refusal.reason) }
       works.carry_out(edit world.city, work)
     }
   }
+}
+
+// A drag is an order for each move of the pointer, and one explanation will do for them all.
+action explain_drag(refusal: works.Refusal) {
+  skip if running
+
+  toasts.show(refusal.reason)
+  await sleep(5s)
 }
 
 fn hear_key(event: KeyEvent) {

@@ -1,7 +1,7 @@
 import test_tabs { becomes_true, css, open_tab, wait }
 import ./looking {
-  brightness, choose, color, column, drag, is_blue, is_gray, point, press, is_green, is_red,
-  name_at, open_page, open_undrawn_page, standing, watch,
+  aimed_at, brightness, choose, color, column, drag, is_blue, is_gray, point, press, is_green,
+  is_red, name_at, open_page, open_undrawn_page, standing, watch,
 }
 
 with test_tabs
@@ -97,6 +97,22 @@ test "the tools dig, fill, light lamps and roll doors where they're pointed" {
   watch(tab, 400ms)
   expect (color(tab, 15.0, 41.0).r - rock.r).abs() < 8
   expect tab.is_visible("A chamber needs rock over its head. Go a story deeper.")
+}
+
+test "Dig leaves half of a roof, its outline turns red there, and the page says why" {
+  set_time_limit(10m)
+  tab = open_undrawn_page()
+  why = css(".toast", showing: "That rock has to stay. Half of a chamber's roof must be rock.")
+  drag(tab, [30.5, 33.5, 36.5, 37.5, 38.5, 42.5].map(x => (x, 12.5)))
+  expect name_at(tab, 35.5, 13.5) == "A passage" and name_at(tab, 40.5, 13.5) == "A passage"
+  expect name_at(tab, 36.5, 12.5) == "" and tab.count(why) == 1
+
+  wait(6s)
+  expect tab.count(why) == 0
+  press(tab, 36.5, 12.5)
+  watch(tab, 200ms)
+  expect aimed_at(tab) == "" and tab.count(why) == 1
+  expect column(tab, 36.5, 12.9, 13.3).any(is_red)
 }
 
 test "the lenses map the air, the wheel zooms, and the picture outlives a lost GPU" {

@@ -21,8 +21,9 @@ pub table Kind | width: Int {
 
 Kind is Json
 
-// `floor` is the row of rock that it stands on.
-pub data Site { kind: Kind, left: Int, floor: Int }
+// `floor` is the row of rock that it stands on. It's on a story, so no chamber is in another's
+// roof.
+pub data Site { kind: Kind, left: Int, floor: Int } where floor % story_height == 0
 
 pub fn Site.right(self) -> Int { @left + @kind.width }
 pub fn Site.top(self) -> Int { @floor - height }
@@ -53,6 +54,29 @@ spec fn Site.has_rock_over(self, along: Int, terrain: Terrain, dug: [Cell]) -> B
     and 0 <= row < grid.rows
     and terrain.ground[row * grid.columns + column] == :rock
     and not dug.has(row * grid.columns + column)
+}
+
+// A roof that loses none of its rock is as sound as it was.
+pub proof fn roof_stays(site: Site, before: Terrain, after: Terrain) {
+  require every cell: Cell {
+    if cell / grid.columns == site.floor - 5 and before.ground[cell] == :rock {
+      after.ground[cell] == :rock
+    }
+  }
+
+  claim if site.is_roofed(before, []) { site.is_roofed(after, []) }
+}
+
+pub fn Site.keeps_roof(self, terrain: Terrain, dug: [Cell] = []) -> Bool {
+  claim result == @is_roofed(terrain, dug)
+
+  var rock = 0
+  for along in 0..@kind.width {
+    cell = grid.at(@left + along, @top() - 1) else continue
+    if terrain.ground[cell] == :rock and not dug.has(cell) { rock += 1 }
+  }
+
+  rock * 2 >= @kind.width
 }
 
 // The cell that's `along` columns from the left wall, and `up` rows above the lowest.

@@ -3,7 +3,7 @@ import ./air { Air }
 import ./atmosphere {
   Atmosphere, Source, sealed_air_only_spoils, sealed_air_stays, spoiling_is_booked,
 }
-import ./chambers { Chamber, Kind, Site, is_good }
+import ./chambers { Chamber, Kind, Site, is_good, roof_stays }
 import ./day
 import ./doors { Door, are_fitted }
 import ./grid { Cell }
@@ -253,11 +253,42 @@ pub fn City.chamber_at(self, cell: Cell) -> Chamber? {
 
 // ## Building
 
-pub fn City.dig(edit self, cells: [Cell]) {
-  if @terrain.dig(cells) { @survey = Survey.of(@terrain) }
+// Digs each block in its turn, but leaves whole any that would take a roof below half. Returns
+// whether none was left.
+pub fn City.dig_blocks(edit self, blocks: [List<Cell>]) -> ignorable Bool {
+  // It only turns rock into cave, and only in the blocks.
+  claim every cell: Cell {
+    @terrain.ground[cell] == (old @terrain).ground[cell]
+      or (@terrain.ground[cell] == :hollow
+        and (old @terrain).ground[cell] == :rock
+        and any block in blocks { block.has(cell) })
+  }
+
+  var has_changed = false, has_dug_all = true
+  for block in blocks {
+    invariant every chamber in @chambers { chamber.site.is_roofed(@terrain, []) }
+    invariant has_changed or identical(@terrain, old @terrain)
+
+    if not spares_roofs(@chambers, @terrain, block) {
+      has_dug_all = false
+    } else if @terrain.dig(block) {
+      has_changed = true
+    }
+  }
+
+  if has_changed { @survey = Survey.of(@terrain) }
+  has_dug_all
+}
+
+pub fn City.dig(edit self, block: [Cell]) { @dig_blocks([block]) }
+
+pub fn spares_roofs(rooms: [Chamber], terrain: Terrain, block: [Cell]) -> Bool {
+  rooms.all(room => room.site.keeps_roof(terrain, dug: block))
 }
 
 pub fn City.carve(edit self, site: Site) {
+  proved require site.is_roofed(@terrain, [])
+
   // The new room is empty and has no good minutes, however good the air in that cave has been.
   claim @chambers.size == old @chambers.size + 1
   claim every k, chamber in @chambers {
@@ -268,8 +299,11 @@ pub fn City.carve(edit self, site: Site) {
     }
   }
 
-  @dig(site.cells())
+  if @terrain.dig(site.cells()) { @survey = Survey.of(@terrain) }
   @chambers.push(Chamber(site))
+  prove every chamber in @chambers { chamber.site.is_roofed(@terrain, []) } by {
+    roof_stays(chamber.site, old @terrain, @terrain)
+  }
 }
 
 // The air that was in the cells stays trapped in the rubble until they're dug again. A chamber that
@@ -312,6 +346,10 @@ pub fn City.fill(edit self, cells: [Cell]) {
   }
 
   if not @terrain.fill(cells) { return }
+  prove every chamber in @chambers { chamber.site.is_roofed(@terrain, []) } by {
+    roof_stays(chamber.site, old @terrain, @terrain)
+  }
+
   @chambers.retain(chamber => not cells.any(cell => chamber.cells.has(cell)))
   @lamps.retain(lamp => not cells.has(lamp))
   @survey = Survey.of(@terrain)

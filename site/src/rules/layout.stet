@@ -29,7 +29,7 @@ pub fn Layout.of(city: City) -> Layout {
 }
 
 // Builds it again in a new hill, which has no air yet. A save may have been changed by hand, so
-// anything that doesn't fit is left out.
+// anything that doesn't fit is left out, and a room with too little roof is just a cave.
 pub fn Layout.build(self) -> City {
   var city = City()
   city.dig(@caves)

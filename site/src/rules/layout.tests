@@ -24,7 +24,8 @@ test "whatever has been built is built again from its save" (deeds: Deeds) {
 test "a closed door is kept, though the rock around it has been dug away" {
   var city = founding.freshly_dug()
   works.carry_out(edit city, works.plan(city, :look, city.doors[0].cells[0]))
-  city.dig(grid.rectangle(0, 0, grid.columns, grid.rows))
+  city.dig_blocks(grid.rectangle(0, 0, grid.columns, grid.rows).map(cell => [cell]))
+  expect Door.across(city.terrain, city.doors[1].cells[0]) is none
   expect city.doors[0].is_closed(city.terrain)
   expect_rebuilt(city)
 }

@@ -1,7 +1,7 @@
 // What each tool would do at a place. The page shows a plan under the pointer, and carries out the
 // same plan on a press, so the preview can't promise something else.
 import ./chambers { Kind, Site }
-import ./city { City, is_same_moment }
+import ./city { City, is_same_moment, spares_roofs }
 import ./doors { Door }
 import ./grid { Cell }
 import ./terrain { is_within_rim, rim, top_row }
@@ -22,14 +22,17 @@ pub type Work =
 
 pub table Refusal | reason: Str {
   no_roof         | "A chamber needs rock over its head. Go a story deeper."
+  open_roof       | "Half of a chamber's roof must be rock. Fill some in, or carve somewhere else."
+  holds_roof      | "That rock has to stay. Half of a chamber's roof must be rock."
   overlaps        | "There's a chamber or a door in the way."
   lamp_needs_room | "A lamp needs an open place under the ground, away from doors."
   door_needs_gap  | "A door fits across a narrow passage or shaft, clear of lamps and other doors."
 }
 
-// Whether a plan's door is one that this city has, or has room for.
+// Whether a plan's chamber has a roof, and its door is one that this city has, or has room for.
 pub spec fn Work.suits(self, city: City) -> Bool {
   match self {
+    :carve(site) => site.is_roofed(city.terrain, [])
     :add_door(door) => city.has_room_for(door)
     :roll_door(door) | :remove_door(door) => city.doors.has(door)
     else => true
@@ -50,6 +53,15 @@ pub fn plan(city: City, tool: Tool, cell: Cell) -> Work {
     }
   }
 
+  // Dig is refused just where its block would take a roof below half.
+  claim if result is :dig(cells) {
+    every chamber in city.chambers { chamber.site.is_roofed(city.terrain, cells) }
+  }
+
+  claim if result == :refuse(:holds_roof) {
+    any chamber in city.chambers { not chamber.site.is_roofed(city.terrain, block_at(cell)) }
+  }
+
   door = Door.at(city.doors, city.terrain, cell)
   lamp = city.lamps.first_where(it => it == cell or grid.touch(it, cell))
   match tool {
@@ -57,7 +69,8 @@ pub fn plan(city: City, tool: Tool, cell: Cell) -> Work {
     :fill if door is some(found) and (lamp is none or found.cells.has(cell)) => :remove_door(found)
     :lamp | :fill if lamp is some(found) => :remove_lamp(found)
     :look => :nothing
-    :dig => :dig(block_at(cell))
+    :dig if spares_roofs(city.chambers, city.terrain, block_at(cell)) => :dig(block_at(cell))
+    :dig => :refuse(:holds_roof)
     :fill => :fill(block_at(cell))
     :home => plan_chamber(city, :home, cell)
     :kitchen => plan_chamber(city, :kitchen, cell)
@@ -85,13 +98,15 @@ pub fn carry_out(edit city: City, work: Work) {
   }
 }
 
-// Digs or fills all along a drag. The other tools only work by presses.
-pub fn drag(edit city: City, tool: Tool, from: Cell, to: Cell) {
+// Digs or fills all along a drag, and returns why any of it was left. The other tools only work by
+// presses.
+pub fn drag(edit city: City, tool: Tool, from: Cell, to: Cell) -> ignorable Refusal? {
   claim is_same_moment(old city, city)
 
-  cells = ([from] + stroke(from, to)).flat_map(block_at)
-  if tool == :dig { city.dig(cells) }
-  if tool == :fill { city.fill(cells) }
+  cells = [from] + stroke(from, to)
+  if tool == :dig and not city.dig_blocks(cells.map(block_at)) { return :holds_roof }
+  if tool == :fill { city.fill(cells.flat_map(block_at)) }
+  none
 }
 
 // Digging goes by blocks of two cells by two. They line up with the stories, and make passages that
@@ -137,6 +152,8 @@ pub fn plan_chamber(city: City, kind: Kind, cell: Cell) -> Work {
   for column in site.left..site.right() {
     if top_row(column) >= site.top() { return :refuse(:no_roof) }
   }
+
+  if not site.keeps_roof(city.terrain) { return :refuse(:open_roof) }
 
   is_taken = site.cells()
     .any(it => city.chamber_at(it) is not none or city.doors.any(door => door.cells.has(it)))

@@ -139,9 +139,9 @@ fn rock_in_row(city: City, row: Int) -> List<Int> {
 test "a drag over a home leaves the half of its roof that it comes to last" {
   for (from, to, left) in [(30, 42, [36, 37, 38, 39]), (42, 30, [32, 33, 34, 35])] {
     var city = founding.freshly_dug()
-    drag(edit city, :dig, cell(from, 12), cell(to, 12))
+    expect drag(edit city, :dig, cell(from, 12), cell(to, 12)) == :holds_roof
     expect rock_in_row(city, 12) == left and rock_in_row(city, 13) == left
-    expect plan(city, :dig, cell(left[0], 12)) is :refuse(_)
+    expect plan(city, :dig, cell(left[0], 12)) == :refuse(:holds_roof)
   }
 }
 
@@ -149,12 +149,47 @@ test "a home is refused in an open pit until half of its roof has been filled in
   var city = founding.bare_hill()
   city.dig(grid.rectangle(20, 0, 40, 40))
   for column in [36, 38] {
-    expect plan(city, :home, cell(40, 28)) is :refuse(_)
+    expect plan(city, :home, cell(40, 28)) == :refuse(:open_roof)
     use_tool(edit city, :fill, cell(column, 24))
   }
 
   use_tool(edit city, :home, cell(40, 28))
   expect city.chambers.map(it => it.site) == [Site { kind: :home, left: 36, floor: 30 }]
+}
+
+// Around a home, a stable and a kitchen that are close together, two of them on one story.
+type Spot = (Column, Row)
+type Strokes = List<(Spot, Spot)> where it.size <= 8
+
+test "a drag digs just the blocks that the outline offers along it, and they leave half a roof" (
+  strokes: Strokes,
+) {
+  var city = City()
+  for (tool, column, row) in [(Tool.home, 54, 22), (Tool.stable, 63, 22), (Tool.kitchen, 58, 28)] {
+    use_tool(edit city, tool, cell(column, row))
+  }
+
+  for (start, end) in strokes + [((50, 19), (70, 19)), ((64, 24), (50, 25))] {
+    (from, to) = (cell(start.0, start.1), cell(end.0, end.1))
+    var pressed = copy city, refusal: Refusal? = none
+    for at in [from] + stroke(from, to) {
+      work = plan(pressed, :dig, at)
+      expect (work == :refuse(:holds_roof)) == would_bare_a_roof(pressed, block_at(at))
+      if work is :refuse(why) { refusal = why }
+      carry_out(edit pressed, work)
+    }
+
+    expect drag(edit city, :dig, from, to) == refusal and city.terrain == pressed.terrain
+  }
+
+  expect city.chambers.size == 3
+}
+
+fn would_bare_a_roof(city: City, block: [Cell]) -> Bool {
+  city.chambers.any(chamber => {
+    roof = grid.rectangle(chamber.site.left, chamber.site.floor - 5, chamber.site.kind.width, 1)
+    roof.count(it => block.has(it) or city.terrain.ground[it] != :rock) * 2 > roof.size
+  })
 }
 
 test "only digging and filling work by a drag" {
