@@ -1,7 +1,7 @@
 // What follows from the terrain, worked out once each time that it changes. Most of the hill is
 // rock, so the wind goes through these lists and not through every cell.
 import ./grid { Cell, Layer }
-import ./sealed { is_gap, is_walled_off }
+import ./sealed { are_parted, is_gap, is_walled_off }
 import ./terrain { Terrain }
 
 // Where a passage meets the sky.
@@ -9,13 +9,15 @@ pub data Mouth { inside: Cell, outside: Cell }
 
 // `open_east` and `open_south` list the cells whose side in that direction lets air through, apart
 // from those that have sky on both sides. `steps_in` is how far each cell is from the sky, by open
-// ways, or none if there's no way.
+// ways, or none if there's no way. A cave with no way in is a pocket, and `pockets` gives each of
+// its cells the first of them, as a name for it.
 pub type Survey {
   pub readonly hollows: List<Cell>,
   pub readonly open_east: List<Cell>,
   pub readonly open_south: List<Cell>,
   pub readonly mouths: List<Mouth>,
   pub readonly steps_in: Layer<Int?>,
+  pub readonly pockets: Layer<Cell?>,
 }
 
 pub fn Survey.of(terrain: Terrain) -> Survey {
@@ -34,6 +36,7 @@ pub fn Survey.of(terrain: Terrain) -> Survey {
 
   claim are_the_mouths(terrain, result.mouths)
   claim shows_ways_in(terrain, result.steps_in)
+  claim shows_pockets(terrain, result.steps_in, result.pockets)
 
   cells = grid.rectangle(0, 0, grid.columns, grid.rows)
   hollows = cells.filter(cell => terrain.ground[cell] == :hollow)
@@ -45,12 +48,14 @@ pub fn Survey.of(terrain: Terrain) -> Survey {
     }
   }
 
+  steps_in = count_steps(terrain, mouths)
   Survey {
     hollows,
     open_east: cells.filter(cell => is_passage(terrain, cell, grid.beside(cell, 1, 0))),
     open_south: cells.filter(cell => is_passage(terrain, cell, grid.beside(cell, 0, 1))),
     mouths,
-    steps_in: count_steps(terrain, mouths),
+    steps_in,
+    pockets: find_pockets(terrain, hollows.filter(cell => steps_in[cell] is none)),
   }
 }
 
@@ -161,7 +166,108 @@ spec fn are_the_mouths(terrain: Terrain, mouths: [Mouth]) -> Bool {
   }
 }
 
+// Every cave with no way in is in a pocket, along with all that it has a gap to. Nothing parts a
+// cell from the one that its pocket is named for.
+spec fn shows_pockets(terrain: Terrain, steps: Layer<Int?>, pockets: Layer<Cell?>) -> Bool {
+  (every cell: Cell {
+    if terrain.ground[cell] == :hollow and steps[cell] is none { pockets[cell] is not none }
+  })
+    and are_whole(terrain, pockets)
+    and are_unparted(terrain, pockets)
+}
+
+spec fn are_whole(terrain: Terrain, pockets: Layer<Cell?>) -> Bool {
+  every from: Cell {
+    every to: Cell {
+      if is_gap(terrain, from, to) { pockets[from] == pockets[to] }
+    }
+  }
+}
+
+spec fn are_unparted(terrain: Terrain, pockets: Layer<Cell?>) -> Bool {
+  every cell: Cell {
+    if pockets[cell] is some(first) { not are_parted(terrain, cell, first) }
+  }
+}
+
+fn find_pockets(terrain: Terrain, shut_in: [Cell]) -> Layer<Cell?> {
+  claim every cell in shut_in {
+    if terrain.is_open(cell) { result[cell] is not none }
+  }
+
+  claim are_whole(terrain, result) and are_unparted(terrain, result)
+
+  var pockets: Layer<Cell?> = List.filled(grid.cell_count, none)
+  for k, first in shut_in {
+    invariant are_whole(terrain, pockets) and are_unparted(terrain, pockets)
+    invariant every cell in shut_in[..k] {
+      if terrain.is_open(cell) { pockets[cell] is not none }
+    }
+
+    if pockets[first] is none and terrain.is_open(first) { flood(terrain, edit pockets, first) }
+  }
+
+  pockets
+}
+
+// Names all that can be reached from `first` for it.
+fn flood(terrain: Terrain, edit pockets: Layer<Cell?>, first: Cell) {
+  proved require are_whole(terrain, pockets), are_unparted(terrain, pockets)
+  proved require pockets[first] is none, terrain.is_open(first)
+  claim are_whole(terrain, pockets) and are_unparted(terrain, pockets)
+  claim pockets[first] == first
+  claim every cell: Cell {
+    (old pockets)[cell] is none or pockets[cell] == (old pockets)[cell]
+  }
+
+  var frontier: List<Cell> = [first]
+  while frontier.pop() is some(cell) {
+    invariant pockets[first] == first or frontier.has(first)
+    invariant are_unparted(terrain, pockets)
+    invariant every it in frontier {
+      terrain.is_open(it) and (old pockets)[it] is none and not are_parted(terrain, it, first)
+    }
+
+    invariant every it: Cell {
+      pockets[it] == (old pockets)[it] or ((old pockets)[it] is none and pockets[it] == first)
+    }
+
+    invariant every from: Cell {
+      every to: Cell {
+        if is_gap(terrain, from, to) and pockets[from] != (old pockets)[from] {
+          pockets[to] == first or frontier.has(to)
+        }
+      }
+    }
+
+    if pockets[cell] is not none { continue }
+    pockets[cell] = first
+    frontier.extend(grid.neighbors(cell).filter(next => terrain.is_open(next)))
+  }
+}
+
 pub fn Survey.has_way_to(self, cell: Cell) -> Bool { @steps_in[cell] is not none }
+
+// Whether open ways lead from one cell to the other, above or below the ground.
+pub fn Survey.joins(self, a: Cell, b: Cell) -> Bool {
+  if @has_way_to(a) or @has_way_to(b) { return @has_way_to(a) and @has_way_to(b) }
+  @pockets[a] is not none and @pockets[a] == @pockets[b]
+}
+
+// What's joined goes on through every gap, and never includes what rock and closed doors part.
+pub proof fn joins_follows_the_gaps(
+  terrain: Terrain,
+  survey: Survey,
+  a: Cell,
+  b: Cell,
+  next: Cell,
+) {
+  require survey == Survey.of(terrain)
+  claim if terrain.is_open(a) { survey.joins(a, a) }
+  claim if terrain.ground[a] == :sky and terrain.ground[b] == :sky { survey.joins(a, b) }
+  claim if survey.joins(a, b) and is_gap(terrain, b, next) { survey.joins(a, next) }
+  claim if survey.joins(a, b) { not are_parted(terrain, a, b) }
+}
 
 test "a well is open to the sky as far down as its door" {
   var terrain = Terrain()
@@ -172,4 +278,19 @@ test "a well is open to the sky as far down as its door" {
   expect well.map(cell => survey.steps_in[cell]) == [some(1), some(2), none, none]
   expect survey.mouths == [Mouth { inside: well[0], outside: well[0] - grid.columns }]
   expect (survey.open_east.size, survey.open_south.size) == (0, 2)
+}
+
+test "two wells are joined by the open air, and the halves of a pocket by its open door" {
+  var terrain = Terrain()
+  (well, other_well, pocket) =
+    (grid.rectangle(4, 19, 1, 4), grid.rectangle(7, 19, 1, 4), grid.rectangle(10, 30, 5, 1))
+  terrain.dig(well + other_well + pocket)
+  open = Survey.of(terrain)
+  expect open.joins(well[3], other_well[3]) and open.joins(pocket[4], pocket[0])
+  expect not open.joins(well[3], pocket[0])
+
+  terrain.block([well[1], pocket[2]])
+  shut = Survey.of(terrain)
+  expect shut.joins(well[2], well[3]) and shut.joins(pocket[3], pocket[4])
+  expect not shut.joins(well[3], other_well[3]) and not shut.joins(pocket[4], pocket[0])
 }
