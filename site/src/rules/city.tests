@@ -66,12 +66,12 @@ test "one kitchen feeds five families" {
   expect most == 5
 }
 
-// A street of nine homes. Over it are two kitchens and a stable, which each have a shaft of their
+// A street of homes. Over it are two kitchens and a stable, which each have a shaft of their
 // own with a door in it, so that they foul nobody's air.
-fn long_street() -> City {
+fn long_street(homes: Int = 9) -> City {
   var city = street(0, has_kitchen: false, has_stable: false)
   city.fill(grid.rectangle(74, 16, 2, 2))
-  for k in 0..9 { city.carve(Site { kind: :home, left: 4 + k * 8, floor: 24 }) }
+  for k in 0..homes { city.carve(Site { kind: :home, left: 4 + k * 8, floor: 24 }) }
   for (kind, left) in [(Kind.kitchen, 42), (Kind.kitchen, 52), (Kind.stable, 62)] {
     city.carve(Site { kind, left, floor: 18 })
     city.dig(grid.rectangle(left + 2, 0, 2, 14))
@@ -117,6 +117,25 @@ test "a kitchen or a stable behind a closed door feeds no newcomer until it's op
   for door in doors { city.roll_door(door) }
   pass_hours(edit city, 1)
   expect (city.family_count(), lacks(city)) == (8, [some(Lack.bread)])
+}
+
+test "of six families with one kitchen the last to come leaves, and a new kitchen fills its home" {
+  // The lamps keep a draft going at all hours.
+  var city = long_street(homes: 6)
+  for lamp in grid.rectangle(76, 19, 2, 4) { city.light_lamp(lamp) }
+  pass_hours(edit city, 28)
+  last = city.chambers.find_where(it => it.tenancy.family == 5) else panic("six have come")
+  city.fill([city.chambers[7].cells[0]])
+  for _ in 0..1439 { city.pass_minute() }
+  expect city.family_count() == 6
+  city.pass_minute()
+  expect city.chambers.filter_map(it => it.tenancy.family).sorted() == [0, 1, 2, 3, 4]
+
+  pass_hours(edit city, 2)
+  expect city.family_count() == 5 and city.chambers[last].tenancy.good_minutes > 2 * 1440
+  city.carve(Site { kind: :kitchen, left: 52, floor: 18 })
+  city.pass_minute()
+  expect city.chambers[last].tenancy.family == 6
 }
 
 test "filling part of a chamber does away with it" {
