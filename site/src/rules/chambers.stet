@@ -126,7 +126,7 @@ pub fn Chamber.has_good_air(self, air: Air) -> Bool {
   @has_enough(blend) and blend.stale * 100 <= (blend.fresh + blend.stale) * stale_limit_percent
 }
 
-pub fn Chamber.pass_minute(edit self, air: Air, newcomer: Family?) {
+pub fn Chamber.pass_minute(edit self, air: Air, is_fed: Bool, newcomer: Family?) {
   claim @site == old @site and @cells == old @cells
   claim @tenancy.good_minutes
     == if is_good(air, @cells) { old @tenancy.good_minutes + 1 } else { 0 }
@@ -139,7 +139,14 @@ pub fn Chamber.pass_minute(edit self, air: Air, newcomer: Family?) {
       newcomer
     }
 
-  @tenancy.pass_minute(@has_good_air(air), newcomer)
+  claim @tenancy.hungry_minutes
+    == if @is_occupied() and old @is_occupied() and not is_fed {
+      old @tenancy.hungry_minutes + 1
+    } else {
+      0
+    }
+
+  @tenancy.pass_minute(@has_good_air(air), is_fed, newcomer)
 }
 
 // How hard the ovens burn, from banked embers up to 1.0. Bread is baked at dawn and before dusk.

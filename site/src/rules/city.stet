@@ -14,7 +14,7 @@ import ./terrain { Terrain }
 pub const families_per_kitchen = 5
 pub const families_per_stable = 8
 
-// What a family needs besides good air, before it will come.
+// What a family needs besides good air. Once it has come, it can do without the way in.
 pub type Lack = way_in | bread | milk
 
 // `minute` counts from the midnight before the first day. `past` is the air as it was at the end of
@@ -137,6 +137,17 @@ pub fn City.pass_minute(edit self) {
     }
   }
 
+  // Each family's count of hungry minutes follows what the kitchens and stables really gave it.
+  claim every k, chamber in @chambers {
+    was = (old @chambers)[k]
+    chamber.tenancy.hungry_minutes
+      == if chamber.is_occupied() and (old self).is_hungry(was) {
+        was.tenancy.hungry_minutes + 1
+      } else {
+        0
+      }
+  }
+
   // The first home that's due does get a family, if its air is good for this minute too.
   claim every k, chamber in @chambers {
     if (old self).is_due((old @chambers)[k]) and is_good(@atmosphere.air, chamber.cells) {
@@ -150,13 +161,15 @@ pub fn City.pass_minute(edit self) {
 
   // Only one family comes in a minute, so that two can't count on the same bread.
   invited = @chambers.find_where(chamber => @is_ready(chamber))
+  are_fed = @chambers.map(chamber => @missing_food(chamber).is_empty())
   sources = @sources(@minute + 1)
 
   @minute += 1
   @atmosphere.pass_minute(@terrain, @survey, sources, day.outdoor_warmth(@minute))
   @past = proof_only(@past + [@atmosphere.air])
   for k in 0..@chambers.size {
-    @chambers[k].pass_minute(@atmosphere.air, if invited == k { @next_family } else { none })
+    newcomer: Family? = if invited == k { @next_family } else { none }
+    @chambers[k].pass_minute(@atmosphere.air, are_fed[k], newcomer)
   }
 
   if invited is some(k) and @chambers[k].is_occupied() { @next_family += 1 }
@@ -211,6 +224,27 @@ pub fn City.lack(self, home: Chamber) -> Lack? {
   none
 }
 
+// What the family in a chamber has to go without. Those who came first are served first.
+pub fn City.missing_food(self, home: Chamber) -> List<Lack> {
+  claim result.is_empty() == not @is_hungry(home)
+  claim result.has(:bread) == @goes_without(home, :kitchen, 5)
+  claim result.has(:milk) == @goes_without(home, :stable, 8)
+
+  var missing = List<Lack>()
+  family = home.tenancy.family else return missing
+  ahead = @count_joined(home, it => it.tenancy.family is some(other) and other < family)
+  kitchens = @count_joined(home, it => it.site.kind == :kitchen)
+  stables = @count_joined(home, it => it.site.kind == :stable)
+  if ahead >= kitchens * families_per_kitchen { missing.push(:bread) }
+  if ahead >= stables * families_per_stable { missing.push(:milk) }
+  missing
+}
+
+// How many of the chambers that open ways join to this one pass a test.
+fn City.count_joined(self, home: Chamber, counts: fn(Chamber) -> Bool) -> Int {
+  @chambers.count(it => counts(it) and @survey.joins(home.site.middle(), it.site.middle()))
+}
+
 pub fn City.family_count(self) -> Int { @chambers.count(chamber => chamber.is_occupied()) }
 
 // How many chambers of a kind can be reached from outside.
@@ -233,6 +267,18 @@ spec fn City.provides_for(self, home: Chamber) -> Bool {
     and @families() < 8 * @reachable(:stable)
 }
 
+pub spec fn City.is_hungry(self, home: Chamber) -> Bool {
+  @goes_without(home, :kitchen, 5) or @goes_without(home, :stable, 8)
+}
+
+// Whether earlier families take all that's made by the chambers of a kind that a home is joined to.
+spec fn City.goes_without(self, home: Chamber, kind: Kind, helpings: Int) -> Bool {
+  family = home.tenancy.family else return false
+  @chambers.count(
+    it => it.tenancy.family is some(other) and other < family and @links(home.site, it.site)
+  ) >= helpings * @chambers.count(it => it.site.kind == kind and @links(home.site, it.site))
+}
+
 spec fn City.families(self) -> Int { @chambers.count(it => it.tenancy.family is not none) }
 
 spec fn City.reachable(self, kind: Kind) -> Int {
@@ -241,10 +287,21 @@ spec fn City.reachable(self, kind: Kind) -> Int {
 
 // Whether there's an open way from the sky to the middle of a chamber's floor.
 spec fn City.reaches(self, site: Site) -> Bool {
+  middle_of(site) is some(middle) and @survey.steps_in[middle] is not none
+}
+
+// Whether there's an open way from the middle of one chamber's floor to another's.
+spec fn City.links(self, site: Site, other: Site) -> Bool {
+  middle_of(site) is some(from) and middle_of(other) is some(to) and @survey.joins(from, to)
+}
+
+spec fn middle_of(site: Site) -> Cell? {
   (column, row) = (site.left + site.kind.width / 2, site.floor - 1)
-  0 <= column < grid.columns
-    and 0 <= row < grid.rows
-    and @survey.steps_in[row * grid.columns + column] is not none
+  if 0 <= column < grid.columns and 0 <= row < grid.rows {
+    row * grid.columns + column
+  } else {
+    none
+  }
 }
 
 pub fn City.chamber_at(self, cell: Cell) -> Chamber? {

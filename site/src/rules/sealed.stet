@@ -30,7 +30,9 @@ pub spec fn is_walled_off(terrain: Terrain, cell: Cell) -> Bool {
 
 // Whether rock and closed doors shut one of two cells in, away from the other.
 pub spec fn are_parted(terrain: Terrain, a: Cell, b: Cell) -> Bool {
-  any region: List<Cell> { is_sealed(terrain, region) and region.has(a) != region.has(b) }
+  any region: List<Cell> {
+    is_sealed(terrain, region) and region.has(a) != region.has(b)
+  }
 }
 
 pub spec fn total(layer: Layer<Size>, region: [Cell]) -> Int { region.sum(cell => layer[cell]) }

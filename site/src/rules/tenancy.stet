@@ -5,18 +5,29 @@ import ./day { minutes_per_day }
 // Families are numbered in the order that they arrive.
 pub type Family = Size
 
-// `good_minutes` is how long the air has been good without a break.
-pub type Tenancy { pub readonly good_minutes: Size = 0, pub readonly family: Family? = none }
+// `good_minutes` is how long the air has been good without a break, and `hungry_minutes` is how
+// long the family has gone without one fed minute.
+pub type Tenancy {
+  pub readonly good_minutes: Size = 0,
+  pub readonly family: Family? = none,
+  pub readonly hungry_minutes: Size = 0,
+}
   claim @family is none or @good_minutes >= minutes_per_day
+  // No family stays hungry for a day and a night, and none inherits another's hunger.
+  claim @hungry_minutes < minutes_per_day
+  claim @family is not none or @hungry_minutes == 0
 
 pub fn Tenancy.new() -> Tenancy { Tenancy {} }
 
 // A `newcomer` moves in if the room is free and has earned it. One bad minute sends a family away,
 // and starts the count again.
-pub fn Tenancy.pass_minute(edit self, is_air_good: Bool, newcomer: Family?) {
+pub fn Tenancy.pass_minute(edit self, is_air_good: Bool, is_fed: Bool, newcomer: Family?) {
   claim @good_minutes == if is_air_good { old @good_minutes + 1 } else { 0 }
   claim if @good_minutes >= minutes_per_day and old @family is none { @family == newcomer }
   claim if is_air_good and old @family is not none { @family == old @family }
+  claim if @family is not none and old @family is not none {
+    @hungry_minutes == if is_fed { 0 } else { old @hungry_minutes + 1 }
+  }
 
   if not is_air_good {
     self = Tenancy()
@@ -24,24 +35,40 @@ pub fn Tenancy.pass_minute(edit self, is_air_good: Bool, newcomer: Family?) {
   }
 
   @good_minutes += 1
-  if @family is none and @good_minutes >= minutes_per_day { @family = newcomer }
+  if @family is none {
+    if @good_minutes >= minutes_per_day { @family = newcomer }
+    return
+  }
+
+  @hungry_minutes = if is_fed { 0 } else { @hungry_minutes + 1 }
 }
 
 // Whatever has happened in a room since it was carved, if it's occupied then its air was good in
-// every minute of the last 24 hours. The game doesn't call this, which is here for its claim.
-pub fn replay(was_good: [Bool], newcomers: [Family?]) -> Tenancy {
-  require newcomers.size == was_good.size
+// every minute of the last 24 hours, and its family was fed or came in one of them. The game
+// doesn't call this, which is here for its claims.
+pub fn replay(was_good: [Bool], was_fed: [Bool], newcomers: [Family?]) -> Tenancy {
+  require was_fed.size == was_good.size, newcomers.size == was_good.size
   claim if result.family is not none {
     was_good.size >= 24 * 60
       and every minute in was_good.size - 24 * 60..was_good.size { was_good[minute] }
+  }
+
+  claim if result.family is not none {
+    any minute in was_good.size - 24 * 60..was_good.size {
+      was_fed[minute] or newcomers[minute] == result.family
+    }
   }
 
   var tenancy = Tenancy()
   for now, is_good in was_good {
     invariant tenancy.good_minutes <= now
     invariant every minute in now - tenancy.good_minutes..now { was_good[minute] }
+    invariant if tenancy.family is not none {
+      last_meal = now - 1 - tenancy.hungry_minutes
+      was_fed[last_meal] or newcomers[last_meal] == tenancy.family
+    }
 
-    tenancy.pass_minute(is_good, newcomers[now])
+    tenancy.pass_minute(is_good, was_fed[now], newcomers[now])
   }
 
   tenancy
@@ -50,13 +77,13 @@ pub fn replay(was_good: [Bool], newcomers: [Family?]) -> Tenancy {
 test "a family moves in after a day, and one bad minute costs a whole day more" {
   var tenancy = Tenancy()
   for family in [7, 8] {
-    for _ in 0..1439 { tenancy.pass_minute(true, family) }
+    for _ in 0..1439 { tenancy.pass_minute(true, true, family) }
     expect tenancy.family is none
-    tenancy.pass_minute(true, family)
+    tenancy.pass_minute(true, true, family)
     expect tenancy.family == family
-    tenancy.pass_minute(false, family)
+    tenancy.pass_minute(false, true, family)
     expect tenancy.family is none
   }
 }
 
-expect replay([true; 1440], [some(3); 1440]).family == 3
+expect replay([true; 1440], [true; 1440], [some(3); 1440]).family == 3
