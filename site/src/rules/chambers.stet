@@ -134,7 +134,7 @@ pub fn Chamber.pass_minute(edit self, air: Air, is_fed: Bool, newcomer: Family?)
     == if @tenancy.good_minutes < 1440 {
       none
     } else if old @is_occupied() {
-      old @tenancy.family
+      if is_fed or old @tenancy.hungry_minutes < 1439 { old @tenancy.family } else { none }
     } else {
       newcomer
     }

@@ -124,12 +124,14 @@ pub fn City.pass_minute(edit self) {
     if chamber.is_occupied() { is_good(@atmosphere.air, chamber.cells) }
   }
 
-  // A family stays for as long as its air is good, and only comes to a home that lacks nothing.
+  // A family stays for as long as its air is good, unless this is its 1,440th hungry minute. It
+  // only comes to a home that lacks nothing.
   claim every k, chamber in @chambers {
     was = (old @chambers)[k]
     if was.is_occupied() {
-      chamber.tenancy.family
-        == if is_good(@atmosphere.air, chamber.cells) { was.tenancy.family } else { none }
+      is_starved = (old self).is_hungry(was) and was.tenancy.hungry_minutes == 1439
+      stays = is_good(@atmosphere.air, chamber.cells) and not is_starved
+      chamber.tenancy.family == if stays { was.tenancy.family } else { none }
     } else if chamber.is_occupied() {
       (old self).is_due(was)
     } else {
@@ -229,6 +231,12 @@ pub fn City.missing_food(self, home: Chamber) -> List<Lack> {
   claim result.is_empty() == not @is_hungry(home)
   claim result.has(:bread) == @goes_without(home, :kitchen, 5)
   claim result.has(:milk) == @goes_without(home, :stable, 8)
+
+  // A family that's cut off from every kitchen, or from every stable, is never taken for fed.
+  claim if home.is_occupied() and result.is_empty() {
+    (any it in @chambers { it.site.kind == :kitchen and @links(home.site, it.site) })
+      and (any it in @chambers { it.site.kind == :stable and @links(home.site, it.site) })
+  }
 
   var missing = List<Lack>()
   family = home.tenancy.family else return missing

@@ -113,10 +113,81 @@ test "a kitchen or a stable behind a closed door feeds no newcomer until it's op
     expect (city.family_count(), lacks(city)) == (families, List.filled(9 - families, some(lack)))
   }
 
-  // Bread and milk are only needed to move in.
+  // Those who are in will wait a day for the doors to open again.
   for door in doors { city.roll_door(door) }
   pass_hours(edit city, 1)
   expect (city.family_count(), lacks(city)) == (8, [some(Lack.bread)])
+}
+
+// What each family goes without, in the order that they came. It's worked out afresh from the rock:
+// each in its turn takes a helping from any kitchen and any stable that it can walk to.
+fn queue_for_food(city: City) -> List<List<Lack>> {
+  var helpings = city.chambers.map(it => if it.site.kind == :kitchen { 5 } else { 8 })
+  homes_in_order(city).map(home => {
+    var reached = Set.of(home.cells), todo = copy home.cells, missing = List<Lack>()
+    while todo.pop() is some(cell) {
+      for next in grid.neighbors(cell) {
+        if city.terrain.is_open(next) and reached.add(next) { todo.push(next) }
+      }
+    }
+
+    for (kind, food) in [(Kind.kitchen, Lack.bread), (Kind.stable, Lack.milk)] {
+      var is_served = false
+      for k, it in city.chambers {
+        if not is_served and it.site.kind == kind and helpings[k] > 0 and reached.has(it.cells[0]) {
+          helpings[k] -= 1
+          is_served = true
+        }
+      }
+
+      if not is_served { missing.push(food) }
+    }
+
+    missing
+  })
+}
+
+fn homes_in_order(city: City) -> List<Chamber> {
+  city.chambers.filter(it => it.is_occupied()).sorted_by(it => it.tenancy.family else 0)
+}
+
+// Nine families, who came in no order of their homes, and a second stable.
+fn crowded_street() -> City {
+  var city = long_street()
+  for lamp in grid.rectangle(76, 19, 2, 4) { city.light_lamp(lamp) }
+  city.carve(Site { kind: :stable, left: 60, floor: 30 })
+  city.dig(grid.rectangle(60, 24, 2, 2))
+  while city.family_count() < 9 and city.minute < 2 * 1440 { city.pass_minute() }
+  city
+}
+
+test "however doors and walls part the city, food goes to those who came first and can reach it" {
+  crowded = crowded_street()
+  expect crowded.family_count() == 9
+
+  // The street's two mouths, the way to the low stable, a home in the middle and a kitchen's floor.
+  walls = [(2, 20), (76, 16), (60, 24), (30, 22), (44, 16)].map(
+    ((column, row)) => grid.rectangle(column, row, 2, 2)
+  )
+  var seen = Set<List<Lack>>()
+  for choice in 0..256 {
+    var city = copy crowded
+    for k, wall in walls {
+      if ((choice >> k) & 1) == 1 { city.fill(wall) }
+    }
+
+    // A way from the street to the second kitchen and the high stable, which needs no sky.
+    city.dig(grid.rectangle(58, 18, 2, 2) + grid.rectangle(60, 16, 2, 2))
+    for k, door in crowded.doors {
+      if ((choice >> (5 + k)) & 1) == 1 { city.roll_door(door) }
+    }
+
+    missing = homes_in_order(city).map(home => city.missing_food(home))
+    expect missing == queue_for_food(city)
+    for it in missing { seen.add(it) }
+  }
+
+  expect seen.size == 4
 }
 
 test "of six families with one kitchen the last to come leaves, and a new kitchen fills its home" {

@@ -20,11 +20,14 @@ pub type Tenancy {
 pub fn Tenancy.new() -> Tenancy { Tenancy {} }
 
 // A `newcomer` moves in if the room is free and has earned it. One bad minute sends a family away,
-// and starts the count again.
+// and starts the count again. A day and a night of hunger sends it away too, but the count goes on.
 pub fn Tenancy.pass_minute(edit self, is_air_good: Bool, is_fed: Bool, newcomer: Family?) {
   claim @good_minutes == if is_air_good { old @good_minutes + 1 } else { 0 }
   claim if @good_minutes >= minutes_per_day and old @family is none { @family == newcomer }
-  claim if is_air_good and old @family is not none { @family == old @family }
+  claim if is_air_good and old @family is not none {
+    @family == if is_fed or old @hungry_minutes < 1439 { old @family } else { none }
+  }
+
   claim if @family is not none and old @family is not none {
     @hungry_minutes == if is_fed { 0 } else { old @hungry_minutes + 1 }
   }
@@ -37,10 +40,13 @@ pub fn Tenancy.pass_minute(edit self, is_air_good: Bool, is_fed: Bool, newcomer:
   @good_minutes += 1
   if @family is none {
     if @good_minutes >= minutes_per_day { @family = newcomer }
-    return
+  } else if is_fed {
+    @hungry_minutes = 0
+  } else if @hungry_minutes + 1 < minutes_per_day {
+    @hungry_minutes += 1
+  } else {
+    (@family, @hungry_minutes) = (none, 0)
   }
-
-  @hungry_minutes = if is_fed { 0 } else { @hungry_minutes + 1 }
 }
 
 // Whatever has happened in a room since it was carved, if it's occupied then its air was good in
@@ -84,6 +90,16 @@ test "a family moves in after a day, and one bad minute costs a whole day more" 
     tenancy.pass_minute(false, true, family)
     expect tenancy.family is none
   }
+}
+
+test "a family leaves in its 1,440th hungry minute on end, and its home keeps its hours" {
+  var tenancy = replay([true; 1440], [true; 1440], [some(3); 1440])
+  for _ in 0..1439 { tenancy.pass_minute(true, false, none) }
+  tenancy.pass_minute(true, true, none)
+  for _ in 0..1439 { tenancy.pass_minute(true, false, none) }
+  expect tenancy.family == 3
+  tenancy.pass_minute(true, false, 4)
+  expect tenancy == Tenancy { good_minutes: 3 * 1440 }
 }
 
 expect replay([true; 1440], [true; 1440], [some(3); 1440]).family == 3
