@@ -82,7 +82,7 @@ fn title(city: City, chamber: Chamber) -> Text {
     return "A stable, with milk for {families_per_stable} families"
   }
 
-  if chamber.tenancy.family is some(family) { return name(family) }
+  if chamber.tenancy.family is some(family) { return hunger(city, chamber) else name(family) }
 
   hours = min(chamber.tenancy.good_minutes / 60, 24)
   match city.lack(chamber) {
@@ -92,8 +92,29 @@ fn title(city: City, chamber: Chamber) -> Text {
   }
 }
 
+// What the family in a chamber lacks and how long it will wait, if it's hungry.
+fn hunger(city: City, home: Chamber) -> Text? {
+  missing = city.missing_food(home).map(food => food.name)
+  if missing.is_empty() { return none }
+
+  patience = hours_left(home.tenancy.hungry_minutes)
+  "{name(try home.tenancy.family)} has no {missing.join(" or ")}, and will wait {patience}"
+}
+
+// Of the hungry families, this is about the one that will leave first.
+fn advise_on_food(city: City) -> Text? {
+  home = try city.chambers
+    .filter(it => not city.missing_food(it).is_empty())
+    .min_by(it => (-it.tenancy.hungry_minutes, it.tenancy.family else 0))
+  needed =
+    city.missing_food(home).map(food => if food == :bread { "a kitchen" } else { "a stable" })
+  "{try hunger(city, home)}. It needs an open way to {needed.join(" and ")} with enough to spare."
+}
+
 // The most pressing thing to do next.
 fn advise(city: City) -> Text {
+  if advise_on_food(city) is some(advice) { return advice }
+
   air = city.atmosphere.air
   homes = city.chambers.filter(it => it.site.kind == :home)
   if not has_shaft(city) { return "Drag down from the surface to dig a shaft." }
@@ -116,7 +137,8 @@ fn advise(city: City) -> Text {
     _ if not likeliest.has_good_air(air) => "A home is too stale to live in. Dig on from it, so that air has a way in and another way out."
     some(:bread) => "No more families will come without bread. Carve a kitchen, and give it a flue."
     some(:milk) => "No more families will come without milk. Carve a stable."
-    none => "A family will come if the air stays good for {hours_left(likeliest)}."
+    none =>
+      "A family will come if the air stays good for {hours_left(likeliest.tenancy.good_minutes)}."
   }
 }
 
@@ -126,10 +148,9 @@ fn has_shaft(city: City) -> Bool {
   city.survey.mouths.size > 0 or by_doors.any(cell => city.terrain.ground[cell] == :sky)
 }
 
-fn hours_left(home: Chamber) -> Text {
-  max(day.minutes_per_day - home.tenancy.good_minutes, 1)
-    .ceil_div(60)
-    .with_noun("more hour", "more hours")
+// What's left of a day and a night.
+fn hours_left(minutes_gone: Size) -> Text {
+  max(day.minutes_per_day - minutes_gone, 1).ceil_div(60).with_noun("more hour", "more hours")
 }
 
 pub fn families(city: City) -> List<Family> { city.chambers.filter_map(it => it.tenancy.family) }

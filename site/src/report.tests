@@ -69,6 +69,42 @@ test "a city whose only mouth has a closed door in it is told to roll it, and no
   expect advise(city) == "A home is cut off. Dig a passage to it, or roll a door open."
 }
 
+test "a hungry family's home says what it lacks, and counts down the hours that it will wait" {
+  var city = founding.village()
+  demirs = cell(36, 16)
+  expect (describe(city, demirs) else "").starts_with("The Demir family · ")
+  press(edit city, :fill, 43, 27)
+  for (minutes, left) in [
+    (0, "24 more hours"),
+    (59, "24 more hours"),
+    (1, "23 more hours"),
+    (1379, "1 more hour"),
+  ] {
+    for _ in 0..minutes { city.pass_minute() }
+    expect (describe(city, demirs) else "").starts_with(
+      "The Demir family has no milk, and will wait {left} · "
+    )
+  }
+
+  press(edit city, :fill, 58, 27)
+  expect advise(city)
+    == "The Demir family has no bread or milk, and will wait 1 more hour. It needs an open way to a kitchen and a stable with enough to spare."
+}
+
+test "the advice names the family that has been hungry longest, even in a city with no shaft" {
+  var city = founding.village()
+  for column in [32, 44] { press(edit city, :fill, column, 22) }
+  pass_hours(edit city, 2)
+  press(edit city, :fill, 58, 27)
+  works.drag(edit city, :fill, cell(8, 18), cell(8, 20))
+  works.drag(edit city, :fill, cell(14, 16), cell(24, 16))
+  works.drag(edit city, :fill, cell(52, 10), cell(66, 10))
+  works.drag(edit city, :fill, cell(52, 8), cell(66, 8))
+  expect not has_shaft(city)
+  expect advise(city)
+    .starts_with("The Kaya family has no bread or milk, and will wait 22 more hours.")
+}
+
 // These are kept near the lone home's shaft.
 type Column = Int where 46 <= it < 56
 type Row = Int where 10 <= it < 24
