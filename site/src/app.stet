@@ -15,6 +15,7 @@ import ./report { Report }
 import ./rules/city { is_same_moment }
 import ./rules/founding
 import ./rules/layout { Layout }
+import ./rules/news { Event }
 import ./rules/works
 import ./toolbar { Toolbar }
 import ./world { Sight, World }
@@ -72,9 +73,7 @@ task play {
     for order in orders { obey(edit world, order) }
     if orders.size > 0 { save(Layout.of(world.city)) }
 
-    families = report.families(world.city)
-    world.advance(seconds, controls.pace.times)
-    for item in report.news(families, report.families(world.city)) { toasts.show(item) }
+    announce(world.advance(seconds, controls.pace.times))
 
     camera = controls.viewport.camera()
     world.draw(canvas, Sight {
@@ -95,8 +94,12 @@ fn save(layout: Layout) {
 fn obey(edit world: World, order: Order) {
   claim order is :start_over(_) or is_same_moment(old world.city, world.city)
 
+  before = copy world.city.chambers
   match order {
-    :start_over(start) => world = World(start.city())
+    :start_over(start) => {
+      world = World(start.city())
+      return
+    }
     :drag(tool, from, to) => {
       if works.drag(edit world.city, tool, from, to) is some(refusal) { explain_drag(refusal) }
     }
@@ -105,6 +108,15 @@ fn obey(edit world: World, order: Order) {
       if work is :refuse(refusal) { toasts.show(refusal.reason) }
       works.carry_out(edit world.city, work)
     }
+  }
+
+  announce(news.since(before, world.city))
+}
+
+// A fourth toast would replace the first, unless they're warnings, and many may leave at once.
+fn announce(events: [Event]) {
+  for event in events {
+    toasts.show(report.headline(event), kind: if event is :departure(_, _) { :warning } else { :info })
   }
 }
 

@@ -164,6 +164,28 @@ test "a stuffy home's dial fills once it's aired, and the page says who moves in
   expect tab.texts(css(".time")) == time
 }
 
+test "the page says who is hungry, and why each family has left" {
+  set_time_limit(10m)
+  tab = open_undrawn_page()
+  choose(tab, "Fill")
+  press(tab, 58.5, 27.5)
+  expect name_at(tab, 46.5, 16.5) == "The Petrou family has no bread, and will wait 24 more hours"
+  expect tab.has_text(css(".advice"), "The Demir family has no bread, and will wait 24 more hours.")
+
+  choose(tab, "Hurry")
+  expect becomes_true(16s, () => tab.texts(css("h1")) == ["An empty hill"])
+  for surname in ["Demir", "Petrou", "Kaya", "Aslan"] {
+    expect tab.is_visible("The {surname} family has left because of hunger.")
+  }
+
+  wait(6s)
+  for button in ["Guide", "Start over with the village", "Start over"] { choose(tab, button) }
+  press(tab, 46.5, 16.5)
+  wait(400ms)
+  expect tab.count(css(".toast")) == 1
+  expect tab.is_visible("The Petrou family has left because its home was filled in.")
+}
+
 test "the guide's books balance, it starts over on a bare hill, and the page fits a phone" {
   set_time_limit(10m)
   tab = open_page()

@@ -5,7 +5,7 @@ import ./rules/chambers { Chamber, stale_limit_percent }
 import ./rules/city { City, families_per_kitchen, families_per_stable }
 import ./rules/day
 import ./rules/grid { Cell }
-import ./rules/tenancy { Family }
+import ./rules/news { Cause, Event }
 
 // `aimed_at` describes what's under the pointer.
 pub data Report { time: Text, standing: Text, advice: Text, aimed_at: Text?, books: List<Entry> }
@@ -153,10 +153,16 @@ fn hours_left(minutes_gone: Size) -> Text {
   max(day.minutes_per_day - minutes_gone, 1).ceil_div(60).with_noun("more hour", "more hours")
 }
 
-pub fn families(city: City) -> List<Family> { city.chambers.filter_map(it => it.tenancy.family) }
+pub fn headline(event: Event) -> Text {
+  match event {
+    :arrival(family) => "{name(family)} is moving in."
+    :departure(family, cause) => "{name(family)} has left {because(cause)}."
+  }
+}
 
-// Who has come and who has gone.
-pub fn news(before: [Family], after: [Family]) -> List<Text> {
-  after.filter(it => not before.has(it)).map(it => "{name(it)} is moving in.")
-    + before.filter(it => not after.has(it)).map(it => "{name(it)} has had to leave.")
+table because(cause: Cause) -> Str {
+  :thin_air    => "because of thin air"
+  :stale_air   => "because of stale air"
+  :hunger      => "because of hunger"
+  :filled_home => "because its home was filled in"
 }

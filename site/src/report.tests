@@ -1,4 +1,5 @@
 import ./rules/founding
+import ./rules/tenancy { Family }
 import ./rules/works
 
 fn cell(column: Int, row: Int) -> Cell { grid.at(column, row) else panic("off the grid") }
@@ -177,10 +178,17 @@ test "a room's reading is of the whole room, so it agrees with whether its air i
   }
 }
 
-expect news([0, 1], [1, 2])
-  == ["The Kaya family is moving in.", "The Demir family has had to leave."]
+test headline {
+  :arrival(2)                 => "The Kaya family is moving in."
+  :departure(0, :thin_air)    => "The Demir family has left because of thin air."
+  :departure(0, :stale_air)   => "The Demir family has left because of stale air."
+  :departure(1, :hunger)      => "The Petrou family has left because of hunger."
+  :departure(1, :filled_home) => "The Petrou family has left because its home was filled in."
+}
 
 expect stale_percent(Blend { fresh: 7499, stale: 2501 }) == 26
+
+fn families(city: City) -> List<Family> { city.chambers.filter_map(it => it.tenancy.family) }
 
 test "the 30th family doesn't take the name of one that's still at home" {
   set_time_limit(5m)

@@ -6,6 +6,7 @@ import ./folk/people { People }
 import ./rules/city { City }
 import ./rules/day
 import ./rules/grid { Cell }
+import ./rules/news { Event }
 import ./rules/works { Tool }
 import ./scene/dials
 import ./scene/fields { Carving, Fields }
@@ -47,19 +48,23 @@ pub fn World.new(take city: City) -> World {
   }
 }
 
-// `pace` is how many times as fast as usual the city's clock runs.
-pub fn World.advance(edit self, seconds: F64, pace: F64) {
+// `pace` is how many times as fast as usual the city's clock runs. Returns who came and went.
+pub fn World.advance(edit self, seconds: F64, pace: F64) -> ignorable List<Event> {
+  var events = List<Event>()
   minutes = seconds * pace * minutes_per_second
   @time += seconds
   @part_minute += minutes
   while @part_minute >= 1.0 {
+    before = copy @city.chambers
     @city.pass_minute()
+    events += news.since(before, @city)
     @part_minute -= 1.0
   }
 
   @stir(F32(minutes))
   @carving.follow(@city, F32(seconds))
   @millstones.roll(@city, F32(seconds))
+  events
 }
 
 // Moves the people and what rides on the wind, in steps too short to jump a wall.

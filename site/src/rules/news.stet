@@ -1,0 +1,35 @@
+// Who has come and who has gone, and why.
+import ./chambers { Chamber }
+import ./city { City }
+import ./tenancy { Family }
+
+pub type Cause = thin_air | stale_air | hunger | filled_home
+pub type Event = arrival(Family) | departure(Family, Cause)
+
+// `before` is the city's chambers from just before one minute or one use of a tool. Any later, and
+// the air that drove a family out could have changed.
+pub fn since(before: [Chamber], city: City) -> List<Event> {
+  var events = List<Event>()
+  for home in before {
+    family = home.tenancy.family else continue
+    if not houses(city.chambers, family) { events.push(:departure(family, cause(home, city))) }
+  }
+
+  for home in city.chambers {
+    family = home.tenancy.family else continue
+    if not houses(before, family) { events.push(:arrival(family)) }
+  }
+
+  events
+}
+
+fn houses(rooms: [Chamber], family: Family) -> Bool { rooms.any(it => it.tenancy.family == family) }
+
+// City's claims leave a family no other reasons to go.
+fn cause(home: Chamber, city: City) -> Cause {
+  air = city.atmosphere.air
+  if not city.chambers.any(it => it.site == home.site) { return :filled_home }
+  if not home.has_enough(air.within(home.cells)) { return :thin_air }
+  if not home.has_good_air(air) { return :stale_air }
+  :hunger
+}

@@ -1,0 +1,70 @@
+import ./day
+import ./founding
+import ./grid
+import ./works { Tool }
+
+fn press(edit city: City, tool: Tool, column: Int, row: Int) -> ignorable List<Event> {
+  before = copy city.chambers
+  at = grid.at(column, row) else panic("off the grid")
+  works.carry_out(edit city, works.plan(city, tool, at))
+  since(before, city)
+}
+
+fn pass_minutes(edit city: City, minutes: Int) -> List<Event> {
+  var events = List<Event>()
+  for _ in 0..minutes {
+    before = copy city.chambers
+    city.pass_minute()
+    events += since(before, city)
+  }
+
+  events
+}
+
+test "a family whose home is filled is in the news at once" {
+  var city = founding.village()
+  expect press(edit city, :fill, 36, 16) == [:departure(0, :filled_home)]
+  expect press(edit city, :fill, 34, 34).is_empty()
+}
+
+test "without its lamp the stuffy home gets a family, which leaves for stale air" {
+  var city = founding.village()
+  press(edit city, :lamp, 36, 33)
+  expect pass_minutes(edit city, 2 * 1440 + 104) == [:arrival(4)]
+  expect pass_minutes(edit city, 1) == [:departure(4, :stale_air)]
+  expect (day.number(city.minute), day.clock(city.minute)) == (4, "07:45")
+}
+
+test "thin air comes before stale air" {
+  // The home on the low street is walled up until it's stale, and then a hall drains it.
+  var city = founding.village()
+  for column in [12, 22] { press(edit city, :fill, column, 28) }
+  home = copy city.chambers[3]
+  while city.chambers[3].is_occupied() { city.pass_minute() }
+  expect since([home], city)[0] == :departure(3, :stale_air)
+
+  city.dig(grid.rectangle(14, 30, 8, 12))
+  for _ in 0..60 { city.pass_minute() }
+  blend = city.atmosphere.air.within(home.cells)
+  expect blend.stale * 3 > blend.fresh
+  expect since([home], city)[0] == :departure(3, :thin_air)
+}
+
+test "hunger is the reason only if the air is still good in the last minute" {
+  var city = founding.village()
+  press(edit city, :fill, 58, 27)
+  expect pass_minutes(edit city, 1400).is_empty()
+
+  // A hall under the low street's home drains it. It's dug so late that both troubles come at once.
+  var drained = copy city
+  for _ in 0..39 {
+    city.pass_minute()
+    drained = copy city
+    drained.dig(grid.rectangle(4, 30, 20, 12))
+    if pass_minutes(edit drained, 2 * 1440 + 359 - drained.minute).is_empty() { break }
+  }
+
+  latest = pass_minutes(edit drained, 1)
+  expect latest.has(:departure(3, :thin_air)) and latest.has(:departure(0, :hunger))
+  expect pass_minutes(edit city, 60).has(:departure(3, :hunger))
+}
