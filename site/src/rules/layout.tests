@@ -1,24 +1,55 @@
 import ./founding
 import ./works { Tool }
 
-type Deed = press(Tool, Cell) | drag(Tool, Cell, Cell)
+type Deed = press(Tool, Cell) | drag(Tool, Cell, Cell) | wait(u8)
 type Deeds = List<Deed> where it.size <= 16
+
+fn act(edit city: City, deed: Deed) {
+  match deed {
+    :press(tool, cell) => {
+      // Every other press is moved into a cave, where a lamp or a door can go.
+      hollows = city.survey.hollows
+      at = if cell % 2 == 0 { cell } else { hollows[cell / 2 % hollows.size] }
+      works.carry_out(edit city, works.plan(city, tool, at))
+    }
+    :drag(tool, from, to) => works.drag(edit city, tool, from, to)
+    :wait(minutes) => for _ in 0..minutes { city.pass_minute() }
+  }
+}
 
 test "whatever has been built is built again from its save" (deeds: Deeds) {
   var city = founding.freshly_dug()
   for deed in deeds {
-    match deed {
-      :press(tool, cell) => {
-        // Every other press is moved into a cave, where a lamp or a door can go.
-        hollows = city.survey.hollows
-        at = if cell % 2 == 0 { cell } else { hollows[cell / 2 % hollows.size] }
-        works.carry_out(edit city, works.plan(city, tool, at))
-      }
-      :drag(tool, from, to) => works.drag(edit city, tool, from, to)
-    }
+    if deed is not :wait(_) { act(edit city, deed) }
   }
 
   expect_rebuilt(city)
+}
+
+fn reloaded(city: City) -> City {
+  founding.settled(json.decode<Layout>(json.encode(Layout.of(city))).build())
+}
+
+fn expect_alike(city: City, other: City) {
+  expect city.minute == other.minute and city.terrain == other.terrain
+  expect city.chambers == other.chambers and city.doors == other.doors and city.lamps == other.lamps
+  (ours, theirs) = (city.atmosphere, other.atmosphere)
+  expect ours.air == theirs.air
+  expect ours.wind.east == theirs.wind.east and ours.wind.south == theirs.wind.south
+  expect ours.warmth == theirs.warmth and ours.smoke == theirs.smoke and ours.soot == theirs.soot
+}
+
+test "a city that's reloaded after every deed stays just like one that never is" (deeds: Deeds) {
+  set_time_limit(5m)
+  var city = founding.village(), twin = copy city
+  for deed in deeds + [:wait(5)] {
+    twin = reloaded(twin)
+    expect_alike(twin, city)
+    act(edit city, deed)
+    act(edit twin, deed)
+  }
+
+  expect_alike(twin, city)
 }
 
 test "a closed door is kept, though the rock around it has been dug away" {
