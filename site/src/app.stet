@@ -116,7 +116,10 @@ fn obey(edit world: World, order: Order) {
 // A fourth toast would replace the first, unless they're warnings, and many may leave at once.
 fn announce(events: [Event]) {
   for event in events {
-    toasts.show(report.headline(event), kind: if event is :departure(_, _) { :warning } else { :info })
+    toasts.show(
+      report.headline(event),
+      kind: if event is :departure(_, _) { :warning } else { :info },
+    )
   }
 }
 

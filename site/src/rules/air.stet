@@ -1,6 +1,7 @@
 // The air under the ground, counted in whole units. The wind only asks for air to be moved, and
 // this module decides what happens. No other module can write an Air's fields, so the rules here
 // hold whatever the wind does.
+import json { Json }
 import ./grid { Cell, Layer }
 import ./sealed
 import ./terrain { Terrain }
@@ -28,6 +29,9 @@ pub type Air {
   claim @drawn_in == @fresh.sum() + @spoiled + @fresh_let_out
   // Every unit that was spoiled is still below, or has gone out.
   claim @spoiled == @stale.sum() + @stale_let_out
+
+// A save is only read if it keeps those claims.
+pub Air is Json
 
 // Solid rock has no air in it, so a new hollow is empty until some flows in.
 pub fn Air.new() -> Air {

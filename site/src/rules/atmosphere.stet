@@ -1,4 +1,5 @@
 // The air together with what it carries: its motion, its warmth and its smoke.
+import json { Json }
 import ./air { Air, Gust, cellful }
 import ./day
 import ./grid { Cell, Layer }
@@ -67,6 +68,8 @@ pub type Atmosphere {
   pub readonly smoke: Layer<F64>,
   pub readonly soot: Layer<F64>,
 }
+
+pub Atmosphere is Json
 
 pub fn Atmosphere.new() -> Atmosphere {
   Atmosphere {

@@ -23,7 +23,8 @@ Kind is Json
 
 // `floor` is the row of rock that it stands on. It's on a story, so no chamber is in another's
 // roof.
-pub data Site { kind: Kind, left: Int, floor: Int } where floor % story_height == 0
+pub data Site { kind: Kind, left: Int, floor: Int }
+  where 0 <= left < grid.columns and 0 < floor < grid.rows and floor % story_height == 0
 
 pub fn Site.right(self) -> Int { @left + @kind.width }
 pub fn Site.top(self) -> Int { @floor - height }
@@ -98,9 +99,10 @@ pub type Chamber {
 }
   // The air that's judged is the air of the whole vault, and of nowhere else.
   claim every cell: Cell { @cells.has(cell) == @site.covers(cell) }
+  claim @cells == @site.cells()
 
-pub fn Chamber.new(site: Site) -> Chamber {
-  Chamber { site, cells: site.cells(), tenancy: Tenancy() }
+pub fn Chamber.new(site: Site, tenancy: Tenancy = Tenancy()) -> Chamber {
+  Chamber { site, cells: site.cells(), tenancy }
 }
 
 pub fn Chamber.is_occupied(self) -> Bool { @tenancy.family is not none }

@@ -7,6 +7,7 @@ import ./chambers { Chamber, Kind, Site, is_good, roof_stays }
 import ./day
 import ./doors { Door, are_fitted }
 import ./grid { Cell }
+import ./life { Life }
 import ./survey { Survey }
 import ./tenancy { Family }
 import ./terrain { Terrain }
@@ -27,7 +28,7 @@ pub type City {
   pub readonly doors: List<Door> = [],
   pub readonly lamps: List<Cell> = [],
   pub readonly minute: Size,
-  next_family: Family = 0,
+  pub readonly next_family: Family = 0,
   past: ProofOnly<List<Air>> = proof_only([]),
 }
   // A room is occupied only if its air was good in every minute of the last day and night.
@@ -38,10 +39,15 @@ pub type City {
   claim every chamber in @chambers {
     was_good_for(@past, chamber.cells, chamber.tenancy.good_minutes)
   }
-  // The past ends with the air as it is now.
+  // The past ends with the air as it is now, and is no longer than the clock says.
+  claim @past.size <= @minute
   claim @past.is_empty() or identical(@past[@past.size - 1], @atmosphere.air)
   // A door that looks closed has stone all across its doorway, which is what stops the air.
   claim are_fitted(@doors, @terrain)
+  // No two chambers are on one site, so a save knows each by that.
+  claim every k, chamber in @chambers {
+    every other in 0..k { @chambers[other].site != chamber.site }
+  }
   // Every chamber has at least half of its roof.
   claim every chamber in @chambers { chamber.site.is_roofed(@terrain, []) }
   // The wind and the way in go by the survey, so it always has to be of the terrain as it is now.
@@ -79,6 +85,24 @@ pub spec fn is_same_moment(before: City, after: City) -> Bool {
 pub fn City.new(minute: Size = 0) -> City {
   terrain = Terrain()
   City { terrain, survey: Survey.of(terrain), atmosphere: Atmosphere(), minute }
+}
+
+// ## Saving
+
+// Gives a city that's been built again the life that was saved with it. A room that's not there any
+// more loses its stay. The air of earlier minutes isn't saved, so here, and nowhere else, the
+// proofs take a save's word: they suppose that the air had always been as the save has it.
+pub fn City.resumed(built: City, life: Life) -> City {
+  claim life.goes_on_in(result)
+
+  City {
+    ..built,
+    atmosphere: life.atmosphere,
+    chambers: built.chambers.map(room => Chamber(room.site, tenancy: life.tenancy_at(room.site))),
+    minute: life.minute,
+    next_family: life.next_family,
+    past: proof_only(range_list(0, life.minute).map(_ => life.atmosphere.air)),
+  }
 }
 
 // ## Time
@@ -352,7 +376,7 @@ pub fn spares_roofs(rooms: [Chamber], terrain: Terrain, block: [Cell]) -> Bool {
 }
 
 pub fn City.carve(edit self, site: Site) {
-  proved require site.is_roofed(@terrain, [])
+  proved require @can_carve(site)
 
   // The new room is empty and has no good minutes, however good the air in that cave has been.
   claim @chambers.size == old @chambers.size + 1
@@ -369,6 +393,10 @@ pub fn City.carve(edit self, site: Site) {
   prove every chamber in @chambers { chamber.site.is_roofed(@terrain, []) } by {
     roof_stays(chamber.site, old @terrain, @terrain)
   }
+}
+
+pub spec fn City.can_carve(self, site: Site) -> Bool {
+  site.is_roofed(@terrain, []) and every chamber in @chambers { chamber.site != site }
 }
 
 // The air that was in the cells stays trapped in the rubble until they're dug again. A chamber that

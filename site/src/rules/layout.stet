@@ -1,10 +1,11 @@
-// All that the player has built, which is what's saved. The air and the families aren't in it, so
-// no save can put a family in a room that hasn't earned one.
+// What's saved: all that the player has built, and the life that's gone on in it.
 import json { Json }
 import ./chambers { Kind }
 import ./city { City }
 import ./doors { Door }
+import ./founding
 import ./grid { Cell }
+import ./life { Life }
 import ./works
 
 // `caves` has every cell that's been dug, including those of the chambers and the doors.
@@ -13,19 +14,36 @@ pub data Layout is Json {
   rooms: List<Room>,
   doorways: List<Doorway>,
   lamps: List<Cell>,
+  life: Life? = none,
 }
 
 pub data Room is Json { kind: Kind, middle: Cell }
 pub data Doorway is Json { door: Door, is_closed: Bool }
 
 pub fn Layout.of(city: City) -> Layout {
+  claim result.life is some(saved) and saved.is_of(city)
+
   Layout {
     caves: grid.rectangle(0, 0, grid.columns, grid.rows)
       .filter(cell => city.terrain.ground[cell] is :hollow | :stone),
     rooms: city.chambers.map(it => Room { kind: it.site.kind, middle: it.site.middle() }),
     doorways: city.doors.map(door => Doorway { door, is_closed: door.is_closed(city.terrain) }),
     lamps: city.lamps,
+    life: Life.of(city),
   }
+}
+
+// It's none for a save that's damaged.
+pub fn from_text(text: Str) -> Layout? {
+  layout = try json.try_decode<Layout>(text)
+  if layout.life is some(saved) and not saved.is_countable() { none } else { layout }
+}
+
+// A save from before lives were kept has none, so its city first lives through a day and a night.
+pub fn Layout.open(self) -> City {
+  claim if @life is some(saved) { saved.goes_on_in(result) }
+
+  if @life is some(saved) { City.resumed(@build(), saved) } else { founding.settled(@build()) }
 }
 
 // Builds it again in a new hill, which has no air yet. A save may have been changed by hand, so

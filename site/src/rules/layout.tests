@@ -1,4 +1,4 @@
-import ./founding
+import ./tenancy { Tenancy }
 import ./works { Tool }
 
 type Deed = press(Tool, Cell) | drag(Tool, Cell, Cell) | wait(u8)
@@ -26,9 +26,8 @@ test "whatever has been built is built again from its save" (deeds: Deeds) {
   expect_rebuilt(city)
 }
 
-fn reloaded(city: City) -> City {
-  founding.settled(json.decode<Layout>(json.encode(Layout.of(city))).build())
-}
+fn opened(text: Str) -> City { (from_text(text) else panic("it's damaged")).open() }
+fn reloaded(city: City) -> City { opened(json.encode(Layout.of(city))) }
 
 fn expect_alike(city: City, other: City) {
   expect city.minute == other.minute and city.terrain == other.terrain
@@ -40,7 +39,7 @@ fn expect_alike(city: City, other: City) {
 }
 
 test "a city that's reloaded after every deed stays just like one that never is" (deeds: Deeds) {
-  set_time_limit(5m)
+  set_time_limit(10m)
   var city = founding.village(), twin = copy city
   for deed in deeds + [:wait(5)] {
     twin = reloaded(twin)
@@ -50,6 +49,96 @@ test "a city that's reloaded after every deed stays just like one that never is"
   }
 
   expect_alike(twin, city)
+}
+
+fn village_after(tool: Tool, column: Int, row: Int, minutes: Int) -> City {
+  var city = founding.village()
+  works.carry_out(edit city, works.plan(city, tool, row * grid.columns + column))
+  for _ in 0..minutes { city.pass_minute() }
+  city
+}
+
+test "a walled-off home keeps its air through a reload, and a day later nothing differs" {
+  var city = village_after(:fill, 26, 32, 60), twin = reloaded(city)
+  blend = twin.atmosphere.air.within(twin.chambers[4].cells)
+  expect twin.minute == 1440 + 7 * 60
+  expect (blend.stale * 100).ceil_div(blend.fresh + blend.stale) == 31
+  for _ in 0..1440 {
+    city.pass_minute()
+    twin.pass_minute()
+  }
+
+  expect_alike(twin, city)
+}
+
+test "a home that was just left is still empty after a reload, and the next family is a new one" {
+  city = reloaded(village_after(:lamp, 36, 33, 2 * 1440 + 105))
+  expect (city.family_count(), city.next_family) == (4, 5)
+  expect city.chambers[4].tenancy == Tenancy()
+}
+
+test "a reload doesn't put off the minute that hungry families leave" {
+  var city = reloaded(village_after(:fill, 58, 27, 1000))
+  for _ in 0..439 { city.pass_minute() }
+  expect city.family_count() == 4
+  city.pass_minute()
+  expect city.family_count() == 0
+}
+
+// Changes the first number that's saved under a name.
+fn forged(text: Str, name: Str, change: fn(Int) -> Int) -> Text {
+  (head, some(tail)) = text.cut_text(name) else panic("nothing has that name")
+  digits = tail.bytes.skip(0, ascii_set("0123456789"))
+  "{head}{name}{change(tail[..digits].to_int() else panic("no number"))}{tail[digits..]}"
+}
+
+test "a save is damaged if its books don't balance by one unit" {
+  text = json.encode(Layout.of(founding.village()))
+  expect from_text(forged(text, `"drawn_in":`, units => units)) is not none
+  for name in ["drawn_in", "spoiled", "fresh_let_out", "stale_let_out"] {
+    expect from_text(forged(text, "\"{name}\":", units => units + 1)) is none
+  }
+
+  for layer in [`"fresh":[`, `"stale":[`] {
+    expect from_text(forged(text, layer, units => units + 1)) is none
+  }
+}
+
+test "a save's word is taken for its hours and families, unless they couldn't be so" {
+  text = json.encode(Layout.of(founding.village()))
+  stuffy = `"left":32,"floor":36},"tenancy":{"good_minutes":`
+  for (name, figure, is_sound) in [
+    (`"good_minutes":`, 1440, true),
+    (`"good_minutes":`, 1439, false),
+    (`"good_minutes":`, 1800, true),
+    (`"good_minutes":`, 1801, false),
+    (stuffy, 0, true),
+    (stuffy, 1, false),
+    (`"hungry_minutes":`, 1439, true),
+    (`"hungry_minutes":`, 1440, false),
+    (`"family":`, 1, false),
+    (`"next_family":`, 3, false),
+    (`"next_family":`, 1 << 56, false),
+    (`"minute":`, 1 << 56, false),
+  ] {
+    expect (from_text(forged(text, name, _ => figure)) is not none) == is_sound
+  }
+}
+
+test "a save with more air than can be counted is damaged, though its books balance" {
+  text = json.encode(Layout.of(City()))
+  for (units, is_sound) in [(1 << 44, true), (1 << 50, false)] {
+    expect (from_text(forged(forged(text, `"fresh":[`, _ => units), `"drawn_in":`, _ => units))
+        is not none)
+      == is_sound
+  }
+}
+
+test "a family's home that's saved with too little roof opens as a cave, with its air" {
+  city = founding.village()
+  layout = Layout.of(city)
+  again = Layout { ..layout, caves: layout.caves + grid.rectangle(32, 13, 5, 1) }.open()
+  expect again.chambers == city.chambers[1..] and again.atmosphere.air == city.atmosphere.air
 }
 
 test "a closed door is kept, though the rock around it has been dug away" {
@@ -67,9 +156,15 @@ fn expect_rebuilt(city: City) {
   expect again.doors == city.doors and again.lamps == city.lamps
 }
 
-test "any save at all gives a city that makes sense, and can live" (layout: Layout, is_dug: Bool) {
-  caves = if is_dug { grid.rectangle(0, 0, 40, grid.rows) } else { layout.caves }
-  var city = Layout { ..layout, caves }.build()
+test "any save at all gives a city that makes sense, and can live" (
+  dug: List<Cell>,
+  rooms: List<Room>,
+  doorways: List<Doorway>,
+  lamps: List<Cell>,
+  is_dug: Bool,
+) {
+  caves = if is_dug { grid.rectangle(0, 0, 40, grid.rows) } else { dug }
+  var city = Layout { caves, rooms, doorways, lamps, life: Life.of(City()) }.open()
   city.pass_minute()
   in_use = city.chambers.flat_map(it => it.cells) + city.lamps
   expect in_use.all(cell => city.terrain.ground[cell] == :hollow)
@@ -82,6 +177,7 @@ test "a save that a browser already has can be read" {
   city = json.decode<Layout>(text).build()
   expect city.chambers.map(it => it.site) == [chambers.Site { kind: :home, left: 56, floor: 42 }]
   expect city.terrain.ground[2500] == :stone and city.lamps == [2501]
+  expect_alike(opened(text), founding.settled(city))
 }
 
 test "a saved room with less than half of its roof opens as a plain cave" {

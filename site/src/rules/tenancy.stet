@@ -1,5 +1,6 @@
 // Who lives in a room. No other module can write a Tenancy's fields, so nobody can be moved in
 // around the rule.
+import json { Json }
 import ./day { minutes_per_day }
 
 // Families are numbered in the order that they arrive.
@@ -16,6 +17,9 @@ pub type Tenancy {
   // No family stays hungry for a day and a night, and none inherits another's hunger.
   claim @hungry_minutes < minutes_per_day
   claim @family is not none or @hungry_minutes == 0
+
+// A save is only read if it keeps those claims.
+pub Tenancy is Json
 
 pub fn Tenancy.new() -> Tenancy { Tenancy {} }
 

@@ -1,6 +1,7 @@
 // How the air is moving. Air that's warmer than the outdoors rises, crowded air spreads out, and
 // walls slow it down. Nothing here knows about chimneys or drafts, which follow from those three.
 // Speeds are in cells a minute.
+import json { Json }
 import ./air { Air, Gust, cellful }
 import ./grid { Cell, Layer, columns }
 import ./survey { Mouth, Survey }
@@ -27,18 +28,26 @@ const mixing = 0.012
 // minute, and is zero where the side is shut.
 pub type Sides { speed: Layer<F64>, pub readonly flow: Layer<F64> }
 
+pub Sides is Json
+
 // `pressure` and `pushing` are only used within a step, and are kept to save making them again.
 pub type Wind {
   pub readonly east: Sides,
   pub readonly south: Sides,
-  pressure: Layer<F64>,
-  pushing: Layer<F64>,
+  pressure: Layer<F64> = zeros(),
+  pushing: Layer<F64> = zeros(),
 }
 
+pub Wind is Json {
+  skip pressure
+  skip pushing
+}
+
+fn zeros() -> Layer<F64> { List.filled(grid.cell_count, 0.0) }
+
 pub fn Wind.new() -> Wind {
-  zeros: Layer<F64> = List.filled(grid.cell_count, 0.0)
-  still = Sides { speed: zeros, flow: zeros }
-  Wind { east: still, south: still, pressure: zeros, pushing: zeros }
+  still = Sides { speed: zeros(), flow: zeros() }
+  Wind { east: still, south: still }
 }
 
 // Moves the wind on by a minute, and returns the gusts that would carry the air along with it.

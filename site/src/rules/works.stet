@@ -29,10 +29,10 @@ pub table Refusal | reason: Str {
   door_needs_gap  | "A door fits across a narrow passage or shaft, clear of lamps and other doors."
 }
 
-// Whether a plan's chamber has a roof, and its door is one that this city has, or has room for.
+// Whether a plan's chamber can be carved, and its door is one that this city has, or has room for.
 pub spec fn Work.suits(self, city: City) -> Bool {
   match self {
-    :carve(site) => site.is_roofed(city.terrain, [])
+    :carve(site) => city.can_carve(site)
     :add_door(door) => city.has_room_for(door)
     :roll_door(door) | :remove_door(door) => city.doors.has(door)
     else => true
@@ -148,6 +148,8 @@ pub fn site_at(kind: Kind, cell: Cell) -> Site {
 }
 
 pub fn plan_chamber(city: City, kind: Kind, cell: Cell) -> Work {
+  claim result.suits(city)
+
   site = site_at(kind, cell)
   for column in site.left..site.right() {
     if top_row(column) >= site.top() { return :refuse(:no_roof) }
@@ -155,6 +157,7 @@ pub fn plan_chamber(city: City, kind: Kind, cell: Cell) -> Work {
 
   if not site.keeps_roof(city.terrain) { return :refuse(:open_roof) }
 
+  prove site.cells().has((site.floor - 1) * grid.columns + site.left)
   is_taken = site.cells()
     .any(it => city.chamber_at(it) is not none or city.doors.any(door => door.cells.has(it)))
   if is_taken { :refuse(:overlaps) } else { :carve(site) }
