@@ -14,6 +14,21 @@ canvas { position: absolute; inset: 0; width: 100%; height: 100%; touch-action: 
 canvas.looking { cursor: grab; }
 .no-gpu { position: absolute; inset: 40% 1rem auto; text-align: center; }
 
+.waiting {
+  position: absolute;
+  top: 40%;
+  left: 50%;
+  translate: -50%;
+  width: min(22rem, 100% - 1.5rem);
+  padding: 1rem;
+  border-radius: 0.6rem;
+  text-align: center;
+  color: #fff3df;
+  background: rgb(28 18 16 / 0.9);
+}
+
+.waiting p { margin: 0 0 0.75rem; }
+
 .toolbar {
   display: flex;
   flex-wrap: wrap;

@@ -18,6 +18,7 @@ import ./rules/layout { Layout }
 import ./rules/news { Event }
 import ./rules/works
 import ./toolbar { Toolbar }
+import ./turns { WaitingNotice }
 import ./world { Sight, World }
 
 // Nothing on the page throws the city away unless the player has said yes.
@@ -68,12 +69,13 @@ task play {
 
     graphics.resize_to_display(canvas)
     controls.resize(F64(canvas.client_width), F64(canvas.client_height))
-    if @is_behind { world = saved_world() }
+    has_turn = turns.has_turn()
+    if has_turn and @is_behind { world = saved_world() }
     orders = controls.take_orders()
     for order in orders { obey(edit world, order) }
     if orders.size > 0 { save(Layout.of(world.city)) }
 
-    announce(world.advance(seconds, controls.pace.times))
+    announce(world.advance(seconds, if has_turn { controls.pace.times } else { 0.0 }))
 
     camera = controls.viewport.camera()
     world.draw(canvas, Sight {
@@ -142,10 +144,11 @@ fn hear_key(event: KeyEvent) {
 }
 
 view Page() {
-  <main class="dark" on.keydown={hear_key(event)}>
+  <main class="dark" on.keydown={hear_key(event)} on.wheel={turns.take_turn()}>
     <div class="hill">
       <Hill/>
       if @latest is some(it) { <Readings report={it}/> }
+      <WaitingNotice/>
       if @has_gpu == false { <p class="no-gpu">"This page needs WebGPU."</p> }
     </div>
     <Toolbar/>

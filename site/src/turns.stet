@@ -1,0 +1,47 @@
+// Which tab runs the city. It's the one that was last opened or used, which writes its name where
+// the others can see it.
+import page
+import storage
+
+const key = "runner"
+
+pub var is_waiting = false
+
+// The name that was there when this tab last took its turn. That's another tab's or none if the
+// browser wouldn't store ours, and play goes on even so.
+var runner = sign()
+
+live others = storage.watch(key, on.outside_change: _ = has_turn())
+
+fn sign() -> Text? {
+  _ = Storage.set(:local, key, page.uuid())
+  Storage.get(:local, key)
+}
+
+// It looks for itself, since a tab that's been frozen isn't told what it missed.
+pub fn has_turn() -> Bool {
+  if Storage.get(:local, key) is some(name) and name != @runner { @is_waiting = true }
+  not @is_waiting
+}
+
+pub fn take_turn() {
+  if has_turn() { return }
+  @runner = sign()
+  @is_waiting = false
+}
+
+task hear_use {
+  loop {
+    _ = await Window.wait_for_input(false)
+    take_turn()
+  }
+}
+
+pub view WaitingNotice() {
+  if @is_waiting {
+    <div class="waiting" role="status">
+      <p>"This tab is waiting, since the city was last used in another."</p>
+      <button class="primary" on.click={take_turn()}>"Play here"</button>
+    </div>
+  }
+}
