@@ -3,18 +3,16 @@
 import browser
 import gpu
 import graphics
-import storage
 import extra/gestures
 import widgets/dialog { ConfirmDialog }
 import widgets/shortcuts
 import widgets/toasts { ToastList }
 import widgets/tooltips { Tooltips }
 import ./controls { Order }
+import ./keeping
 import ./panels { Readings }
 import ./report { Report }
 import ./rules/city { is_same_moment }
-import ./rules/founding
-import ./rules/layout { Layout }
 import ./rules/news { Event }
 import ./rules/works
 import ./toolbar { Toolbar }
@@ -29,16 +27,17 @@ var has_gpu: Bool? = none
 var latest: Report? = none
 var listener = shortcuts.Listener()
 
-// A tab takes up what another has built, or its own next save would undo that.
-var is_behind = false
+var world = World(keeping.open())
 
-live saved =
-  storage.slot("layout", Layout.of(founding.freshly_dug()), on.outside_change: @is_behind = true)
+// What has happened since the last save.
+data Unsaved { seconds_of_play: F64 = 0.0, has_work: Bool = false }
 
-fn saved_world() -> World {
-  @is_behind = false
-  World(founding.settled(@saved.value.build()))
-}
+var unsaved = Unsaved {}
+
+// A save takes a few milliseconds, so it waits for a second of play, or for a drag to end.
+live is_save_due = @unsaved.seconds_of_play >= 1.0
+  or (@unsaved.seconds_of_play > 0.0 and controls.pace == :paused)
+  or (@unsaved.has_work and not controls.is_pressed)
 
 // A browser may take its GPU away, as after a long sleep, and then have none for a while.
 task find_gpu {
@@ -57,7 +56,6 @@ task find_gpu {
 task play {
   run while @screen is some(canvas)
 
-  var world = saved_world()
   var last_frame = await Window.next_frame()
   loop {
     now = await Window.next_frame()
@@ -69,28 +67,61 @@ task play {
 
     graphics.resize_to_display(canvas)
     controls.resize(F64(canvas.client_width), F64(canvas.client_height))
-    has_turn = turns.has_turn()
-    if has_turn and @is_behind { world = saved_world() }
-    orders = controls.take_orders()
-    for order in orders { obey(edit world, order) }
-    if orders.size > 0 { save(Layout.of(world.city)) }
-
-    announce(world.advance(seconds, if has_turn { controls.pace.times } else { 0.0 }))
+    pace = if catch_up() { controls.pace.times } else { 0.0 }
+    announce(@world.advance(seconds, pace))
+    if pace > 0.0 { @unsaved.seconds_of_play += seconds }
 
     camera = controls.viewport.camera()
-    world.draw(canvas, Sight {
+    @world.draw(canvas, Sight {
       camera,
       lens: controls.lens,
       tool: controls.tool,
       aim: controls.aim,
     })
 
-    @latest = Report.of(world.city, controls.aim)
+    @latest = Report.of(@world.city, controls.aim)
   }
 }
 
-fn save(layout: Layout) {
-  if layout != @saved.value { @saved.set(layout) }
+// Orders don't wait for a frame, which a reload could come before.
+task build {
+  run while @has_gpu == true
+
+  loop {
+    await until controls.has_orders
+    turns.take_turn()
+    catch_up()
+    for order in controls.take_orders() { obey(edit @world, order) }
+    @unsaved.has_work = true
+  }
+}
+
+task save_when_due {
+  loop {
+    await until @is_save_due and not turns.is_waiting
+    save()
+  }
+}
+
+task save_on_leaving {
+  loop {
+    await Window.wait_for(["blur", "visibilitychange", "pagehide"])
+    save()
+  }
+}
+
+// Returns whether it's this tab's turn. If it is, the world now has the latest city.
+fn catch_up() -> ignorable Bool {
+  if not turns.has_turn() { return false }
+  if keeping.newer_city() is some(city) { (@world, @unsaved) = (World(city), Unsaved {}) }
+  true
+}
+
+// No tab saves its city over that of the one whose turn it is.
+fn save() {
+  if not catch_up() or @unsaved == Unsaved {} { return }
+  keeping.save(@world.city)
+  @unsaved = Unsaved {}
 }
 
 fn obey(edit world: World, order: Order) {

@@ -1,5 +1,6 @@
-// What the player has chosen, and what the pointer is doing. The world takes its orders from here
-// once a frame.
+// What the player has chosen, and what the pointer is doing. The world takes its orders from here.
+import json { Json }
+import storage
 import extra/gestures { Motion, Pointers }
 import ./rules/founding { Start }
 import ./rules/grid { Cell }
@@ -16,6 +17,8 @@ pub table Pace | times: F64 {
   quick        | 4.0
 }
 
+Pace is Json
+
 pub table Heading | columns: Int | rows: Int {
   up              | 0            | -1
   left            | -1           | 0
@@ -25,8 +28,12 @@ pub table Heading | columns: Int | rows: Int {
 
 pub var tool = Tool.dig
 pub var lens = Lens.plain
-pub var pace = Pace.usual
 pub var viewport = Viewport()
+
+// The pace is saved, so that a city that's been paused opens paused, in any tab.
+live saved_pace = storage.slot("pace", Pace.usual, shows_notice: false)
+
+pub live pace = @saved_pace.value
 
 // The pixel that the pointer is on, and the cell that the view has there now.
 var pointer: (F64, F64)? = none
@@ -40,12 +47,15 @@ pub live aim = if @pointer is some((x, y)) {
 var orders: List<Order> = []
 var pointers = Pointers()
 
+pub live has_orders = @orders.size > 0
+pub live is_pressed = @pointers.count() > 0
+
 // Whether this touch works the tool. A pinch never does, even when it's down to its last finger.
 var holds_tool = true
 
 pub fn choose_tool(chosen: Tool) { @tool = chosen }
 pub fn choose_lens(chosen: Lens) { @lens = chosen }
-pub fn choose_pace(chosen: Pace) { @pace = chosen }
+pub fn choose_pace(chosen: Pace) { @saved_pace.set(chosen) }
 pub fn resize(width: F64, height: F64) { @viewport.resize(width, height) }
 pub fn move_view(motion: Motion) { @viewport.follow(motion) }
 pub fn start_over(start: Start) { @orders.push(:start_over(start)) }

@@ -1,6 +1,8 @@
+import json
 import random
 import test_tabs { BrowserTab, css, wait }
 import ./looking { aimed_at, choose, drag, open_undrawn_page, pixel_of, point, standing }
+import ./rules/layout { Layout }
 
 with test_tabs
 
@@ -131,7 +133,8 @@ fn walk(tab: BrowserTab, from: (Int, Int), to: (Int, Int), held: Str = "") {
 
 fn what_is_built(tab: BrowserTab) -> Text? {
   wait(200ms)
-  tab.stored(:local, "layout")
+  saved = try layout.from_text(try tab.stored(:local, "layout"))
+  json.encode(Layout { ..saved, life: none })
 }
 
 // A job for each tool: its key, and a drag or a press. A new tool needs a row here.

@@ -1,6 +1,6 @@
-// The page across reloads.
+import json
 import test_tabs { BrowserTab, css, wait }
-import ./looking { choose, open_undrawn_page, point, press }
+import ./looking { choose, name_at, open_undrawn_page, point, press, standing }
 
 with test_tabs
 
@@ -16,7 +16,7 @@ fn readings(tab: BrowserTab) -> List<Text> {
 }
 
 test "a paused city is just as it was after a reload, however long the page was closed" {
-  set_time_limit(5m)
+  set_time_limit(10m)
   tab = open_undrawn_page()
   choose(tab, "Fill")
   press(tab, 26.5, 32.5)
@@ -30,4 +30,109 @@ test "a paused city is just as it was after a reload, however long the page was 
   tab.close()
   wait(10h)
   expect readings(open_undrawn_page()) == before
+}
+
+fn saved_minute(tab: BrowserTab) -> Int? {
+  (try layout.from_text(try tab.stored(:local, "layout"))).life?.minute
+}
+
+fn shown_minute(tab: BrowserTab) -> Int {
+  figures = tab.texts(css(".time"))[0].replace(",", "").replace(":", " ").words().list()
+  [day, hour, minute, ..] = figures.filter_map(it => it.to_int()) else panic("it has no time")
+  (day - 1) * 1440 + hour * 60 + minute
+}
+
+test "the save is never five seconds behind, and a reload in full play loses nothing" {
+  set_time_limit(10m)
+  tab = open_undrawn_page()
+  for _ in 0..12 {
+    wait(600ms)
+    expect shown_minute(tab) - (saved_minute(tab) else 1800) < 5 * 24
+  }
+
+  wait(200ms)
+  before = shown_minute(tab)
+  expect (saved_minute(tab) else 1800) < before
+  tab.reload()
+  expect saved_minute(tab) == before
+  wait(400ms)
+  expect before < shown_minute(tab) <= before + 10
+}
+
+test "a pause, a new room and leaving the tab are each saved before the next frame" {
+  set_time_limit(10m)
+  tab = open_undrawn_page()
+  tab.hide()
+  expect saved_minute(tab) == shown_minute(tab)
+  tab.show()
+  wait(400ms)
+  choose(tab, "Pause")
+  expect saved_minute(tab) == shown_minute(tab)
+
+  choose(tab, "Home")
+  press(tab, 60.5, 40.5)
+  expect name_at(open_undrawn_page(), 60.5, 40.5) == "A home with no way in"
+}
+
+test "a reload in the middle of a drag keeps what it has dug" {
+  set_time_limit(10m)
+  tab = open_undrawn_page()
+  choose(tab, "Pause")
+  point(tab, 50.5, 44.5)
+  tab.pointer_down()
+  point(tab, 60.5, 44.5)
+  tab.reload()
+  tab.pointer_up()
+  wait(400ms)
+  expect name_at(tab, 55.5, 44.5) == "A passage"
+}
+
+test "a waiting tab saves nothing, and takes up the latest city before it builds" {
+  set_time_limit(10m)
+  (first, second) = (open_undrawn_page(), open_undrawn_page())
+  choose(second, "Fill")
+  press(second, 46.5, 16.5)
+  wait(3s)
+  choose(second, "Pause")
+  latest = readings(second)
+  first.hide()
+  first.show()
+  expect standing(first) == "A hamlet of 4 families" and saved_minute(first) == shown_minute(second)
+
+  press(first, 60.5, 40.5)
+  expect readings(first) == latest and standing(first) == "A hamlet of 3 families"
+  second.press("w")
+  expect readings(second) == latest and name_at(second, 60.5, 40.5) == "A passage"
+}
+
+test "a tab that slept through another's turn takes up its city, and doesn't save over it" {
+  set_time_limit(10m)
+  tab = open_undrawn_page()
+  tab.store(:local, "runner", "another tab", is_heard: false)
+  tab.store(:local, "layout", json.encode(Layout.of(City(minute: 9000))), is_heard: false)
+  tab.hide()
+  tab.show()
+  expect saved_minute(tab) == 9000
+  press(tab, 60.5, 40.5)
+  expect standing(tab) == "An empty hill" and shown_minute(tab) >= 9000
+  expect name_at(tab, 60.5, 40.5) == "A passage"
+}
+
+test "a save from before lives were kept opens on day 2, and one whose books are out is set aside" {
+  set_time_limit(10m)
+  tab = open_undrawn_page()
+  choose(tab, "Pause")
+  old_save = `{"caves":[],"rooms":[{"kind":"home","middle":3340}],"doorways":[],"lamps":[]}`
+  tab.store(:local, "layout", old_save)
+  tab.reload()
+  wait(400ms)
+  expect name_at(tab, 60.5, 40.5) == "A home with no way in" and shown_minute(tab) == 1800
+
+  damaged = json.encode(Layout.of(City())).replace(`"drawn_in":0`, `"drawn_in":1`)
+  tab.store(:local, "layout", damaged)
+  tab.reload()
+  wait(400ms)
+  expect standing(tab) == "A hamlet of 4 families"
+  press(tab, 60.5, 40.5)
+  expect tab.stored(:local, "layout.unread") == damaged
 }

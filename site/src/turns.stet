@@ -7,6 +7,9 @@ const key = "runner"
 
 pub var is_waiting = false
 
+// How many times this tab has taken its turn back.
+pub var count = 0
+
 // The name that was there when this tab last took its turn. That's another tab's or none if the
 // browser wouldn't store ours, and play goes on even so.
 var runner = sign()
@@ -28,6 +31,7 @@ pub fn take_turn() {
   if has_turn() { return }
   @runner = sign()
   @is_waiting = false
+  @count += 1
 }
 
 task hear_use {

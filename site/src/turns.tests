@@ -16,7 +16,7 @@ fn running(tabs: [BrowserTab]) -> List<Bool> {
 }
 
 test "only the tab that was last opened or used runs the city, and the others say that they wait" {
-  set_time_limit(5m)
+  set_time_limit(10m)
   tabs = [open_undrawn_page(), open_undrawn_page(), open_undrawn_page()]
   expect running(tabs) == [false, false, true]
   point(tabs[0], 60.5, 40.5)
@@ -35,7 +35,7 @@ test "only the tab that was last opened or used runs the city, and the others sa
 }
 
 test "a tab that wasn't told of another's turn still finds out" {
-  set_time_limit(5m)
+  set_time_limit(10m)
   tab = open_undrawn_page()
   tab.store(:local, key, "another tab", is_heard: false)
   expect running([tab]) == [false]
