@@ -190,6 +190,14 @@ test "the guide's books balance, it starts over on a bare hill, and the page fit
   set_time_limit(10m)
   tab = open_page()
   choose(tab, "Guide")
+  for lesson in [
+    "A kitchen feeds 5 families and a stable 8,",
+    "half of a chamber's roof",
+    "any other waits",
+  ] {
+    expect tab.has_text(css(".guide ul"), lesson)
+  }
+
   units = tab.texts(css(".books dd")).filter_map(text => text.replace(",", "").to_int())
   expect units.size == 5 and units[0] > 0 and units[0] == units[1..].sum()
 

@@ -5,6 +5,7 @@ import widgets/shortcuts
 import ./controls
 import ./report { Entry, Report }
 import ./rules/chambers { stale_limit_percent }
+import ./rules/city { families_per_kitchen, families_per_stable }
 import ./rules/founding { Start }
 import ./toolbar
 
@@ -72,7 +73,16 @@ view Lessons() {
     <li>
       "A family moves into a home once its air has been good for a whole day and night, and leaves "
       "the minute that more than {stale_limit_percent}% of it is stale. The dial under a home "
-      "counts the hours. Families also need a way in, a kitchen and a stable."
+      "counts the hours. A newcomer also needs a way in, and bread and milk to spare."
+    </li>
+    <li>
+      "A kitchen feeds {families_per_kitchen} families and a stable {families_per_stable}, along "
+      "any open way, above or below ground. Rock and closed doors cut them off. Those who came "
+      "first are fed first, and a family that lacks bread or milk for a whole day and night leaves."
+    </li>
+    <li>
+      "At least half of a chamber's roof, the row just above it, must be rock. You can't carve "
+      "one with less, and Dig leaves any block that a roof needs."
     </li>
     <li>
       "A new cave is empty, and takes its air from those beside it. A family also leaves if its "
@@ -87,5 +97,9 @@ view Lessons() {
       "On a hot day they're cooler, and the draft may turn around."
     </li>
     <li>"Press a stone door to roll it. Closing a short cut sends air the long way."</li>
+    <li>
+      "Your city is saved as you play, and no time passes while the page is closed. It runs in "
+      "the tab that you last opened or used, and any other waits."
+    </li>
   </ul>
 }
