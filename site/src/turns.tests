@@ -1,5 +1,7 @@
 import test_tabs { BrowserTab, css, wait }
 import ./looking { choose, open_undrawn_page, point, press }
+import ./rules/founding
+import ./rules/layout { Layout }
 
 with test_tabs
 
@@ -39,4 +41,19 @@ test "a tab that wasn't told of another's turn still finds out" {
   tab = open_undrawn_page()
   tab.store(:local, key, "another tab", is_heard: false)
   expect running([tab]) == [false]
+}
+
+test "Play here doesn't use the tool on what's behind it, by mouse or by finger" {
+  set_time_limit(10m)
+  tab = open_undrawn_page()
+  for (tool, is_touch) in [("1", false), ("7", false), ("1", true), ("7", true)] {
+    tab.press(tool)
+    tab.store(:local, key, "another tab")
+    expect running([tab]) == [false]
+    if is_touch { tab.tap("Play here") } else { tab.click("Play here") }
+    expect running([tab]) == [true]
+  }
+
+  saved = layout.from_text(tab.stored(:local, "layout") else "") else panic("nothing is saved")
+  expect saved.caves == Layout.of(founding.freshly_dug()).caves
 }

@@ -1,6 +1,8 @@
+import json
 import random
 import ./report { Report }
 import ./rules/founding
+import ./rules/layout { Layout }
 
 // The drawing is tested in app.tests. This is for all that moves between frames.
 test "the world goes on through any amount of meddling" {
@@ -28,4 +30,18 @@ test "a day takes a minute, or a quarter of that in a hurry, and a pause stops i
     for _ in 0..480 { world.advance(0.125, pace) }
     expect world.city.minute == minutes
   }
+}
+
+test "the world goes on from a save whose drafts, warmth, smoke or soot are absurd" {
+  var text = json.encode(Layout.of(founding.village()))
+  figure = each(`"NaN"`, "1e308", "-1e308")
+  for layer in ["speed", "flow", "warmth", "smoke", "soot"] {
+    (head, some(tail)) = text.cut_text("\"{layer}\":[") else panic("it isn't saved")
+    figures = List.filled(grid.cell_count, figure).join(",")
+    text = "{head}\"{layer}\":[{figures}]{tail.cut(']').1 else ""}"
+  }
+
+  var world = World((layout.from_text(text) else panic("it's damaged")).open())
+  for _ in 0..50 { world.advance(0.1, 1.0) }
+  expect Report.of(world.city, world.city.chambers[0].cells[0]).aimed_at is not none
 }
