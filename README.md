@@ -10,6 +10,10 @@ smoke has been.
     stet test    # runs the tests, some of them in Chromium
     stet prove   # proves the claims
 
+## Open questions
+1. **May a chamber reach the skyline, if half of its roof is rock?** It's still refused wherever any
+   of its roof would be above the hill's first surface, as well as when under half is rock now.
+
 ## What you can do
 You begin with four families and one stuffy room, or with a bare hill if you choose that in the Guide.
 
@@ -25,7 +29,7 @@ You begin with four families and one stuffy room, or with a bare hill if you cho
 
 The whole city is saved in the browser as you play, and a reload carries on from there. Only the tab
 that was last opened or used runs it. Another says that it's waiting, and a press or a key there
-first takes up the latest city.
+first takes up the latest city. The pace is saved too, so a city that's been paused opens paused.
 
 ## Its rules
 The brief is SPEC.md. Where it's silent, these were chosen:
@@ -41,15 +45,22 @@ The brief is SPEC.md. Where it's silent, these were chosen:
   fed minute starts that count again. Its home keeps its good hours. Losing the way in turns nobody
   out by itself.
 - The news says why a family left. Thin air comes before stale air, and both before hunger.
-- No two families share a name, and each keeps its own.
+- When several families are hungry, the advice names the one that will leave first.
+- No two families ever share a name, and each keeps its own. After the 29th, names are made up.
 - A chamber's *roof* is the row just above it, across its whole width, and at least half of it must
   be rock. Carving without that is refused. Dig leaves any block that would take a roof below half,
   and a drag goes on past it, taking blocks in the order that it meets them.
 - A reload keeps the clock, the air and its books, the drafts, warmth, smoke and soot, the families
   and every count of hours. No time passes while the page is closed. It goes back five seconds of
   play at most, and not at all after a pause.
-- **A save's word is taken for the hours before it.** A save is damaged if its books don't balance,
-  or a family's home is short of 24 good hours. A saved room with too little roof opens as a cave.
+- **A save's word is taken for the hours before it,** so one that's been changed by hand can claim
+  hours that weren't earned. A saved room with too little roof opens as a plain cave.
+- A save is *damaged* if its books don't balance, or a family's home is short of 24 good hours. So is
+  one that play couldn't have made in these ways: a room has good hours that its air or the clock
+  denies, a family has two homes or has been hungry for a day, or a figure is too large to count on
+  from. A damaged save gives a new village, and its text is set aside as "layout.unread".
+- A save from before the air and the families were kept first lives through a day and a night, and
+  opens at dawn on day 2.
 - Air that's in a cell when it's filled, or when a door is rolled over it, stays trapped there.
 - The people that you see follow the tenancies, and not the other way around. A family uses its
   home's air from the minute that it's admitted, wherever its members are walking.
@@ -72,7 +83,7 @@ The claims are in site/src/rules, and those about a whole minute or a whole city
   (doors.stet, works.stet)
 - **The city's ways follow every change to its rock and doors.** The wind is always given just the
   caves, open sides and mouths that there are now. A place has a way in just when no rock or closed
-  door cuts it off from the sky. (survey.stet)
+  door cuts it off from the sky, and two places are joined just when none parts them. (survey.stet)
 - **A room is occupied only after its air has been good for a full day and night.** The proofs keep
   the air as it was at the end of every minute, and in each of the last 1,440 it was good in the
   cells of every occupied room. A new room's count starts at zero, goes up by one in a good minute,
@@ -80,8 +91,19 @@ The claims are in site/src/rules, and those about a whole minute or a whole city
   filling part of a room does away with it. (tenancy.stet, chambers.stet)
 - **A family comes only to a home with a way in, bread and milk.** A newcomer never takes the city
   past five families for each kitchen that can be reached, or eight for each such stable. Of the
-  homes that are due a family, the first gets one in any minute that its air is good. The family
-  stays until the air turns bad or the home is filled, and never has two homes.
+  homes that are due a family, the first gets one in any minute that its air is good. No family ever
+  has two homes.
+- **No family stays hungry past a day and a night, and a fed family in good air stays** unless its
+  home is filled. It's hungry just when the earlier families that it's joined to take all the bread
+  of the kitchens that it's joined to, or all the milk of the stables. Its count goes up by one in a
+  hungry minute and back to zero in a fed one, and it leaves in the 1,440th. (tenancy.stet)
+- **Every chamber always has at least half of its roof,** in a city that's been reloaded too. A press
+  of Dig is refused for a roof's sake just when its block would take one below half. (chambers.stet,
+  works.stet)
+- **A reload never makes or loses air, or gives a home hours that it hadn't earned.** A city that's
+  opened from another's save has the same clock, air, books, drafts, warmth, smoke and soot, and each
+  of its rooms has the family and the counts that it had. That the save's text reads back the same,
+  and that every room is built again, are only tested. (life.stet, layout.stet)
 - **Every lamp, oven, stable and family asks for air,** at all hours and where it stands, and
   nothing else does. Each also has some warmth to give. (chambers.stet)
 - **The page orders a start over only after the player has said yes.** (app.stet)
@@ -91,6 +113,9 @@ Where the proofs stop:
   compiler couldn't prove safe are checked as the page runs.
 - They're about a City and the orders that it's given. That the page gives it the right orders, runs
   its minutes and shows what's in it is only tested.
+- The air of earlier minutes isn't saved. For the minutes before a reload, the proofs take the save's
+  word, and suppose that the air had always been as the save has it. From there on they keep the
+  real air again. (`City.resumed`)
 - Wind that never blew would keep all of these rules. That air does move is only tested.
 
 ### Only tested
@@ -102,8 +127,12 @@ Where the proofs stop:
 - How much air each lamp, oven, stable and family uses, and that its warmth reaches the air.
 - That the tools build what they should where they're pointed, and keep lamps, doors and chambers
   out of each other's way.
-- That all that's built is saved and built again, from one tab or two. If two tabs build in the same
-  instant, one's work may be lost.
+- Which blocks a drag digs and leaves, and that carving is allowed once there's half a roof.
+- That all that's built is saved and built again, that a city goes on the same with reloads or
+  without, that damaged saves are refused and that older ones open.
+- When the page saves, and that only one tab runs the city and saves it. The browser has no lock for
+  that, so if two tabs build in the same instant, one's work may be lost.
+- That names never repeat, and that the news gives the right reason.
 - That the keys build what the mouse does, a pinch builds nothing, and the aim follows the view.
 - Which lack a waiting home is said to have, and that no more than one family comes in a minute.
 - The people's errands, the words on the page and the picture. app.tests opens the page on a GPU
@@ -114,11 +143,13 @@ Where the proofs stop:
 It's all in site/src.
 
 - **rules/** is the city, with no drawing in it. Start with city.stet. wind.stet works out how the
-  air would like to move, and air.stet decides what really does. layout.stet is what's saved.
+  air would like to move, and air.stet decides what really does. layout.stet and life.stet are
+  what's saved.
 - **folk/** walks the people about.
 - **scene/** has a module for each kind of thing that's drawn. There are no images, since each shape
   is cut out by its shader. world.stet puts them in order.
-- **app.stet** is the page. controls.stet has the pointer, and report.stet the words.
+- **app.stet** is the page. controls.stet has the pointer, and report.stet the words. keeping.stet
+  has the save, and turns.stet settles which tab runs the city.
 
 The page uses Stet's look, icons, dialog, toasts, tooltips, shortcuts, storage and gestures. Of
 extra/zoomable it uses the rules but not the view, which takes every drag for panning and enlarges
