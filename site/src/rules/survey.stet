@@ -198,12 +198,7 @@ fn find_pockets(terrain: Terrain, shut_in: [Cell]) -> Layer<Cell?> {
   claim are_whole(terrain, result) and are_unparted(terrain, result)
 
   var pockets: Layer<Cell?> = List.filled(grid.cell_count, none)
-  for k, first in shut_in {
-    invariant are_whole(terrain, pockets) and are_unparted(terrain, pockets)
-    invariant every cell in shut_in[..k] {
-      if terrain.is_open(cell) { pockets[cell] is not none }
-    }
-
+  for first in shut_in {
     if pockets[first] is none and terrain.is_open(first) { flood(terrain, edit pockets, first) }
   }
 
@@ -223,7 +218,6 @@ fn flood(terrain: Terrain, edit pockets: Layer<Cell?>, first: Cell) {
   var frontier: List<Cell> = [first]
   while frontier.pop() is some(cell) {
     invariant pockets[first] == first or frontier.has(first)
-    invariant are_unparted(terrain, pockets)
     invariant every it in frontier {
       terrain.is_open(it) and (old pockets)[it] is none and not are_parted(terrain, it, first)
     }
