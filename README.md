@@ -98,7 +98,7 @@ The claims are in site/src/rules, and those about a whole minute or a whole city
   of the kitchens that it's joined to, or all the milk of the stables. Its count goes up by one in a
   hungry minute and back to zero in a fed one, and it leaves in the 1,440th. (tenancy.stet)
 - **Every chamber always has at least half of its roof,** in a city that's been reloaded too. A press
-  of Dig is refused for a roof's sake just when its block would take one below half. (chambers.stet,
+  of Dig is only refused for a roof's sake if its block would take one below half. (chambers.stet,
   works.stet)
 - **A reload never makes or loses air, or gives a home hours that it hadn't earned.** A city that's
   opened from another's save has the same clock, air, books, drafts, warmth, smoke and soot, and each
