@@ -11,8 +11,9 @@ smoke has been.
     stet prove   # proves the claims
 
 ## Open questions
-1. **May a chamber reach the skyline, if half of its roof is rock?** It's still refused wherever any
-   of its roof would be above the hill's first surface, as well as when under half is rock now.
+1. **Does a family that leaves in the very minute that the raiders go lose the raid?** For now it
+   does, since that minute was lived under them. So a raid of 24 hours can't be sat out with no food.
+   One that leaves in the minute of the warning has gone before it, and isn't counted.
 
 ## What you can do
 You begin with four families and one stuffy room, or with a bare hill if you choose that in the Guide.
@@ -44,12 +45,13 @@ The brief is SPEC.md. Where it's silent, these were chosen:
 - A family that lacks bread or milk is *hungry*, and leaves in its 1,440th hungry minute on end. One
   fed minute starts that count again. Its home keeps its good hours. Losing the way in turns nobody
   out by itself.
-- The news says why a family left. Thin air comes before stale air, and both before hunger.
+- The news says why a family left. Raiders come first, then thin air, stale air and hunger.
 - When several families are hungry, the advice names the one that will leave first.
 - No two families ever share a name, and each keeps its own. After the 29th, names are made up.
 - A chamber's *roof* is the row just above it, across its whole width, and at least half of it must
   be rock. Carving without that is refused. Dig leaves any block that would take a roof below half,
-  and a drag goes on past it, taking blocks in the order that it meets them.
+  and a drag goes on past it, taking blocks in the order that it meets them. Nor may a chamber reach
+  the skyline: all of its roof must be under the hill's first surface.
 - A reload keeps the clock, the air and its books, the drafts, warmth, smoke and soot, the families
   and every count of hours. No time passes while the page is closed. It goes back five seconds of
   play at most, and not at all after a pause.
@@ -64,6 +66,27 @@ The brief is SPEC.md. Where it's silent, these were chosen:
 - Air that's in a cell when it's filled, or when a door is rolled over it, stays trapped there.
 - The people that you see follow the tenancies, and not the other way around. A family uses its
   home's air from the minute that it's admitted, wherever its members are walking.
+
+### Raids
+- A lookout warns at 06:00 on any day when the city has six families or more, unless raiders are here
+  or left less than 72 hours ago. They arrive at 18:00 that day, whoever is left. The clock pauses at
+  exactly the warning, their arrival and their going, and the news says why.
+- A raid is *withstood* if no family leaves, for any reason, from the warning until they go. The first
+  lasts 6 hours, and each one withstood makes the next longer: 12, 24, 36, and then always 48. The
+  *record* is the longest withstood, and the most families brought through one of that length.
+- On arriving they hold all that's above the hill's first surface. At 18:05, and every fifth minute
+  before they go, they take each open cell that shares a side with one that they held. They keep it
+  all until they go, and never make, use, move or stop any air.
+- They've *reached* a chamber once they hold any cell of it. Its family flees in that minute. A home
+  that they've reached has no good hours until they've gone, and a kitchen or a stable feeds nobody,
+  though it uses air as before. Hunger for it is counted from the next minute, as when a door is shut.
+- Nobody moves in while they're here, which includes the minutes that they come and go in.
+- While they're here, doors can be rolled and lamps lit or taken out, and all other work is refused.
+  A door can't be shut while they hold any of its doorway.
+- From the warning on, each family that they have an open way to is marked, even if it's too far for
+  them to reach in time. The advice counts those families, ahead of hunger.
+- A reload keeps all of this. A save from before there were raids has never been raided, and its first
+  warning is at the next 06:00 at the soonest. Starting over forgets the raids.
 
 ### Proved
 The claims are in site/src/rules, and those about a whole minute or a whole city are in city.stet.
