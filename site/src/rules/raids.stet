@@ -1,0 +1,114 @@
+// When raiders come and go, and how the city has fared against them.
+import json { Json }
+import ./day { minutes_per_day }
+import ./grid { Cell }
+import ./raiders { Raiders }
+import ./tenancy { Family }
+import ./terrain { Terrain }
+
+pub const families_worth_raiding = 6
+pub const minutes_per_step = 5
+pub const minutes_of_warning = 12 * 60
+
+const warning_time = 6 * 60
+const minutes_of_respite = 72 * 60
+
+// How long a raid can be.
+pub type Hours = Int where it is 6 | 12 | 24 | 36 | 48
+
+// The longest raid withstood, and the most families brought through one of that length.
+pub data Record is Json { hours: Hours, families: Size }
+
+// How a raid ended. It was withstood if no families left.
+pub data Outcome is Json { minute: Size, families_left: Size }
+
+// A raid, from its warning until the raiders go. The `roll` has every family that has lived in the
+// city in that time, so one that leaves for any reason at all is missed at the end.
+pub data Raid is Json { warned_at: Size, roll: List<Family>, raiders: Raiders? = none }
+
+pub fn Raid.arrives_at(self) -> Int { @warned_at + minutes_of_warning }
+
+pub type Raids {
+  pub readonly current: Raid? = none,
+  pub readonly last: Outcome? = none,
+  pub readonly record: Record? = none,
+}
+
+pub Raids is Json
+
+pub fn Raids.new() -> Raids { Raids {} }
+
+// How long the current raid is, or the next will be.
+pub fn Raids.hours(self) -> Hours {
+  match @record?.hours {
+    none => 6
+    some(6) => 12
+    some(12) => 24
+    some(24) => 36
+    else => 48
+  }
+}
+
+pub fn Raids.goes_at(self, raid: Raid) -> Int { raid.arrives_at() + @hours() * 60 }
+
+pub fn Raids.are_here(self) -> Bool { @current is some(raid) and raid.raiders is not none }
+
+// Whether raiders are here for any part of the minute that ends at `now`.
+pub fn Raids.are_here_by(self, now: Int) -> Bool {
+  @current is some(raid) and now >= raid.arrives_at()
+}
+
+pub fn Raids.hold(self, cell: Cell) -> Bool {
+  @current is some(raid) and raid.raiders is some(raiders) and raiders.held[cell]
+}
+
+pub fn Raids.reach(self, cells: [Cell]) -> Bool { @are_here() and cells.any(cell => @hold(cell)) }
+
+// Raiders arrive or take a step, if it's time. That comes first in the minute that ends at `now`.
+pub fn Raids.advance(edit self, now: Size, terrain: Terrain) {
+  length = @hours() * 60
+  if edit @current is some(raid) {
+    elapsed = now - raid.arrives_at()
+    if edit raid.raiders is some(raiders) {
+      if elapsed % minutes_per_step == 0 and elapsed < length { raiders.step(terrain) }
+    } else if elapsed == 0 {
+      raid.raiders = Raiders.arriving(terrain)
+    }
+  }
+}
+
+// The lookout warns or the raiders go, if it's time. That comes last in the minute, and goes by the
+// `families` that are there at the end of it.
+pub fn Raids.reckon(edit self, now: Size, families: [Family]) {
+  raid = @current else {
+    if @is_warning_due(now, families.size) { @current = Raid { warned_at: now, roll: families } }
+    return
+  }
+
+  if now < @goes_at(raid) {
+    @call_roll(families)
+    return
+  }
+
+  families_left = raid.roll.count(family => not families.has(family))
+  if families_left == 0 { @record = @record_with(families.size) }
+  @last = Outcome { minute: now, families_left }
+  @current = none
+}
+
+fn Raids.is_warning_due(self, now: Size, families: Int) -> Bool {
+  is_too_soon = @last is some(outcome) and now - outcome.minute < minutes_of_respite
+  now % minutes_per_day == warning_time and families >= families_worth_raiding and not is_too_soon
+}
+
+fn Raids.call_roll(edit self, families: [Family]) {
+  if edit @current is some(raid) {
+    raid.roll += families.filter(family => not raid.roll.has(family))
+  }
+}
+
+// No raid is shorter than the record's.
+fn Raids.record_with(self, families: Size) -> Record {
+  if @record is some(best) and best.hours == @hours() and best.families > families { return best }
+  Record { hours: @hours(), families }
+}
