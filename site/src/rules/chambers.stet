@@ -128,10 +128,11 @@ pub fn Chamber.has_good_air(self, air: Air) -> Bool {
   @has_enough(blend) and blend.stale * 100 <= (blend.fresh + blend.stale) * stale_limit_percent
 }
 
-pub fn Chamber.pass_minute(edit self, air: Air, is_fed: Bool, newcomer: Family?) {
+// A room isn't safe once raiders have reached it, and that counts as bad air does.
+pub fn Chamber.pass_minute(edit self, air: Air, is_safe: Bool, is_fed: Bool, newcomer: Family?) {
   claim @site == old @site and @cells == old @cells
   claim @tenancy.good_minutes
-    == if is_good(air, @cells) { old @tenancy.good_minutes + 1 } else { 0 }
+    == if is_safe and is_good(air, @cells) { old @tenancy.good_minutes + 1 } else { 0 }
   claim @tenancy.family
     == if @tenancy.good_minutes < 1440 {
       none
@@ -148,7 +149,7 @@ pub fn Chamber.pass_minute(edit self, air: Air, is_fed: Bool, newcomer: Family?)
       0
     }
 
-  @tenancy.pass_minute(@has_good_air(air), is_fed, newcomer)
+  @tenancy.pass_minute(is_safe and @has_good_air(air), is_fed, newcomer)
 }
 
 // How hard the ovens burn, from banked embers up to 1.0. Bread is baked at dawn and before dusk.

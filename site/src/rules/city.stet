@@ -8,6 +8,7 @@ import ./day
 import ./doors { Door, are_fitted }
 import ./grid { Cell }
 import ./life { Life }
+import ./raids { Raids }
 import ./survey { Survey }
 import ./tenancy { Family }
 import ./terrain { Terrain }
@@ -29,6 +30,7 @@ pub type City {
   pub readonly lamps: List<Cell> = [],
   pub readonly minute: Size,
   pub readonly next_family: Family = 0,
+  pub readonly raids: Raids = Raids(),
   past: ProofOnly<List<Air>> = proof_only([]),
 }
   // A room is occupied only if its air was good in every minute of the last day and night.
@@ -128,7 +130,7 @@ pub fn City.pass_minute(edit self) {
   )
   claim spoiling_is_booked((old self).sources(@minute), (old @atmosphere).air, @atmosphere.air)
 
-  // Each room's count of good minutes follows the air that's really in it.
+  // Each room's count of good minutes follows the air that's really in it, and the raiders.
   claim @chambers.size == old @chambers.size
   claim every k, chamber in @chambers {
     chamber.site == (old @chambers)[k].site and chamber.cells == (old @chambers)[k].cells
@@ -136,7 +138,7 @@ pub fn City.pass_minute(edit self) {
 
   claim every k, chamber in @chambers {
     chamber.tenancy.good_minutes
-      == if is_good(@atmosphere.air, chamber.cells) {
+      == if is_good_minute(old self, self, chamber) {
         (old @chambers)[k].tenancy.good_minutes + 1
       } else {
         0
@@ -148,13 +150,13 @@ pub fn City.pass_minute(edit self) {
     if chamber.is_occupied() { is_good(@atmosphere.air, chamber.cells) }
   }
 
-  // A family stays for as long as its air is good, unless this is its 1,440th hungry minute. It
-  // only comes to a home that lacks nothing.
+  // A family stays for as long as its air is good and raiders haven't reached it, unless this is
+  // its 1,440th hungry minute. It only comes to a home that lacks nothing.
   claim every k, chamber in @chambers {
     was = (old @chambers)[k]
     if was.is_occupied() {
       is_starved = (old self).is_hungry(was) and was.tenancy.hungry_minutes == 1439
-      stays = is_good(@atmosphere.air, chamber.cells) and not is_starved
+      stays = is_good_minute(old self, self, chamber) and not is_starved
       chamber.tenancy.family == if stays { was.tenancy.family } else { none }
     } else if chamber.is_occupied() {
       (old self).is_due(was)
@@ -193,12 +195,15 @@ pub fn City.pass_minute(edit self) {
   @minute += 1
   @atmosphere.pass_minute(@terrain, @survey, sources, day.outdoor_warmth(@minute))
   @past = proof_only(@past + [@atmosphere.air])
+  @raids.advance(@minute, @terrain)
   for k in 0..@chambers.size {
     newcomer: Family? = if invited == k { @next_family } else { none }
-    @chambers[k].pass_minute(@atmosphere.air, are_fed[k], newcomer)
+    is_safe = not @raids.reach(@chambers[k].cells)
+    @chambers[k].pass_minute(@atmosphere.air, is_safe, are_fed[k], newcomer)
   }
 
   if invited is some(k) and @chambers[k].is_occupied() { @next_family += 1 }
+  @raids.reckon(@minute, @chambers.filter_map(chamber => chamber.tenancy.family))
 
   // Only the invited home can have gained a family, and the kitchens and stables are as they were.
   prove every k, chamber in @chambers {
@@ -208,6 +213,13 @@ pub fn City.pass_minute(edit self) {
   prove @families() <= old @families() + if invited is none { 0 } else { 1 }
   prove @reachable(:kitchen) == old @reachable(:kitchen)
   prove @reachable(:stable) == old @reachable(:stable)
+}
+
+// Whether a minute ended with good air in a room, and had no raiders there at its start or its end.
+spec fn is_good_minute(before: City, after: City, room: Chamber) -> Bool {
+  is_good(after.atmosphere.air, room.cells)
+    and not before.is_raided(room)
+    and not after.is_raided(room)
 }
 
 fn City.sources(self, minute: Size) -> List<Source> {
@@ -238,6 +250,7 @@ fn City.is_ready(self, chamber: Chamber) -> Bool {
   chamber.site.kind == :home
     and not chamber.is_occupied()
     and chamber.tenancy.good_minutes + 1 >= day.minutes_per_day
+    and not @raids.are_here_by(@minute + 1)
     and @lack(chamber) is none
 }
 
@@ -256,17 +269,18 @@ pub fn City.missing_food(self, home: Chamber) -> List<Lack> {
   claim result.has(:bread) == @goes_without(home, :kitchen, 5)
   claim result.has(:milk) == @goes_without(home, :stable, 8)
 
-  // A family that's cut off from every kitchen, or from every stable, is never taken for fed.
+  // A family that's cut off from every kitchen, or from every stable, is never taken for fed. Nor
+  // is one that only has those that raiders have reached.
   claim if home.is_occupied() and result.is_empty() {
-    (any it in @chambers { it.site.kind == :kitchen and @links(home.site, it.site) })
-      and (any it in @chambers { it.site.kind == :stable and @links(home.site, it.site) })
+    (any it in @chambers { it.site.kind == :kitchen and @supplies(it, home) })
+      and (any it in @chambers { it.site.kind == :stable and @supplies(it, home) })
   }
 
   var missing = List<Lack>()
   family = home.tenancy.family else return missing
   ahead = @count_joined(home, it => it.tenancy.family is some(other) and other < family)
-  kitchens = @count_joined(home, it => it.site.kind == :kitchen)
-  stables = @count_joined(home, it => it.site.kind == :stable)
+  kitchens = @count_joined(home, it => it.site.kind == :kitchen and not @raids.reach(it.cells))
+  stables = @count_joined(home, it => it.site.kind == :stable and not @raids.reach(it.cells))
   if ahead >= kitchens * families_per_kitchen { missing.push(:bread) }
   if ahead >= stables * families_per_stable { missing.push(:milk) }
   missing
@@ -290,6 +304,7 @@ spec fn City.is_due(self, chamber: Chamber) -> Bool {
   chamber.site.kind == :home
     and chamber.tenancy.family is none
     and chamber.tenancy.good_minutes >= 1439
+    and not (@raids.current is some(raid) and @minute + 1 >= raid.warned_at + 12 * 60)
     and @provides_for(chamber)
 }
 
@@ -303,12 +318,22 @@ pub spec fn City.is_hungry(self, home: Chamber) -> Bool {
   @goes_without(home, :kitchen, 5) or @goes_without(home, :stable, 8)
 }
 
-// Whether earlier families take all that's made by the chambers of a kind that a home is joined to.
+// Whether earlier families take all that's made by the chambers of a kind that a home is joined to,
+// apart from those that raiders have reached.
 spec fn City.goes_without(self, home: Chamber, kind: Kind, helpings: Int) -> Bool {
   family = home.tenancy.family else return false
   @chambers.count(
     it => it.tenancy.family is some(other) and other < family and @links(home.site, it.site)
-  ) >= helpings * @chambers.count(it => it.site.kind == kind and @links(home.site, it.site))
+  ) >= helpings * @chambers.count(it => it.site.kind == kind and @supplies(it, home))
+}
+
+spec fn City.supplies(self, maker: Chamber, home: Chamber) -> Bool {
+  @links(home.site, maker.site) and not @is_raided(maker)
+}
+
+// Whether raiders hold any cell of a chamber.
+pub spec fn City.is_raided(self, chamber: Chamber) -> Bool {
+  any cell in chamber.cells { @raids.hold(cell) }
 }
 
 spec fn City.families(self) -> Int { @chambers.count(it => it.tenancy.family is not none) }

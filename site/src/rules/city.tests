@@ -191,22 +191,23 @@ test "however doors and walls part the city, food goes to those who came first a
 }
 
 test "of six families with one kitchen the last to come leaves, and a new kitchen fills its home" {
-  // The lamps keep a draft going at all hours.
+  // The lamps keep a draft going at all hours. Raiders drive out the first six families, and the
+  // next six then have two days of peace.
   var city = long_street(homes: 6)
   for lamp in grid.rectangle(76, 19, 2, 4) { city.light_lamp(lamp) }
-  pass_hours(edit city, 28)
-  last = city.chambers.find_where(it => it.tenancy.family == 5) else panic("six have come")
+  pass_hours(edit city, 76)
+  last = city.chambers.find_where(it => it.tenancy.family == 11) else panic("six have come")
   city.fill([city.chambers[7].cells[0]])
   for _ in 0..1439 { city.pass_minute() }
   expect city.family_count() == 6
   city.pass_minute()
-  expect city.chambers.filter_map(it => it.tenancy.family).sorted() == [0, 1, 2, 3, 4]
+  expect city.chambers.filter_map(it => it.tenancy.family).sorted() == [6, 7, 8, 9, 10]
 
   pass_hours(edit city, 2)
   expect city.family_count() == 5 and city.chambers[last].tenancy.good_minutes > 2 * 1440
   city.carve(Site { kind: :kitchen, left: 52, floor: 18 })
   city.pass_minute()
-  expect city.chambers[last].tenancy.family == 6
+  expect city.chambers[last].tenancy.family == 12
 }
 
 test "filling part of a chamber does away with it" {

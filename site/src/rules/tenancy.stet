@@ -25,10 +25,10 @@ pub fn Tenancy.new() -> Tenancy { Tenancy {} }
 
 // A `newcomer` moves in if the room is free and has earned it. One bad minute sends a family away,
 // and starts the count again. A day and a night of hunger sends it away too, but the count goes on.
-pub fn Tenancy.pass_minute(edit self, is_air_good: Bool, is_fed: Bool, newcomer: Family?) {
-  claim @good_minutes == if is_air_good { old @good_minutes + 1 } else { 0 }
+pub fn Tenancy.pass_minute(edit self, is_livable: Bool, is_fed: Bool, newcomer: Family?) {
+  claim @good_minutes == if is_livable { old @good_minutes + 1 } else { 0 }
   claim if @good_minutes >= minutes_per_day and old @family is none { @family == newcomer }
-  claim if is_air_good and old @family is not none {
+  claim if is_livable and old @family is not none {
     @family == if is_fed or old @hungry_minutes < 1439 { old @family } else { none }
   }
 
@@ -36,7 +36,7 @@ pub fn Tenancy.pass_minute(edit self, is_air_good: Bool, is_fed: Bool, newcomer:
     @hungry_minutes == if is_fed { 0 } else { old @hungry_minutes + 1 }
   }
 
-  if not is_air_good {
+  if not is_livable {
     self = Tenancy()
     return
   }

@@ -1,0 +1,177 @@
+// Whole raids on the town. Its families are the Demirs (0), the Petrous (1), the Kayas (2), the
+// Aslans (3), the Sarkises (4) and the Topraks (5).
+import ./chambers { Kind, Site }
+import ./city { City, Lack }
+import ./doors { Door }
+import ./founding
+import ./raids { Outcome, Record }
+import ./tenancy { Family }
+import ./town { cell, minute_of, outer_doors, pass_until, press, roll, time_of, town_on }
+import ./grid
+import ./works
+import ./day
+
+fn families(city: City) -> List<Family> { city.chambers.filter_map(it => it.tenancy.family) }
+
+// Who leaves until then, and when.
+fn leavers(edit city: City, number: Int, clock: Str) -> List<(Family, Text)> {
+  var gone = List<(Family, Text)>()
+  while city.minute < minute_of(number, clock) {
+    before = families(city)
+    city.pass_minute()
+    gone += before.filter(it => not families(city).has(it)).map(it => (it, time_of(city.minute)))
+  }
+
+  gone
+}
+
+fn reached(city: City) -> List<Kind> {
+  city.chambers.filter(it => city.raids.reach(it.cells)).map(it => it.site.kind)
+}
+
+fn missing(city: City) -> List<List<Lack>> {
+  city.chambers.filter(it => it.is_occupied()).map(home => city.missing_food(home))
+}
+
+fn next_warning(edit city: City) -> (Text, Int) {
+  while city.raids.current is none { city.pass_minute() }
+  (time_of(city.minute), city.raids.hours())
+}
+
+test "the village is never warned, and the town is at the first dawn that it has six families" {
+  var village = founding.village()
+  for _ in 0..10 * 1440 {
+    village.pass_minute()
+    expect village.raids.current is none
+  }
+
+  var city = town_on(3, "06:18")
+  expect city.family_count() == 5
+  city.pass_minute()
+  expect city.family_count() == 6 and next_warning(edit city) == ("4 06:00", 6)
+}
+
+test "with every door open, each family flees as it's reached, and its home needs a whole new day" {
+  var city = town_on(4, "18:00")
+  expect leavers(edit city, 4, "20:10")
+    == [(1, "4 18:50"), (0, "4 18:55"), (3, "4 19:15"), (2, "4 19:35")]
+  expect missing(city) == [[:bread, :milk], [:bread, :milk]]
+  expect leavers(edit city, 5, "00:00") == [(4, "4 20:20"), (5, "4 20:25")]
+  expect city.raids.last == Outcome { minute: minute_of(5, "00:00"), families_left: 6 }
+  expect city.raids.record is none
+
+  while city.family_count() == 0 { city.pass_minute() }
+  expect time_of(city.minute) == "6 00:00"
+  expect next_warning(edit city) == ("8 06:00", 6)
+}
+
+test "the town outlasts six hours with its kitchens lost, but not the stale air of twelve" {
+  var city = town_on(4, "18:00")
+  doors = [(8, 24), (24, 16), (52, 12), (56, 28)]
+  roll(edit city, doors)
+  for (clock, kitchens) in [("19:44", 0), ("19:45", 1), ("20:04", 1), ("20:05", 2), ("23:59", 2)] {
+    pass_until(edit city, 4, clock)
+    expect reached(city) == List.filled(kitchens, Kind.kitchen)
+  }
+
+  city.pass_minute()
+  expect city.chambers.count(it => it.tenancy.hungry_minutes == 6 * 60) == 6
+  expect city.raids.record == Record { hours: 6, families: 6 }
+
+  roll(edit city, doors)
+  expect next_warning(edit city) == ("8 06:00", 12)
+  pass_until(edit city, 8, "18:00")
+  roll(edit city, doors)
+  expect leavers(edit city, 9, "06:00").first() == (5, "9 02:13")
+  expect city.raids.current is none and city.raids.record == Record { hours: 6, families: 6 }
+  expect city.raids.hours() == 12
+}
+
+test "a door that's opened late lets raiders as far as their steps take them, and no further" {
+  var city = town_on(4, "18:00")
+  roll(edit city, outer_doors)
+  pass_until(edit city, 4, "23:00")
+  var later = copy city
+  roll(edit city, [(52, 12)])
+  expect leavers(edit city, 4, "23:59") == [(1, "4 23:40")] and reached(city) == [:home]
+
+  pass_until(edit later, 4, "23:20")
+  roll(edit later, [(52, 12)])
+  expect leavers(edit later, 4, "23:59").is_empty() and reached(later).is_empty()
+  expect later.chambers[1].cells.any(it => later.raids.reach(grid.neighbors(it)))
+  expect leavers(edit later, 5, "00:01").is_empty()
+}
+
+test "nobody moves in from the minute that raiders come to the minute that they go" {
+  // The new home is at the foot of a way that's too long for them, and earns its day in the raid.
+  var city = town_on(3, "18:00")
+  works.drag(edit city, :dig, cell(52, 34), cell(66, 34))
+  press(edit city, :home, 60, 34)
+  pass_until(edit city, 4, "18:00")
+  roll(edit city, outer_doors)
+  pass_until(edit city, 4, "23:50")
+  roll(edit city, outer_doors)
+  home = city.chambers.size - 1
+  expect city.chambers[home].tenancy.good_minutes > 1440 and city.lack(city.chambers[home]) is none
+  pass_until(edit city, 5, "00:00")
+  expect not city.chambers[home].is_occupied()
+  city.pass_minute()
+  expect city.chambers[home].is_occupied()
+}
+
+// Six homes in a great hall of stored air. Its doors are in its two shafts, in the kitchens' flue,
+// and last in the passage to the kitchens and the stable.
+fn stronghold() -> City {
+  var city = City()
+  for k in 0..6 { city.carve(Site { kind: :home, left: 6 + k * 8, floor: 42 }) }
+  for (kind, floor) in [(Kind.kitchen, 30), (Kind.kitchen, 36), (Kind.stable, 42)] {
+    city.carve(Site { kind, left: 66, floor })
+  }
+
+  city.dig_blocks(grid.rectangle(4, 24, 54, 24).map(it => [it]))
+  city.dig(grid.rectangle(4, 0, 2, 24) + grid.rectangle(56, 0, 2, 24))
+  city.dig(grid.rectangle(58, 40, 8, 2) + grid.rectangle(64, 0, 2, 40))
+  for left in [4, 56, 64] {
+    city.add_door(Door { cells: grid.rectangle(left, 22, 2, 1), is_upright: false })
+  }
+
+  city.add_door(Door { cells: grid.rectangle(60, 40, 1, 2), is_upright: true })
+  city
+}
+
+fn roll_doors(edit city: City, from: Int, to: Int) {
+  for k in from..to { city.roll_door(copy city.doors[k]) }
+}
+
+test "one fed minute takes a city with air to spare through a raid of 36 hours" {
+  set_time_limit(5m)
+  var city = stronghold()
+  for hours in [6, 12, 24, 36] {
+    while not city.raids.are_here() { city.pass_minute() }
+    expect city.raids.hours() == hours and city.family_count() == 6
+    roll_doors(edit city, 0, 4)
+    for _ in 0..min(hours, 18) * 60 { city.pass_minute() }
+    if hours == 36 {
+      var unfed = copy city
+      today = day.number(city.minute)
+      expect leavers(edit unfed, today, "18:00").map(it => it.1) == List.filled(6, "{today} 18:00")
+    }
+
+    roll_doors(edit city, 3, 4)
+    city.pass_minute()
+    roll_doors(edit city, 3, 4)
+    while city.raids.are_here() { city.pass_minute() }
+    expect city.raids.record == Record { hours, families: 6 }
+    roll_doors(edit city, 0, 4)
+  }
+}
+
+test "a home that's filled in after the warning loses the raid, though nobody leaves in it" {
+  var city = stronghold()
+  _ = next_warning(edit city)
+  press(edit city, :fill, 8, 40)
+  while not city.raids.are_here() { city.pass_minute() }
+  roll_doors(edit city, 0, 4)
+  expect leavers(edit city, day.number(city.minute) + 1, "00:00").is_empty()
+  expect city.raids.last?.families_left == 1 and city.raids.record is none
+}
