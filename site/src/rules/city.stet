@@ -62,7 +62,13 @@ pub type City {
         and every other in 0..k { @chambers[other].tenancy.family != family }
     }
   }
-  // Only time changes the air. That goes for any tool that's added later, too.
+  // Raiders are never in rock or a closed door.
+  claim @raids.fit(@terrain)
+  // While they're here, nothing is dug, filled or carved, and no door is fitted or taken out.
+  claim every method except [roll_door] {
+    if (old @raids).are_here() { @terrain == old @terrain and @doors == old @doors }
+  }
+  // Only time changes the air or moves the raiders. That goes for any tool that's added later, too.
   claim every method except [pass_minute] { is_same_moment(old self, self) }
   // Apart from carving and filling, which say what they do, no tool changes a room or its count.
   claim every method except [pass_minute, carve, fill] { identical(@chambers, old @chambers) }
@@ -77,11 +83,13 @@ spec fn was_good_for(past: [Air], cells: [Cell], minutes: Int) -> Bool {
   minutes <= past.size and every k in past.size - minutes..past.size { is_good(past[k], cells) }
 }
 
-// Whether the clock, the air and its books, the wind, the warmth and the soot are all as they were.
+// Whether the clock, the air and its books, the wind, the warmth, the soot and the raids are all as
+// they were.
 pub spec fn is_same_moment(before: City, after: City) -> Bool {
   after.minute == before.minute
     and identical(after.atmosphere, before.atmosphere)
     and identical(after.past, before.past)
+    and identical(after.raids, before.raids)
 }
 
 pub fn City.new(minute: Size = 0) -> City {
@@ -370,6 +378,8 @@ pub fn City.chamber_at(self, cell: Cell) -> Chamber? {
 // Digs each block in its turn, but leaves whole any that would take a roof below half. Returns
 // whether none was left.
 pub fn City.dig_blocks(edit self, blocks: [List<Cell>]) -> ignorable Bool {
+  proved require not @raids.are_here()
+
   // It only turns rock into cave, and only in the blocks.
   claim every cell: Cell {
     @terrain.ground[cell] == (old @terrain).ground[cell]
@@ -394,14 +404,18 @@ pub fn City.dig_blocks(edit self, blocks: [List<Cell>]) -> ignorable Bool {
   has_dug_all
 }
 
-pub fn City.dig(edit self, block: [Cell]) { @dig_blocks([block]) }
+pub fn City.dig(edit self, block: [Cell]) {
+  proved require not @raids.are_here()
+
+  @dig_blocks([block])
+}
 
 pub fn spares_roofs(rooms: [Chamber], terrain: Terrain, block: [Cell]) -> Bool {
   rooms.all(room => room.site.keeps_roof(terrain, dug: block))
 }
 
 pub fn City.carve(edit self, site: Site) {
-  proved require @can_carve(site)
+  proved require @can_carve(site), not @raids.are_here()
 
   // The new room is empty and has no good minutes, however good the air in that cave has been.
   claim @chambers.size == old @chambers.size + 1
@@ -427,6 +441,8 @@ pub spec fn City.can_carve(self, site: Site) -> Bool {
 // The air that was in the cells stays trapped in the rubble until they're dug again. A chamber that
 // loses any of its cells is just a cave, and a lamp or a door that's buried is gone.
 pub fn City.fill(edit self, cells: [Cell]) {
+  proved require not @raids.are_here()
+
   // Each room that's left is just as it was, and a room is only lost if some of it is filled.
   claim every chamber in @chambers { (old @chambers).has(chamber) }
   claim every chamber in old @chambers {
@@ -478,7 +494,7 @@ pub fn City.remove_lamp(edit self, cell: Cell) { @lamps.retain(lamp => lamp != c
 
 // A new door is open.
 pub fn City.add_door(edit self, door: Door) {
-  proved require @has_room_for(door)
+  proved require @has_room_for(door), not @raids.are_here()
 
   @doors.push(door)
 }
@@ -489,6 +505,7 @@ pub spec fn City.has_room_for(self, door: Door) -> Bool {
 
 pub fn City.remove_door(edit self, door: Door) {
   proved require @doors.has(door) or every other in @doors { door.is_apart_from(other) }
+  proved require not @raids.are_here()
   claim every other: Door {
     @doors.has(other) == (other != door and (old @doors).has(other))
   }
@@ -502,7 +519,7 @@ pub fn City.remove_door(edit self, door: Door) {
 }
 
 pub fn City.roll_door(edit self, door: Door) {
-  proved require @doors.has(door)
+  proved require @doors.has(door), not @raids.reach(door.cells)
   claim door.is_all(@terrain, if door.is_closed(old @terrain) { :hollow } else { :stone })
   claim every cell: Cell {
     door.cells.has(cell) or @terrain.ground[cell] == (old @terrain).ground[cell]

@@ -64,6 +64,10 @@ pub fn Raids.hold(self, cell: Cell) -> Bool {
 
 pub fn Raids.reach(self, cells: [Cell]) -> Bool { @are_here() and cells.any(cell => @hold(cell)) }
 
+pub spec fn Raids.fit(self, terrain: Terrain) -> Bool {
+  if @current is some(raid) and raid.raiders is some(raiders) { raiders.fit(terrain) } else { true }
+}
+
 // Raiders arrive or take a step, if it's time. That comes first in the minute that ends at `now`.
 pub fn Raids.advance(edit self, now: Size, terrain: Terrain) {
   length = @hours() * 60

@@ -8,8 +8,9 @@ import ./raids { Outcome, Record }
 import ./tenancy { Family }
 import ./town { cell, minute_of, outer_doors, pass_until, press, roll, time_of, town_on }
 import ./grid
-import ./works
+import ./works { Tool }
 import ./day
+import ./terrain
 
 fn families(city: City) -> List<Family> { city.chambers.filter_map(it => it.tenancy.family) }
 
@@ -85,6 +86,73 @@ test "the town outlasts six hours with its kitchens lost, but not the stale air 
   expect leavers(edit city, 9, "06:00").first() == (5, "9 02:13")
   expect city.raids.current is none and city.raids.record == Record { hours: 6, families: 6 }
   expect city.raids.hours() == 12
+}
+
+test "a door can be shut until raiders hold its doorway" {
+  var city = town_on(4, "18:00")
+  roll(edit city, outer_doors[1..])
+  pass_until(edit city, 4, "18:29")
+  var in_time = copy city
+  roll(edit in_time, [(8, 24)])
+  expect leavers(edit in_time, 4, "23:59").is_empty() and reached(in_time).is_empty()
+  in_time.pass_minute()
+  expect in_time.raids.record == Record { hours: 6, families: 6 }
+
+  city.pass_minute()
+  for tool in [Tool.look, :dig, :door] {
+    expect works.plan(city, tool, cell(8, 24)) == :refuse(:doorway_held)
+  }
+
+  roll(edit city, [(8, 24)])
+  expect leavers(edit city, 4, "19:15") == [(3, "4 19:15")]
+}
+
+// Which of some presses and drags would change the city.
+fn what_works(city: City) -> List<Bool> {
+  var results = List<Bool>()
+  for (tool, column, row) in [
+    (Tool.fill, 52, 20),
+    (Tool.dig, 70, 40),
+    (Tool.home, 20, 40),
+    (Tool.kitchen, 20, 40),
+    (Tool.stable, 20, 40),
+    (Tool.door, 26, 20),
+    (Tool.fill, 47, 22),
+  ] {
+    work = works.plan(city, tool, cell(column, row))
+    expect work is not :refuse(_) or work == :refuse(:raiders_here)
+    results.push(work is not :refuse(_))
+  }
+
+  for tool in [Tool.dig, :fill] {
+    var dragged = copy city
+    refusal = works.drag(edit dragged, tool, cell(26, 20), cell(30, 20))
+    expect (refusal == :raiders_here) == (dragged.terrain == city.terrain)
+    results.push(refusal is none)
+  }
+
+  results
+}
+
+test "while raiders are here only doors roll and lamps change, and before and after all tools work" {
+  var city = town_on(4, "17:59")
+  expect what_works(city).all(it => it)
+  city.pass_minute()
+  expect what_works(city).all(it => not it)
+  expect works.plan(city, :dig, cell(47, 22)) == :roll_door(city.doors[1])
+  expect works.plan(city, :lamp, cell(26, 20)) == :light_lamp(cell(26, 20))
+  for tool in [Tool.lamp, :fill] {
+    expect works.plan(city, tool, cell(53, 19)) == :remove_lamp(cell(53, 19))
+  }
+
+  // No advice is given that couldn't be followed.
+  expect works.plan(city, :home, cell(5, 10)) == :refuse(:raiders_here)
+  expect works.plan(city, :lamp, cell(70, 40)) == :refuse(:lamp_needs_room)
+
+  pass_until(edit city, 4, "23:59")
+  expect what_works(city).all(it => not it)
+  city.pass_minute()
+  expect what_works(city).all(it => it)
 }
 
 test "a door that's opened late lets raiders as far as their steps take them, and no further" {
@@ -174,4 +242,42 @@ test "a home that's filled in after the warning loses the raid, though nobody le
   roll_doors(edit city, 0, 4)
   expect leavers(edit city, day.number(city.minute) + 1, "00:00").is_empty()
   expect city.raids.last?.families_left == 1 and city.raids.record is none
+}
+
+// A step of the raiders, worked out afresh from the rule.
+fn step_by_hand(city: City, held: [Bool]) -> List<Bool> {
+  List.filled_by(4000, it => {
+    is_cave = city.terrain.ground[it] == :hollow
+    held[it] or (is_cave and (held[it - 1] or held[it + 1] or held[it - 80] or held[it + 80]))
+  })
+}
+
+type DoorNumber = Int where 0 <= it < 7
+type Minutes = Int where 0 <= it <= 29
+type Turns = List<(Tool, DoorNumber, Minutes)> where it.size <= 12
+
+test "whatever is done to the doors in a raid, it goes as a plain model says" (turns: Turns) {
+  set_time_limit(5m)
+  var city = town_on(4, "18:00")
+  var held = List.filled_by(4000, it => it / 80 < terrain.top_row(it % 80))
+  for (tool, k, minutes) in turns {
+    door = copy city.doors[k]
+    was_closed = door.is_closed(city.terrain)
+    press(edit city, tool, door.cells[0] % 80, door.cells[0] / 80)
+    rolls = tool is :look | :dig | :door and not door.cells.any(it => held[it])
+    expect city.doors.size == 7 and door.is_closed(city.terrain) == (was_closed != rolls)
+
+    for _ in 0..minutes {
+      before = copy city.chambers
+      city.pass_minute()
+      if city.minute % 5 == 0 { held = step_by_hand(city, held) }
+      expect city.raids.current?.raiders?.held == held
+      for n, room in city.chambers {
+        is_reached = room.cells.any(it => held[it])
+        stays = not is_reached and room.has_good_air(city.atmosphere.air)
+        expect room.tenancy.family == if stays { before[n].tenancy.family } else { none }
+        expect (room.tenancy.good_minutes > 0) == stays
+      }
+    }
+  }
 }

@@ -27,10 +27,21 @@ pub table Refusal | reason: Str {
   overlaps        | "There's a chamber or a door in the way."
   lamp_needs_room | "A lamp needs an open place under the ground, away from doors."
   door_needs_gap  | "A door fits across a narrow passage or shaft, clear of lamps and other doors."
+  raiders_here    | "While raiders are here, you can only roll doors and light lamps or take them out."
+  doorway_held    | "That door can't be shut, since raiders hold its doorway."
 }
 
-// Whether a plan's chamber can be carved, and its door is one that this city has, or has room for.
+// Whether a plan's chamber can be carved, its door is one that this city has or has room for, and
+// raiders don't forbid it.
 pub spec fn Work.suits(self, city: City) -> Bool {
+  @fits(city) and match self {
+    :nothing | :refuse(_) | :light_lamp(_) | :remove_lamp(_) => true
+    :roll_door(door) => not city.raids.reach(door.cells)
+    else => not city.raids.are_here()
+  }
+}
+
+spec fn Work.fits(self, city: City) -> Bool {
   match self {
     :carve(site) => city.can_carve(site)
     :add_door(door) => city.has_room_for(door)
@@ -42,11 +53,13 @@ pub spec fn Work.suits(self, city: City) -> Bool {
 pub fn plan(city: City, tool: Tool, cell: Cell) -> Work {
   claim result.suits(city)
 
-  // A press in a doorway works that door, whatever else is near.
+  // A press in a doorway works that door, whatever else is near, unless raiders forbid it.
   claim every pressed in city.doors {
     if pressed.cells.has(cell) {
       match tool {
+        :look | :dig | :door if city.raids.reach(pressed.cells) => result == :refuse(:doorway_held)
         :look | :dig | :door => result == :roll_door(pressed)
+        :fill if city.raids.are_here() => result == :refuse(:raiders_here)
         :fill => result == :remove_door(pressed)
         else => true
       }
@@ -62,6 +75,22 @@ pub fn plan(city: City, tool: Tool, cell: Cell) -> Work {
     any chamber in city.chambers { not chamber.site.is_roofed(city.terrain, block_at(cell)) }
   }
 
+  // Nothing is refused for raiders' sake until they've arrived, and lamps never are.
+  claim if result is :refuse(:raiders_here | :doorway_held) {
+    city.raids.are_here() and tool != :lamp
+  }
+
+  work = plan_in_peace(city, tool, cell)
+  if not city.raids.are_here() { return work }
+
+  match work {
+    :roll_door(door) if city.raids.reach(door.cells) => :refuse(:doorway_held)
+    :nothing | :roll_door(_) | :light_lamp(_) | :remove_lamp(_) | :refuse(:lamp_needs_room) => work
+    else => :refuse(:raiders_here)
+  }
+}
+
+fn plan_in_peace(city: City, tool: Tool, cell: Cell) -> Work {
   door = Door.at(city.doors, city.terrain, cell)
   lamp = city.lamps.first_where(it => it == cell or grid.touch(it, cell))
   match tool {
@@ -102,6 +131,8 @@ pub fn carry_out(edit city: City, work: Work) {
 // presses.
 pub fn drag(edit city: City, tool: Tool, from: Cell, to: Cell) -> ignorable Refusal? {
   claim is_same_moment(old city, city)
+
+  if tool is :dig | :fill and city.raids.are_here() { return :raiders_here }
 
   cells = [from] + stroke(from, to)
   if tool == :dig and not city.dig_blocks(cells.map(block_at)) { return :holds_roof }
@@ -148,7 +179,7 @@ pub fn site_at(kind: Kind, cell: Cell) -> Site {
 }
 
 pub fn plan_chamber(city: City, kind: Kind, cell: Cell) -> Work {
-  claim result.suits(city)
+  claim result.fits(city)
 
   site = site_at(kind, cell)
   for column in site.left..site.right() {
