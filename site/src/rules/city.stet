@@ -62,6 +62,11 @@ pub type City {
         and every other in 0..k { @chambers[other].tenancy.family != family }
     }
   }
+  // A raid is at the stage that the clock says, and a room that it has reached has no good minutes.
+  claim @raids.suit_clock(@minute)
+  claim every chamber in @chambers {
+    chamber.tenancy.good_minutes == 0 or not @raids.reach(chamber.cells)
+  }
   // Raiders are never in rock or a closed door.
   claim @raids.fit(@terrain)
   // While they're here, nothing is dug, filled or carved, and no door is fitted or taken out.
@@ -111,9 +116,13 @@ pub fn City.resumed(built: City, life: Life) -> City {
     chambers: built.chambers.map(room => Chamber(room.site, tenancy: life.tenancy_at(room.site))),
     minute: life.minute,
     next_family: life.next_family,
+    raids: life.raids.kept_to(built.terrain),
     past: proof_only(range_list(0, life.minute).map(_ => life.atmosphere.air)),
   }
 }
+
+// The same city, if the lookout hadn't warned.
+pub fn City.unwarned(city: City) -> City { City { ..city, raids: Raids() } }
 
 // ## Time
 

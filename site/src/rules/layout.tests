@@ -1,5 +1,7 @@
 import ./tenancy { Tenancy }
+import ./town { minute_of, outer_doors, pass_until, roll, town_on }
 import ./works { Tool }
+import ./raids
 
 type Deed = press(Tool, Cell) | drag(Tool, Cell, Cell) | wait(u8)
 type Deeds = List<Deed> where it.size <= 16
@@ -32,6 +34,7 @@ fn reloaded(city: City) -> City { opened(json.encode(Layout.of(city))) }
 fn expect_alike(city: City, other: City) {
   expect city.minute == other.minute and city.terrain == other.terrain
   expect city.chambers == other.chambers and city.doors == other.doors and city.lamps == other.lamps
+  expect city.raids == other.raids
   (ours, theirs) = (city.atmosphere, other.atmosphere)
   expect ours.air == theirs.air
   expect ours.wind.east == theirs.wind.east and ours.wind.south == theirs.wind.south
@@ -193,4 +196,81 @@ test "a saved room with less than half of its roof opens as a plain cave" {
 
     expect city.chambers.size == rooms and city.survey.hollows == caves.sorted()
   }
+}
+
+test "a raid goes just the same with reloads before it, in the middle of it and after it" {
+  var city = town_on(4, "06:00"), twin = copy city
+  reloads = [minute_of(4, "12:00"), minute_of(4, "19:02"), minute_of(6, "12:00")]
+  while city.minute < minute_of(8, "06:00") {
+    if reloads.has(twin.minute) { twin = reloaded(twin) }
+    city.pass_minute()
+    twin.pass_minute()
+    expect twin.chambers == city.chambers and twin.raids == city.raids
+  }
+
+  expect_alike(twin, city)
+  expect twin.raids.current?.warned_at == twin.minute
+}
+
+test "a reload at any turn of a raid keeps it, with the raiders at the doors and then the record" {
+  var city = town_on(4, "06:00")
+  expect_alike(reloaded(city), city)
+  pass_until(edit city, 4, "18:00")
+  roll(edit city, outer_doors)
+  for minutes in [0, 4, 1, 354, 1] {
+    for _ in 0..minutes { city.pass_minute() }
+    expect_alike(reloaded(city), city)
+  }
+
+  expect reloaded(city).raids.record?.families == 6
+}
+
+test "a save from before there were raids opens as never raided, and is warned at the next dawn" {
+  (head, some(_)) = json.encode(Layout.of(town_on(4, "19:00"))).cut_text(`,"raids":`)
+    else panic("they aren't saved")
+  expect opened(head + "}}").raids == raids.Raids()
+
+  // This one is from before lives were kept too, and has its six families by the first dawn.
+  var city = Layout { ..Layout.of(town.stronghold()), life: none }.open()
+  expect city.family_count() == 6 and city.raids == raids.Raids()
+  pass_until(edit city, 3, "06:00")
+  expect city.raids.current?.warned_at == city.minute
+}
+
+test "a save is damaged if its raid doesn't suit its clock, or its record isn't a raid's length" {
+  var city = town_on(4, "18:00")
+  roll(edit city, outer_doors)
+  pass_until(edit city, 5, "00:00")
+  roll(edit city, outer_doors)
+  pass_until(edit city, 8, "18:30")
+  (text, dawn) = (json.encode(Layout.of(city)), minute_of(8, "06:00"))
+  for (name, figure, is_sound) in [
+    (`"warned_at":`, dawn, true),
+    (`"warned_at":`, dawn - 1, false),
+    (`"warned_at":`, dawn - 1440, false),
+    (`"warned_at":`, dawn + 1440, false),
+    (`"warned_at":`, 1 << 56, false),
+    (`"minute":`, city.minute - 31, false),
+    (`"last":{"minute":`, city.minute + 1, false),
+    (`"hours":`, 48, true),
+    (`"hours":`, 7, false),
+  ] {
+    expect (from_text(forged(text, name, _ => figure)) is not none) == is_sound
+  }
+}
+
+fn with_raiders_in(city: City, cell: Cell) -> Text {
+  held = city.raids.current?.raiders?.held else panic("they aren't here")
+  more = List.filled_by(grid.cell_count, it => held[it] or it == cell)
+  json.encode(Layout.of(city)).replace(json.encode(held), json.encode(more))
+}
+
+test "a save's raiders are left out of rock and closed doors, and can't share a family's home" {
+  var city = town_on(4, "18:00")
+  roll(edit city, outer_doors)
+  for it in [town.cell(70, 40), town.cell(8, 24)] {
+    expect_alike(opened(with_raiders_in(city, it)), city)
+  }
+
+  expect from_text(with_raiders_in(city, town.cell(36, 16))) is none
 }

@@ -4,6 +4,7 @@ import json { Json }
 import ./atmosphere { Atmosphere }
 import ./chambers { Site, is_good }
 import ./city { City }
+import ./raids { Raids }
 import ./tenancy { Family, Tenancy }
 
 pub data Stay { site: Site, tenancy: Tenancy }
@@ -13,7 +14,13 @@ pub type Life {
   pub readonly next_family: Family,
   pub readonly atmosphere: Atmosphere,
   pub readonly stays: List<Stay>,
+  pub readonly raids: Raids = Raids(),
 }
+  // A raid is at the stage that the clock says, and a room that it has reached has no good minutes.
+  claim @raids.suit_clock(@minute)
+  claim every stay in @stays {
+    stay.tenancy.good_minutes == 0 or not @raids.reach(stay.site.cells())
+  }
   // Its word is taken for a room's good minutes, unless the clock or the room's air denies them.
   claim every stay in @stays {
     stay.tenancy.good_minutes <= @minute
@@ -39,6 +46,7 @@ pub fn Life.of(city: City) -> Life {
     next_family: city.next_family,
     atmosphere: city.atmosphere,
     stays: city.chambers.map(it => Stay { site: it.site, tenancy: it.tenancy }),
+    raids: city.raids,
   }
 }
 
@@ -56,14 +64,14 @@ pub fn Life.is_countable(self) -> Bool {
 
 // Whether this has all of a city's life, and nothing else.
 pub spec fn Life.is_of(self, city: City) -> Bool {
-  @has_moment_of(city) and @stays.size == city.chambers.size and every k, room in city.chambers {
+  @has_moment_of(city) and identical(@raids, city.raids) and @stays.size == city.chambers.size and every k, room in city.chambers {
     @stays[k].site == room.site and @stays[k].tenancy == room.tenancy
   }
 }
 
 // Whether a city has this life, in those of its rooms that it still has.
 pub spec fn Life.goes_on_in(self, city: City) -> Bool {
-  @has_moment_of(city) and every room in city.chambers { room.tenancy == @tenancy_at(room.site) }
+  @has_moment_of(city) and (if @raids.fit(city.terrain) { identical(@raids, city.raids) }) and every room in city.chambers { room.tenancy == @tenancy_at(room.site) }
 }
 
 spec fn Life.has_moment_of(self, city: City) -> Bool {
@@ -73,10 +81,11 @@ spec fn Life.has_moment_of(self, city: City) -> Bool {
 }
 
 // A reload never makes or loses air or moves the clock. Each room has the family and the counts
-// that it had, and one that wasn't there would have none.
+// that it had, and one that wasn't there would have none. In the same rock, the raids are the same.
 pub proof fn reloading_changes_nothing(before: City, saved: Life, after: City) {
   require saved.is_of(before), saved.goes_on_in(after)
   claim after.minute == before.minute and identical(after.atmosphere, before.atmosphere)
+  claim if after.terrain == before.terrain { identical(after.raids, before.raids) }
   claim every room in after.chambers {
     every was in before.chambers {
       if was.site == room.site { room.tenancy == was.tenancy }

@@ -27,6 +27,14 @@ pub spec fn Raiders.fit(self, terrain: Terrain) -> Bool {
   }
 }
 
+// A save may have been changed by hand, so any that it has in rock or a closed door are left out.
+pub fn Raiders.keep_to(edit self, terrain: Terrain) {
+  claim @fit(terrain)
+  claim if (old self).fit(terrain) { identical(self, old self) }
+
+  @held = List.filled_by(grid.cell_count, cell => @held[cell] and terrain.is_open(cell))
+}
+
 pub fn Raiders.step(edit self, terrain: Terrain) {
   claim if (old self).fit(terrain) { @are_a_step_on_from(old self, terrain) }
 

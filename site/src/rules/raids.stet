@@ -68,6 +68,24 @@ pub spec fn Raids.fit(self, terrain: Terrain) -> Bool {
   if @current is some(raid) and raid.raiders is some(raiders) { raiders.fit(terrain) } else { true }
 }
 
+pub fn Raids.kept_to(self, terrain: Terrain) -> Raids {
+  var kept = copy self
+  if edit kept.current is some(raid) and edit raid.raiders is some(raiders) {
+    raiders.keep_to(terrain)
+  }
+
+  kept
+}
+
+// Whether the raids can stand like this when the clock says `now`.
+pub fn Raids.suit_clock(self, now: Int) -> Bool {
+  if @last is some(outcome) and outcome.minute > now { return false }
+  raid = @current else return true
+  raid.warned_at % minutes_per_day == warning_time
+    and raid.warned_at <= now < @goes_at(raid)
+    and @are_here() == @are_here_by(now)
+}
+
 // Raiders arrive or take a step, if it's time. That comes first in the minute that ends at `now`.
 pub fn Raids.advance(edit self, now: Size, terrain: Terrain) {
   length = @hours() * 60

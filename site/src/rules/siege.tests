@@ -1,12 +1,11 @@
 // Whole raids on the town. Its families are the Demirs (0), the Petrous (1), the Kayas (2), the
 // Aslans (3), the Sarkises (4) and the Topraks (5).
-import ./chambers { Kind, Site }
+import ./chambers { Kind }
 import ./city { City, Lack }
-import ./doors { Door }
 import ./founding
 import ./raids { Outcome, Record }
 import ./tenancy { Family }
-import ./town { cell, minute_of, outer_doors, pass_until, press, roll, time_of, town_on }
+import ./town { cell, minute_of, outer_doors, pass_until, press, roll, stronghold, time_of, town_on }
 import ./grid
 import ./works { Tool }
 import ./day
@@ -185,26 +184,6 @@ test "nobody moves in from the minute that raiders come to the minute that they 
   expect not city.chambers[home].is_occupied()
   city.pass_minute()
   expect city.chambers[home].is_occupied()
-}
-
-// Six homes in a great hall of stored air. Its doors are in its two shafts, in the kitchens' flue,
-// and last in the passage to the kitchens and the stable.
-fn stronghold() -> City {
-  var city = City()
-  for k in 0..6 { city.carve(Site { kind: :home, left: 6 + k * 8, floor: 42 }) }
-  for (kind, floor) in [(Kind.kitchen, 30), (Kind.kitchen, 36), (Kind.stable, 42)] {
-    city.carve(Site { kind, left: 66, floor })
-  }
-
-  city.dig_blocks(grid.rectangle(4, 24, 54, 24).map(it => [it]))
-  city.dig(grid.rectangle(4, 0, 2, 24) + grid.rectangle(56, 0, 2, 24))
-  city.dig(grid.rectangle(58, 40, 8, 2) + grid.rectangle(64, 0, 2, 40))
-  for left in [4, 56, 64] {
-    city.add_door(Door { cells: grid.rectangle(left, 22, 2, 1), is_upright: false })
-  }
-
-  city.add_door(Door { cells: grid.rectangle(60, 40, 1, 2), is_upright: true })
-  city
 }
 
 fn roll_doors(edit city: City, from: Int, to: Int) {

@@ -1,6 +1,8 @@
-// The town of six families that the tests of raids are played in, and helpers to play it.
+// The cities of six families that the tests of raids are played in, and helpers to play them.
+import ./chambers { Kind, Site }
 import ./city { City }
 import ./day
+import ./doors { Door }
 import ./founding
 import ./grid { Cell }
 import ./works { Tool }
@@ -40,5 +42,25 @@ pub fn town_on(number: Int, clock: Str) -> City {
   }
 
   pass_until(edit city, number, clock)
+  city
+}
+
+// Six homes in a great hall of stored air. Its doors are in its two shafts, in the kitchens' flue,
+// and last in the passage to the kitchens and the stable.
+pub fn stronghold() -> City {
+  var city = City()
+  for k in 0..6 { city.carve(Site { kind: :home, left: 6 + k * 8, floor: 42 }) }
+  for (kind, floor) in [(Kind.kitchen, 30), (Kind.kitchen, 36), (Kind.stable, 42)] {
+    city.carve(Site { kind, left: 66, floor })
+  }
+
+  city.dig_blocks(grid.rectangle(4, 24, 54, 24).map(it => [it]))
+  city.dig(grid.rectangle(4, 0, 2, 24) + grid.rectangle(56, 0, 2, 24))
+  city.dig(grid.rectangle(58, 40, 8, 2) + grid.rectangle(64, 0, 2, 40))
+  for left in [4, 56, 64] {
+    city.add_door(Door { cells: grid.rectangle(left, 22, 2, 1), is_upright: false })
+  }
+
+  city.add_door(Door { cells: grid.rectangle(60, 40, 1, 2), is_upright: true })
   city
 }
