@@ -20,7 +20,8 @@ pub const families_per_stable = 8
 pub type Lack = way_in | bread | milk
 
 // `minute` counts from the midnight before the first day. `past` is the air as it was at the end of
-// each minute so far. It's only for the claims, and takes no time or memory.
+// each minute so far, and `past_raids` the raids at the start of each. Those two are only for the
+// claims, and take no time or memory.
 pub type City {
   pub readonly terrain: Terrain,
   pub readonly survey: Survey,
@@ -32,6 +33,7 @@ pub type City {
   pub readonly next_family: Family = 0,
   pub readonly raids: Raids = Raids(),
   past: ProofOnly<List<Air>> = proof_only([]),
+  past_raids: ProofOnly<List<Raids>> = proof_only([]),
 }
   // A room is occupied only if its air was good in every minute of the last day and night.
   claim every chamber in @chambers {
@@ -40,6 +42,14 @@ pub type City {
   // No room counts a good minute that it didn't have.
   claim every chamber in @chambers {
     was_good_for(@past, chamber.cells, chamber.tenancy.good_minutes)
+  }
+  // Nor were raiders in an occupied room for any of that day and night, or in any minute it counts.
+  claim @past_raids.size == @past.size
+  claim every chamber in @chambers {
+    was_safe_for(@past_raids, chamber.cells, chamber.tenancy.good_minutes)
+  }
+  claim every chamber in @chambers {
+    if chamber.tenancy.family is not none { was_safe_for(@past_raids, chamber.cells, 24 * 60) }
   }
   // The past ends with the air as it is now, and is no longer than the clock says.
   claim @past.size <= @minute
@@ -88,6 +98,12 @@ spec fn was_good_for(past: [Air], cells: [Cell], minutes: Int) -> Bool {
   minutes <= past.size and every k in past.size - minutes..past.size { is_good(past[k], cells) }
 }
 
+spec fn was_safe_for(past: [Raids], cells: [Cell], minutes: Int) -> Bool {
+  minutes <= past.size and every k in past.size - minutes..past.size {
+    every cell in cells { not past[k].hold(cell) }
+  }
+}
+
 // Whether the clock, the air and its books, the wind, the warmth, the soot and the raids are all as
 // they were.
 pub spec fn is_same_moment(before: City, after: City) -> Bool {
@@ -95,6 +111,7 @@ pub spec fn is_same_moment(before: City, after: City) -> Bool {
     and identical(after.atmosphere, before.atmosphere)
     and identical(after.past, before.past)
     and identical(after.raids, before.raids)
+    and identical(after.past_raids, before.past_raids)
 }
 
 pub fn City.new(minute: Size = 0) -> City {
@@ -106,7 +123,8 @@ pub fn City.new(minute: Size = 0) -> City {
 
 // Gives a city that's been built again the life that was saved with it. A room that's not there any
 // more loses its stay. The air of earlier minutes isn't saved, so here, and nowhere else, the
-// proofs take a save's word: they suppose that the air had always been as the save has it.
+// proofs take a save's word: they suppose that the air had always been as the save has it, and that
+// no raiders had come.
 pub fn City.resumed(built: City, life: Life) -> City {
   claim life.goes_on_in(result)
 
@@ -118,6 +136,7 @@ pub fn City.resumed(built: City, life: Life) -> City {
     next_family: life.next_family,
     raids: life.raids.kept_to(built.terrain),
     past: proof_only(range_list(0, life.minute).map(_ => life.atmosphere.air)),
+    past_raids: proof_only(range_list(0, life.minute).map(_ => Raids())),
   }
 }
 
@@ -128,6 +147,7 @@ pub fn City.unwarned(city: City) -> City { City { ..city, raids: Raids() } }
 
 pub fn City.pass_minute(edit self) {
   claim @minute == old @minute + 1 and identical(@past, old @past + [@atmosphere.air])
+  claim identical(@past_raids, old @past_raids + [old @raids])
   claim @terrain == old @terrain and @doors == old @doors and @lamps == old @lamps
 
   // Whatever burns or blows, rock and closed doors end the minute with the air that they had.
@@ -146,6 +166,26 @@ pub fn City.pass_minute(edit self) {
     @atmosphere.air,
   )
   claim spoiling_is_booked((old self).sources(@minute), (old @atmosphere).air, @atmosphere.air)
+
+  // Raiders have no say in the air. It goes just as the terrain, the fires and the breath have it.
+  claim identical(
+    @atmosphere,
+    aired(old @atmosphere, @terrain, @survey, (old self).sources(@minute), @minute),
+  )
+
+  // Raiders come, spread and go just when and where they should, and the raid is judged fairly.
+  claim every cell: Cell {
+    @raids.hold(cell) == (old @raids).will_hold(cell, @minute, @terrain)
+  }
+
+  claim @raids.follow_from(old @raids, @minute, residents(@chambers))
+
+  // Nobody moves in while they're here, or as they come or go.
+  claim if @raids.are_here() or (old @raids).are_here() {
+    every k, chamber in @chambers {
+      (old @chambers)[k].is_occupied() or not chamber.is_occupied()
+    }
+  }
 
   // Each room's count of good minutes follows the air that's really in it, and the raiders.
   claim @chambers.size == old @chambers.size
@@ -212,6 +252,7 @@ pub fn City.pass_minute(edit self) {
   @minute += 1
   @atmosphere.pass_minute(@terrain, @survey, sources, day.outdoor_warmth(@minute))
   @past = proof_only(@past + [@atmosphere.air])
+  @past_raids = proof_only(@past_raids + [@raids])
   @raids.advance(@minute, @terrain)
   for k in 0..@chambers.size {
     newcomer: Family? = if invited == k { @next_family } else { none }
@@ -220,7 +261,7 @@ pub fn City.pass_minute(edit self) {
   }
 
   if invited is some(k) and @chambers[k].is_occupied() { @next_family += 1 }
-  @raids.reckon(@minute, @chambers.filter_map(chamber => chamber.tenancy.family))
+  @raids.reckon(@minute, residents(@chambers))
 
   // Only the invited home can have gained a family, and the kitchens and stables are as they were.
   prove every k, chamber in @chambers {
@@ -230,6 +271,18 @@ pub fn City.pass_minute(edit self) {
   prove @families() <= old @families() + if invited is none { 0 } else { 1 }
   prove @reachable(:kitchen) == old @reachable(:kitchen)
   prove @reachable(:stable) == old @reachable(:stable)
+}
+
+spec fn aired(
+  before: Atmosphere,
+  terrain: Terrain,
+  survey: Survey,
+  sources: [Source],
+  minute: Size,
+) -> Atmosphere {
+  var after = copy before
+  after.pass_minute(terrain, survey, sources, day.outdoor_warmth(minute))
+  after
 }
 
 // Whether a minute ended with good air in a room, and had no raiders there at its start or its end.
@@ -306,6 +359,15 @@ pub fn City.missing_food(self, home: Chamber) -> List<Lack> {
 // How many of the chambers that open ways join to this one pass a test.
 fn City.count_joined(self, home: Chamber, counts: fn(Chamber) -> Bool) -> Int {
   @chambers.count(it => counts(it) and @survey.joins(home.site.middle(), it.site.middle()))
+}
+
+fn residents(rooms: [Chamber]) -> List<Family> {
+  claim result.size == rooms.count(it => it.tenancy.family is not none)
+  claim every family: Family {
+    result.has(family) == any it in rooms { it.tenancy.family == family }
+  }
+
+  rooms.filter_map(it => it.tenancy.family)
 }
 
 pub fn City.family_count(self) -> Int { @chambers.count(chamber => chamber.is_occupied()) }

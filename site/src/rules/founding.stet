@@ -52,7 +52,7 @@ pub fn freshly_dug() -> City {
 }
 
 // A city that's just been dug, as it is at dawn once it has lived through a day and a night.
-// The player wasn't there to hear a warning in that last minute, so the first waits for another dawn.
+// Nobody was there to hear a warning in that last minute, so the first waits for another dawn.
 pub fn settled(take city: City) -> City {
   for _ in 0..day.minutes_per_day + 6 * 60 { city.pass_minute() }
   City.unwarned(city)

@@ -65,6 +65,8 @@ pub fn Layout.build(self) -> City {
 
 // The Door tool won't do for this, since the rock around a door may have been dug away.
 fn fit(edit city: City, doorway: Doorway) {
+  proved require not city.raids.are_here()
+
   door = doorway.door
   if not door.cells.all(cell => is_clear(city, cell) and city.chamber_at(cell) is none) { return }
   city.add_door(door)

@@ -64,14 +64,19 @@ pub fn Life.is_countable(self) -> Bool {
 
 // Whether this has all of a city's life, and nothing else.
 pub spec fn Life.is_of(self, city: City) -> Bool {
-  @has_moment_of(city) and identical(@raids, city.raids) and @stays.size == city.chambers.size and every k, room in city.chambers {
-    @stays[k].site == room.site and @stays[k].tenancy == room.tenancy
-  }
+  @has_moment_of(city)
+    and identical(@raids, city.raids)
+    and @stays.size == city.chambers.size
+    and every k, room in city.chambers {
+      @stays[k].site == room.site and @stays[k].tenancy == room.tenancy
+    }
 }
 
 // Whether a city has this life, in those of its rooms that it still has.
 pub spec fn Life.goes_on_in(self, city: City) -> Bool {
-  @has_moment_of(city) and (if @raids.fit(city.terrain) { identical(@raids, city.raids) }) and every room in city.chambers { room.tenancy == @tenancy_at(room.site) }
+  @has_moment_of(city)
+    and (if @raids.fit(city.terrain) { identical(@raids, city.raids) })
+    and every room in city.chambers { room.tenancy == @tenancy_at(room.site) }
 }
 
 spec fn Life.has_moment_of(self, city: City) -> Bool {

@@ -3,6 +3,7 @@ import json { Json }
 import ./day { minutes_per_day }
 import ./grid { Cell }
 import ./raiders { Raiders }
+import ./sealed { is_gap }
 import ./tenancy { Family }
 import ./terrain { Terrain }
 
@@ -133,4 +134,65 @@ fn Raids.call_roll(edit self, families: [Family]) {
 fn Raids.record_with(self, families: Size) -> Record {
   if @record is some(best) and best.hours == @hours() and best.families > families { return best }
   Record { hours: @hours(), families }
+}
+
+// ## The same rules again for the claims, in README.md's numbers
+
+// Whether raiders hold a cell a minute from these raids, when the clock says `now`.
+pub spec fn Raids.will_hold(self, cell: Cell, now: Int, terrain: Terrain) -> Bool {
+  raid = @current else return false
+  since_dusk = now - (raid.warned_at + 12 * 60)
+  if since_dusk < 0 or since_dusk >= 60 * @length() { return false }
+  if since_dusk == 0 { return terrain.ground[cell] == :sky }
+  @hold(cell) or (now % 5 == 0 and any from: Cell { @hold(from) and is_gap(terrain, from, cell) })
+}
+
+spec fn Raids.length(self) -> Int {
+  best = @record else return 6
+  if best.hours == 6 { 12 } else { min(best.hours + 12, 48) }
+}
+
+// Whether these are the raids a minute on from `before`, with these families in the city by then.
+pub spec fn Raids.follow_from(self, before: Raids, now: Int, families: [Family]) -> Bool {
+  is_history_kept = @last == before.last and @record == before.record
+  raid = before.current else {
+    is_rested = if before.last is some(outcome) { now >= outcome.minute + 72 * 60 } else { true }
+    is_due = now % 1440 == 6 * 60 and families.size >= 6 and is_rested
+    return is_history_kept
+      and if is_due { @is_under_way(now, [], families) } else { @current is none }
+  }
+
+  if now < raid.warned_at + 12 * 60 + 60 * before.length() {
+    return is_history_kept and @is_under_way(raid.warned_at, raid.roll, families)
+  }
+
+  is_withstood = every family in raid.roll { families.has(family) }
+  @current is none
+    and @last is some(ending)
+    and ending.minute == now
+    and (ending.families_left == 0) == is_withstood
+    and if is_withstood {
+      @has_record_after(before, families.size)
+    } else {
+      @record == before.record
+    }
+}
+
+// Whether there's a raid, whose roll has just those that were on it and those who are here now.
+spec fn Raids.is_under_way(self, warned_at: Int, roll: [Family], families: [Family]) -> Bool {
+  @current is some(raid) and raid.warned_at == warned_at and every family: Family {
+    raid.roll.has(family) == (roll.has(family) or families.has(family))
+  }
+}
+
+spec fn Raids.has_record_after(self, before: Raids, families: Int) -> Bool {
+  to_beat = if before.record is some(best) and best.hours == before.length() {
+    best.families
+  } else {
+    0
+  }
+
+  @record is some(record)
+    and record.hours == before.length()
+    and record.families == max(to_beat, families)
 }

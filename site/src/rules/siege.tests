@@ -5,7 +5,9 @@ import ./city { City, Lack }
 import ./founding
 import ./raids { Outcome, Record }
 import ./tenancy { Family }
-import ./town { cell, minute_of, outer_doors, pass_until, press, roll, stronghold, time_of, town_on }
+import ./town {
+  cell, minute_of, outer_doors, pass_until, press, roll, stronghold, time_of, town_on,
+}
 import ./grid
 import ./works { Tool }
 import ./day
