@@ -68,7 +68,9 @@ task play {
     graphics.resize_to_display(canvas)
     controls.resize(F64(canvas.client_width), F64(canvas.client_height))
     pace = if catch_up() { controls.pace.times } else { 0.0 }
-    announce(@world.advance(seconds, pace))
+    events = @world.advance(seconds, pace)
+    announce(events)
+    if events.any(event => event is :alarm(_)) { controls.choose_pace(:paused) }
     if pace > 0.0 { @unsaved.seconds_of_play += seconds }
 
     camera = controls.viewport.camera()
@@ -149,10 +151,11 @@ fn obey(edit world: World, order: Order) {
 // A fourth toast would replace the first, unless they're warnings, and many may leave at once.
 fn announce(events: [Event]) {
   for event in events {
-    toasts.show(
-      report.headline(event),
-      kind: if event is :departure(_, _) { :warning } else { :info },
-    )
+    toasts.show(report.headline(event), kind: match event {
+      :arrival(_) => :info
+      :alarm(:gone(0)) => :success
+      :departure(_, _) | :alarm(_) => :warning
+    })
   }
 }
 

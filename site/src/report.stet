@@ -21,7 +21,7 @@ pub fn Report.of(city: City, aim: Cell?) -> Report {
     standing: if families == 0 {
       "An empty hill"
     } else {
-      "{rank(families)} of {families.with_noun("family", "families")}"
+      "{rank(families)} of {family_count(families)}"
     },
     advice: advise(city),
     aimed_at: if aim is some(cell) { describe(city, cell) } else { none },
@@ -35,6 +35,8 @@ table rank(families: Int) -> Str {
   11..=17 => "A town"
   else    => "A city"
 }
+
+fn family_count(count: Int) -> Text { count.with_noun("family", "families") }
 
 fn degrees(warmth: F64) -> Text { "{warmth.round().to_int_clamped()}°C" }
 
@@ -157,10 +159,17 @@ pub fn headline(event: Event) -> Text {
   match event {
     :arrival(family) => "{name(family)} is moving in."
     :departure(family, cause) => "{name(family)} has left {because(cause)}."
+    :alarm(:warned(hours)) =>
+      "The lookout has seen raiders. They come at 18:00, for a raid of {hours} hours."
+    :alarm(:arrived(hours)) => "The raiders are here, and will stay for {hours} hours."
+    :alarm(:gone(0)) => "The raiders have gone, and the raid was withstood."
+    :alarm(:gone(left)) =>
+      "The raiders have gone. The raid was lost, since {family_count(left)} left."
   }
 }
 
 table because(cause: Cause) -> Str {
+  :raiders     => "because of raiders"
   :thin_air    => "because of thin air"
   :stale_air   => "because of stale air"
   :hunger      => "because of hunger"

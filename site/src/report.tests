@@ -184,6 +184,11 @@ test headline {
   :departure(0, :stale_air)   => "The Demir family has left because of stale air."
   :departure(1, :hunger)      => "The Petrou family has left because of hunger."
   :departure(1, :filled_home) => "The Petrou family has left because its home was filled in."
+  :departure(3, :raiders)     => "The Aslan family has left because of raiders."
+  :alarm(:warned(12))         => "The lookout has seen raiders. They come at 18:00, for a raid of 12 hours."
+  :alarm(:arrived(36))        => "The raiders are here, and will stay for 36 hours."
+  :alarm(:gone(0))            => "The raiders have gone, and the raid was withstood."
+  :alarm(:gone(1))            => "The raiders have gone. The raid was lost, since 1 family left."
 }
 
 expect stale_percent(Blend { fresh: 7499, stale: 2501 }) == 26

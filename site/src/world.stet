@@ -48,10 +48,11 @@ pub fn World.new(take city: City) -> World {
   }
 }
 
-// `pace` is how many times as fast as usual the city's clock runs. Returns who came and went.
+// `pace` is how many times as fast as usual the city's clock runs. Returns who came and went. An
+// alarm stops the clock in its own minute, and the rest of the time is dropped.
 pub fn World.advance(edit self, seconds: F64, pace: F64) -> ignorable List<Event> {
   var events = List<Event>()
-  minutes = seconds * pace * minutes_per_second
+  var minutes = seconds * pace * minutes_per_second
   @time += seconds
   @part_minute += minutes
   while @part_minute >= 1.0 {
@@ -59,6 +60,11 @@ pub fn World.advance(edit self, seconds: F64, pace: F64) -> ignorable List<Event
     @city.pass_minute()
     events += news.since(before, @city)
     @part_minute -= 1.0
+    if news.alarm(@city) is some(alarm) {
+      events.push(:alarm(alarm))
+      minutes -= @part_minute
+      @part_minute = 0.0
+    }
   }
 
   @stir(F32(minutes))

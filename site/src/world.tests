@@ -3,6 +3,7 @@ import random
 import ./report { Report }
 import ./rules/founding
 import ./rules/layout { Layout }
+import ./rules/town { time_of, town_on }
 
 // The drawing is tested in app.tests. This is for all that moves between frames.
 test "the world goes on through any amount of meddling" {
@@ -44,4 +45,22 @@ test "the world goes on from a save whose drafts, warmth, smoke or soot are absu
   var world = World((layout.from_text(text) else panic("it's damaged")).open())
   for _ in 0..50 { world.advance(0.1, 1.0) }
   expect Report.of(world.city, world.city.chambers[0].cells[0]).aimed_at is not none
+}
+
+test "at any pace the clock stops at just the warning, the arrival and the going, once each" {
+  (seconds, pace) = each((0.013, 1.0), (0.2, 1.0), (0.0167, 4.0), (0.2, 4.0), (0.197, 4.0))
+  var world = World(town_on(4, "05:01")), stops = List<(Text, Event)>()
+  while day.number(world.city.minute) < 5 or day.hour(world.city.minute) < 1.0 {
+    alarms = world.advance(seconds, pace).filter(event => event is :alarm(_))
+    for alarm in alarms {
+      expect world.advance(seconds, 0.0).is_empty() and world.part_minute == 0.0
+      stops.push((time_of(world.city.minute), alarm))
+    }
+  }
+
+  expect stops == [
+    ("4 06:00", :alarm(:warned(6))),
+    ("4 18:00", :alarm(:arrived(6))),
+    ("5 00:00", :alarm(:gone(6))),
+  ]
 }

@@ -1,10 +1,23 @@
 // Who has come and who has gone, and why.
 import ./chambers { Chamber }
 import ./city { City }
+import ./raids { Hours }
 import ./tenancy { Family }
 
-pub type Cause = thin_air | stale_air | hunger | filled_home
-pub type Event = arrival(Family) | departure(Family, Cause)
+pub type Cause = raiders | thin_air | stale_air | hunger | filled_home
+pub type Alarm = warned(Hours) | arrived(Hours) | gone(families_left: Size)
+pub type Event = arrival(Family) | departure(Family, Cause) | alarm(Alarm)
+
+// The turn that a raid took in the minute that has just ended, which stops the clock.
+pub fn alarm(city: City) -> Alarm? {
+  if city.raids.last is some(outcome) and outcome.minute == city.minute {
+    return :gone(outcome.families_left)
+  }
+
+  raid = try city.raids.current
+  if city.minute == raid.warned_at { return :warned(city.raids.hours()) }
+  if city.minute == raid.arrives_at() { :arrived(city.raids.hours()) } else { none }
+}
 
 // `before` is the city's chambers from just before one minute or one use of a tool. Any later, and
 // the air that drove a family out could have changed.
@@ -28,6 +41,7 @@ fn houses(rooms: [Chamber], family: Family) -> Bool { rooms.any(it => it.tenancy
 // City's claims leave a family no other reasons to go.
 fn cause(home: Chamber, city: City) -> Cause {
   air = city.atmosphere.air
+  if city.raids.reach(home.cells) { return :raiders }
   if not city.chambers.any(it => it.site == home.site) { return :filled_home }
   if not home.has_enough(air.within(home.cells)) { return :thin_air }
   if not home.has_good_air(air) { return :stale_air }

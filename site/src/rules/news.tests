@@ -1,6 +1,7 @@
 import ./day
 import ./founding
 import ./grid
+import ./town
 import ./works { Tool }
 
 fn press(edit city: City, tool: Tool, column: Int, row: Int) -> ignorable List<Event> {
@@ -67,4 +68,17 @@ test "hunger is the reason only if the air is still good in the last minute" {
   latest = pass_minutes(edit drained, 1)
   expect latest.has(:departure(3, :thin_air)) and latest.has(:departure(0, :hunger))
   expect pass_minutes(edit city, 60).has(:departure(3, :hunger))
+}
+
+test "raiders are blamed before any other cause, but only by a family that they've reached" {
+  var city = town.town_on(4, "18:00"), smoky = copy city
+  expect pass_minutes(edit city, 50) == [:departure(1, :raiders)]
+
+  // The same home is filled with lamps, so that its air is bad too when they come to it.
+  home = copy smoky.chambers[1]
+  for cell in home.cells { smoky.light_lamp(cell) }
+  expect pass_minutes(edit smoky, 49).has(:departure(1, :stale_air))
+  smoky.pass_minute()
+  expect not home.has_good_air(smoky.atmosphere.air)
+  expect since([home], smoky)[0] == :departure(1, :raiders)
 }
