@@ -73,6 +73,7 @@ canvas.looking { cursor: grab; }
 
 .readings h1 { margin: 0; font-size: 1.3rem; font-weight: 500; }
 .readings p { margin: 0; font-size: 0.85rem; font-variant-numeric: tabular-nums; color: #ecd5b5; }
+.readings .raid { max-width: 12.5rem; font-weight: 600; color: #ff9d85; }
 
 .notes { inset: auto 0.75rem 0.6rem; display: grid; justify-items: center; gap: 0.3rem; text-align: center; }
 .notes p { margin: 0; padding: 0.25rem 0.8rem; border-radius: 0.9rem; background: rgb(28 18 16 / 0.72); }
@@ -100,5 +101,7 @@ canvas.looking { cursor: grab; }
 }
 
 /* News goes in the sky too, where it can't cover the tools or anything that's being dug. */
-.toasts { --toasts-inset: 5.2rem auto auto 0.75rem; width: 17rem; }
+.toasts { --toasts-inset: calc(5.2rem + var(--raid, 0rem) + var(--record, 0rem)) auto auto 0.75rem; width: 17rem; }
+main:has(.raid) { --raid: 2.6rem; }
+main:has(.record) { --record: 1.3rem; }
 .toast { padding-block: 0.2rem; font-size: 0.8rem; background: rgb(28 18 16 / 0.85); }

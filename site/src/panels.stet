@@ -15,6 +15,8 @@ pub view Readings(report: Report) {
   <header class="readings">
     <h1>{report.standing}</h1>
     <p class="time">{report.time}</p>
+    if report.raid is some(words) { <p class="raid">{words}</p> }
+    if report.record is some(words) { <p class="record">{words}</p> }
   </header>
   <button class="open-guide" on.click={@shows_guide = true}>
     <Icon name={icons.book_open}/>"Guide"

@@ -1,10 +1,10 @@
 // Raids as they're played on the page.
 import json
 import test_tabs { BrowserTab, becomes_true, css, wait }
-import ./looking { choose, open_undrawn_page, press }
+import ./looking { choose, name_at, open_undrawn_page, press }
 import ./rules/city { City }
 import ./rules/layout { Layout }
-import ./rules/town { outer_doors, town_on }
+import ./rules/town { outer_doors, pass_until, town_on }
 
 with test_tabs
 
@@ -37,6 +37,7 @@ test "the clock pauses at the warning, the arrival and the going, and the news s
   tab = open_paused(town_on(4, "05:07"))
   expect play_until_paused(tab, "Hurry") == "Day 4, 06:00"
   expect tab.is_visible("The lookout has seen raiders. They come at 18:00, for a raid of 6 hours.")
+  expect tab.texts(css(".raid")) == ["Raiders come in 12 h 00 min · a raid of 6 hours"]
 
   // A reload is still paused there, and doesn't stop for that warning again.
   tab.reload()
@@ -55,4 +56,32 @@ test "the clock still pauses when nothing can be saved" {
   tab = open_paused(town_on(4, "17:07"))
   tab.set_storage_full(true)
   expect play_until_paused(tab, "Play") == "Day 4, 18:00"
+}
+
+test "a raid refuses the tools, lasts through a reload and sets a record, until the player starts over" {
+  set_time_limit(10m)
+  var city = town_on(4, "18:00")
+  town.roll(edit city, outer_doors[..3] + [(56, 28)])
+  pass_until(edit city, 4, "23:00")
+  tab = open_paused(city)
+  expect name_at(tab, 60.5, 28.5).starts_with("Raiders have reached this kitchen")
+  roll(tab, [(66, 12)])
+  expect tab.is_visible("That door can't be shut, since raiders hold its doorway.")
+  looking.drag(tab, [(60.5, 40.5), (70.5, 40.5)])
+  expect name_at(tab, 65.5, 40.5) == ""
+  expect tab.has_text(css(".toasts"), "While raiders are here, you can only roll doors")
+
+  tab.reload()
+  wait(400ms)
+  expect tab.texts(css(".raid, .record")) == ["Raiders go in 1 h 00 min · a raid of 6 hours"]
+  expect play_until_paused(tab, "Play") == "Day 5, 00:00"
+  expect tab.is_visible("The raiders have gone, and the raid was withstood.")
+  tab.reload()
+  wait(400ms)
+  expect tab.texts(css(".raid, .record"))
+    == ["The raid was withstood", "Record: 6 hours with 6 families"]
+
+  for button in ["Guide", "Start over with the village", "Start over"] { choose(tab, button) }
+  wait(400ms)
+  expect time(tab) == "Day 2, 06:00" and tab.count(css(".raid, .record")) == 0
 }

@@ -6,9 +6,18 @@ import ./rules/city { City, families_per_kitchen, families_per_stable }
 import ./rules/day
 import ./rules/grid { Cell }
 import ./rules/news { Cause, Event }
+import ./rules/tenancy { Family }
 
 // `aimed_at` describes what's under the pointer.
-pub data Report { time: Text, standing: Text, advice: Text, aimed_at: Text?, books: List<Entry> }
+pub data Report {
+  time: Text,
+  standing: Text,
+  raid: Text?,
+  record: Text?,
+  advice: Text,
+  aimed_at: Text?,
+  books: List<Entry>,
+}
 
 // A line of the air's accounts.
 pub data Entry { key label: Text, units: Int }
@@ -23,10 +32,35 @@ pub fn Report.of(city: City, aim: Cell?) -> Report {
     } else {
       "{rank(families)} of {family_count(families)}"
     },
+    raid: countdown(city),
+    record: city.raids.record.map(
+      it => "Record: {it.hours} hours with {family_count(it.families)}"
+    ),
     advice: advise(city),
     aimed_at: if aim is some(cell) { describe(city, cell) } else { none },
     books: books(city),
   }
+}
+
+// A toast soon goes, so this also says how a raid ended for as long as the clock is stopped there.
+fn countdown(city: City) -> Text? {
+  if news.alarm(city) is some(:gone(left)) {
+    return if left == 0 {
+      "The raid was withstood"
+    } else {
+      "The raid was lost, and {family_count(left)} with it"
+    }
+  }
+
+  raid = try city.raids.current
+  (verb, due) = if city.raids.are_here() {
+    ("go", city.raids.goes_at(raid))
+  } else {
+    ("come", raid.arrives_at())
+  }
+
+  left = due - city.minute
+  "Raiders {verb} in {left / 60} h {(left % 60).zero_pad(2)} min · a raid of {city.raids.hours()} hours"
 }
 
 table rank(families: Int) -> Str {
@@ -76,6 +110,11 @@ fn describe(city: City, cell: Cell) -> Text? {
 }
 
 fn title(city: City, chamber: Chamber) -> Text {
+  if city.raids.reach(chamber.cells) {
+    loss = if chamber.site.kind == :home { "earns no hours" } else { "feeds nobody" }
+    return "Raiders have reached this {chamber.site.kind.name}, which {loss} until they go"
+  }
+
   if chamber.site.kind == :kitchen {
     return "A kitchen, with bread for {families_per_kitchen} families"
   }
@@ -89,6 +128,7 @@ fn title(city: City, chamber: Chamber) -> Text {
   hours = min(chamber.tenancy.good_minutes / 60, 24)
   match city.lack(chamber) {
     some(:way_in) => "A home with no way in"
+    _ if hours == 24 and city.raids.are_here() => "A home that waits for the raiders to go"
     some(lack) if hours == 24 => "A home that waits for {lack.name}"
     else => "An empty home, fresh for {hours} of 24 hours"
   }
@@ -110,23 +150,29 @@ fn advise_on_food(city: City) -> Text? {
     .min_by(it => (-it.tenancy.hungry_minutes, it.tenancy.family else 0))
   needed =
     city.missing_food(home).map(food => if food == :bread { "a kitchen" } else { "a stable" })
-  "{try hunger(city, home)}. It needs an open way to {needed.join(" and ")} with enough to spare."
+  proviso = if city.raids.are_here() { ", and no raiders inside" } else { "" }
+  "{try hunger(city, home)}. It needs an open way to {needed.join(" and ")} with enough to spare{proviso}."
 }
 
 // The most pressing thing to do next.
 fn advise(city: City) -> Text {
+  exposed = city.exposed_homes().size
+  if exposed > 0 {
+    return "Raiders have an open way to {family_count(exposed)}. Roll doors shut to keep them out."
+  }
+
   if advise_on_food(city) is some(advice) { return advice }
+
+  // The rest would have the player dig, or open the doors.
+  if city.raids.current is not none { return advise_behind_doors(city) }
 
   air = city.atmosphere.air
   homes = city.chambers.filter(it => it.site.kind == :home)
   if not has_shaft(city) { return "Drag down from the surface to dig a shaft." }
   if homes.is_empty() { return "Choose Home, and carve one on a passage." }
 
-  for home in homes {
-    is_close = stale_percent(air.within(home.cells)) > stale_limit_percent - 4
-    if is_close and home.tenancy.family is some(family) {
-      return "{name(family)} needs more of a draft. Try a lamp in the shaft that its air leaves by."
-    }
+  if short_of_air(city) is some(family) {
+    return "{name(family)} needs more of a draft. Try a lamp in the shaft that its air leaves by."
   }
 
   empty = homes.filter(it => not it.is_occupied())
@@ -142,6 +188,21 @@ fn advise(city: City) -> Text {
     none =>
       "A family will come if the air stays good for {hours_left(likeliest.tenancy.good_minutes)}."
   }
+}
+
+fn advise_behind_doors(city: City) -> Text {
+  family = short_of_air(city) else return "Raiders have no open way to any family."
+  "{name(family)} is running out of fresh air. Lamps use it up too."
+}
+
+// The first family whose air is close to the limit.
+fn short_of_air(city: City) -> Family? {
+  home = try city.chambers.first_where(it => {
+    it.is_occupied()
+      and stale_percent(city.atmosphere.air.within(it.cells)) > stale_limit_percent - 4
+  })
+
+  home.tenancy.family
 }
 
 // Whether anything has been dug through to the sky, even if a door has shut it since.

@@ -1,5 +1,5 @@
 import ./rules/founding
-import ./rules/tenancy { Family }
+import ./rules/town { outer_doors, pass_until, roll, town_on }
 import ./rules/works
 
 fn cell(column: Int, row: Int) -> Cell { grid.at(column, row) else panic("off the grid") }
@@ -214,4 +214,71 @@ test "no two families ever have the same name" (later: u32) {
   for k in 0..1000 {
     for family in [k, later + k] { expect holders.get_or_insert(name(family), family) == family }
   }
+}
+
+test "the heading counts down to the raiders' arrival and their going, and then keeps the record" {
+  var city = town_on(4, "05:59")
+  for (number, clock, raid) in [
+    (4, "05:59", ""),
+    (4, "06:00", "Raiders come in 12 h 00 min · a raid of 6 hours"),
+    (4, "17:59", "Raiders come in 0 h 01 min · a raid of 6 hours"),
+    (4, "18:00", "Raiders go in 6 h 00 min · a raid of 6 hours"),
+    (4, "23:59", "Raiders go in 0 h 01 min · a raid of 6 hours"),
+    (5, "00:00", "The raid was withstood"),
+    (5, "00:01", ""),
+    (8, "07:15", "Raiders come in 10 h 45 min · a raid of 12 hours"),
+    (8, "19:00", "Raiders go in 11 h 00 min · a raid of 12 hours"),
+    (9, "06:00", "The raid was lost, and 6 families with it"),
+  ] {
+    pass_until(edit city, number, clock)
+    if clock == "18:00" or clock == "00:00" { roll(edit city, outer_doors) }
+    report = Report.of(city, none)
+    expect (report.raid else "") == raid
+    expect report.record == if number > 4 { some("Record: 6 hours with 6 families") } else { none }
+  }
+}
+
+test "from the warning on, the advice counts the families in the raiders' way, ahead of hunger" {
+  var city = town_on(4, "05:59")
+  expect not advise(city).contains("aiders")
+  city.pass_minute()
+  all_six = "Raiders have an open way to 6 families. Roll doors shut to keep them out."
+  expect advise(city) == all_six
+  roll(edit city, outer_doors)
+  expect advise(city) == "Raiders have no open way to any family."
+  roll(edit city, [(56, 28)])
+  expect advise(city).starts_with("The Demir family has no bread")
+  roll(edit city, [(8, 24)])
+  expect advise(city) == all_six
+}
+
+test "a chamber that raiders have reached says so, and its hungry families are told why" {
+  var city = town_on(4, "18:00"), open = copy city
+  roll(edit city, [(8, 24), (24, 16), (52, 12), (56, 28)])
+  pass_until(edit city, 4, "19:45")
+  expect title(city, city.chambers[5])
+    == "Raiders have reached this kitchen, which feeds nobody until they go"
+  expect title(city, city.chambers[8]) == "A kitchen, with bread for 5 families"
+  expect advise(city).ends_with("a kitchen with enough to spare, and no raiders inside.")
+  pass_until(edit city, 5, "00:00")
+  expect title(city, city.chambers[5]) == "A kitchen, with bread for 5 families"
+  expect title(city, city.chambers[0])
+    == "The Demir family has no bread, and will wait 18 more hours"
+
+  pass_until(edit open, 4, "18:50")
+  expect title(open, open.chambers[1])
+    == "Raiders have reached this home, which earns no hours until they go"
+  expect advise(open).starts_with("Raiders have an open way to 5 families.")
+}
+
+test "behind shut doors the advice is about the air, and never to dig or to open one" {
+  var city = town_on(4, "12:00"), seen = Set<Text>()
+  roll(edit city, outer_doors)
+  while city.raids.current is not none {
+    seen.add(advise(city))
+    city.pass_minute()
+  }
+
+  expect seen.has("The Toprak family is running out of fresh air. Lamps use it up too.")
+  expect seen.all(it => it.contains("running out") or it.contains("no open way"))
 }

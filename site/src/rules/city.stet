@@ -372,6 +372,13 @@ fn residents(rooms: [Chamber]) -> List<Family> {
 
 pub fn City.family_count(self) -> Int { @chambers.count(chamber => chamber.is_occupied()) }
 
+// The homes of the families that raiders have an open way to, from the warning on. All that they
+// hold has a way to the sky, since nothing can be filled or shut where they've been.
+pub fn City.exposed_homes(self) -> List<Chamber> {
+  if @raids.current is none { return [] }
+  @chambers.filter(it => it.is_occupied() and @survey.has_way_to(it.site.middle()))
+}
+
 // How many chambers of a kind can be reached from outside.
 pub fn City.working(self, kind: Kind) -> Int {
   @chambers.count(it => it.site.kind == kind and @survey.has_way_to(it.site.middle()))

@@ -249,7 +249,7 @@ test "whatever is done to the doors in a raid, it goes as a plain model says" (t
     expect city.doors.size == 7 and door.is_closed(city.terrain) == (was_closed != rolls)
 
     for _ in 0..minutes {
-      before = copy city.chambers
+      (before, exposed) = (copy city.chambers, city.exposed_homes())
       city.pass_minute()
       if city.minute % 5 == 0 { held = step_by_hand(city, held) }
       expect city.raids.current?.raiders?.held == held
@@ -258,6 +258,7 @@ test "whatever is done to the doors in a raid, it goes as a plain model says" (t
         stays = not is_reached and room.has_good_air(city.atmosphere.air)
         expect room.tenancy.family == if stays { before[n].tenancy.family } else { none }
         expect (room.tenancy.good_minutes > 0) == stays
+        if is_reached and before[n].is_occupied() { expect exposed.has(before[n]) }
       }
     }
   }
