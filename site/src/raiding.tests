@@ -1,7 +1,9 @@
 // Raids as they're played on the page.
 import json
 import test_tabs { BrowserTab, becomes_true, css, wait }
-import ./looking { choose, name_at, open_undrawn_page, press }
+import ./looking {
+  choose, color, column, drag, is_red, name_at, open_undrawn_page, point, press, watch,
+}
 import ./rules/city { City }
 import ./rules/layout { Layout }
 import ./rules/town { outer_doors, pass_until, town_on }
@@ -67,7 +69,7 @@ test "a raid refuses the tools, lasts through a reload and sets a record, until 
   expect name_at(tab, 60.5, 28.5).starts_with("Raiders have reached this kitchen")
   roll(tab, [(66, 12)])
   expect tab.is_visible("That door can't be shut, since raiders hold its doorway.")
-  looking.drag(tab, [(60.5, 40.5), (70.5, 40.5)])
+  drag(tab, [(60.5, 40.5), (70.5, 40.5)])
   expect name_at(tab, 65.5, 40.5) == ""
   expect tab.has_text(css(".toasts"), "While raiders are here, you can only roll doors")
 
@@ -84,4 +86,46 @@ test "a raid refuses the tools, lasts through a reload and sets a record, until 
   for button in ["Guide", "Start over with the village", "Start over"] { choose(tab, button) }
   wait(400ms)
   expect time(tab) == "Day 2, 06:00" and tab.count(css(".raid, .record")) == 0
+}
+
+// How many of the town's six homes have a red sign in their vault.
+fn marked_homes(tab: BrowserTab) -> Int {
+  watch(tab, 0s)
+  [(36.0, 18.0), (46.0, 18.0), (38.0, 24.0), (18.0, 30.0), (36.0, 36.0), (46.0, 36.0)].count(
+    ((x, floor)) => is_red(color(tab, x - 0.45, floor - 3.3))
+      and is_red(color(tab, x + 0.45, floor - 3.3))
+  )
+}
+
+test "from the warning on, raiders gather and the marks follow the doors, even when paused" {
+  set_time_limit(10m)
+  tab = open_paused(town_on(4, "05:59"))
+  expect marked_homes(tab) == 0
+  expect not column(tab, 10.5, 17.8, 18.6).any(is_red)
+  expect play_until_paused(tab, "Hurry") == "Day 4, 06:00"
+  expect marked_homes(tab) == 6
+  expect column(tab, 10.5, 17.8, 18.6).any(is_red)
+
+  wait(6s)
+  roll(tab, outer_doors)
+  expect marked_homes(tab) == 0
+  roll(tab, [(8, 24)])
+  expect marked_homes(tab) == 6
+}
+
+test "the ground that raiders hold is red up to a closed door, and the outline shows a refusal" {
+  set_time_limit(10m)
+  var city = town_on(4, "18:00")
+  town.roll(edit city, outer_doors[..3] + [(56, 28)])
+  pass_until(edit city, 4, "23:00")
+  tab = open_paused(city)
+  point(tab, 70.5, 40.5)
+  watch(tab, 0s)
+  expect column(tab, 67.5, 14.0, 16.0).any(is_red) and column(tab, 9.5, 19.5, 21.0).any(is_red)
+  expect not column(tab, 9.5, 26.0, 28.0).any(is_red)
+    and not column(tab, 69.0, 14.0, 16.0).any(is_red)
+
+  // A torch burns at the kitchens' door.
+  expect column(tab, 58.15, 28.2, 28.8).any(it => it.r > 240 and it.g > 220)
+  expect column(tab, 70.5, 40.9, 41.3).any(is_red)
 }

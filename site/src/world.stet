@@ -2,6 +2,7 @@
 import browser
 import graphics { Frame, RenderPass }
 import shading { Camera2d, Rgb, black, exp, transparent }
+import ./folk/band { Raider }
 import ./folk/people { People }
 import ./rules/city { City }
 import ./rules/day
@@ -18,6 +19,7 @@ import ./scene/hour { Hour }
 import ./scene/marks
 import ./scene/millstones { Millstones }
 import ./scene/mouths { Plumes }
+import ./scene/raid
 import ./scene/rock
 import ./scene/stage { Stage }
 import ./scene/wisps { Wisps }
@@ -89,10 +91,11 @@ pub data Sight { camera: Camera2d, lens: Lens, tool: Tool, aim: Cell? }
 pub fn World.draw(self, canvas: HTMLCanvasElement, sight: Sight) {
   var frame = Frame(canvas)
   burning = flames.all(@city, F32(@time))
-  stage = @set_stage(edit frame, burning, sight.camera)
+  raiders = band.all(@city, F32(@part_minute))
+  stage = @set_stage(edit frame, burning + raid.torches(raiders), sight.camera)
   scene = frame.render_to_texture(frame.width, frame.height, transparent, (edit pass) => {
     pass.camera = sight.camera
-    @draw_hill(edit pass, stage, burning, sight.lens)
+    @draw_hill(edit pass, stage, burning, raiders, sight.lens)
     @draw_signs(edit pass, stage, sight)
   })
 
@@ -116,22 +119,32 @@ fn World.set_stage(self, edit frame: Frame, burning: [Flame], camera: Camera2d) 
 }
 
 // From back to front. People and flames are in front of the haze, so that it never hides them.
-fn World.draw_hill(self, edit pass: RenderPass, stage: Stage, burning: [Flame], lens: Lens) {
+fn World.draw_hill(
+  self,
+  edit pass: RenderPass,
+  stage: Stage,
+  burning: [Flame],
+  raiders: [Raider],
+  lens: Lens,
+) {
   pass.fill(pixel => rock.backdrop(pixel.position_2d(), stage))
   furniture.draw(edit pass, @city, stage)
   figures.draw_timbers(edit pass, @people, @city, stage)
   pass.fill_with_alpha(:premultiplied, pixel => haze.color_at(pixel.position_2d(), stage, lens))
+  raid.draw_ground(edit pass, @city, stage)
   @wisps.draw(edit pass, stage)
   figures.draw(edit pass, @people, @city, stage)
   flames.draw(edit pass, burning, stage)
   @millstones.draw(edit pass, stage)
   @plumes.draw(edit pass, stage)
+  raid.draw_raiders(edit pass, raiders, stage)
 }
 
 // What's only there to tell the player something.
 fn World.draw_signs(self, edit pass: RenderPass, stage: Stage, sight: Sight) {
   dials.draw(edit pass, @city, stage)
   mouths.draw_arrows(edit pass, @city, stage)
+  raid.draw_warnings(edit pass, @city, stage)
   cell = sight.aim else return
   marks.draw(edit pass, works.plan(@city, sight.tool, cell), cell, @city, stage)
 }

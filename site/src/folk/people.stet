@@ -93,9 +93,10 @@ fn Person.run_errands(edit self, city: City, home: Site, ways: Ways, edit dice: 
   if @route.is_empty() { @rest = 30 }
 }
 
-// People mostly potter about at home. Now and then they call at another chamber.
+// People mostly potter about at home. Now and then they call at another chamber, but not in a raid.
 fn Person.choose_goal(self, city: City, home: Site, edit dice: Rng) -> Cell {
-  if is_bedtime(city) or not home.cells().has(@cell) { return own_place(home, @role) }
+  stays_in = is_bedtime(city) or city.raids.are_here()
+  if stays_in or not home.cells().has(@cell) { return own_place(home, @role) }
 
   host = city.chambers[dice.below(city.chambers.size)]
   is_near = (center(host.site.middle()) - @feet).length() < 30

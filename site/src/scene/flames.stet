@@ -12,7 +12,7 @@ import ./fields { Fields }
 import ./places { center, hill_size }
 import ./stage { Stage }
 
-const firelight = rgb(1, 0.5, 0.17)
+pub const firelight = rgb(1, 0.5, 0.17)
 const clay = rgb(0.3, 0.11, 0.05)
 
 // `strength` is 1.0 for a lamp that's burning well.
