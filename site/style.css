@@ -73,7 +73,7 @@ canvas.looking { cursor: grab; }
 
 .readings h1 { margin: 0; font-size: 1.3rem; font-weight: 500; }
 .readings p { margin: 0; font-size: 0.85rem; font-variant-numeric: tabular-nums; color: #ecd5b5; }
-.readings .raid { max-width: 12.5rem; font-weight: 600; color: #ff9d85; }
+.readings .raid { font-weight: 600; color: #ff9d85; }
 
 .notes { inset: auto 0.75rem 0.6rem; display: grid; justify-items: center; gap: 0.3rem; text-align: center; }
 .notes p { margin: 0; padding: 0.25rem 0.8rem; border-radius: 0.9rem; background: rgb(28 18 16 / 0.72); }

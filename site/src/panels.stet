@@ -7,6 +7,7 @@ import ./report { Entry, Report }
 import ./rules/chambers { stale_limit_percent }
 import ./rules/city { families_per_kitchen, families_per_stable }
 import ./rules/founding { Start }
+import ./rules/raids { families_worth_raiding, minutes_per_step }
 import ./toolbar
 
 pub view Readings(report: Report) {
@@ -15,7 +16,7 @@ pub view Readings(report: Report) {
   <header class="readings">
     <h1>{report.standing}</h1>
     <p class="time">{report.time}</p>
-    if report.raid is some(words) { <p class="raid">{words}</p> }
+    for k, words in report.raid key k { <p class="raid">{words}</p> }
     if report.record is some(words) { <p class="record">{words}</p> }
   </header>
   <button class="open-guide" on.click={@shows_guide = true}>
@@ -52,6 +53,8 @@ view Guide(books: [Entry], on.close) {
       <button class="primary" on.click={on.close()}>"Close"</button>
     </header>
     <Lessons/>
+    <h3>"Raids"</h3>
+    <RaidLessons/>
     <h3>"Every unit of air so far"</h3>
     <dl class="books">
       for entry in books {
@@ -102,6 +105,36 @@ view Lessons() {
     <li>
       "Your city is saved as you play, and no time passes while the page is closed. It runs in "
       "the tab that you last opened or used, and any other waits."
+    </li>
+  </ul>
+}
+
+view RaidLessons() {
+  <ul class="raids">
+    <li>
+      "Once you have {families_worth_raiding} families, a lookout warns at 06:00 and raiders come at "
+      "18:00. After they go you have at least 72 hours of peace. The clock pauses at the warning, "
+      "their arrival and their going."
+    </li>
+    <li>
+      "They come in by every open way, one cell every {minutes_per_step} minutes, and only rock and "
+      "closed doors stop them. A family flees when they reach its home, which then needs a new day "
+      "and night of good air. A kitchen or a stable that they reach feeds nobody until they go."
+    </li>
+    <li>
+      "While they're here nobody moves in, and you can only roll doors and light lamps or take them "
+      "out. A door can't be shut once they're in its doorway."
+    </li>
+    <li>
+      "To outlast a raid, fit a door in every way in, flues too, and shut them as the raiders arrive. "
+      "A red sign marks each family that they can still get to. You then live on stored air, so dig "
+      "large halls beforehand and take out lamps. Ovens and animals use the most, so shut them off "
+      "behind a door of their own, and open it for a minute before anyone has gone hungry for a day."
+    </li>
+    <li>
+      "A raid is withstood if no family leaves, for any reason, from the warning until they go. The "
+      "first lasts 6 hours, and each that you withstand makes the next longer: 12, 24, 36 and then "
+      "48. Your record is the longest, and the most families that you brought through it."
     </li>
   </ul>
 }

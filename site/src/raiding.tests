@@ -39,7 +39,7 @@ test "the clock pauses at the warning, the arrival and the going, and the news s
   tab = open_paused(town_on(4, "05:07"))
   expect play_until_paused(tab, "Hurry") == "Day 4, 06:00"
   expect tab.is_visible("The lookout has seen raiders. They come at 18:00, for a raid of 6 hours.")
-  expect tab.texts(css(".raid")) == ["Raiders come in 12 h 00 min · a raid of 6 hours"]
+  expect tab.texts(css(".raid")) == ["Raiders come in 12 h 00 min", "A raid of 6 hours"]
 
   // A reload is still paused there, and doesn't stop for that warning again.
   tab.reload()
@@ -75,15 +75,17 @@ test "a raid refuses the tools, lasts through a reload and sets a record, until 
 
   tab.reload()
   wait(400ms)
-  expect tab.texts(css(".raid, .record")) == ["Raiders go in 1 h 00 min · a raid of 6 hours"]
+  expect tab.texts(css(".raid, .record")) == ["Raiders go in 1 h 00 min", "A raid of 6 hours"]
   expect play_until_paused(tab, "Play") == "Day 5, 00:00"
   expect tab.is_visible("The raiders have gone, and the raid was withstood.")
   tab.reload()
   wait(400ms)
   expect tab.texts(css(".raid, .record"))
-    == ["The raid was withstood", "Record: 6 hours with 6 families"]
+    == ["The raiders have gone", "The raid was withstood", "Record: 6 hours with 6 families"]
 
-  for button in ["Guide", "Start over with the village", "Start over"] { choose(tab, button) }
+  choose(tab, "Guide")
+  expect tab.has_text(css(".guide .raids"), "To outlast a raid, fit a door in every way in")
+  for button in ["Start over with the village", "Start over"] { choose(tab, button) }
   wait(400ms)
   expect time(tab) == "Day 2, 06:00" and tab.count(css(".raid, .record")) == 0
 }

@@ -12,7 +12,7 @@ import ./rules/tenancy { Family }
 pub data Report {
   time: Text,
   standing: Text,
-  raid: Text?,
+  raid: List<Text>,
   record: Text?,
   advice: Text,
   aimed_at: Text?,
@@ -32,7 +32,7 @@ pub fn Report.of(city: City, aim: Cell?) -> Report {
     } else {
       "{rank(families)} of {family_count(families)}"
     },
-    raid: countdown(city),
+    raid: raid_lines(city),
     record: city.raids.record.map(
       it => "Record: {it.hours} hours with {family_count(it.families)}"
     ),
@@ -43,24 +43,25 @@ pub fn Report.of(city: City, aim: Cell?) -> Report {
 }
 
 // A toast soon goes, so this also says how a raid ended for as long as the clock is stopped there.
-fn countdown(city: City) -> Text? {
+fn raid_lines(city: City) -> List<Text> {
+  raids = city.raids
   if news.alarm(city) is some(:gone(left)) {
-    return if left == 0 {
-      "The raid was withstood"
-    } else {
-      "The raid was lost, and {family_count(left)} with it"
-    }
+    verdict = if left == 0 { "The raid was withstood" } else { "{family_count(left)} left" }
+    return ["The raiders have gone", verdict]
   }
 
-  raid = try city.raids.current
-  (verb, due) = if city.raids.are_here() {
-    ("go", city.raids.goes_at(raid))
+  raid = raids.current else return []
+  (verb, due) = if raids.are_here() {
+    ("go", raids.goes_at(raid))
   } else {
     ("come", raid.arrives_at())
   }
 
-  left = due - city.minute
-  "Raiders {verb} in {left / 60} h {(left % 60).zero_pad(2)} min · a raid of {city.raids.hours()} hours"
+  wait = due - city.minute
+  [
+    "Raiders {verb} in {wait / 60} h {(wait % 60).zero_pad(2)} min",
+    "A raid of {raids.hours()} hours",
+  ]
 }
 
 table rank(families: Int) -> Str {

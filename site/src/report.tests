@@ -220,20 +220,20 @@ test "the heading counts down to the raiders' arrival and their going, and then 
   var city = town_on(4, "05:59")
   for (number, clock, raid) in [
     (4, "05:59", ""),
-    (4, "06:00", "Raiders come in 12 h 00 min · a raid of 6 hours"),
-    (4, "17:59", "Raiders come in 0 h 01 min · a raid of 6 hours"),
-    (4, "18:00", "Raiders go in 6 h 00 min · a raid of 6 hours"),
-    (4, "23:59", "Raiders go in 0 h 01 min · a raid of 6 hours"),
-    (5, "00:00", "The raid was withstood"),
+    (4, "06:00", "Raiders come in 12 h 00 min / A raid of 6 hours"),
+    (4, "17:59", "Raiders come in 0 h 01 min / A raid of 6 hours"),
+    (4, "18:00", "Raiders go in 6 h 00 min / A raid of 6 hours"),
+    (4, "23:59", "Raiders go in 0 h 01 min / A raid of 6 hours"),
+    (5, "00:00", "The raiders have gone / The raid was withstood"),
     (5, "00:01", ""),
-    (8, "07:15", "Raiders come in 10 h 45 min · a raid of 12 hours"),
-    (8, "19:00", "Raiders go in 11 h 00 min · a raid of 12 hours"),
-    (9, "06:00", "The raid was lost, and 6 families with it"),
+    (8, "07:15", "Raiders come in 10 h 45 min / A raid of 12 hours"),
+    (8, "19:00", "Raiders go in 11 h 00 min / A raid of 12 hours"),
+    (9, "06:00", "The raiders have gone / 6 families left"),
   ] {
     pass_until(edit city, number, clock)
     if clock == "18:00" or clock == "00:00" { roll(edit city, outer_doors) }
     report = Report.of(city, none)
-    expect (report.raid else "") == raid
+    expect report.raid.join(" / ") == raid
     expect report.record == if number > 4 { some("Record: 6 hours with 6 families") } else { none }
   }
 }
