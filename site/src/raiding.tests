@@ -94,8 +94,8 @@ test "a raid refuses the tools, lasts through a reload and sets a record, until 
 fn marked_homes(tab: BrowserTab) -> Int {
   watch(tab, 0s)
   [(36.0, 18.0), (46.0, 18.0), (38.0, 24.0), (18.0, 30.0), (36.0, 36.0), (46.0, 36.0)].count(
-    ((x, floor)) => is_red(color(tab, x - 0.45, floor - 3.3))
-      and is_red(color(tab, x + 0.45, floor - 3.3))
+    ((x, floor)) => is_red(color(tab, x - 0.45, floor - 2.7))
+      and is_red(color(tab, x + 0.45, floor - 2.7))
   )
 }
 

@@ -89,6 +89,16 @@ test "the town outlasts six hours with its kitchens lost, but not the stale air 
   expect city.raids.hours() == 12
 }
 
+test "the fires and the animals of a city that raiders hold use air just as they would without" {
+  var city = town_on(4, "21:00"), unraided = City.unwarned(city)
+  expect reached(city).size == city.chambers.size
+  pass_until(edit city, 5, "01:00")
+  pass_until(edit unraided, 5, "01:00")
+  expect city.atmosphere.air == unraided.atmosphere.air
+  expect city.atmosphere.warmth == unraided.atmosphere.warmth
+  expect city.atmosphere.smoke == unraided.atmosphere.smoke
+}
+
 test "a door can be shut until raiders hold its doorway" {
   var city = town_on(4, "18:00")
   roll(edit city, outer_doors[1..])

@@ -85,7 +85,7 @@ fn hatching_at(at: Vec2, stage: Stage) -> Rgba {
 
 pub fn draw_warnings(edit pass: RenderPass, city: City, stage: Stage) {
   pass.draw_quads(
-    gpu.Buffer.of(city.exposed_homes().map(home => places.floor_of(home.site) - vec2(0, 3.6))),
+    gpu.Buffer.of(city.exposed_homes().map(home => places.floor_of(home.site) - vec2(0, 3))),
     :premultiplied,
     middle => Quad.square(middle, 1.6),
     (pixel, middle) => warning_at(pixel.position_2d() - middle, stage),
