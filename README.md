@@ -4,7 +4,8 @@ A refuge carved into a hill of soft rock, seen from the side and drawn by WebGPU
 stables warm the air and make it stale, and warm air rises through whatever shafts it can find. A day
 lasts a minute. On a cold night the city breathes out by its highest mouths, and on a hot day the
 draft may turn around. Families move into the homes that stay fresh, and soot slowly marks where the
-smoke has been.
+smoke has been. Once there are six families, raiders come, and the city must shut its doors and live
+on the air that it has.
 
     stet run     # builds it, and serves it at http://127.0.0.1:8080
     stet test    # runs the tests, some of them in Chromium
@@ -22,6 +23,8 @@ You begin with four families and one stuffy room, or with a bare hill if you cho
 - **Carve** homes, kitchens and stables, which line up in stories.
 - **Light lamps.** One at the foot of a shaft draws air through all that leads to it.
 - **Fit stone doors,** and press one to roll it open or shut.
+- **Outlast raids.** The heading counts down to each and keeps your record. A red sign marks each
+  family that raiders have an open way to, and the ground that they hold is hatched in red.
 - **Watch.** Blue threads are drafts, green murk is stale air, and the dial under a home counts its
   good hours. Two lenses map freshness and warmth, and pointing at a place gives its readings. The
   wheel or a pinch zooms, and the clock can be paused or hurried.
@@ -59,13 +62,15 @@ The brief is SPEC.md. Where it's silent, these were chosen:
   hours that weren't earned. A saved room with too little roof opens as a plain cave.
 - A save is *damaged* if its books don't balance, or a family's home is short of 24 good hours. So is
   one that play couldn't have made in these ways: a room has good hours that its air or the clock
-  denies, a family has two homes or has been hungry for a day, or a figure is too large to count on
-  from. A damaged save gives a new village, and its text is set aside as "layout.unread".
+  denies, a family has two homes or has been hungry for a day, a raid doesn't suit the clock, a room
+  that raiders hold has good hours, the record isn't a raid's length, or a figure is too large to
+  count on from. A damaged save gives a new village, and its text is set aside as "layout.unread".
 - A save from before the air and the families were kept first lives through a day and a night, and
   opens at dawn on day 2.
 - Air that's in a cell when it's filled, or when a door is rolled over it, stays trapped there.
 - The people that you see follow the tenancies, and not the other way around. A family uses its
-  home's air from the minute that it's admitted, wherever its members are walking.
+  home's air from the minute that it's admitted, wherever its members are walking. Only its home
+  matters to raiders, too, and nobody sets out on a visit while they're here.
 
 ### Raids
 - A lookout warns at 06:00 on any day when the city has six families or more, unless raiders are here
@@ -86,7 +91,8 @@ The brief is SPEC.md. Where it's silent, these were chosen:
 - From the warning on, each family that they have an open way to is marked, even if it's too far for
   them to reach in time. The advice counts those families, ahead of hunger.
 - A reload keeps all of this. A save from before there were raids has never been raided, and its first
-  warning is at the next 06:00 at the soonest. Starting over forgets the raids.
+  warning is at the next 06:00 at the soonest. Starting over forgets the raids. A save's word is taken
+  for its record and for the ground that raiders hold, but any in rock or a closed door are left out.
 
 ### Proved
 The claims are in site/src/rules, and those about a whole minute or a whole city are in city.stet.
@@ -102,31 +108,48 @@ The claims are in site/src/rules, and those about a whole minute or a whole city
   it comes from. (air.stet, sealed.stet, atmosphere.stet)
 - **A door is shut all across its doorway, or wide open.** Rolling it changes it from one to the
   other, and changes no other cell. It stays that way until it's rolled, taken out or buried.
-  A press in a doorway, with a tool that works doors, is planned for that door and no other.
-  (doors.stet, works.stet)
+  A press in a doorway, with a tool that works doors, is planned for that door and no other,
+  unless raiders forbid it. (doors.stet, works.stet)
 - **The city's ways follow every change to its rock and doors.** The wind is always given just the
   caves, open sides and mouths that there are now. A place has a way in just when no rock or closed
   door cuts it off from the sky, and two places are joined just when none parts them. (survey.stet)
 - **A room is occupied only after its air has been good for a full day and night.** The proofs keep
-  the air as it was at the end of every minute, and in each of the last 1,440 it was good in the
-  cells of every occupied room. A new room's count starts at zero, goes up by one in a good minute,
-  and goes back to zero in a bad one. No tool changes a room's count, cells or family, except that
-  filling part of a room does away with it. (tenancy.stet, chambers.stet)
+  the air as it was at the end of every minute, and in each of the last 1,440 it was good in the cells
+  of every occupied room. A new room's count starts at zero, goes up by one in a good minute, and goes
+  back to zero in a bad one, or one with raiders in it. No tool changes a room's count, cells or
+  family, except that filling part of a room does away with it. (tenancy.stet, chambers.stet)
 - **A family comes only to a home with a way in, bread and milk.** A newcomer never takes the city
   past five families for each kitchen that can be reached, or eight for each such stable. Of the
-  homes that are due a family, the first gets one in any minute that its air is good. No family ever
-  has two homes.
+  homes that are due a family, the first gets one in any minute that its air is good. None is due
+  while raiders are here. No family ever has two homes.
 - **No family stays hungry past a day and a night, and a fed family in good air stays** unless its
-  home is filled. It's hungry just when the earlier families that it's joined to take all the bread
-  of the kitchens that it's joined to, or all the milk of the stables. Its count goes up by one in a
-  hungry minute and back to zero in a fed one, and it leaves in the 1,440th. (tenancy.stet)
+  home is filled or raided. It's hungry just when the earlier families that it's joined to take all
+  the bread of the kitchens that it's joined to, or all the milk of the stables, not counting those
+  that raiders have reached. Its count goes up by one in a hungry minute and back to zero in a fed
+  one, and it leaves in the 1,440th. (tenancy.stet)
+- **Raiders never pass rock or a closed door, or go faster than a cell in five minutes.** They hold
+  just the sky when they arrive. Every fifth minute they gain just the cells that one open side leads
+  to, and they lose none until they all go. No tool moves them, or puts rock or stone where they are.
+  A family that they haven't reached stays or goes by its air and its food alone. (raiders.stet,
+  raids.stet)
+- **Nobody lives in a home that they've reached until it has had a new day and night of good air
+  after they've gone.** The proofs keep the ground that they held in every minute, and in none of the
+  last 1,440 did they hold a cell of an occupied room. Nobody moves in anywhere while they're here.
+- **Raiders never make, use, move or stop any air.** Each minute's air follows from the air before it,
+  the terrain, the hour and what flames and breath ask for. A raided oven or stable still asks. That
+  it asks for just as much is only tested.
+- **Raids come and go by the calendar above.** The warning, the arrival, the going, each raid's length
+  and the record are as it says. A raid is withstood just when every family that has lived in the
+  city since the warning is still there. While raiders are here nothing is dug, filled or carved, and
+  no door is fitted or taken out. (raids.stet, works.stet)
 - **Every chamber always has at least half of its roof,** in a city that's been reloaded too. A press
   of Dig is only refused for a roof's sake if its block would take one below half. (chambers.stet,
   works.stet)
 - **A reload never makes or loses air, or gives a home hours that it hadn't earned.** A city that's
   opened from another's save has the same clock, air, books, drafts, warmth, smoke and soot, and each
-  of its rooms has the family and the counts that it had. That the save's text reads back the same,
-  and that every room is built again, are only tested. (life.stet, layout.stet)
+  of its rooms has the family and the counts that it had. In the same rock, it has the same raids and
+  record. That the save's text reads back the same, and that every room is built again, are only
+  tested. (life.stet, layout.stet)
 - **Every lamp, oven, stable and family asks for air,** at all hours and where it stands, and
   nothing else does. Each also has some warmth to give. (chambers.stet)
 - **The page orders a start over only after the player has said yes.** (app.stet)
@@ -137,8 +160,8 @@ Where the proofs stop:
 - They're about a City and the orders that it's given. That the page gives it the right orders, runs
   its minutes and shows what's in it is only tested.
 - The air of earlier minutes isn't saved. For the minutes before a reload, the proofs take the save's
-  word, and suppose that the air had always been as the save has it. From there on they keep the
-  real air again. (`City.resumed`)
+  word, and suppose that the air had always been as the save has it, and that no raiders had come.
+  From there on they keep the real air and raids again. (`City.resumed`)
 - Wind that never blew would keep all of these rules. That air does move is only tested.
 
 ### Only tested
@@ -156,6 +179,8 @@ Where the proofs stop:
 - When the page saves, and that only one tab runs the city and saves it. The browser has no lock for
   that, so if two tabs build in the same instant, one's work may be lost.
 - That names never repeat, and that the news gives the right reason.
+- That the clock pauses for a raid, which families are marked, how many are said to have left, and
+  that lamps can still be lit and taken out in one.
 - That the keys build what the mouse does, a pinch builds nothing, and the aim follows the view.
 - Which lack a waiting home is said to have, and that no more than one family comes in a minute.
 - The people's errands, the words on the page and the picture. app.tests opens the page on a GPU
@@ -165,10 +190,10 @@ Where the proofs stop:
 ## The code
 It's all in site/src.
 
-- **rules/** is the city, with no drawing in it. Start with city.stet. wind.stet works out how the
-  air would like to move, and air.stet decides what really does. layout.stet and life.stet are
-  what's saved.
-- **folk/** walks the people about.
+- **rules/** is the city, with no drawing in it. Start with city.stet. wind.stet works out how the air
+  would like to move, and air.stet decides what really does. raids.stet has the calendar of raids, and
+  raiders.stet their steps. layout.stet and life.stet are what's saved.
+- **folk/** walks the people about, and band.stet finds places for the raiders that are drawn.
 - **scene/** has a module for each kind of thing that's drawn. There are no images, since each shape
   is cut out by its shader. world.stet puts them in order.
 - **app.stet** is the page. controls.stet has the pointer, and report.stet the words. keeping.stet
