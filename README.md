@@ -12,9 +12,13 @@ on the air that it has.
     stet prove   # proves the claims
 
 ## Open questions
-1. **Does a family that leaves in the very minute that the raiders go lose the raid?** For now it
-   does, since that minute was lived under them. So a raid of 24 hours can't be sat out with no food.
-   One that leaves in the minute of the warning has gone before it, and isn't counted.
+1. **Should Undo bring a family back to a home whose air went bad while it was filled in?** For now
+   it doesn't, since the brief's day and night of good air outranks "comes back as it was". The same
+   goes for a home that raiders got into. The room comes back empty, and the news says why.
+2. **Should Undo work while raiders are here?** For now it only takes back work on lamps, since all
+   other building is refused then. The rest can be taken back once they've gone.
+3. **Is a raid lost by a family that Undo has brought back?** For now it isn't, if the family is back
+   before the raiders come. The slip is forgiven, whether or not the clock was paused.
 
 ## What you can do
 You begin with four families and one stuffy room, or with a bare hill if you choose that in the Guide.
@@ -23,6 +27,7 @@ You begin with four families and one stuffy room, or with a bare hill if you cho
 - **Carve** homes, kitchens and stables, which line up in stories.
 - **Light lamps.** One at the foot of a shaft draws air through all that leads to it.
 - **Fit stone doors,** and press one to roll it open or shut.
+- **Undo** a slip, by its button or by Z, Ctrl+Z or Cmd+Z.
 - **Outlast raids.** The heading counts down to each and keeps your record. A red sign marks each
   family that raiders have an open way to, and the ground that they hold is hatched in red.
 - **Watch.** Blue threads are drafts, green murk is stale air, and the dial under a home counts its
@@ -79,6 +84,8 @@ The brief is SPEC.md. Where it's silent, these were chosen:
 - A raid is *withstood* if no family leaves, for any reason, from the warning until they go. The first
   lasts 6 hours, and each one withstood makes the next longer: 12, 24, 36, and then always 48. The
   *record* is the longest withstood, and the most families brought through one of that length.
+- A family that leaves in the very minute that the raiders go loses the raid. One that leaves in the
+  minute of the warning has gone before it, and isn't counted. Nor is one that Undo has brought back.
 - On arriving they hold all that's above the hill's first surface. At 18:05, and every fifth minute
   before they go, they take each open cell that shares a side with one that they held. They keep it
   all until they go, and never make, use, move or stop any air.
@@ -89,10 +96,28 @@ The brief is SPEC.md. Where it's silent, these were chosen:
 - While they're here, doors can be rolled and lamps lit or taken out, and all other work is refused.
   A door can't be shut while they hold any of its doorway.
 - From the warning on, each family that they have an open way to is marked, even if it's too far for
-  them to reach in time. The advice counts those families, ahead of hunger.
+  them to reach in time. The advice counts those families, ahead of hunger. It says to have doors
+  ready and shut them at 18:00, and only says to roll them shut once raiders are here.
 - A reload keeps all of this. A save from before there were raids has never been raided, and its first
   warning is at the next 06:00 at the soonest. Starting over forgets the raids. A save's word is taken
   for its record and for the ground that raiders hold, but any in rock or a closed door are left out.
+
+### Undo
+- A *piece of work* is one press, one whole drag or one keystroke that dug, filled or carved, or that
+  added or took out a door or a lamp. Rolling a door isn't work, and nor is anything that changed
+  nothing. If a key does other work in the middle of a drag, the rest of the drag is a new piece.
+- Undo takes back the last piece, however long ago it was done, and then the one before, up to the
+  last 20. There's no redo. A reload, starting over, or another tab's having had its turn forgets them.
+- What the work made goes, and a family whose home goes leaves. What it took away comes back as it
+  was then: rock, passages, lamps, doors open or shut, and chambers with their families, hours and
+  hunger. All else stays as it is now, including the clock, the air and any door that's been rolled.
+- While the clock is paused, a piece of work and then Undo leave the city exactly as it was.
+- The air in a filled chamber's cells is still judged each minute, trapped or not. A bad minute there,
+  or one with raiders in it, limits the hours that come back to those since. So the family is back
+  just when the last day and night were good. If they weren't, it's gone for good.
+- A family that's back isn't a newcomer, so it needs no way in and no food to spare. It keeps its turn
+  at the food, ahead of any that came later.
+- While raiders are here, Undo is refused unless the last piece is a lamp's. The piece is kept.
 
 ### Proved
 The claims are in site/src/rules, and those about a whole minute or a whole city are in city.stet.
