@@ -40,6 +40,8 @@ test "the clock pauses at the warning, the arrival and the going, and the news s
   expect play_until_paused(tab, "Hurry") == "Day 4, 06:00"
   expect tab.is_visible("The lookout has seen raiders. They come at 18:00, for a raid of 6 hours.")
   expect tab.texts(css(".raid")) == ["Raiders come in 12 h 00 min", "A raid of 6 hours"]
+  expect tab.texts(css(".advice"))
+    == ["Raiders have an open way to 6 families. Have doors ready, and shut them at 18:00."]
 
   // A reload is still paused there, and doesn't stop for that warning again.
   tab.reload()
@@ -47,10 +49,12 @@ test "the clock pauses at the warning, the arrival and the going, and the news s
   expect time(tab) == "Day 4, 06:00"
   expect play_until_paused(tab, "Hurry") == "Day 4, 18:00"
   expect tab.is_visible("The raiders are here, and will stay for 6 hours.")
+  expect tab.has_text(css(".advice"), "Roll doors shut to keep them out.")
 
   expect play_until_paused(tab, "Hurry") == "Day 5, 00:00"
   expect tab.is_visible("The Toprak family has left because of raiders.")
   expect tab.is_visible("The raiders have gone. The raid was lost, since 6 families left.")
+  expect tab.texts(css(".raid")) == ["The raid was lost", "6 families gone"]
 }
 
 test "the clock still pauses when nothing can be saved" {

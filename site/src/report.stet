@@ -46,8 +46,8 @@ pub fn Report.of(city: City, aim: Cell?) -> Report {
 fn raid_lines(city: City) -> List<Text> {
   raids = city.raids
   if news.alarm(city) is some(:gone(left)) {
-    verdict = if left == 0 { "The raid was withstood" } else { "{family_count(left)} left" }
-    return ["The raiders have gone", verdict]
+    if left > 0 { return ["The raid was lost", "{family_count(left)} gone"] }
+    return ["The raiders have gone", "The raid was withstood"]
   }
 
   raid = raids.current else return []
@@ -159,7 +159,14 @@ fn advise_on_food(city: City) -> Text? {
 fn advise(city: City) -> Text {
   exposed = city.exposed_homes().size
   if exposed > 0 {
-    return "Raiders have an open way to {family_count(exposed)}. Roll doors shut to keep them out."
+    // Doors that are shut at the warning waste twelve hours of stored air.
+    remedy = if city.raids.are_here() {
+      "Roll doors shut to keep them out."
+    } else {
+      "Have doors ready, and shut them at 18:00."
+    }
+
+    return "Raiders have an open way to {family_count(exposed)}. {remedy}"
   }
 
   if advise_on_food(city) is some(advice) { return advice }

@@ -228,7 +228,7 @@ test "the heading counts down to the raiders' arrival and their going, and then 
     (5, "00:01", ""),
     (8, "07:15", "Raiders come in 10 h 45 min / A raid of 12 hours"),
     (8, "19:00", "Raiders go in 11 h 00 min / A raid of 12 hours"),
-    (9, "06:00", "The raiders have gone / 6 families left"),
+    (9, "06:00", "The raid was lost / 6 families gone"),
   ] {
     pass_until(edit city, number, clock)
     if clock == "18:00" or clock == "00:00" { roll(edit city, outer_doors) }
@@ -242,7 +242,7 @@ test "from the warning on, the advice counts the families in the raiders' way, a
   var city = town_on(4, "05:59")
   expect not advise(city).contains("aiders")
   city.pass_minute()
-  all_six = "Raiders have an open way to 6 families. Roll doors shut to keep them out."
+  all_six = "Raiders have an open way to 6 families. Have doors ready, and shut them at 18:00."
   expect advise(city) == all_six
   roll(edit city, outer_doors)
   expect advise(city) == "Raiders have no open way to any family."
@@ -250,6 +250,13 @@ test "from the warning on, the advice counts the families in the raiders' way, a
   expect advise(city).starts_with("The Demir family has no bread")
   roll(edit city, [(8, 24)])
   expect advise(city) == all_six
+}
+
+test "the advice only says to roll doors shut once the raiders are here" {
+  var city = town_on(4, "17:59")
+  expect advise(city).ends_with("6 families. Have doors ready, and shut them at 18:00.")
+  city.pass_minute()
+  expect advise(city).ends_with("6 families. Roll doors shut to keep them out.")
 }
 
 test "a chamber that raiders have reached says so, and its hungry families are told why" {
