@@ -6,6 +6,7 @@ import ./atmosphere {
 import ./chambers { Chamber, Kind, Site, is_good, roof_stays }
 import ./day
 import ./doors { Door, are_fitted }
+import ./fabric { Fabric }
 import ./grid { Cell }
 import ./life { Life }
 import ./raids { Raids }
@@ -85,10 +86,13 @@ pub type City {
   }
   // Only time changes the air or moves the raiders. That goes for any tool that's added later, too.
   claim every method except [pass_minute] { is_same_moment(old self, self) }
-  // Apart from carving and filling, which say what they do, no tool changes a room or its count.
-  claim every method except [pass_minute, carve, fill] { identical(@chambers, old @chambers) }
+  // Apart from carving, filling and Undo, which say what they do, no tool changes a room or its
+  // count.
+  claim every method except [pass_minute, carve, fill, rebuild] {
+    identical(@chambers, old @chambers)
+  }
   // Digging, carving and the rest never open a door, or close one.
-  claim every method except [roll_door, remove_door, fill] {
+  claim every method except [roll_door, remove_door, fill, rebuild] {
     every cell: Cell {
       (@terrain.ground[cell] == :stone) == ((old @terrain).ground[cell] == :stone)
     }
@@ -604,5 +608,13 @@ pub fn City.roll_door(edit self, door: Door) {
   }
 
   if door.is_closed(@terrain) { @terrain.unblock(door.cells) } else { @terrain.block(door.cells) }
+  @survey = Survey.of(@terrain)
+}
+
+// ## Undoing
+
+// Puts back what stood before, with these rooms on its sites.
+pub fn City.rebuild(edit self, fabric: Fabric, rooms: [Chamber]) {
+  (@terrain, @doors, @lamps, @chambers) = (fabric.terrain, fabric.doors, fabric.lamps, rooms)
   @survey = Survey.of(@terrain)
 }

@@ -53,6 +53,16 @@ pub fn Tenancy.pass_minute(edit self, is_livable: Bool, is_fed: Bool, newcomer: 
   }
 }
 
+// The same, in a room that can show no more than this many good minutes.
+pub fn Tenancy.limited_to(self, minutes: Size) -> Tenancy {
+  good_minutes = min(@good_minutes, minutes)
+  if good_minutes < minutes_per_day {
+    Tenancy { good_minutes }
+  } else {
+    Tenancy { ..self, good_minutes }
+  }
+}
+
 // Whatever has happened in a room since it was carved, if it's occupied then its air was good in
 // every minute of the last 24 hours, and its family was fed or came in one of them. The game
 // doesn't call this, which is here for its claims.
