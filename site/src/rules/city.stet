@@ -85,7 +85,7 @@ pub type City {
     if (old @raids).are_here() { @terrain == old @terrain and @doors == old @doors }
   }
   // Only time changes the air or moves the raiders. That goes for any tool that's added later, too.
-  claim every method except [pass_minute] { is_same_moment(old self, self) }
+  claim every method except [pass_minute, call_roll] { is_same_moment(old self, self) }
   // Apart from carving, filling and Undo, which say what they do, no tool changes a room or its
   // count.
   claim every method except [pass_minute, carve, fill, rebuild] {
@@ -618,3 +618,6 @@ pub fn City.rebuild(edit self, fabric: Fabric, rooms: [Chamber]) {
   (@terrain, @doors, @lamps, @chambers) = (fabric.terrain, fabric.doors, fabric.lamps, rooms)
   @survey = Survey.of(@terrain)
 }
+
+// Puts every family that's here on the roll of a raid that's been warned of.
+pub fn City.call_roll(edit self) { @raids.call_roll(residents(@chambers)) }

@@ -11,8 +11,9 @@ pub const most_pieces = 20
 // The page numbers its drags, since each comes as many short moves. A keystroke is no part of one.
 pub type Drag = Int
 
-// A piece of work, by what stood `before` it and the chambers that it did away with.
-data Piece { before: Fabric, drag: Drag?, ruins: List<Ruin> = [] }
+// A piece of work, by the `minute` that it began in, what stood `before` it and the chambers that
+// it did away with.
+data Piece { minute: Size, before: Fabric, drag: Drag?, ruins: List<Ruin> = [] }
 
 // The latest piece is last.
 pub type Game { pub readonly city: City, pieces: List<Piece> = [] }
@@ -36,30 +37,30 @@ pub fn Game.press(edit self, tool: Tool, cell: Cell) -> ignorable Refusal? {
   work = works.plan(@city, tool, cell)
   if work is :refuse(refusal) { return refusal }
 
-  before = copy @city
+  (fabric, rooms) = (Fabric.of(@city), copy @city.chambers)
   works.carry_out(edit @city, work)
-  if work is not :roll_door(_) { @remember(before, none) }
+  if work is not :roll_door(_) { @remember(fabric, rooms, none) }
   none
 }
 
 pub fn Game.drag(edit self, tool: Tool, from: Cell, to: Cell, drag: Drag?) -> ignorable Refusal? {
-  before = copy @city
+  (fabric, rooms) = (Fabric.of(@city), copy @city.chambers)
   refusal = works.drag(edit @city, tool, from, to)
-  @remember(before, drag)
+  @remember(fabric, rooms, drag)
   refusal
 }
 
 // Whatever has changed since `before` is a new piece, or more of the last if that's the same drag.
-fn Game.remember(edit self, before: City, drag: Drag?) {
-  fabric = Fabric.of(before)
-  if fabric == Fabric.of(@city) { return }
+// `rooms` are the chambers that there were then.
+fn Game.remember(edit self, before: Fabric, rooms: [Chamber], drag: Drag?) {
+  if before == Fabric.of(@city) { return }
 
   if drag is none or @pieces.last()?.drag != drag {
     if @pieces.size == most_pieces { _ = @pieces.remove(0) }
-    @pieces.push(Piece { before: fabric, drag })
+    @pieces.push(Piece { minute: @city.minute, before, drag })
   }
 
-  lost = before.chambers.filter(room => not @city.chambers.has(room))
+  lost = rooms.filter(room => not @city.chambers.has(room))
   @pieces[@pieces.size - 1].ruins += lost.map(Ruin.of)
 }
 
@@ -70,6 +71,9 @@ pub fn Game.undo(edit self) -> ignorable Refusal? {
   if @city.raids.are_here() and not fabric.is_but_for_lamps(@city) { return :raiders_here }
 
   @city.rebuild(fabric, fabric.sites.map(site => piece.room_at(site, @city)))
+
+  // A family that's been away since before a warning has to be missed if it leaves again.
+  if piece.minute < @city.minute { @city.call_roll() }
   _ = @pieces.pop()
   none
 }

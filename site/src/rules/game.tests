@@ -1,4 +1,5 @@
 import json
+import random { Rng }
 import ./founding
 import ./layout { Layout }
 import ./tenancy { Family }
@@ -141,4 +142,206 @@ test "the town is taken apart a day later, last piece first" {
   expect game.city.chamber_at(cell(70, 28)) is none and family_at(game, 46, 34) == 4
   game.undo()
   expect game.city.chamber_at(cell(46, 34)) is none and game.city.family_count() == 5
+}
+
+fn roll(edit game: Game, doors: [(Int, Int)]) {
+  for (column, row) in doors { press(edit game, :look, column, row) }
+}
+
+test "a day later, rooms come back with the hours and the hunger that they had" {
+  var game = village()
+  press(edit game, :fill, 58, 27)
+  pass_until(edit game, 2, "08:00")
+  drag(edit game, :fill, [(36, 16), (36, 17)])
+  pass_until(edit game, 2, "09:00")
+
+  // The same drag goes on to a family that's been hungry for an hour longer.
+  petrous = copy game.city.chambers[0]
+  drag(edit game, :fill, [(36, 16), (46, 16)])
+  pass_until(edit game, 3, "09:00")
+  game.undo()
+  expect game.city.chambers[..2].map(it => it.tenancy.hungry_minutes) == [120, 180]
+  expect game.city.chambers[1] == petrous
+}
+
+// The Demirs' home loses a corner, and lamps make the rest of it stale until they're undone.
+fn smoked_out() -> Game {
+  var game = village()
+  press(edit game, :fill, 32, 14)
+  for column in [34, 36, 38] {
+    for row in [14, 17] { press(edit game, :lamp, column, row) }
+  }
+
+  press(edit game, :look, 29, 16)
+  home = copy game.pieces[0].ruins[0].was
+  while home.has_good_air(game.city.atmosphere.air) { game.pass_minute() }
+  press(edit game, :look, 29, 16)
+  for _ in 0..6 { game.undo() }
+  while not home.has_good_air(game.city.atmosphere.air) { game.pass_minute() }
+  game
+}
+
+test "a family only comes back once its home's air has been good for a day and a night again" {
+  var game = smoked_out()
+  for _ in 0..1438 { game.pass_minute() }
+  var too_soon = copy game
+  too_soon.undo()
+  expect family_at(too_soon, 36, 16) is none
+  expect too_soon.city.chambers[0].tenancy.good_minutes == 1439
+
+  game.pass_minute()
+  game.undo()
+  expect family_at(game, 36, 16) == 0 and game.city.chambers[0].tenancy.good_minutes == 1440
+}
+
+test "a family comes back to its own home, though another has lived on the same site since" {
+  var game = village()
+  press(edit game, :fill, 32, 14)
+  press(edit game, :home, 36, 16)
+  pass_until(edit game, 3, "07:00")
+  expect family_at(game, 36, 16) == 4
+  game.undo()
+  expect game.city.family_count() == 3
+  game.undo()
+  expect family_at(game, 36, 16) == 0
+}
+
+test "while raiders are here only a lamp is undone, and the rest waits until they've gone" {
+  var game = new_town()
+  pass_until(edit game, 4, "18:00")
+  press(edit game, :lamp, 53, 19)
+  roll(edit game, outer_doors)
+  expect game.undo() is none and game.city.lamps == village().city.lamps
+
+  before = saved(game.city)
+  expect game.undo() == :raiders_here and saved(game.city) == before
+  pass_until(edit game, 5, "00:00")
+  expect game.undo() is none and game.city.doors.size == 6
+}
+
+test "a home that raiders got into while it was filled comes back with no family and no hours" {
+  var game = new_town()
+  pass_until(edit game, 4, "17:00")
+  press(edit game, :fill, 32, 14)
+  pass_until(edit game, 5, each("00:00", "00:01"))
+  game.undo()
+  expect family_at(game, 36, 16) is none
+  expect game.city.chambers[0].tenancy.good_minutes == game.city.minute - minute_of(5, "00:00")
+}
+
+// How many families are missed when the town has sat out its first raid.
+fn missed_after_raid(take game: Game) -> Size? {
+  pass_until(edit game, 4, "18:00")
+  roll(edit game, outer_doors)
+  pass_until(edit game, 5, "00:00")
+  game.city.raids.last?.families_left
+}
+
+test "a slip after the warning doesn't lose the raid if it's taken back in time" {
+  var game = Game(town_on(4, "06:00"))
+  press(edit game, :fill, 32, 14)
+  pass_until(edit game, 4, each("06:00", "17:00"))
+  expect missed_after_raid(game) == 1
+  game.undo()
+  expect missed_after_raid(game) == 0
+}
+
+test "a family that's back after the warning loses the raid if it leaves again, even at once" {
+  var game = Game(town_on(2, "06:00"))
+  press(edit game, :home, 17, 22)
+  drag(edit game, :dig, [(8, 22), (26, 22)])
+  pass_until(edit game, 4, "05:00")
+  expect game.city.family_count() == 7
+  press(edit game, :fill, 32, 14)
+  pass_until(edit game, 4, "06:00")
+  game.undo()
+  expect game.city.raids.current?.roll.has(0) == true
+  press(edit game, :fill, 32, 14)
+  pass_until(edit game, 5, "00:00")
+  expect game.city.raids.last?.families_left == 7
+}
+
+// A place in or around the village, where pieces of work get in each other's way.
+fn some_cell(edit dice: Rng) -> Cell { cell(24 + dice.below(32), 12 + dice.below(24)) }
+
+// A press of any tool, or a drag whose tool may be changed by a key on the way.
+fn work_at_random(edit game: Game, edit dice: Rng, number: Drag) {
+  var at = some_cell(edit dice)
+  if dice.below(3) > 0 {
+    game.press(Tool.all[dice.below(Tool.all.size)], at)
+    return
+  }
+
+  for _ in 0..=dice.below(3) {
+    from = replace(edit at, some_cell(edit dice))
+    game.drag(if dice.below(2) == 0 { :dig } else { :fill }, from, at, number)
+  }
+}
+
+// All that's built, whichever way the doors are rolled.
+fn built(city: City) -> (List<Cell>, List<Cell>, List<Cell>, List<Site>) {
+  (
+    Layout.of(city).caves,
+    city.doors.flat_map(door => door.cells),
+    city.lamps,
+    city.chambers.map(it => it.site),
+  )
+}
+
+// The model keeps the whole city from before each piece. A village is too slow to make for each of
+// many generated runs, so dice choose the turns.
+test "any work, rolling and waiting is undone as a pile of whole cities says" {
+  set_time_limit(5m)
+  dawn = village()
+  for seed in 0..20 {
+    var game = copy dawn, pile = List<City>(), dice = random.new(seed)
+    for number in 0..100 {
+      before = copy game.city
+      turn = if number < 75 { dice.below(8) } else { 0 }
+      match turn {
+        0 => {
+          game.undo()
+          expect_undone(game.city, before, pile.pop() else before)
+        }
+        1 => for _ in 0..3 { game.pass_minute() }
+        2 => for door in before.doors.filter(_ => dice.below(2) == 0) {
+          game.press(:look, door.cells[0])
+        }
+        else => work_at_random(edit game, edit dice, number)
+      }
+
+      if turn > 2 and built(game.city) != built(before) {
+        expect_undone_exactly(game, before)
+        pile.push(before)
+        if pile.size > 20 { _ = pile.remove(0) }
+      }
+
+      expect game.can_undo() == (pile.size > 0)
+    }
+  }
+}
+
+fn expect_undone_exactly(take game: Game, then: City) {
+  game.undo()
+  expect Fabric.of(game.city) == Fabric.of(then)
+  expect game.city.chambers == then.chambers and game.city.survey == then.survey
+}
+
+// `then` is the city before the piece, and `latest` the city before Undo.
+fn expect_undone(city: City, latest: City, then: City) {
+  expect built(city) == built(then)
+  expect city.minute == latest.minute and city.atmosphere.air == latest.atmosphere.air
+  for door in city.doors {
+    source = if latest.doors.has(door) { latest } else { then }
+    expect door.is_closed(city.terrain) == door.is_closed(source.terrain)
+  }
+
+  for k, room in city.chambers {
+    if latest.chambers.first_where(it => it.site == room.site) is some(standing) {
+      expect room == standing
+    } else {
+      is_spoiled = room.tenancy.good_minutes < city.minute - then.minute
+      expect room == then.chambers[k] or (is_spoiled and not room.is_occupied())
+    }
+  }
 }

@@ -124,7 +124,7 @@ fn Raids.is_warning_due(self, now: Size, families: Int) -> Bool {
   now % minutes_per_day == warning_time and families >= families_worth_raiding and not is_too_soon
 }
 
-fn Raids.call_roll(edit self, families: [Family]) {
+pub fn Raids.call_roll(edit self, families: [Family]) {
   if edit @current is some(raid) {
     raid.roll += families.filter(family => not raid.roll.has(family))
   }
