@@ -148,13 +148,14 @@ fn obey(edit world: World, order: Order) {
   announce(news.since(before, world.city))
 }
 
-// A fourth toast would replace the first, unless they're warnings, and many may leave at once.
+// A fourth toast would replace the first, unless they're warnings, and many may leave or come
+// back at once.
 fn announce(events: [Event]) {
   for event in events {
     toasts.show(report.headline(event), kind: match event {
       :arrival(_) => :info
       :alarm(:gone(0)) => :success
-      :departure(_, _) | :alarm(_) => :warning
+      :departure(_, _) | :back(_) | :kept_away(_) | :alarm(_) => :warning
     })
   }
 }

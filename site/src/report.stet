@@ -228,6 +228,8 @@ pub fn headline(event: Event) -> Text {
   match event {
     :arrival(family) => "{name(family)} is moving in."
     :departure(family, cause) => "{name(family)} has left {because(cause)}."
+    :back(family) => "{name(family)} is back."
+    :kept_away(family) => "{name(family)} can't come back, since its home has had bad air or raiders in the last 24 hours."
     :alarm(:warned(hours)) =>
       "The lookout has seen raiders. They come at 18:00, for a raid of {hours} hours."
     :alarm(:arrived(hours)) => "The raiders are here, and will stay for {hours} hours."
@@ -243,4 +245,5 @@ table because(cause: Cause) -> Str {
   :stale_air   => "because of stale air"
   :hunger      => "because of hunger"
   :filled_home => "because its home was filled in"
+  :undone_home => "because its home was undone"
 }

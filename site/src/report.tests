@@ -184,6 +184,9 @@ test headline {
   :departure(0, :stale_air)   => "The Demir family has left because of stale air."
   :departure(1, :hunger)      => "The Petrou family has left because of hunger."
   :departure(1, :filled_home) => "The Petrou family has left because its home was filled in."
+  :departure(4, :undone_home) => "The Sarkis family has left because its home was undone."
+  :back(0)                    => "The Demir family is back."
+  :kept_away(0)               => "The Demir family can't come back, since its home has had bad air or raiders in the last 24 hours."
   :departure(3, :raiders)     => "The Aslan family has left because of raiders."
   :alarm(:warned(12))         => "The lookout has seen raiders. They come at 18:00, for a raid of 12 hours."
   :alarm(:arrived(36))        => "The raiders are here, and will stay for 36 hours."

@@ -41,11 +41,14 @@ pub fn People.of(city: City) -> People {
 pub fn People.live(edit self, city: City, minutes: F32) {
   homes = Map.of(city.chambers.filter_map(it => (try it.tenancy.family, it.site)), home => home)
   for family, site in homes {
-    if not @all.any(person => person.family == family) { @welcome(city, family, site) }
+    if @all.count(person => person.family == family) < Role.all.size {
+      @welcome(city, family, site)
+    }
   }
 
   for edit person in @all {
     if homes.get(person.family) is some(home) {
+      if person.is_leaving { person.turn_back() }
       person.presence = min(person.presence + minutes * 0.1, 1)
       person.run_errands(city, home, @ways, edit @dice)
     } else {
@@ -58,9 +61,11 @@ pub fn People.live(edit self, city: City, minutes: F32) {
   @all.retain(person => person.presence > 0 or not person.is_leaving)
 }
 
-// A family comes in by the easiest way from outdoors, one behind another.
+// A family comes in by the easiest way from outdoors, one behind another. One that Undo has brought
+// back may have some who hadn't gone yet.
 fn People.welcome(edit self, city: City, family: Family, home: Site) {
   for k, role in Role.all {
+    if @all.any(person => person.family == family and person.role == role) { continue }
     place = own_place(home, role)
     var route = way_out(city, @ways, place) else [place]
     cell = route.pop() else place
@@ -115,6 +120,8 @@ fn Person.leave(edit self, city: City, ways: Ways, minutes: F32) {
 
   if @route.is_empty() { @presence -= minutes * 0.05 }
 }
+
+fn Person.turn_back(edit self) { (@is_leaving, @route, @rest) = (false, [], 0) }
 
 fn Person.follow(edit self, route: [Cell]) {
   @route = route.reversed()

@@ -1,4 +1,5 @@
 import ../rules/founding
+import ../rules/game { Game }
 
 fn live_for(edit people: People, edit city: City, minutes: Int) {
   for _ in 0..minutes {
@@ -34,4 +35,18 @@ test "a family that loses its home walks out of the hill" {
 
   expect has_reached_sky
   expect not people.all.any(person => home.tenancy.family == person.family)
+}
+
+test "a family that Undo brings back all comes home, however many of it had gone" {
+  var game = Game(founding.village()), people = People.of(game.city)
+  game.press(:fill, game.city.chambers[0].cells[0])
+  still_here = each(3, 2, 1, 0)
+  people.live(game.city, 1)
+  while people.all.count(it => it.is_leaving) > still_here { people.live(game.city, 1) }
+
+  game.undo()
+  var city = copy game.city
+  live_for(edit people, edit city, 22 * 60)
+  expect people.all.size == 12
+  expect people.all.all(person => is_at_home(person, city) and not person.is_leaving)
 }

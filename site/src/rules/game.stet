@@ -4,6 +4,7 @@ import ./city { City }
 import ./fabric { Fabric }
 import ./grid { Cell }
 import ./ruins { Ruin }
+import ./tenancy { Family }
 import ./works { Refusal, Tool }
 
 pub const most_pieces = 20
@@ -21,6 +22,12 @@ pub type Game { pub readonly city: City, pieces: List<Piece> = [] }
 pub fn Game.new(take city: City) -> Game { Game { city } }
 
 pub fn Game.can_undo(self) -> Bool { @pieces.size > 0 }
+
+// The families whose homes the last piece did away with.
+pub fn Game.turned_out(self) -> List<Family> {
+  piece = @pieces.last() else return []
+  piece.ruins.filter_map(it => it.was.tenancy.family)
+}
 
 pub fn Game.pass_minute(edit self) {
   raids = copy @city.raids

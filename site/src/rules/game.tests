@@ -2,6 +2,7 @@ import json
 import random { Rng }
 import ./founding
 import ./layout { Layout }
+import ./news { Event }
 import ./tenancy { Family }
 import ./terrain { Ground }
 import ./town { cell, minute_of, outer_doors, time_of, town_on }
@@ -30,6 +31,12 @@ fn family_at(game: Game, column: Int, row: Int) -> Family? {
   game.city.chamber_at(cell(column, row))?.tenancy.family
 }
 
+fn news_of_undo(edit game: Game) -> List<Event> {
+  (before, turned_out) = (copy game.city.chambers, game.turned_out())
+  game.undo()
+  news.of_undo(before, turned_out, game.city)
+}
+
 fn saved(city: City) -> Text { json.encode(Layout.of(city)) }
 
 // The town, with each of its eight pieces still to be taken back.
@@ -51,7 +58,7 @@ test "a slip of Fill through two homes is taken back, and a day later has left n
   expect not game.can_undo()
   drag(edit game, :fill, [(36, 16), (39, 16), (43, 16), (46, 16)])
   expect game.city.family_count() == 2
-  game.undo()
+  expect news_of_undo(edit game) == [:back(0), :back(1)]
   expect (family_at(game, 36, 16), family_at(game, 46, 16)) == (some(0), some(1))
   expect ground(game, 41, 16) == :hollow and not game.can_undo()
 
@@ -138,9 +145,9 @@ test "the town is taken apart a day later, last piece first" {
     expect not game.city.doors.any(door => door.cells.has(cell(column, row)))
   }
 
-  game.undo()
+  expect news_of_undo(edit game).is_empty()
   expect game.city.chamber_at(cell(70, 28)) is none and family_at(game, 46, 34) == 4
-  game.undo()
+  expect news_of_undo(edit game) == [:departure(4, :undone_home)]
   expect game.city.chamber_at(cell(46, 34)) is none and game.city.family_count() == 5
 }
 
@@ -185,7 +192,7 @@ test "a family only comes back once its home's air has been good for a day and a
   var game = smoked_out()
   for _ in 0..1438 { game.pass_minute() }
   var too_soon = copy game
-  too_soon.undo()
+  expect news_of_undo(edit too_soon) == [:kept_away(0)]
   expect family_at(too_soon, 36, 16) is none
   expect too_soon.city.chambers[0].tenancy.good_minutes == 1439
 

@@ -4,9 +4,15 @@ import ./city { City }
 import ./raids { Hours }
 import ./tenancy { Family }
 
-pub type Cause = raiders | thin_air | stale_air | hunger | filled_home
+pub type Cause = raiders | thin_air | stale_air | hunger | filled_home | undone_home
 pub type Alarm = warned(Hours) | arrived(Hours) | gone(families_left: Size)
-pub type Event = arrival(Family) | departure(Family, Cause) | alarm(Alarm)
+
+pub type Event =
+  | arrival(Family)
+  | departure(Family, Cause)
+  | back(Family)
+  | kept_away(Family)
+  | alarm(Alarm)
 
 // The turn that a raid took in the minute that has just ended, which stops the clock.
 pub fn alarm(city: City) -> Alarm? {
@@ -31,6 +37,21 @@ pub fn since(before: [Chamber], city: City) -> List<Event> {
   for home in city.chambers {
     family = home.tenancy.family else continue
     if not houses(before, family) { events.push(:arrival(family)) }
+  }
+
+  events
+}
+
+// The same for an Undo, of a piece that had `turned_out` these families.
+pub fn of_undo(before: [Chamber], turned_out: [Family], city: City) -> List<Event> {
+  var events = List<Event>()
+  for home in before {
+    family = home.tenancy.family else continue
+    if not houses(city.chambers, family) { events.push(:departure(family, :undone_home)) }
+  }
+
+  for family in turned_out {
+    events.push(if houses(city.chambers, family) { :back(family) } else { :kept_away(family) })
   }
 
   events
