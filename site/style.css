@@ -55,7 +55,7 @@ canvas.looking { cursor: grab; }
 .toolbar button[aria-pressed="true"] { color: #ffd596; background: #47301f; }
 .toolbar > :first-child button[aria-pressed="true"] { color: #2a1608; background: #f0b060; }
 
-@media (max-width: 62rem) {
+@media (max-width: 66rem) {
   .toolbar { column-gap: 0.75rem; }
   .toolbar button { width: 2.6rem; height: 2.9rem; font-size: 0.68rem; }
 }

@@ -12,7 +12,7 @@ import ./controls { Order }
 import ./keeping
 import ./panels { Readings }
 import ./report { Report }
-import ./rules/city { is_same_moment }
+import ./rules/city { is_same_but_for_roll, is_same_moment }
 import ./rules/news { Event }
 import ./rules/works
 import ./toolbar { Toolbar }
@@ -28,6 +28,11 @@ var latest: Report? = none
 var listener = shortcuts.Listener()
 
 var world = World(keeping.open())
+
+// Which of this tab's turns the work that Undo remembers was done in.
+var turn = 0
+
+live can_undo = @world.game.can_undo() and not turns.is_waiting
 
 // What has happened since the last save.
 data Unsaved { seconds_of_play: F64 = 0.0, has_work: Bool = false }
@@ -81,7 +86,7 @@ task play {
       aim: controls.aim,
     })
 
-    @latest = Report.of(@world.city, controls.aim)
+    @latest = Report.of(@world.game.city, controls.aim)
   }
 }
 
@@ -115,6 +120,9 @@ task save_on_leaving {
 // Returns whether it's this tab's turn. If it is, the world now has the latest city.
 fn catch_up() -> ignorable Bool {
   if not turns.has_turn() { return false }
+
+  // Work is forgotten even if the other tab saved nothing, so that it never depends on that.
+  if replace(edit @turn, turns.count) != turns.count { @world.game.forget() }
   if keeping.newer_city() is some(city) { (@world, @unsaved) = (World(city), Unsaved {}) }
   true
 }
@@ -122,30 +130,39 @@ fn catch_up() -> ignorable Bool {
 // No tab saves its city over that of the one whose turn it is.
 fn save() {
   if not catch_up() or @unsaved == Unsaved {} { return }
-  keeping.save(@world.city)
+  keeping.save(@world.game.city)
   @unsaved = Unsaved {}
 }
 
 fn obey(edit world: World, order: Order) {
-  claim order is :start_over(_) or is_same_moment(old world.city, world.city)
+  claim order is :start_over(_) or is_same_but_for_roll(old world.game.city, world.game.city)
+  claim order is :start_over(_) | :undo or is_same_moment(old world.game.city, world.game.city)
 
-  before = copy world.city.chambers
+  before = copy world.game.city.chambers
   match order {
     :start_over(start) => {
       world = World(start.city())
       return
     }
-    :drag(tool, from, to) => {
-      if works.drag(edit world.city, tool, from, to) is some(refusal) { explain_drag(refusal) }
+    :undo => {
+      turned_out = world.game.turned_out()
+      if world.game.undo() is some(refusal) {
+        toasts.show(refusal.reason)
+      } else {
+        announce(news.of_undo(before, turned_out, world.game.city))
+      }
+
+      return
+    }
+    :drag(tool, from, to, drag) => {
+      if world.game.drag(tool, from, to, drag) is some(refusal) { explain_drag(refusal) }
     }
     :press(tool, cell) => {
-      work = works.plan(world.city, tool, cell)
-      if work is :refuse(refusal) { toasts.show(refusal.reason) }
-      works.carry_out(edit world.city, work)
+      if world.game.press(tool, cell) is some(refusal) { toasts.show(refusal.reason) }
     }
   }
 
-  announce(news.since(before, world.city))
+  announce(news.since(before, world.game.city))
 }
 
 // A fourth toast would replace the first, unless they're warnings, and many may leave or come
@@ -186,7 +203,7 @@ view Page() {
       <WaitingNotice/>
       if @has_gpu == false { <p class="no-gpu">"This page needs WebGPU."</p> }
     </div>
-    <Toolbar/>
+    <Toolbar can_undo={@can_undo}/>
     <Tooltips/>
     <ToastList/>
     <ConfirmDialog/>

@@ -3,13 +3,14 @@ import json { Json }
 import storage
 import extra/gestures { Motion, Pointers }
 import ./rules/founding { Start }
+import ./rules/game { Drag }
 import ./rules/grid { Cell }
 import ./rules/works { Tool }
 import ./scene/haze { Lens }
 import ./scene/places
 import ./viewport { Viewport }
 
-pub type Order = press(Tool, Cell) | drag(Tool, Cell, Cell) | start_over(Start)
+pub type Order = press(Tool, Cell) | drag(Tool, Cell, Cell, Drag?) | undo | start_over(Start)
 
 pub table Pace | times: F64 {
   paused       | 0.0
@@ -53,12 +54,16 @@ pub live is_pressed = @pointers.count() > 0
 // Whether this touch works the tool. A pinch never does, even when it's down to its last finger.
 var holds_tool = true
 
+// Each touch has a new number, by which its moves are known as one piece of work.
+var drag: Drag = 0
+
 pub fn choose_tool(chosen: Tool) { @tool = chosen }
 pub fn choose_lens(chosen: Lens) { @lens = chosen }
 pub fn choose_pace(chosen: Pace) { @saved_pace.set(chosen) }
 pub fn resize(width: F64, height: F64) { @viewport.resize(width, height) }
 pub fn move_view(motion: Motion) { @viewport.follow(motion) }
 pub fn start_over(start: Start) { @orders.push(:start_over(start)) }
+pub fn undo() { @orders.push(:undo) }
 pub fn take_orders() -> List<Order> { @orders.take() }
 
 // A drag that leaves the hill goes on along its edge.
@@ -67,6 +72,7 @@ fn nearest_cell(x: F64, y: F64) -> Cell { places.nearest_cell(@viewport.place_at
 pub fn press(event: PointerEvent) {
   @pointers.press(event)
   @holds_tool = event.button == 0 and @pointers.count() == 1
+  @drag += 1
 }
 
 // One finger or the main button digs or fills. Any other drag moves the view.
@@ -75,7 +81,7 @@ pub fn move(event: PointerEvent) {
   motion = @pointers.move(event) else return
   if @holds_tool and @tool is :dig | :fill {
     from = nearest_cell(motion.x - motion.dx, motion.y - motion.dy)
-    @orders.push(:drag(@tool, from, nearest_cell(motion.x, motion.y)))
+    @orders.push(:drag(@tool, from, nearest_cell(motion.x, motion.y), @drag))
   } else {
     move_view(motion)
   }
@@ -105,5 +111,5 @@ pub fn step(heading: Heading, is_drag: Bool) {
   to = grid.beside(from, heading.columns, heading.rows) else from
   @viewport.show(places.center(to))
   @pointer = @viewport.pixel_of(places.center(to))
-  if is_drag { @orders.push(:drag(@tool, from, to)) }
+  if is_drag { @orders.push(:drag(@tool, from, to, none)) }
 }

@@ -1,5 +1,8 @@
 // Helpers for the tests that look at the page. Their places are columns and rows of the hill.
+import json
 import test_tabs { BrowserTab, TestColor, css, open_blank_tab, wait }
+import ./rules/city { City }
+import ./rules/layout { Layout }
 
 with test_tabs
 
@@ -17,6 +20,15 @@ pub fn open_undrawn_page() -> BrowserTab {
   tab.set_frame_rate(5)
   tab.set_gpu_drawing(false)
   tab.visit("/")
+  wait(400ms)
+  tab
+}
+
+pub fn open_paused(city: City) -> BrowserTab {
+  tab = open_undrawn_page()
+  choose(tab, "Pause")
+  tab.store(:local, "layout", json.encode(Layout.of(city)))
+  tab.reload()
   wait(400ms)
   tab
 }

@@ -7,6 +7,7 @@ import ./report { Entry, Report }
 import ./rules/chambers { stale_limit_percent }
 import ./rules/city { families_per_kitchen, families_per_stable }
 import ./rules/founding { Start }
+import ./rules/game { most_pieces }
 import ./rules/raids { families_worth_raiding, minutes_per_step }
 import ./toolbar
 
@@ -103,6 +104,13 @@ view Lessons() {
     </li>
     <li>"Press a stone door to roll it. Closing a short cut sends air the long way."</li>
     <li>
+      "Undo, or Z, Ctrl+Z or Cmd+Z, takes back your last press, drag or keystroke of work, however "
+      "long ago it was, and then the one before, up to {most_pieces}. Rolling a door isn't work. What "
+      "you made goes, and what you took away comes back, but the clock never does. A family is back "
+      "unless its home has had bad air or raiders in the last 24 hours. There's no redo, and a "
+      "reload, starting over or playing in another tab forgets it all."
+    </li>
+    <li>
       "Your city is saved as you play, and no time passes while the page is closed. It runs in "
       "the tab that you last opened or used, and any other waits."
     </li>
@@ -123,7 +131,7 @@ view RaidLessons() {
     </li>
     <li>
       "While they're here nobody moves in, and you can only roll doors and light lamps or take them "
-      "out. A door can't be shut once they're in its doorway."
+      "out. Undo can only take back work on lamps. A door can't be shut once they're in its doorway."
     </li>
     <li>
       "To outlast a raid, fit a door in every way in, flues too, and shut them as the raiders arrive. "

@@ -1,23 +1,9 @@
 // Raids as they're played on the page.
-import json
 import test_tabs { BrowserTab, becomes_true, css, wait }
-import ./looking {
-  choose, color, column, drag, is_red, name_at, open_undrawn_page, point, press, watch,
-}
-import ./rules/city { City }
-import ./rules/layout { Layout }
+import ./looking { choose, color, column, drag, is_red, name_at, open_paused, point, press, watch }
 import ./rules/town { outer_doors, pass_until, town_on }
 
 with test_tabs
-
-fn open_paused(city: City) -> BrowserTab {
-  tab = open_undrawn_page()
-  choose(tab, "Pause")
-  tab.store(:local, "layout", json.encode(Layout.of(city)))
-  tab.reload()
-  wait(400ms)
-  tab
-}
 
 fn time(tab: BrowserTab) -> Text { tab.texts(css(".time"))[0].cut_text(" · ").0 }
 

@@ -5,7 +5,14 @@ import ./controls { Heading, Pace }
 import ./rules/works { Tool }
 import ./scene/haze { Lens }
 
-pub type Choice = tool(Tool) | lens(Lens) | pace(Pace) | aim(Heading) | drag(Heading) | use_tool
+pub type Choice =
+  | tool(Tool)
+  | lens(Lens)
+  | pace(Pace)
+  | aim(Heading)
+  | drag(Heading)
+  | use_tool
+  | undo
 
 data Button {
   choice: Choice,
@@ -41,6 +48,8 @@ const tools: List<Button> = [
   button(:tool(:fill), "Fill", "7", icons.brick_wall, "Wall up a passage, or take something out"),
   button(:tool(:look), "Look", "8", icons.hand, "Drag to move the view"),
 ]
+
+const undo = button(:undo, "Undo", "z", icons.undo_2, "Take back your last piece of work")
 
 const lenses: List<Button> = [
   button(:lens(:plain), "Plain", "q", icons.eye, "The city as it looks"),
@@ -82,7 +91,11 @@ fn pointer_commands() -> List<Command<Choice>> {
 }
 
 pub const commands: List<Command<Choice>> = pointer_commands()
-  + (tools + lenses + paces).map(it => Command { id: it.choice, label: it.label, keys: it.keys })
+  + (tools + [undo, Button { ..undo, keys: "mod+z" }] + lenses + paces).map(it => Command {
+    id: it.choice,
+    label: it.label,
+    keys: it.keys,
+  })
 
 pub fn choose(choice: Choice) {
   match choice {
@@ -92,14 +105,16 @@ pub fn choose(choice: Choice) {
     :aim(heading) => controls.step(heading, is_drag: false)
     :drag(heading) => controls.step(heading, is_drag: true)
     :use_tool => controls.use_tool()
+    :undo => controls.undo()
   }
 }
 
 live chosen: List<Choice> = [:tool(controls.tool), :lens(controls.lens), :pace(controls.pace)]
 
-pub view Toolbar() {
+pub view Toolbar(can_undo: Bool) {
   <footer class="toolbar">
     <Group label="Tools" buttons={tools}/>
+    <div><ChoiceButton of={undo} disabled={not can_undo}/></div>
     <Group label="Lenses" buttons={lenses}/>
     <Group label="Pace" buttons={paces}/>
   </footer>
@@ -108,17 +123,21 @@ pub view Toolbar() {
 view Group(label: Str, buttons: [Button]) {
   <div role="group" aria-label={label}>
     for it in buttons {
-      <button
-        class="ghost"
-        aria-pressed={@chosen.has(it.choice)}
-        data-tip={it.tip}
-        data-tip-keys={it.keys}
-        data-tip-side="top"
-        on.click={choose(it.choice)}
-      >
-        <Icon name={it.icon}/>
-        {it.label}
-      </button>
+      <ChoiceButton of={it} aria-pressed={@chosen.has(it.choice)}/>
     }
   </div>
+}
+
+view ChoiceButton(of: Button, ...button) {
+  <button
+    class="ghost"
+    data-tip={of.tip}
+    data-tip-keys={of.keys}
+    data-tip-side="top"
+    on.click={choose(of.choice)}
+    ...
+  >
+    <Icon name={of.icon}/>
+    {of.label}
+  </button>
 }

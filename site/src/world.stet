@@ -6,6 +6,7 @@ import ./folk/band { Raider }
 import ./folk/people { People }
 import ./rules/city { City }
 import ./rules/day
+import ./rules/game { Game }
 import ./rules/grid { Cell }
 import ./rules/news { Event }
 import ./rules/works { Tool }
@@ -29,7 +30,7 @@ const minutes_per_second = 24.0
 
 // `part_minute` is the time that the city has yet to catch up on.
 pub type World {
-  pub city: City,
+  pub game: Game,
   carving: Carving,
   people: People,
   wisps: Wisps,
@@ -46,7 +47,7 @@ pub fn World.new(take city: City) -> World {
     wisps: Wisps.of(city),
     plumes: Plumes.of(city),
     millstones: Millstones.of(city),
-    city,
+    game: Game(city),
   }
 }
 
@@ -58,11 +59,11 @@ pub fn World.advance(edit self, seconds: F64, pace: F64) -> ignorable List<Event
   @time += seconds
   @part_minute += minutes
   while @part_minute >= 1.0 {
-    before = copy @city.chambers
-    @city.pass_minute()
-    events += news.since(before, @city)
+    before = copy @game.city.chambers
+    @game.pass_minute()
+    events += news.since(before, @game.city)
     @part_minute -= 1.0
-    if news.alarm(@city) is some(alarm) {
+    if news.alarm(@game.city) is some(alarm) {
       events.push(:alarm(alarm))
       minutes -= @part_minute
       @part_minute = 0.0
@@ -70,8 +71,8 @@ pub fn World.advance(edit self, seconds: F64, pace: F64) -> ignorable List<Event
   }
 
   @stir(F32(minutes))
-  @carving.follow(@city, F32(seconds))
-  @millstones.roll(@city, F32(seconds))
+  @carving.follow(@game.city, F32(seconds))
+  @millstones.roll(@game.city, F32(seconds))
   events
 }
 
@@ -79,9 +80,9 @@ pub fn World.advance(edit self, seconds: F64, pace: F64) -> ignorable List<Event
 fn World.stir(edit self, minutes: F32) {
   steps = minutes.ceil().to_int_clamped(0, 100)
   for _ in 0..steps {
-    @people.live(@city, minutes / F32(steps))
-    @wisps.drift(@city, minutes / F32(steps))
-    @plumes.drift(@city, minutes / F32(steps))
+    @people.live(@game.city, minutes / F32(steps))
+    @wisps.drift(@game.city, minutes / F32(steps))
+    @plumes.drift(@game.city, minutes / F32(steps))
   }
 }
 
@@ -90,8 +91,8 @@ pub data Sight { camera: Camera2d, lens: Lens, tool: Tool, aim: Cell? }
 
 pub fn World.draw(self, canvas: HTMLCanvasElement, sight: Sight) {
   var frame = Frame(canvas)
-  burning = flames.all(@city, F32(@time))
-  raiders = band.all(@city, F32(@part_minute))
+  burning = flames.all(@game.city, F32(@time))
+  raiders = band.all(@game.city, F32(@part_minute))
   stage = @set_stage(edit frame, burning + raid.torches(raiders), sight.camera)
   scene = frame.render_to_texture(frame.width, frame.height, transparent, (edit pass) => {
     pass.camera = sight.camera
@@ -106,8 +107,8 @@ pub fn World.draw(self, canvas: HTMLCanvasElement, sight: Sight) {
 }
 
 fn World.set_stage(self, edit frame: Frame, burning: [Flame], camera: Camera2d) -> Stage {
-  fields = Fields.new(edit frame, @city, @carving)
-  since_midnight = F64(@city.minute % day.minutes_per_day) + @part_minute
+  fields = Fields.new(edit frame, @game.city, @carving)
+  since_midnight = F64(@game.city.minute % day.minutes_per_day) + @part_minute
   Stage {
     fields,
     firelight: flames.light_map(edit frame, burning, fields),
@@ -128,12 +129,12 @@ fn World.draw_hill(
   lens: Lens,
 ) {
   pass.fill(pixel => rock.backdrop(pixel.position_2d(), stage))
-  furniture.draw(edit pass, @city, stage)
-  figures.draw_timbers(edit pass, @people, @city, stage)
+  furniture.draw(edit pass, @game.city, stage)
+  figures.draw_timbers(edit pass, @people, @game.city, stage)
   pass.fill_with_alpha(:premultiplied, pixel => haze.color_at(pixel.position_2d(), stage, lens))
-  raid.draw_ground(edit pass, @city, stage)
+  raid.draw_ground(edit pass, @game.city, stage)
   @wisps.draw(edit pass, stage)
-  figures.draw(edit pass, @people, @city, stage)
+  figures.draw(edit pass, @people, @game.city, stage)
   flames.draw(edit pass, burning, stage)
   @millstones.draw(edit pass, stage)
   @plumes.draw(edit pass, stage)
@@ -142,11 +143,11 @@ fn World.draw_hill(
 
 // What's only there to tell the player something.
 fn World.draw_signs(self, edit pass: RenderPass, stage: Stage, sight: Sight) {
-  dials.draw(edit pass, @city, stage)
-  mouths.draw_arrows(edit pass, @city, stage)
-  raid.draw_warnings(edit pass, @city, stage)
+  dials.draw(edit pass, @game.city, stage)
+  mouths.draw_arrows(edit pass, @game.city, stage)
+  raid.draw_warnings(edit pass, @game.city, stage)
   cell = sight.aim else return
-  marks.draw(edit pass, works.plan(@city, sight.tool, cell), cell, @city, stage)
+  marks.draw(edit pass, works.plan(@game.city, sight.tool, cell), cell, @game.city, stage)
 }
 
 // Lets flames and the sun fade gently to white, as they do on film.

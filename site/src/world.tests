@@ -11,25 +11,26 @@ test "the world goes on through any amount of meddling" {
   for _ in 0..1500 {
     (tool, cell) = (Tool.all[dice.below(Tool.all.size)], dice.below(grid.cell_count))
     if dice.below(4) == 0 {
-      works.drag(edit world.city, tool, cell, grid.beside(cell, dice.below(21) - 10, 3) else cell)
+      world.game.drag(tool, cell, grid.beside(cell, dice.below(21) - 10, 3) else cell, none)
     } else {
-      works.carry_out(edit world.city, works.plan(world.city, tool, cell))
+      world.game.press(tool, cell)
     }
 
+    if dice.below(8) == 0 { world.game.undo() }
     world.advance(0.1, 1.0)
-    expect Report.of(world.city, cell).advice.size > 0
-    city = world.city
+    expect Report.of(world.game.city, cell).advice.size > 0
+    city = world.game.city
     expect world.people.all.all(person => person.is_leaving or city.terrain.is_open(person.cell))
   }
 
-  expect world.city.minute - founding.village().minute >= 3599
+  expect world.game.city.minute - founding.village().minute >= 3599
 }
 
 test "a day takes a minute, or a quarter of that in a hurry, and a pause stops it" {
   for (pace, minutes) in [(1.0, 1440), (4.0, 5760), (0.0, 0)] {
     var world = World(City())
     for _ in 0..480 { world.advance(0.125, pace) }
-    expect world.city.minute == minutes
+    expect world.game.city.minute == minutes
   }
 }
 
@@ -44,17 +45,17 @@ test "the world goes on from a save whose drafts, warmth, smoke or soot are absu
 
   var world = World((layout.from_text(text) else panic("it's damaged")).open())
   for _ in 0..50 { world.advance(0.1, 1.0) }
-  expect Report.of(world.city, world.city.chambers[0].cells[0]).aimed_at is not none
+  expect Report.of(world.game.city, world.game.city.chambers[0].cells[0]).aimed_at is not none
 }
 
 test "at any pace the clock stops at just the warning, the arrival and the going, once each" {
   (seconds, pace) = each((0.013, 1.0), (0.2, 1.0), (0.0167, 4.0), (0.2, 4.0), (0.197, 4.0))
   var world = World(town_on(4, "05:01")), stops = List<(Text, Event)>()
-  while day.number(world.city.minute) < 5 or day.hour(world.city.minute) < 1.0 {
+  while day.number(world.game.city.minute) < 5 or day.hour(world.game.city.minute) < 1.0 {
     alarms = world.advance(seconds, pace).filter(event => event is :alarm(_))
     for alarm in alarms {
       expect world.advance(seconds, 0.0).is_empty() and world.part_minute == 0.0
-      stops.push((time_of(world.city.minute), alarm))
+      stops.push((time_of(world.game.city.minute), alarm))
     }
   }
 

@@ -85,6 +85,7 @@ pub type City {
     if (old @raids).are_here() { @terrain == old @terrain and @doors == old @doors }
   }
   // Only time changes the air or moves the raiders. That goes for any tool that's added later, too.
+  claim every method except [pass_minute] { is_same_but_for_roll(old self, self) }
   claim every method except [pass_minute, call_roll] { is_same_moment(old self, self) }
   // Apart from carving, filling and Undo, which say what they do, no tool changes a room or its
   // count.
@@ -111,10 +112,15 @@ spec fn was_safe_for(past: [Raids], cells: [Cell], minutes: Int) -> Bool {
 // Whether the clock, the air and its books, the wind, the warmth, the soot and the raids are all as
 // they were.
 pub spec fn is_same_moment(before: City, after: City) -> Bool {
+  is_same_but_for_roll(before, after) and identical(after.raids, before.raids)
+}
+
+// The same, except that a family may have come back onto a raid's roll.
+pub spec fn is_same_but_for_roll(before: City, after: City) -> Bool {
   after.minute == before.minute
     and identical(after.atmosphere, before.atmosphere)
     and identical(after.past, before.past)
-    and identical(after.raids, before.raids)
+    and identical(after.raids.without_roll(), before.raids.without_roll())
     and identical(after.past_raids, before.past_raids)
 }
 

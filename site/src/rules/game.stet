@@ -23,6 +23,8 @@ pub fn Game.new(take city: City) -> Game { Game { city } }
 
 pub fn Game.can_undo(self) -> Bool { @pieces.size > 0 }
 
+pub fn Game.forget(edit self) { @pieces.clear() }
+
 // The families whose homes the last piece did away with.
 pub fn Game.turned_out(self) -> List<Family> {
   piece = @pieces.last() else return []

@@ -69,6 +69,12 @@ pub spec fn Raids.fit(self, terrain: Terrain) -> Bool {
   if @current is some(raid) and raid.raiders is some(raiders) { raiders.fit(terrain) } else { true }
 }
 
+// The same, but with nobody on the roll.
+pub spec fn Raids.without_roll(self) -> Raids {
+  raid = @current else return self
+  Raids { ..self, current: Raid { ..raid, roll: [] } }
+}
+
 pub fn Raids.kept_to(self, terrain: Terrain) -> Raids {
   var kept = copy self
   if edit kept.current is some(raid) and edit raid.raiders is some(raiders) {
