@@ -250,6 +250,13 @@ pub fn City.pass_minute(edit self) {
     }
   }
 
+  // A newcomer has never been here before.
+  claim @next_family >= old @next_family and every k, chamber in @chambers {
+    if chamber.tenancy.family is some(family) {
+      (old @chambers)[k].tenancy.family == family or family == old @next_family
+    }
+  }
+
   // The city never grows past what its kitchens and stables can feed.
   claim @families() <= old @families()
     or (@families() <= 5 * @reachable(:kitchen) and @families() <= 8 * @reachable(:stable))
@@ -619,11 +626,55 @@ pub fn City.roll_door(edit self, door: Door) {
 
 // ## Undoing
 
+// Whether these cells have had good air and no raiders for this many minutes, up to now.
+pub spec fn City.has_earned(self, cells: [Cell], minutes: Int) -> Bool {
+  was_good_for(@past, cells, minutes)
+    and was_safe_for(@past_raids, cells, minutes)
+    and (minutes == 0 or not @raids.reach(cells))
+}
+
+// Whether a room's family, if it has one, has come before and doesn't live anywhere else.
+pub spec fn City.could_have(self, room: Chamber) -> Bool {
+  family = room.tenancy.family else return true
+  room.site.kind == :home
+    and family < @next_family
+    and every other in @chambers { are_at_one(room, other) }
+}
+
+// Whether two rooms agree on where a family lives.
+pub spec fn are_at_one(room: Chamber, other: Chamber) -> Bool {
+  room.tenancy.family is none
+    or room.tenancy.family != other.tenancy.family
+    or room.site == other.site
+}
+
 // Puts back what stood before, with these rooms on its sites.
 pub fn City.rebuild(edit self, fabric: Fabric, rooms: [Chamber]) {
+  proved require rooms.map(room => room.site) == fabric.sites
+  proved require every room in rooms { @has_earned(room.cells, room.tenancy.good_minutes) }
+  proved require every room in rooms { @could_have(room) }
+  proved require every room in rooms {
+    every other in rooms { are_at_one(room, other) }
+  }
+
+  proved require not @raids.are_here() or (fabric.terrain == @terrain and fabric.doors == @doors)
+  claim Fabric.of(self) == fabric
+    and identical(@chambers, rooms)
+    and @next_family == old @next_family
+
   (@terrain, @doors, @lamps, @chambers) = (fabric.terrain, fabric.doors, fabric.lamps, rooms)
   @survey = Survey.of(@terrain)
 }
 
 // Puts every family that's here on the roll of a raid that's been warned of.
-pub fn City.call_roll(edit self) { @raids.call_roll(residents(@chambers)) }
+pub fn City.call_roll(edit self) {
+  claim identical(self, City { ..old self, raids: @raids })
+  claim if @raids.current is some(raid) and (old @raids).current is some(was) {
+    every family: Family {
+      raid.roll.has(family)
+        == (was.roll.has(family) or any it in @chambers { it.tenancy.family == family })
+    }
+  }
+
+  @raids.call_roll(residents(@chambers))
+}

@@ -29,8 +29,27 @@ pub fn Fabric.of(city: City) -> Fabric {
 
 // The same, but each door that the city still has is open or shut as it is there.
 pub fn Fabric.rolled_like(self, city: City) -> Fabric {
+  claim result.doors == @doors and result.lamps == @lamps and result.sites == @sites
+  claim every cell: Cell {
+    result.terrain.ground[cell]
+      == if any door in @doors { city.doors.has(door) and door.cells.has(cell) } {
+        city.terrain.ground[cell]
+      } else {
+        @terrain.ground[cell]
+      }
+  }
+
   var terrain = copy @terrain
-  for door in @doors {
+  for k, door in @doors {
+    invariant every cell: Cell {
+      terrain.ground[cell]
+        == if any it in @doors[..k] { city.doors.has(it) and it.cells.has(cell) } {
+          city.terrain.ground[cell]
+        } else {
+          @terrain.ground[cell]
+        }
+    }
+
     if not city.doors.has(door) { continue }
     if door.is_closed(city.terrain) {
       terrain.block(door.cells)

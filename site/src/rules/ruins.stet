@@ -16,5 +16,11 @@ pub fn Ruin.pass_minute(edit self, air: Air, is_safe: Bool) {
 
 // The chamber as it was, as far as the minutes since then allow.
 pub fn Ruin.restored(self) -> Chamber {
+  claim result.site == @was.site
+  claim result.tenancy.good_minutes == min(@was.tenancy.good_minutes, @good_minutes)
+  claim result.tenancy.family == if @good_minutes >= 24 * 60 { @was.tenancy.family } else { none }
+  claim result.tenancy.hungry_minutes
+    == if result.is_occupied() { @was.tenancy.hungry_minutes } else { 0 }
+
   Chamber(@was.site, tenancy: @was.tenancy.limited_to(@good_minutes))
 }

@@ -130,7 +130,15 @@ pub fn carry_out(edit city: City, work: Work) {
 // Digs or fills all along a drag, and returns why any of it was left. The other tools only work by
 // presses.
 pub fn drag(edit city: City, tool: Tool, from: Cell, to: Cell) -> ignorable Refusal? {
-  claim is_same_moment(old city, city)
+  claim is_same_moment(old city, city) and city.next_family == old city.next_family
+  claim if city.raids.are_here() { identical(city, old city) }
+
+  // It adds no room or door, and changes none of those that it leaves.
+  claim every room in city.chambers { (old city).chambers.has(room) }
+  claim every door in city.doors {
+    (old city).doors.has(door)
+      and door.is_closed(city.terrain) == door.is_closed((old city).terrain)
+  }
 
   if tool is :dig | :fill and city.raids.are_here() { return :raiders_here }
 
