@@ -84,6 +84,10 @@ pub type City {
   claim every method except [roll_door] {
     if (old @raids).are_here() { @terrain == old @terrain and @doors == old @doors }
   }
+  // Nor does any tool, or Undo, add a room or bring a family back to one.
+  claim every method except [pass_minute] {
+    if (old @raids).are_here() { @chambers == old @chambers }
+  }
   // Only time changes the air or moves the raiders. That goes for any tool that's added later, too.
   claim every method except [pass_minute] { is_same_but_for_roll(old self, self) }
   claim every method except [pass_minute, call_roll] { is_same_moment(old self, self) }
@@ -648,6 +652,10 @@ pub spec fn are_at_one(room: Chamber, other: Chamber) -> Bool {
     or room.site == other.site
 }
 
+pub fn City.has_all_but_lamps_of(self, fabric: Fabric, rooms: [Chamber]) -> Bool {
+  fabric.terrain == @terrain and fabric.doors == @doors and rooms == @chambers
+}
+
 // Puts back what stood before, with these rooms on its sites.
 pub fn City.rebuild(edit self, fabric: Fabric, rooms: [Chamber]) {
   proved require rooms.map(room => room.site) == fabric.sites
@@ -657,7 +665,7 @@ pub fn City.rebuild(edit self, fabric: Fabric, rooms: [Chamber]) {
     every other in rooms { are_at_one(room, other) }
   }
 
-  proved require not @raids.are_here() or (fabric.terrain == @terrain and fabric.doors == @doors)
+  proved require not @raids.are_here() or @has_all_but_lamps_of(fabric, rooms)
   claim Fabric.of(self) == fabric
     and identical(@chambers, rooms)
     and @next_family == old @next_family

@@ -60,7 +60,3 @@ pub fn Fabric.rolled_like(self, city: City) -> Fabric {
 
   Fabric { ..self, terrain }
 }
-
-pub fn Fabric.is_but_for_lamps(self, city: City) -> Bool {
-  self == Fabric { ..Fabric.of(city), lamps: @lamps }
-}

@@ -205,9 +205,12 @@ pub fn Game.undo(edit self) -> ignorable Refusal? {
 
   piece = copy @pieces.last() else return none
   fabric = piece.before.rolled_like(@city)
-  if @city.raids.are_here() and not fabric.is_but_for_lamps(@city) { return :raiders_here }
+  rooms = fabric.sites.map(site => piece.room_at(site, @city))
+  if @city.raids.are_here() and not @city.has_all_but_lamps_of(fabric, rooms) {
+    return :raiders_here
+  }
 
-  @city.rebuild(fabric, fabric.sites.map(site => piece.room_at(site, @city)))
+  @city.rebuild(fabric, rooms)
 
   // A family that's been away since before a warning has to be missed if it leaves again.
   if piece.minute < @city.minute { @city.call_roll() }
@@ -265,7 +268,7 @@ spec fn is_work_on(then: City, now: City) -> Bool {
         if was.site == room.site { was == room }
       }
     })
-    and if now.raids.are_here() { Fabric.of(then).is_but_for_lamps(now) }
+    and if now.raids.are_here() { now.has_all_but_lamps_of(Fabric.of(then), then.chambers) }
 }
 
 // The game doesn't call these two, which are here for their claims.
