@@ -123,8 +123,8 @@ The brief is SPEC.md. Where it's silent, these were chosen:
 The claims are in site/src/rules, and those about a whole minute or a whole city are in city.stet.
 - **Air is counted exactly.** Every unit that has come from the sky is still below or has gone back
   out. In each minute, the air that goes stale is just what flames and breath ask for, as far as
-  their cells have any that's fresh. No tool, press or drag changes the air, its books or the clock.
-  (air.stet, atmosphere.stet, works.stet, and `obey` in app.stet)
+  their cells have any that's fresh. No tool, press, drag or Undo changes the air, its books or the
+  clock. (air.stet, atmosphere.stet, works.stet, and `obey` in app.stet)
 - **None passes through rock or a closed door.** Through a whole minute, whatever the wind asks for,
   a region of any shape that's shut off by those keeps all of its air and gains none. Its only
   change is that its own flames and breath turn fresh air stale. No minute changes how much air is
@@ -142,13 +142,14 @@ The claims are in site/src/rules, and those about a whole minute or a whole city
   the air as it was at the end of every minute, and in each of the last 1,440 it was good in the cells
   of every occupied room. A new room's count starts at zero, goes up by one in a good minute, and goes
   back to zero in a bad one, or one with raiders in it. No tool changes a room's count, cells or
-  family, except that filling part of a room does away with it. (tenancy.stet, chambers.stet)
-- **A family comes only to a home with a way in, bread and milk.** A newcomer never takes the city
+  family, except that filling part of a room does away with it, and Undo takes rooms away and brings
+  them back. The rule holds for those that come back too. (tenancy.stet, chambers.stet, game.stet)
+- **A new family comes only to a home with a way in, bread and milk.** A newcomer never takes the city
   past five families for each kitchen that can be reached, or eight for each such stable. Of the
   homes that are due a family, the first gets one in any minute that its air is good. None is due
   while raiders are here. No family ever has two homes.
 - **No family stays hungry past a day and a night, and a fed family in good air stays** unless its
-  home is filled or raided. It's hungry just when the earlier families that it's joined to take all
+  home is filled, undone or raided. It's hungry just when the earlier families it's joined to take all
   the bread of the kitchens that it's joined to, or all the milk of the stables, not counting those
   that raiders have reached. Its count goes up by one in a hungry minute and back to zero in a fed
   one, and it leaves in the 1,440th. (tenancy.stet)
@@ -165,8 +166,8 @@ The claims are in site/src/rules, and those about a whole minute or a whole city
   it asks for just as much is only tested.
 - **Raids come and go by the calendar above.** The warning, the arrival, the going, each raid's length
   and the record are as it says. A raid is withstood just when every family that has lived in the
-  city since the warning is still there. While raiders are here nothing is dug, filled or carved, and
-  no door is fitted or taken out. (raids.stet, works.stet)
+  city since the warning is there at the end. While raiders are here nothing is dug, filled or
+  carved, and no door is fitted or taken out, even by Undo. (raids.stet, works.stet)
 - **Every chamber always has at least half of its roof,** in a city that's been reloaded too. A press
   of Dig is only refused for a roof's sake if its block would take one below half. (chambers.stet,
   works.stet)
@@ -177,6 +178,15 @@ The claims are in site/src/rules, and those about a whole minute or a whole city
   tested. (life.stet, layout.stet)
 - **Every lamp, oven, stable and family asks for air,** at all hours and where it stands, and
   nothing else does. Each also has some warmth to give. (chambers.stet)
+- **While the clock is paused, a piece of work and then Undo leave the city exactly as it was.** That
+  goes for any press, keystroke or whole drag, in any city. (`press_and_undo` and `drag_and_undo` in
+  game.stet)
+- **Undo never turns the clock back,** and only raiders refuse it. However late it is, it puts back
+  the rock, doors, lamps and chambers from before the last piece, and a door that the piece left alone
+  stays as it's been rolled. A filled room has the family and the counts that it had, as far as its air
+  and raiders since then allow. Time forgets no piece, and a new one only pushes out the 21st. Rolling
+  a door makes none, and nor does a press or a drag that changes nothing. That Undo finds every room
+  that the piece didn't fill still standing is checked on every call. (game.stet, ruins.stet)
 - **The page orders a start over only after the player has said yes.** (app.stet)
 
 Where the proofs stop:
@@ -203,6 +213,9 @@ Where the proofs stop:
   without, that damaged saves are refused and that older ones open.
 - When the page saves, and that only one tab runs the city and saves it. The browser has no lock for
   that, so if two tabs build in the same instant, one's work may be lost.
+- That the page takes each drag for one piece and each keystroke for one, Undo's button and keys, and
+  when the pieces are forgotten. That several Undos in a row go back through just the cities that
+  there were, and that a drag which takes some minutes remembers each room as it was when it was filled.
 - That names never repeat, and that the news gives the right reason.
 - That the clock pauses for a raid, which families are marked, how many are said to have left, and
   that lamps can still be lit and taken out in one.
@@ -217,7 +230,8 @@ It's all in site/src.
 
 - **rules/** is the city, with no drawing in it. Start with city.stet. wind.stet works out how the air
   would like to move, and air.stet decides what really does. raids.stet has the calendar of raids, and
-  raiders.stet their steps. layout.stet and life.stet are what's saved.
+  raiders.stet their steps. layout.stet and life.stet are what's saved. game.stet has Undo, which
+  remembers what stood by fabric.stet and watches filled rooms by ruins.stet.
 - **folk/** walks the people about, and band.stet finds places for the raiders that are drawn.
 - **scene/** has a module for each kind of thing that's drawn. There are no images, since each shape
   is cut out by its shader. world.stet puts them in order.

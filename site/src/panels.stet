@@ -140,9 +140,10 @@ view RaidLessons() {
       "behind a door of their own, and open it for a minute before anyone has gone hungry for a day."
     </li>
     <li>
-      "A raid is withstood if no family leaves, for any reason, from the warning until they go. The "
-      "first lasts 6 hours, and each that you withstand makes the next longer: 12, 24, 36 and then "
-      "48. Your record is the longest, and the most families that you brought through it."
+      "A raid is withstood if no family leaves, for any reason, from the warning until they go. One "
+      "that Undo has brought back isn't counted. The first raid lasts 6 hours, and each that you "
+      "withstand makes the next longer: 12, 24, 36 and then 48. Your record is the longest, and the "
+      "most families that you brought through it."
     </li>
   </ul>
 }
