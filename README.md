@@ -125,45 +125,44 @@ The claims are in site/src/rules, and those about a whole minute or a whole city
   out. In each minute, the air that goes stale is just what flames and breath ask for, as far as
   their cells have any that's fresh. No tool, press, drag or Undo changes the air, its books or the
   clock. (air.stet, atmosphere.stet, works.stet, and `obey` in app.stet)
-- **None passes through rock or a closed door.** Through a whole minute, whatever the wind asks for,
-  a region of any shape that's shut off by those keeps all of its air and gains none. Its only
-  change is that its own flames and breath turn fresh air stale. No minute changes how much air is
-  in a cell of rock or of a closed door. Anywhere else too, a gust does nothing unless it crosses
-  one open side. Then it moves all that was asked, if there's that much, and as stale as the air that
-  it comes from. (air.stet, sealed.stet, atmosphere.stet)
+- **None passes through rock or a closed door.** Whatever the wind does, a region of any shape that's
+  shut off by those keeps all of its air and gains none. Only its own flames and breath turn any of
+  it stale. No minute changes how much air is in a cell of rock or of a closed door. Everywhere else
+  too, each move of air is between two open cells that share a side, and what moves is as stale as
+  the cell that it leaves. (air.stet, sealed.stet, atmosphere.stet)
 - **A door is shut all across its doorway, or wide open.** Rolling it changes it from one to the
-  other, and changes no other cell. It stays that way until it's rolled, taken out or buried.
-  A press in a doorway, with a tool that works doors, is planned for that door and no other,
-  unless raiders forbid it. (doors.stet, works.stet)
-- **The city's ways follow every change to its rock and doors.** The wind is always given just the
-  caves, open sides and mouths that there are now. A place has a way in just when no rock or closed
-  door cuts it off from the sky, and two places are joined just when none parts them. (survey.stet)
-- **A room is occupied only after its air has been good for a full day and night.** The proofs keep
-  the air as it was at the end of every minute, and in each of the last 1,440 it was good in the cells
-  of every occupied room. A new room's count starts at zero, goes up by one in a good minute, and goes
-  back to zero in a bad one, or one with raiders in it. No tool changes a room's count, cells or
-  family, except that filling part of a room does away with it, and Undo takes rooms away and brings
-  them back. The rule holds for those that come back too. (tenancy.stet, chambers.stet, game.stet)
+  other, and changes no other cell. It stays that way until it's rolled, taken out or buried. A press
+  in a doorway is never taken to mean another door. That the press then rolls it is only tested.
+  (doors.stet, works.stet)
+- **Drafts and ways in follow every change to the rock and doors.** The wind always goes by the caves
+  and openings that there are now. A place has a way in just when no rock or closed door cuts it off
+  from the sky, and two places are joined just when none parts them. (survey.stet)
+- **A room is occupied only after its air has been good for a full day and night.** The air of every
+  occupied room was good at the end of each of the last 1,440 minutes. That goes for a room that Undo
+  brings back too, counting the air that was trapped in it while it was filled. A room's count starts
+  at zero, goes up by one in a good minute, and goes back to zero in a bad one, or one with raiders in
+  it. No tool changes a room's count or family, except that Fill and Undo take rooms away, and Undo
+  brings them back. (tenancy.stet, chambers.stet, game.stet)
 - **A new family comes only to a home with a way in, bread and milk.** A newcomer never takes the city
-  past five families for each kitchen that can be reached, or eight for each such stable. Of the
-  homes that are due a family, the first gets one in any minute that its air is good. None is due
-  while raiders are here. No family ever has two homes.
+  past five families for each kitchen that can be reached, or eight for each such stable, though a
+  family that Undo brings back may. When empty homes have all that and their 24 good hours, the
+  one that was carved first gets a family, unless raiders are here. No family ever has two homes.
 - **No family stays hungry past a day and a night, and a fed family in good air stays** unless its
-  home is filled, undone or raided. It's hungry just when the earlier families it's joined to take all
-  the bread of the kitchens that it's joined to, or all the milk of the stables, not counting those
-  that raiders have reached. Its count goes up by one in a hungry minute and back to zero in a fed
-  one, and it leaves in the 1,440th. (tenancy.stet)
+  home is filled, undone or raided. It's hungry just when the kitchens or the stables that it's joined
+  to have nothing left after the families that came before it. One that raiders have reached feeds
+  nobody. A family leaves in its 1,440th hungry minute on end. (tenancy.stet)
 - **Raiders never pass rock or a closed door, or go faster than a cell in five minutes.** They hold
-  just the sky when they arrive. Every fifth minute they gain just the cells that one open side leads
-  to, and they lose none until they all go. No tool moves them, or puts rock or stone where they are.
-  A family that they haven't reached stays or goes by its air and its food alone. (raiders.stet,
-  raids.stet)
+  just the sky when they arrive. Every fifth minute they gain just the open cells beside those that
+  they hold, and they lose none until they all go. No tool moves them, or puts rock or a closed door
+  where they are. A family that they haven't reached stays or goes by its air and its food alone.
+  (raiders.stet, raids.stet)
 - **Nobody lives in a home that they've reached until it has had a new day and night of good air
-  after they've gone.** The proofs keep the ground that they held in every minute, and in none of the
-  last 1,440 did they hold a cell of an occupied room. Nobody moves in anywhere while they're here.
+  after they've gone.** Nobody moves in anywhere while they're here.
 - **Raiders never make, use, move or stop any air.** Each minute's air follows from the air before it,
-  the terrain, the hour and what flames and breath ask for. A raided oven or stable still asks. That
-  it asks for just as much is only tested.
+  the rock and doors, the hour and what flames and breath ask for.
+- **Every lamp, oven, stable and family asks for air,** at all hours and where it stands, and
+  nothing else does. Each also has some warmth to give. How much they ask for is only tested, and so
+  is that a raided oven or stable asks for the same. (chambers.stet)
 - **Raids come and go by the calendar above.** The warning, the arrival, the going, each raid's length
   and the record are as it says. A raid is withstood just when every family that has lived in the
   city since the warning is there at the end. While raiders are here nothing is dug, filled or
@@ -172,31 +171,31 @@ The claims are in site/src/rules, and those about a whole minute or a whole city
   of Dig is only refused for a roof's sake if its block would take one below half. (chambers.stet,
   works.stet)
 - **A reload never makes or loses air, or gives a home hours that it hadn't earned.** A city that's
-  opened from another's save has the same clock, air, books, drafts, warmth, smoke and soot, and each
-  of its rooms has the family and the counts that it had. In the same rock, it has the same raids and
-  record. That the save's text reads back the same, and that every room is built again, are only
-  tested. (life.stet, layout.stet)
-- **Every lamp, oven, stable and family asks for air,** at all hours and where it stands, and
-  nothing else does. Each also has some warmth to give. (chambers.stet)
+  opened from a save has the clock, air, books, drafts, warmth, smoke and soot that were saved, and
+  each of its rooms has the family and the counts that it had. If its rock and doors are the same, so
+  are its raids and record. That the save's text reads back the same, and that the caves, rooms, doors
+  and lamps are all built again, are only tested. (life.stet, layout.stet)
 - **While the clock is paused, a piece of work and then Undo leave the city exactly as it was.** That
   goes for any press, keystroke or whole drag, in any city. (`press_and_undo` and `drag_and_undo` in
   game.stet)
-- **Undo never turns the clock back,** and only raiders refuse it. However late it is, it puts back
-  the rock, doors, lamps and chambers from before the last piece, and a door that the piece left alone
-  stays as it's been rolled. A filled room has the family and the counts that it had, as far as its air
-  and raiders since then allow. Time forgets no piece, and a new one only pushes out the 21st. Rolling
-  a door makes none, and nor does a press or a drag that changes nothing. That Undo finds every room
-  that the piece didn't fill still standing is checked on every call. (game.stet, ruins.stet)
-- **The page orders a start over only after the player has said yes.** (app.stet)
+- **Undo never turns the clock back,** and only raiders refuse it. (game.stet)
+- **However late it is, Undo puts back what stood before the last piece:** the rock, doors, lamps and
+  chambers. A door that the piece left alone stays as it's been rolled. A filled room has the family
+  and the counts that it had, as far as its air and raiders since then allow. This is proved for a
+  press, a keystroke, and a drag that's made while paused. That all of a drag is remembered when the
+  clock runs during it is only tested. (game.stet, ruins.stet)
+- **The last 20 pieces are kept, however much time passes.** Rolling a door adds none, and nor does a
+  press or a drag that changes nothing. (game.stet)
+- **The page only starts over once the player has said yes.** A damaged save is another matter, and
+  gives a new village without asking. (app.stet)
 
 Where the proofs stop:
-- They're about calls that return, so they don't rule out a panic. Indexes and sums that the
-  compiler couldn't prove safe are checked as the page runs.
-- They're about a City and the orders that it's given. That the page gives it the right orders, runs
-  its minutes and shows what's in it is only tested.
-- The air of earlier minutes isn't saved. For the minutes before a reload, the proofs take the save's
-  word, and suppose that the air had always been as the save has it, and that no raiders had come.
-  From there on they keep the real air and raids again. (`City.resumed`)
+- They don't rule out a panic, which stops what the page was doing. Some indexes and sums are checked
+  as the page runs. That Undo has remembered every room that it must put back is checked on every call.
+- They're about the city, and not the page around it. That the page passes on the right presses and
+  drags, runs and pauses the clock, saves, and shows what's in the city is only tested.
+- Earlier minutes aren't saved. So for the time before a reload, the proofs take the save's word that
+  each room's hours were earned, with good air and no raiders. (`City.resumed`)
 - Wind that never blew would keep all of these rules. That air does move is only tested.
 
 ### Only tested
@@ -215,7 +214,8 @@ Where the proofs stop:
   that, so if two tabs build in the same instant, one's work may be lost.
 - That the page takes each drag for one piece and each keystroke for one, Undo's button and keys, and
   when the pieces are forgotten. That several Undos in a row go back through just the cities that
-  there were, and that a drag which takes some minutes remembers each room as it was when it was filled.
+  there were. That a drag made with the clock running is taken back whole, with each room as it was
+  when it was filled.
 - That names never repeat, and that the news gives the right reason.
 - That the clock pauses for a raid, which families are marked, how many are said to have left, and
   that lamps can still be lit and taken out in one.
