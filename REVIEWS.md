@@ -44,3 +44,51 @@ Each of these was seen and could hurt a player, but could also be what you want.
 8. **Should the news be shorter when many families come or go at once?** Each has its own toast. When
    22 were back, only 15 fitted a screen of 1280 by 720, and they lay over Dig, Home and Kitchen. On a
    phone, a slip through five homes and its Undo hide nearly the whole town until the toasts go.
+
+## 2027-01-09, a second look (4ebf903)
+**One bug was found, in the advice.** None was found in the air, the tenancies, Undo or the saves.
+
+### The bug
+**When a raid ends, the advice says to light a lamp in a city that's still sealed.**
+- **Input:** Play the town until the raiders arrive, on day 4 at 18:00. Shut the doors at (8, 24),
+  (24, 16), (52, 12) and (66, 12), as advised. Play until they go, on day 5 at 00:00.
+- **Right answer:** The advice should say to roll the doors open. No air passes a closed door
+  (SPEC.md), so there's no shaft for it to leave by, and a lamp can draw none in. Opening those four
+  doors keeps five of the six families. The Petrous are at the limit, and leave even so.
+- **What it did:** Beside "The raid was withstood", it said "The Demir family needs more of a draft.
+  Try a lamp in the shaft that its air leaves by." With a lamp lit at (52, 14), all six families had
+  left by 09:20, which is 23 seconds of play. It first spoke of a door at 01:26, when three had gone.
+
+### What was tried
+- The built site in a plain Chromium, on a real clock: Back to a cached page, also after another tab
+  had played, a tab opened in the background, and quitting the browser and starting it again.
+- Saves made by three earlier builds (bb526f8, a7bca5e and 68291f8), one of them in a raid. Each
+  opened with nothing lost.
+- Cyrillic, QWERTZ and AZERTY keys, Caps Lock, both mouse buttons at once, a canceled touch, a long
+  press, turning a phone's screen, and changing tools and undoing in the middle of a drag.
+- Nearly the whole hill dug out, with 461 lamps. Its save was 368 KB, and reopened in under a second.
+- Natively, three cities for 200 days each, with the save read back daily. Also 4,735 different single
+  presses in the village and the bare hill, each of which was built again just the same from its save.
+
+Not tried: a real GPU or phone, any browser but Chromium, and two tabs building in the same instant.
+
+### For the owner to decide
+Each of these was seen on the page. The worst is first.
+1. **Should Lamp on a home's own lamp light a second one?** The Guide says to take out lamps in a raid,
+   and a family's looks like any other. Shut the town's four doors at 18:00, and press Lamp on the
+   Demirs' at (36, 15). Another is lit exactly over it, with no word. Two families choke, and a raid
+   that would have been withstood is lost. In peace, Fill on that lamp does away with the home.
+2. **Should the Guide pause the clock?** It's about 660 words, or some three days of play. Opened at
+   Play as the raid above ends, and closed 40 seconds later, it left an empty hill, with no news still
+   showing. The key for Pause does nothing while it's open.
+3. **Should the first press in a waiting tab use the tool?** It lands on a city that the player hasn't
+   seen. At 18:00, shut the four doors in a second tab. The first still shows the way as open, and says
+   "Roll doors shut". Pressing the door at (52, 12) there opens it to the raiders.
+4. **Should any tool roll a door in a raid?** With Home, Kitchen, Stable or Fill chosen, a press on a
+   door is refused with "While raiders are here, you can only roll doors and light lamps…". The Guide
+   just says "Press a stone door to roll it". Three such toasts cover the door at (8, 24), at 1280 by 720.
+5. **Should a pinch take back what its first finger did?** README.md says that a pinch builds nothing.
+   With Fill chosen, a finger that slid 12 pixels before the second landed filled a home, though one
+   that slid 10 didn't.
+6. **Should a drag keep digging when an arrow key moves the view?** Zoomed in, three presses of the
+   right arrow in the middle of a drag left a block of rock across the new passage.
