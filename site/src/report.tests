@@ -292,3 +292,62 @@ test "behind shut doors the advice is about the air, and never to dig or to open
   expect seen.has("The Toprak family is running out of fresh air. Lamps use it up too.")
   expect seen.all(it => it.contains("running out") or it.contains("no open way"))
 }
+
+test "after a raid the advice is to open the doors, and doing so keeps five families" {
+  var city = town_on(4, "18:00")
+  roll(edit city, outer_doors)
+  expect advise(city) == "Raiders have no open way to any family."
+  pass_until(edit city, 5, "00:00")
+  expect advise(city) == "6 families are shut in. Roll doors open, or dig a way out."
+  roll(edit city, [(66, 12)])
+  expect advise(city)
+    == "The Demir family needs more of a draft. Try opening doors first, and then a lamp in the shaft that its air leaves by."
+  roll(edit city, outer_doors[..3])
+  expect advise(city)
+    == "The Demir family needs more of a draft. Try a lamp in the shaft that its air leaves by."
+  pass_until(edit city, 5, "09:20")
+  expect city.family_count() == 5
+}
+
+test "doors that are shut at the warning are to be kept open until 18:00" {
+  var city = town_on(4, "06:00")
+  roll(edit city, outer_doors)
+  expect advise(city) == "6 families are shut in. Keep doors open until 18:00."
+  roll(edit city, outer_doors)
+  expect advise(city)
+    == "Raiders have an open way to 6 families. Have doors ready, and shut them at 18:00."
+}
+
+test "hunger that's many hours off gives way to air that's running out" {
+  var city = town_on(4, "18:00")
+  roll(edit city, outer_doors + [(56, 28)])
+  pass_until(edit city, 4, "20:00")
+  expect advise(city).starts_with("The Demir family has no bread, and will wait 22 more hours.")
+  pass_until(edit city, 4, "22:00")
+  expect advise(city) == "The Demir family is running out of fresh air. Lamps use it up too."
+}
+
+test "hunger comes ahead of being shut in for just its last six hours" {
+  var city = founding.village()
+  for (column, row) in [(24, 16), (52, 12), (56, 28), (66, 12)] {
+    press(edit city, :door, column, row)
+  }
+
+  roll(edit city, [(56, 28), (66, 12)])
+  pass_until(edit city, 2, "23:00")
+  expect advise(city).starts_with("The Demir family has no bread, and will wait 7 more hours.")
+  roll(edit city, outer_doors[..3])
+  for _ in 0..60 {
+    expect advise(city) == "4 families are shut in. Roll doors open, or dig a way out."
+    city.pass_minute()
+  }
+
+  expect Report.of(city, none).time.starts_with("Day 3, 00:00")
+  expect advise(city).starts_with("The Demir family has no bread, and will wait 6 more hours.")
+}
+
+test "one family that's walled up is told of, though the rest have a way out" {
+  var city = founding.village()
+  for column in [32, 44] { press(edit city, :fill, column, 22) }
+  expect advise(city) == "1 family is shut in. Roll doors open, or dig a way out."
+}
