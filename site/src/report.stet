@@ -1,12 +1,12 @@
 // The city put into words, for the page to show.
 import ./names { name }
-import ./rules/air { Blend }
-import ./rules/chambers { Chamber, stale_limit_percent }
+import ./rules/advice { Advice }
+import ./rules/air { Blend, stale_percent }
+import ./rules/chambers { Chamber }
 import ./rules/city { City, families_per_kitchen, families_per_stable }
 import ./rules/day
 import ./rules/grid { Cell }
 import ./rules/news { Cause, Event }
-import ./rules/tenancy { Family }
 
 // `aimed_at` describes what's under the pointer.
 pub data Report {
@@ -75,11 +75,6 @@ fn family_count(count: Int) -> Text { count.with_noun("family", "families") }
 
 fn degrees(warmth: F64) -> Text { "{warmth.round().to_int_clamped()}°C" }
 
-// It's rounded up, so that air that's past the limit never reads as being at it.
-fn stale_percent(blend: Blend) -> Int {
-  (blend.stale * 100).ceil_div(max(blend.fresh + blend.stale, 1))
-}
-
 fn books(city: City) -> List<Entry> {
   air = city.atmosphere.air
   [
@@ -144,44 +139,35 @@ fn hunger(city: City, home: Chamber) -> Text? {
   "{name(try home.tenancy.family)} has no {missing.join(" or ")}, and will wait {patience}"
 }
 
-// Of the hungry families, this is about the one that will leave first.
-fn advise_on_food(city: City) -> Text? {
-  home = try city.chambers
-    .filter(it => not city.missing_food(it).is_empty())
-    .min_by(it => (-it.tenancy.hungry_minutes, it.tenancy.family else 0))
+// The most pressing thing to do next.
+fn advise(city: City) -> Text {
+  match Advice.of(city) {
+    :ready_doors(exposed) => "Raiders have an open way to {family_count(exposed)}. Have doors ready, and shut them at 18:00."
+    :shut_doors(exposed) =>
+      "Raiders have an open way to {family_count(exposed)}. Roll doors shut to keep them out."
+    :feed(home) => advise_on_food(city, home)
+    :save_air(family) => "{name(family)} is running out of fresh air. Lamps use it up too."
+    :light_lamp(_) if not has_shaft(city) => advise_on_growth(city)
+    :light_lamp(family) =>
+      "{name(family)} needs more of a draft. Try a lamp in the shaft that its air leaves by."
+    :sit_tight => "Raiders have no open way to any family."
+    :grow => advise_on_growth(city)
+  }
+}
+
+fn advise_on_food(city: City, home: Chamber) -> Text {
+  trouble = hunger(city, home) else panic("that family isn't hungry")
   needed =
     city.missing_food(home).map(food => if food == :bread { "a kitchen" } else { "a stable" })
   proviso = if city.raids.are_here() { ", and no raiders inside" } else { "" }
-  "{try hunger(city, home)}. It needs an open way to {needed.join(" and ")} with enough to spare{proviso}."
+  "{trouble}. It needs an open way to {needed.join(" and ")} with enough to spare{proviso}."
 }
 
-// The most pressing thing to do next.
-fn advise(city: City) -> Text {
-  exposed = city.exposed_homes().size
-  if exposed > 0 {
-    // Doors that are shut at the warning waste twelve hours of stored air.
-    remedy = if city.raids.are_here() {
-      "Roll doors shut to keep them out."
-    } else {
-      "Have doors ready, and shut them at 18:00."
-    }
-
-    return "Raiders have an open way to {family_count(exposed)}. {remedy}"
-  }
-
-  if advise_on_food(city) is some(advice) { return advice }
-
-  // The rest would have the player dig, or open the doors.
-  if city.raids.current is not none { return advise_behind_doors(city) }
-
+fn advise_on_growth(city: City) -> Text {
   air = city.atmosphere.air
   homes = city.chambers.filter(it => it.site.kind == :home)
   if not has_shaft(city) { return "Drag down from the surface to dig a shaft." }
   if homes.is_empty() { return "Choose Home, and carve one on a passage." }
-
-  if short_of_air(city) is some(family) {
-    return "{name(family)} needs more of a draft. Try a lamp in the shaft that its air leaves by."
-  }
 
   empty = homes.filter(it => not it.is_occupied())
   likeliest = empty.max_by(it => it.tenancy.good_minutes)
@@ -196,21 +182,6 @@ fn advise(city: City) -> Text {
     none =>
       "A family will come if the air stays good for {hours_left(likeliest.tenancy.good_minutes)}."
   }
-}
-
-fn advise_behind_doors(city: City) -> Text {
-  family = short_of_air(city) else return "Raiders have no open way to any family."
-  "{name(family)} is running out of fresh air. Lamps use it up too."
-}
-
-// The first family whose air is close to the limit.
-fn short_of_air(city: City) -> Family? {
-  home = try city.chambers.first_where(it => {
-    it.is_occupied()
-      and stale_percent(city.atmosphere.air.within(it.cells)) > stale_limit_percent - 4
-  })
-
-  home.tenancy.family
 }
 
 // Whether anything has been dug through to the sky, even if a door has shut it since.

@@ -1,4 +1,5 @@
 import ./rules/founding
+import ./rules/tenancy { Family }
 import ./rules/town { outer_doors, pass_until, roll, town_on }
 import ./rules/works
 

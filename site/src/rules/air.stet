@@ -15,6 +15,11 @@ pub data Gust { from: Cell, to: Cell, amount: Size }
 // Some air, such as all that's in a room.
 pub data Blend { fresh: Int = 0, stale: Int = 0 }
 
+// It's rounded up, so that air that's past the limit never reads as being at it.
+pub fn stale_percent(blend: Blend) -> Int {
+  (blend.stale * 100).ceil_div(max(blend.fresh + blend.stale, 1))
+}
+
 // The sky is an endless supply of fresh air, so its cells aren't counted. The last four fields add
 // up all that has ever come in, been used or gone out.
 pub type Air {
