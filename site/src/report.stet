@@ -146,7 +146,10 @@ fn advise(city: City) -> Text {
     :shut_doors(exposed) =>
       "Raiders have an open way to {family_count(exposed)}. Roll doors shut to keep them out."
     :feed(home) => advise_on_food(city, home)
+    :let_out(shut_in) => "{are_shut_in(shut_in)} Roll doors open, or dig a way out."
+    :keep_doors_open(shut_in) => "{are_shut_in(shut_in)} Keep doors open until 18:00."
     :save_air(family) => "{name(family)} is running out of fresh air. Lamps use it up too."
+    :try_doors_then_lamp(family) => "{name(family)} needs more of a draft. Try opening doors first, and then a lamp in the shaft that its air leaves by."
     :light_lamp(_) if not has_shaft(city) => advise_on_growth(city)
     :light_lamp(family) =>
       "{name(family)} needs more of a draft. Try a lamp in the shaft that its air leaves by."
@@ -154,6 +157,8 @@ fn advise(city: City) -> Text {
     :grow => advise_on_growth(city)
   }
 }
+
+fn are_shut_in(count: Int) -> Text { "{count.with_noun("family is", "families are")} shut in." }
 
 fn advise_on_food(city: City, home: Chamber) -> Text {
   trouble = hunger(city, home) else panic("that family isn't hungry")

@@ -352,3 +352,98 @@ test "one family that's walled up is told of, though the rest have a way out" {
   for column in [32, 44] { press(edit city, :fill, column, 22) }
   expect advise(city) == "1 family is shut in. Roll doors open, or dig a way out."
 }
+
+// How the advice should begin and end, by README.md's list. Both are empty if no family is in
+// trouble in peace.
+fn due_advice(city: City) -> (Text, Text) {
+  (are_here, is_peace) = (city.raids.are_here(), city.raids.current is none)
+  homes = city.chambers.filter(it => it.is_occupied())
+  shut_in = homes.count(home => home.cells.all(it => not city.survey.has_way_to(it)))
+  hungry = homes.filter(it => not city.missing_food(it).is_empty())
+  wait = hungry.map(it => 1440 - it.tenancy.hungry_minutes).min()
+  soonest = hungry
+    .filter(it => 1440 - it.tenancy.hungry_minutes == wait)
+    .filter_map(it => it.tenancy.family)
+  on_food: (Text, Text) = ("{name(soonest.min() else 0)} has no ", ".")
+
+  if not is_peace and shut_in < homes.size {
+    cure = if are_here { "shut to keep them out." } else { "shut them at 18:00." }
+    return ("Raiders have an open way to {homes.size - shut_in} famil", cure)
+  }
+
+  if wait is some(minutes) and minutes <= 360 { return on_food }
+  if shut_in > 0 and not are_here {
+    cure = if is_peace { "Roll doors open, or dig a way out." } else { "open until 18:00." }
+    return (
+      if shut_in == 1 { "1 family is shut in." } else { "{shut_in} families are shut in." },
+      cure,
+    )
+  }
+
+  for home in homes {
+    blend = city.atmosphere.air.within(home.cells)
+    if 79 * blend.stale <= 21 * blend.fresh { continue }
+    who = name(home.tenancy.family else panic("it's empty"))
+    if not is_peace {
+      return ("{who} is running out of fresh air.", "Lamps use it up too.")
+    }
+
+    cure = if city.terrain.ground.has(:stone) { "opening doors first, and then a" } else { "a" }
+    return ("{who} needs more of a draft. Try {cure} lamp", "that its air leaves by.")
+  }
+
+  if wait is not none { return on_food }
+  (if is_peace { "" } else { "Raiders have no open way to any family." }, "")
+}
+
+// Rolls one door at a time through every way that they can be set, as far as raiders allow.
+fn expect_due_advice_by_all_doors(take city: City, edit seen: Set<Text>) {
+  for step in 1..=1 << city.doors.size {
+    advice = advise(city)
+    (beginning, ending) = due_advice(city)
+    expect advice.starts_with(beginning) and advice.ends_with(ending)
+    if beginning == "" {
+      expect not advice.contains("The ") and not advice.contains("shut in")
+    }
+
+    if city.raids.are_here() {
+      expect ["doors open", "door open", "opening", "a lamp"].all(it => not advice.contains(it))
+    }
+
+    seen.add(advice)
+    door = city.doors.get(u64(step).trailing_zeros()) else break
+    works.carry_out(edit city, works.plan(city, :look, door.cells[0]))
+  }
+}
+
+test "however the doors are set, before, in and after a raid, the advice is the first that applies" {
+  set_time_limit(5m)
+  var seen = Set<Text>()
+
+  // Without its stable, the town comes to its last hours of hunger while the raiders are here.
+  for has_stable in [true, false] {
+    var city = town_on(4, "03:00")
+    if not has_stable { press(edit city, :fill, 43, 27) }
+    for _ in 0..9 {
+      if day.clock(city.minute) == "18:00" { roll(edit city, outer_doors) }
+      expect_due_advice_by_all_doors(city, edit seen)
+      pass_hours(edit city, 3)
+    }
+  }
+
+  for words in [
+    "Have doors ready",
+    "Roll doors shut",
+    "will wait 6 more hours",
+    "will wait 9 more hours",
+    "dig a way out",
+    "Keep doors open",
+    "running out",
+    "opening doors first",
+    "Try a lamp",
+    "no open way",
+    "Every home is taken",
+  ] {
+    expect seen.any(it => it.contains(words))
+  }
+}

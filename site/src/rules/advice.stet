@@ -9,12 +9,54 @@ pub type Advice =
   | ready_doors(exposed: Int)
   | shut_doors(exposed: Int)
   | feed(Chamber)
+  | let_out(shut_in: Int)
+  | keep_doors_open(shut_in: Int)
   | save_air(Family)
+  | try_doors_then_lamp(Family)
   | light_lamp(Family)
   | sit_tight
   | grow
 
 pub fn Advice.of(city: City) -> Advice {
+  spec sealed = city.chambers.count(it => it.is_occupied() and not city.reaches(it.site))
+
+  // A lamp draws no air through rock or a closed door. So none is suggested while any family is
+  // shut in, or ahead of opening a door.
+  claim if result is :light_lamp(_) | :try_doors_then_lamp(_) { sealed == 0 }
+  claim if result is :light_lamp(_) {
+    every door in city.doors { door.is_all(city.terrain, :hollow) }
+  }
+
+  // While raiders are here, it's never to open a door or to dig. Cases that are added later are
+  // ruled out too.
+  claim if city.raids.are_here() {
+    result is :shut_doors(_) | :feed(_) | :save_air(_) | :sit_tight
+  }
+
+  // At any other time, families that are shut in are all told of, unless raiders have a way to
+  // another or hunger is in its last six hours.
+  claim if sealed > 0 and not city.raids.are_here() {
+    match result {
+      :ready_doors(_) => any home in city.chambers { is_exposed(city, home) }
+      :feed(home) => is_starving(city, home)
+      :let_out(count) => count == sealed and city.raids.current is none
+      :keep_doors_open(count) => count == sealed and city.raids.current is not none
+      else => false
+    }
+  }
+
+  // Nothing hides a family that raiders have a way to, and only that hides one that's starving.
+  claim (result is :ready_doors(_) | :shut_doors(_))
+    == any home in city.chambers { is_exposed(city, home) }
+  claim if any home in city.chambers { is_starving(city, home) } {
+    result is :ready_doors(_) | :shut_doors(_) or (result is :feed(home) and is_starving(city, home))
+  }
+
+  // Nor does any lesser trouble hide a family that's short of air.
+  claim if any home in city.chambers { is_short_of_air(city, home) } {
+    if result is :feed(home) { is_starving(city, home) } else { result is not :sit_tight | :grow }
+  }
+
   (are_here, is_peace) = (city.raids.are_here(), city.raids.current is none)
 
   // Doors that are shut at the warning waste twelve hours of stored air.
@@ -45,4 +87,20 @@ fn short_of_air(city: City) -> Family? {
   })
 
   home.tenancy.family
+}
+
+// ## The troubles for the claims, in README.md's numbers
+
+spec fn is_exposed(city: City, home: Chamber) -> Bool {
+  city.raids.current is not none and home.is_occupied() and city.reaches(home.site)
+}
+
+spec fn is_starving(city: City, home: Chamber) -> Bool {
+  city.is_hungry(home) and home.tenancy.hungry_minutes >= 18 * 60
+}
+
+spec fn is_short_of_air(city: City, home: Chamber) -> Bool {
+  fresh = home.cells.sum(cell => city.atmosphere.air.fresh[cell])
+  stale = home.cells.sum(cell => city.atmosphere.air.stale[cell])
+  home.is_occupied() and 100 * stale > 21 * (fresh + stale)
 }

@@ -450,7 +450,7 @@ spec fn City.reachable(self, kind: Kind) -> Int {
 }
 
 // Whether there's an open way from the sky to the middle of a chamber's floor.
-spec fn City.reaches(self, site: Site) -> Bool {
+pub spec fn City.reaches(self, site: Site) -> Bool {
   middle_of(site) is some(middle) and @survey.steps_in[middle] is not none
 }
 
