@@ -150,7 +150,6 @@ fn advise(city: City) -> Text {
     :keep_doors_open(shut_in) => "{are_shut_in(shut_in)} Keep doors open until 18:00."
     :save_air(family) => "{name(family)} is running out of fresh air. Lamps use it up too."
     :try_doors_then_lamp(family) => "{name(family)} needs more of a draft. Try opening doors first, and then a lamp in the shaft that its air leaves by."
-    :light_lamp(_) if not has_shaft(city) => advise_on_growth(city)
     :light_lamp(family) =>
       "{name(family)} needs more of a draft. Try a lamp in the shaft that its air leaves by."
     :sit_tight => "Raiders have no open way to any family."

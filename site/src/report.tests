@@ -98,13 +98,16 @@ test "the advice names the family that has been hungry longest, even in a city w
   for column in [32, 44] { press(edit city, :fill, column, 22) }
   pass_hours(edit city, 2)
   press(edit city, :fill, 58, 27)
+  for column in [32, 44] { press(edit city, :dig, column, 22) }
+  expect advise(city).starts_with("The Kaya family has no bread, and will wait 22 more hours.")
+
+  pass_hours(edit city, 16)
   works.drag(edit city, :fill, cell(8, 18), cell(8, 20))
   works.drag(edit city, :fill, cell(14, 16), cell(24, 16))
   works.drag(edit city, :fill, cell(52, 10), cell(66, 10))
   works.drag(edit city, :fill, cell(52, 8), cell(66, 8))
   expect not has_shaft(city)
-  expect advise(city)
-    .starts_with("The Kaya family has no bread or milk, and will wait 22 more hours.")
+  expect advise(city).starts_with("The Kaya family has no bread, and will wait 6 more hours.")
 }
 
 // These are kept near the lone home's shaft.
@@ -248,12 +251,10 @@ test "from the warning on, the advice counts the families in the raiders' way, a
   city.pass_minute()
   all_six = "Raiders have an open way to 6 families. Have doors ready, and shut them at 18:00."
   expect advise(city) == all_six
-  roll(edit city, outer_doors)
-  expect advise(city) == "Raiders have no open way to any family."
-  roll(edit city, [(56, 28)])
-  expect advise(city).starts_with("The Demir family has no bread")
+  roll(edit city, outer_doors + [(56, 28)])
+  expect advise(city) == "6 families are shut in. Keep doors open until 18:00."
   roll(edit city, [(8, 24)])
-  expect advise(city) == all_six
+  expect advise(city) == all_six and not city.missing_food(city.chambers[0]).is_empty()
 }
 
 test "the advice only says to roll doors shut once the raiders are here" {
@@ -282,9 +283,14 @@ test "a chamber that raiders have reached says so, and its hungry families are t
   expect advise(open).starts_with("Raiders have an open way to 5 families.")
 }
 
-test "behind shut doors the advice is about the air, and never to dig or to open one" {
+test "once raiders are behind shut doors the advice is about the air, and never to dig or open one" {
   var city = town_on(4, "12:00"), seen = Set<Text>()
   roll(edit city, outer_doors)
+  while not city.raids.are_here() {
+    expect advise(city).ends_with(" shut in. Keep doors open until 18:00.")
+    city.pass_minute()
+  }
+
   while city.raids.current is not none {
     seen.add(advise(city))
     city.pass_minute()

@@ -2,7 +2,11 @@
 import ./air { stale_percent }
 import ./chambers { Chamber, stale_limit_percent }
 import ./city { City }
+import ./day
 import ./tenancy { Family }
+
+// Hunger comes ahead of bad air once a family will wait no longer than this.
+const pressing_minutes = 6 * 60
 
 // The last two are for a city in which no family is in trouble.
 pub type Advice =
@@ -49,7 +53,8 @@ pub fn Advice.of(city: City) -> Advice {
   claim (result is :ready_doors(_) | :shut_doors(_))
     == any home in city.chambers { is_exposed(city, home) }
   claim if any home in city.chambers { is_starving(city, home) } {
-    result is :ready_doors(_) | :shut_doors(_) or (result is :feed(home) and is_starving(city, home))
+    result is :ready_doors(_) | :shut_doors(_)
+      or (result is :feed(home) and is_starving(city, home))
   }
 
   // Nor does any lesser trouble hide a family that's short of air.
@@ -61,19 +66,40 @@ pub fn Advice.of(city: City) -> Advice {
 
   // Doors that are shut at the warning waste twelve hours of stored air.
   exposed = city.exposed_homes().size
-  if exposed > 0 { return if are_here { :shut_doors(exposed) } else { :ready_doors(exposed) } }
-
-  if hungriest(city) is some(home) { return :feed(home) }
-
-  if short_of_air(city) is some(family) {
-    return if is_peace { :light_lamp(family) } else { :save_air(family) }
+  if exposed > 0 {
+    return if are_here { :shut_doors(exposed) } else { :ready_doors(exposed) }
   }
 
+  hungry = hungriest(city)
+  if hungry is some(home)
+      and day.minutes_per_day - home.tenancy.hungry_minutes <= pressing_minutes {
+    return :feed(home)
+  }
+
+  shut_in = city.shut_in_count()
+  if shut_in > 0 and not are_here {
+    return if is_peace { :let_out(shut_in) } else { :keep_doors_open(shut_in) }
+  }
+
+  if short_of_air(city) is some(family) {
+    if not is_peace { return :save_air(family) }
+    is_any_shut = city.doors.any(door => door.is_closed(city.terrain))
+    return if is_any_shut { :try_doors_then_lamp(family) } else { :light_lamp(family) }
+  }
+
+  if hungry is some(home) { return :feed(home) }
   if is_peace { :grow } else { :sit_tight }
 }
 
 // Of the hungry families, this is the home of the one that will leave first.
 fn hungriest(city: City) -> Chamber? {
+  claim if result is some(home) { city.chambers.has(home) and city.is_hungry(home) }
+  claim every other in city.chambers {
+    if city.is_hungry(other) {
+      result is some(home) and home.tenancy.hungry_minutes >= other.tenancy.hungry_minutes
+    }
+  }
+
   city.chambers
     .filter(it => not city.missing_food(it).is_empty())
     .min_by(it => (-it.tenancy.hungry_minutes, it.tenancy.family else 0))
@@ -81,6 +107,14 @@ fn hungriest(city: City) -> Chamber? {
 
 // The first family whose air is close to the limit.
 fn short_of_air(city: City) -> Family? {
+  claim if result is some(family) {
+    any home in city.chambers {
+      home.tenancy.family == family and is_short_of_air(city, home)
+    }
+  } else {
+    every home in city.chambers { not is_short_of_air(city, home) }
+  }
+
   home = try city.chambers.first_where(it => {
     it.is_occupied()
       and stale_percent(city.atmosphere.air.within(it.cells)) > stale_limit_percent - 4

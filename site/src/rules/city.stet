@@ -400,6 +400,11 @@ pub fn City.exposed_homes(self) -> List<Chamber> {
   @chambers.filter(it => it.is_occupied() and @survey.has_way_to(it.site.middle()))
 }
 
+// How many families' homes have no open way to the sky.
+pub fn City.shut_in_count(self) -> Int {
+  @chambers.count(it => it.is_occupied() and not @survey.has_way_to(it.site.middle()))
+}
+
 // How many chambers of a kind can be reached from outside.
 pub fn City.working(self, kind: Kind) -> Int {
   @chambers.count(it => it.site.kind == kind and @survey.has_way_to(it.site.middle()))
