@@ -12,7 +12,9 @@ import ./controls { Order }
 import ./keeping
 import ./panels { Readings }
 import ./report { Report }
-import ./rules/city { is_same_but_for_roll, is_same_moment }
+import ./rules/city { City, is_same_but_for_roll, is_same_moment }
+import ./rules/founding { Start }
+import ./rules/layout { Layout }
 import ./rules/news { Event }
 import ./rules/works
 import ./toolbar { Toolbar }
@@ -21,6 +23,11 @@ import ./world { Sight, World }
 
 // Nothing on the page throws the city away unless the player has said yes.
 claim before controls.start_over(_) { dialog.confirm returned true }
+
+// Time only passes by `run_clock`, which is given no pace while the Guide is open. A city that's
+// just been made may also live through its first day.
+claim before run_clock(_, pace) { pace == 0.0 or not controls.shows_guide }
+claim never uses City.pass_minute except [run_clock, Start.city, Layout.open]
 
 var screen: HTMLCanvasElement? = none
 var has_gpu: Bool? = none
@@ -72,11 +79,7 @@ task play {
 
     graphics.resize_to_display(canvas)
     controls.resize(F64(canvas.client_width), F64(canvas.client_height))
-    pace = if catch_up() { controls.pace.times } else { 0.0 }
-    events = @world.advance(seconds, pace)
-    announce(events)
-    if events.any(event => event is :alarm(_)) { controls.choose_pace(:paused) }
-    if pace > 0.0 { @unsaved.seconds_of_play += seconds }
+    run_clock(seconds, if catch_up() { controls.pace.times } else { 0.0 })
 
     camera = controls.viewport.camera()
     @world.draw(canvas, Sight {
@@ -88,6 +91,13 @@ task play {
 
     @latest = Report.of(@world.game.city, controls.aim)
   }
+}
+
+fn run_clock(seconds: F64, pace: F64) {
+  events = @world.advance(seconds, pace)
+  announce(events)
+  if events.any(event => event is :alarm(_)) { controls.choose_pace(:paused) }
+  if pace > 0.0 { @unsaved.seconds_of_play += seconds }
 }
 
 // Orders don't wait for a frame, which a reload could come before.

@@ -30,6 +30,7 @@ pub table Heading | columns: Int | rows: Int {
 pub var tool = Tool.dig
 pub var lens = Lens.plain
 pub var viewport = Viewport()
+pub var shows_guide = false
 
 // The pace is saved, so that a city that's been paused opens paused, in any tab.
 live saved_pace = storage.slot("pace", Pace.usual, shows_notice: false)
@@ -60,6 +61,7 @@ var drag: Drag = 0
 pub fn choose_tool(chosen: Tool) { @tool = chosen }
 pub fn choose_lens(chosen: Lens) { @lens = chosen }
 pub fn choose_pace(chosen: Pace) { @saved_pace.set(chosen) }
+pub fn show_guide(is_shown: Bool) { @shows_guide = is_shown }
 pub fn resize(width: F64, height: F64) { @viewport.resize(width, height) }
 pub fn move_view(motion: Motion) { @viewport.follow(motion) }
 pub fn start_over(start: Start) { @orders.push(:start_over(start)) }

@@ -12,19 +12,17 @@ import ./rules/raids { families_worth_raiding, minutes_per_step }
 import ./toolbar
 
 pub view Readings(report: Report) {
-  var shows_guide = false
-
   <header class="readings">
     <h1>{report.standing}</h1>
     <p class="time">{report.time}</p>
     for k, words in report.raid key k { <p class="raid">{words}</p> }
     if report.record is some(words) { <p class="record">{words}</p> }
   </header>
-  <button class="open-guide" on.click={@shows_guide = true}>
+  <button class="open-guide" on.click={controls.show_guide(true)}>
     <Icon name={icons.book_open}/>"Guide"
   </button>
-  if @shows_guide {
-    <Guide books={report.books} on.close={@shows_guide = false}/>
+  if controls.shows_guide {
+    <Guide books={report.books} on.close={controls.show_guide(false)}/>
   }
   <div class="notes">
     if report.aimed_at is some(words) { <p class="aimed-at">{words}</p> }

@@ -39,6 +39,8 @@ pub type World {
   time: F64 = 0.0,
   part_minute: F64 = 0.0,
 }
+  // No whole minute is left owing, which would pass even in a pause.
+  claim not (@part_minute >= 1.0)
 
 pub fn World.new(take city: City) -> World {
   World {
@@ -54,11 +56,15 @@ pub fn World.new(take city: City) -> World {
 // `pace` is how many times as fast as usual the city's clock runs. Returns who came and went. An
 // alarm stops the clock in its own minute, and the rest of the time is dropped.
 pub fn World.advance(edit self, seconds: F64, pace: F64) -> ignorable List<Event> {
+  claim if pace == 0.0 { identical(@game, old @game) }
+
   var events = List<Event>()
   var minutes = seconds * pace * minutes_per_second
   @time += seconds
   @part_minute += minutes
   while @part_minute >= 1.0 {
+    invariant if pace == 0.0 { identical(@game, old @game) and not (@part_minute >= 1.0) }
+
     before = copy @game.city.chambers
     @game.pass_minute()
     events += news.since(before, @game.city)
