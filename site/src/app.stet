@@ -48,7 +48,7 @@ var unsaved = Unsaved {}
 
 // A save takes a few milliseconds, so it waits for a second of play, or for a drag to end.
 live is_save_due = @unsaved.seconds_of_play >= 1.0
-  or (@unsaved.seconds_of_play > 0.0 and controls.pace == :paused)
+  or (@unsaved.seconds_of_play > 0.0 and controls.clock_pace == :paused)
   or (@unsaved.has_work and not controls.is_pressed)
 
 // A browser may take its GPU away, as after a long sleep, and then have none for a while.
@@ -79,7 +79,7 @@ task play {
 
     graphics.resize_to_display(canvas)
     controls.resize(F64(canvas.client_width), F64(canvas.client_height))
-    run_clock(seconds, if catch_up() { controls.pace.times } else { 0.0 })
+    run_clock(seconds, if catch_up() { controls.clock_pace.times } else { 0.0 })
 
     camera = controls.viewport.camera()
     @world.draw(canvas, Sight {

@@ -37,6 +37,9 @@ live saved_pace = storage.slot("pace", Pace.usual, shows_notice: false)
 
 pub live pace = @saved_pace.value
 
+// The Guide stops the clock, and leaves the chosen pace as it is.
+pub live clock_pace = if @shows_guide { Pace.paused } else { @pace }
+
 // The pixel that the pointer is on, and the cell that the view has there now.
 var pointer: (F64, F64)? = none
 

@@ -109,8 +109,8 @@ view Lessons() {
       "reload, starting over or playing in another tab forgets it all."
     </li>
     <li>
-      "Your city is saved as you play, and no time passes while the page is closed. It runs in "
-      "the tab that you last opened or used, and any other waits."
+      "Your city is saved as you play, and no time passes while the page is closed or this "
+      "Guide is open. It runs in the tab that you last opened or used, and any other waits."
     </li>
   </ul>
 }
