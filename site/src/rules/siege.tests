@@ -273,3 +273,25 @@ test "whatever is done to the doors in a raid, it goes as a plain model says" (t
     }
   }
 }
+
+test "Lamp on a room's own flame lights nothing, so the raid is withstood" {
+  var city = town_on(4, "18:00")
+  roll(edit city, outer_doors)
+  lamps = copy city.lamps
+  for (column, row) in [(36, 15), (35, 15), (43, 27), (63, 29)] {
+    expect works.plan(city, :lamp, cell(column, row)) is :refuse(why)
+      and why.reason == "That flame belongs to the room, and can't be put out."
+    press(edit city, :lamp, column, row)
+  }
+
+  expect city.lamps == lamps
+  pass_until(edit city, 5, "00:00")
+  expect city.raids.record?.families == 6
+
+  // The village began with a lamp just where the Topraks have since lit theirs.
+  press(edit city, :lamp, 36, 33)
+  expect city.lamps == [cell(53, 19)]
+  expect works.plan(city, :lamp, cell(36, 33)) == works.plan(city, :lamp, cell(36, 15))
+  press(edit city, :lamp, 34, 16)
+  expect city.lamps == [cell(53, 19), cell(34, 16)]
+}
