@@ -26,6 +26,7 @@ pub table Refusal | reason: Str {
   holds_roof      | "That rock has to stay. Half of a chamber's roof must be rock."
   overlaps        | "There's a chamber or a door in the way."
   lamp_needs_room | "A lamp needs an open place under the ground, away from doors."
+  rooms_flame     | "That flame belongs to the room, and can't be put out."
   door_needs_gap  | "A door fits across a narrow passage or shaft, clear of lamps and other doors."
   raiders_here    | "While raiders are here, you can only roll doors and light lamps or take them out."
   doorway_held    | "That door can't be shut, since raiders hold its doorway."
@@ -75,6 +76,20 @@ pub fn plan(city: City, tool: Tool, cell: Cell) -> Work {
     any chamber in city.chambers { not chamber.site.is_roofed(city.terrain, block_at(cell)) }
   }
 
+  // A press that may be meant to put a flame out never lights another. It takes out a lamp of the
+  // player's if there's one there, and it's refused for a room's flame only where that burns.
+  spec is_by_lamp = any lamp in city.lamps { is_on_or_beside(cell, lamp) }
+  spec is_by_hearth = any room in city.chambers {
+    room.is_in_use() and is_on_or_beside(cell, room.site.hearth())
+  }
+
+  claim if result is :light_lamp(lit) { lit == cell and not is_by_lamp and not is_by_hearth }
+  claim if tool == :lamp and is_by_lamp {
+    result is :remove_lamp(lamp) and city.lamps.has(lamp) and is_on_or_beside(cell, lamp)
+  }
+
+  claim (result == :refuse(:rooms_flame)) == (tool == :lamp and is_by_hearth and not is_by_lamp)
+
   // Nothing is refused for raiders' sake until they've arrived, and lamps never are.
   claim if result is :refuse(:raiders_here | :doorway_held) {
     city.raids.are_here() and tool != :lamp
@@ -88,6 +103,10 @@ pub fn plan(city: City, tool: Tool, cell: Cell) -> Work {
     :nothing | :roll_door(_) | :light_lamp(_) | :remove_lamp(_) | :refuse(:lamp_needs_room) => work
     else => :refuse(:raiders_here)
   }
+}
+
+spec fn is_on_or_beside(cell: Cell, flame: Cell) -> Bool {
+  (grid.column_of(cell) - grid.column_of(flame)).abs() + (grid.row_of(cell) - grid.row_of(flame)).abs() <= 1
 }
 
 fn plan_in_peace(city: City, tool: Tool, cell: Cell) -> Work {
