@@ -134,7 +134,8 @@ view RaidLessons() {
     <li>
       "To outlast a raid, fit a door in every way in, flues too, and shut them as the raiders arrive. "
       "A red sign marks each family that they can still get to. You then live on stored air, so dig "
-      "large halls beforehand and take out lamps. Ovens and animals use the most, so shut them off "
+      "large halls beforehand and take out lamps. Only your own lamps can be taken out, and not the "
+      "flame of a home, a stable or a kitchen. Ovens and animals use the most, so shut them off "
       "behind a door of their own, and open it for a minute before anyone has gone hungry for a day."
     </li>
     <li>

@@ -80,6 +80,18 @@ test "a raid refuses the tools, lasts through a reload and sets a record, until 
   expect time(tab) == "Day 2, 06:00" and tab.count(css(".raid, .record")) == 0
 }
 
+test "the page says why a room's flame stays, and the Guide which lamps can be taken out" {
+  set_time_limit(10m)
+  tab = open_paused(town_on(4, "18:00"))
+  roll(tab, outer_doors)
+  choose(tab, "Lamp")
+  press(tab, 36.5, 15.5)
+  expect tab.is_visible("That flame belongs to the room, and can't be put out.")
+  expect tab.is_disabled("Undo")
+  choose(tab, "Guide")
+  expect tab.has_text(css(".guide .raids"), "Only your own lamps can be taken out")
+}
+
 // How many of the town's six homes have a red sign in their vault.
 fn marked_homes(tab: BrowserTab) -> Int {
   watch(tab, 0s)

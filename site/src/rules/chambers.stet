@@ -109,6 +109,12 @@ pub fn Chamber.is_occupied(self) -> Bool { @tenancy.family is not none }
 
 pub spec fn Chamber.is_in_use(self) -> Bool { @site.kind != :home or @tenancy.family is not none }
 
+// Whether the room's own flame is in a cell, or next to it. An empty home has none.
+pub fn Chamber.has_flame_near(self, cell: Cell) -> Bool {
+  hearth = @site.hearth()
+  (@site.kind != :home or @is_occupied()) and (cell == hearth or grid.touch(cell, hearth))
+}
+
 // A chamber that's cut off from the sky when it's carved has no air, good or bad.
 pub fn Chamber.has_enough(self, blend: Blend) -> Bool {
   (blend.fresh + blend.stale) * 2 >= @cells.size * cellful

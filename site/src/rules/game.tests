@@ -352,3 +352,14 @@ fn expect_undone(city: City, latest: City, then: City) {
     }
   }
 }
+
+test "a lamp that's already on a room's flame is kept by a save, and put back by Undo" {
+  var city = founding.village()
+  city.light_lamp(cell(36, 15))
+  var game = Game(Layout.of(city).open())
+  expect game.city.lamps == city.lamps
+  expect press(edit game, :lamp, 36, 15) is none and not game.city.lamps.has(cell(36, 15))
+  expect press(edit game, :lamp, 36, 15) == :rooms_flame
+  game.undo()
+  expect game.city.lamps == city.lamps
+}

@@ -100,13 +100,16 @@ pub fn plan(city: City, tool: Tool, cell: Cell) -> Work {
 
   match work {
     :roll_door(door) if city.raids.reach(door.cells) => :refuse(:doorway_held)
-    :nothing | :roll_door(_) | :light_lamp(_) | :remove_lamp(_) | :refuse(:lamp_needs_room) => work
+    :nothing | :roll_door(_) | :light_lamp(_) | :remove_lamp(_) => work
+    :refuse(:lamp_needs_room | :rooms_flame) => work
     else => :refuse(:raiders_here)
   }
 }
 
 spec fn is_on_or_beside(cell: Cell, flame: Cell) -> Bool {
-  (grid.column_of(cell) - grid.column_of(flame)).abs() + (grid.row_of(cell) - grid.row_of(flame)).abs() <= 1
+  (grid.column_of(cell) - grid.column_of(flame)).abs()
+      + (grid.row_of(cell) - grid.row_of(flame)).abs()
+    <= 1
 }
 
 fn plan_in_peace(city: City, tool: Tool, cell: Cell) -> Work {
@@ -123,6 +126,7 @@ fn plan_in_peace(city: City, tool: Tool, cell: Cell) -> Work {
     :home => plan_chamber(city, :home, cell)
     :kitchen => plan_chamber(city, :kitchen, cell)
     :stable => plan_chamber(city, :stable, cell)
+    :lamp if city.chambers.any(it => it.has_flame_near(cell)) => :refuse(:rooms_flame)
     :lamp if city.terrain.ground[cell] == :hollow and door is none => :light_lamp(cell)
     :lamp => :refuse(:lamp_needs_room)
     :door => plan_door(city, cell)
