@@ -2,6 +2,8 @@
 import test_tabs { BrowserTab, becomes_true, css, wait }
 import ./looking { choose, drag, name_at, open_paused, open_undrawn_page, press, standing }
 import ./rules/founding
+import ./rules/grid
+import ./rules/layout
 import ./rules/town { town_on }
 
 with test_tabs
@@ -128,4 +130,32 @@ test "on a wide screen the toolbar is still one row" {
     tab.resize(width, 700)
     expect tab.bounding_box("Hurry").y == tab.bounding_box("Dig").y
   }
+}
+
+// Digs a block at every fourth column from 20, deep in the rock.
+fn dig_blocks(tab: BrowserTab, count: Int) {
+  for k in 0..count { press(tab, 20.5 + 4.0 * F64(k), 44.5) }
+}
+
+fn blocks_dug(tab: BrowserTab) -> Int {
+  saved = layout.from_text(save(tab)) else panic("the save is damaged")
+  saved.caves.count(it => grid.row_of(it) >= 44) / 4
+}
+
+// Holds some keys down together, through this many repeats of the last.
+fn hold(tab: BrowserTab, keys: [Text], repeats: Int) {
+  for key in keys { tab.key_down(key) }
+  for _ in 0..repeats { tab.key_repeat(keys[keys.size - 1]) }
+  for key in keys.reversed() { tab.key_up(key) }
+}
+
+test "holding Z takes back one block, and holding Ctrl+Z one more" {
+  set_time_limit(10m)
+  tab = open_village()
+  dig_blocks(tab, 8)
+  expect blocks_dug(tab) == 8
+  hold(tab, ["z"], 5)
+  expect blocks_dug(tab) == 7
+  hold(tab, ["ctrl", "z"], 5)
+  expect blocks_dug(tab) == 6
 }
