@@ -159,3 +159,28 @@ test "holding Z takes back one block, and holding Ctrl+Z one more" {
   hold(tab, ["ctrl", "z"], 5)
   expect blocks_dug(tab) == 6
 }
+
+test "however Undo is reached by a key, and however long that's held, it takes back one piece" {
+  set_time_limit(10m)
+  tab = open_village()
+  var ways: List<List<Text>> = [["enter"], ["shift", "enter"], ["space"], ["z"]]
+  ways += [["ctrl", "z"], ["meta", "z"]]
+  for repeats in [0, 1, 9] {
+    dig_blocks(tab, 8)
+    for k, keys in ways {
+      tab.focus("Undo")
+      hold(tab, keys, repeats)
+      expect (keys, blocks_dug(tab)) == (keys, 7 - k)
+    }
+  }
+}
+
+test "the keys that dig still repeat, and each repeat is a piece of its own" {
+  set_time_limit(10m)
+  tab = open_village()
+  dig_blocks(tab, 1)
+  hold(tab, ["shift", "l"], 5)
+  expect blocks_dug(tab) == 4
+  hold(tab, ["z"], 5)
+  expect blocks_dug(tab) == 3
+}
