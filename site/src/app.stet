@@ -196,7 +196,12 @@ action explain_drag(refusal: works.Refusal) {
 }
 
 fn hear_key(event: KeyEvent) {
-  if @listener.press(event, toolbar.commands) is some(choice) { toolbar.choose(choice) }
+  // There's no redo, so Undo's keys don't repeat.
+  if @listener.press(event, toolbar.commands) is some(choice)
+    and not (choice == :undo and event.repeat) {
+    toolbar.choose(choice)
+  }
+
   canvas = @screen else return
 
   // gestures leaves a key to whatever has the focus, but a button has no use for these.
