@@ -1,7 +1,10 @@
 import json
 import random
 import test_tabs { BrowserTab, css, wait }
-import ./looking { aimed_at, choose, drag, open_undrawn_page, pixel_of, point, standing }
+import ./looking {
+  aimed_at, choose, drag, open_paused, open_undrawn_page, pixel_of, point, standing,
+}
+import ./rules/founding
 import ./rules/layout { Layout }
 
 with test_tabs
@@ -52,6 +55,29 @@ test "one finger fills, but no touch does once it has had two, however they come
   tab.finger_move(css("canvas"), x + 25.0, y)
   tab.finger_up()
   expect standing(tab) == "A hamlet of 3 families"
+}
+
+test "a pinch whose first finger has slid a little fills nothing, but that slide alone does" {
+  set_time_limit(5m)
+  tab = open_paused(founding.village())
+  choose(tab, "Fill")
+  (x, y) = pixel_of(tab, 36.5, 16.5)
+  tab.finger_down(css("canvas"), x, y)
+  tab.finger_move(css("canvas"), x + 25.0, y)
+  tab.finger_down(css("canvas"), x + 85.0, y, finger: 2)
+  tab.finger_move(css("canvas"), x + 115.0, y, finger: 2)
+  tab.finger_move(css("canvas"), x - 20.0, y)
+  for finger in [2, 1] { tab.finger_up(finger: finger) }
+  expect standing(tab) == "A hamlet of 4 families" and tab.is_disabled("Undo")
+
+  tab.press("0")
+  tab.finger_down(css("canvas"), x, y)
+  tab.finger_move(css("canvas"), x + 12.0, y)
+  tab.finger_up()
+  expect standing(tab) == "A hamlet of 3 families"
+  expect tab.is_visible("The Demir family has left because its home was filled in.")
+  choose(tab, "Undo")
+  expect standing(tab) == "A hamlet of 4 families" and tab.is_disabled("Undo")
 }
 
 test "zooming by a key brings the next home under a resting pointer" {
