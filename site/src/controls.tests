@@ -4,8 +4,10 @@ import test_tabs { BrowserTab, css, wait }
 import ./looking {
   aimed_at, choose, drag, open_paused, open_undrawn_page, pixel_of, point, standing,
 }
+import ./rules/city { City }
 import ./rules/founding
 import ./rules/layout { Layout }
+import ./rules/town
 
 with test_tabs
 
@@ -200,4 +202,100 @@ test "every tool builds by the keys just what it does by the mouse, even past th
     expect what_is_built(tab) == by_mouse[k]
     at = to
   }
+}
+
+// What becomes of a finger once it has slid. A second may land on the hill, or miss it.
+type Ending = lifted | canceled | pinched | pinched_off_hill
+
+fn caves(tab: BrowserTab) -> List<Cell> {
+  wait(200ms)
+  (layout.from_text(tab.stored(:local, "layout") else "") else panic("nothing is saved")).caves
+}
+
+// The caves that there would be after a drag through these pixels, by level and upright lines.
+fn caves_after(tab: BrowserTab, take city: City, tool: Tool, path: [(F64, F64)]) -> List<Cell> {
+  (left, top) = pixel_of(tab, 0.0, 0.0)
+  size = pixel_of(tab, 1.0, 0.0).0 - left
+  cells = path.map(((x, y)) => {
+    town.cell(((x - left) / size).to_int_clamped(), ((y - top) / size).to_int_clamped())
+  })
+
+  for k in 1..cells.size { works.drag(edit city, tool, cells[k - 1], cells[k]) }
+  Layout.of(city).caves
+}
+
+// A hill with rock to dig on its left, and a hall to fill on its right.
+fn hill_with_hall() -> City {
+  var city = founding.bare_hill()
+  city.dig(grid.rectangle(48, 24, 24, 20))
+  city
+}
+
+test "a finger's whole path is one piece of work once it's been 30 pixels or is lifted, and else none" {
+  set_time_limit(10m)
+  city = hill_with_hall()
+  (tab, untouched) = (open_paused(city), Layout.of(city).caves)
+
+  // These are in pixels from the landing. Some go just short of the limit or just to it, one is
+  // long but stays near, one comes back, and one starts with a twitch into the next block.
+  var slides: List<List<(Int, Int)>> = [
+    [(29, 0)],
+    [(0, -30)],
+    [(21, 0), (21, 21)],
+    [(22, 0), (22, 21)],
+    [(25, 0), (-25, 0), (-25, 12)],
+    [(40, 0), (0, 0)],
+    [(-7, 0), (45, 0)],
+  ]
+  var dice = random.new(3)
+  for _ in 0..5 {
+    (across, down) = (dice.below(25) + 12, dice.below(61) - 30)
+    slides.push([(across, 0), (across, down), (dice.below(61) - 30, down)])
+  }
+
+  for k, slide in slides {
+    chosen: Tool = if k % 2 == 0 { :dig } else { :fill }
+    tab.press(job(chosen).0)
+    (x, y) = pixel_of(tab, if chosen == :dig { 30.3 } else { 60.3 }, 34.5)
+    path = ([(0, 0)] + slide).map(((dx, dy)) => (x.round() + F64(dx), y.round() + F64(dy)))
+    is_far = slide.any(((dx, dy)) => dx * dx + dy * dy >= 900)
+    for ending in Ending.all {
+      tab.finger_down(css("canvas"), path[0].0, path[0].1)
+      for (to_x, to_y) in path[1..] { tab.finger_move(css("canvas"), to_x, to_y) }
+      expect (slide, tab.is_enabled("Undo")) == (slide, is_far)
+      end_touch(tab, ending, x, y)
+
+      counts = is_far or ending == :lifted
+      due = if counts { caves_after(tab, city, chosen, path) } else { untouched }
+      expect (slide, ending, caves(tab)) == (slide, ending, due)
+      for key in ["z", "0"] { tab.press(key) }
+      expect tab.is_disabled("Undo")
+    }
+  }
+}
+
+fn end_touch(tab: BrowserTab, ending: Ending, x: F64, y: F64) {
+  match ending {
+    :lifted => tab.finger_up()
+    :canceled => tab.cancel_touch()
+    :pinched | :pinched_off_hill => {
+      tab.finger_down(
+        css(if ending == :pinched { "canvas" } else { ".toolbar" }),
+        9.0,
+        9.0,
+        finger: 2,
+      )
+      if ending == :pinched { tab.finger_move(css("canvas"), x - 90.0, y) }
+      for finger in [2, 1] { tab.finger_up(finger: finger) }
+    }
+  }
+}
+
+test "the mouse still digs from its first few pixels, before it's let go" {
+  set_time_limit(5m)
+  tab = open_paused(hill_with_hall())
+  point(tab, 30.5, 34.5)
+  tab.pointer_down()
+  point(tab, 31.6, 34.5)
+  expect aimed_at(tab) == "A passage"
 }
