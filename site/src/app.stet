@@ -198,7 +198,7 @@ action explain_drag(refusal: works.Refusal) {
 fn hear_key(event: KeyEvent) {
   // There's no redo, so Undo's keys don't repeat.
   if @listener.press(event, toolbar.commands) is some(choice)
-    and not (choice == :undo and event.repeat) {
+      and not (choice == :undo and event.repeat) {
     toolbar.choose(choice)
   }
 
@@ -211,7 +211,12 @@ fn hear_key(event: KeyEvent) {
 }
 
 view Page() {
-  <main class="dark" on.keydown={hear_key(event)} on.wheel={turns.take_turn()}>
+  <main
+    class="dark"
+    on.keydown={hear_key(event)}
+    on.pointerdown={controls.press_anywhere(event)}
+    on.wheel={turns.take_turn()}
+  >
     <div class="hill">
       <Hill/>
       if @latest is some(it) { <Readings report={it}/> }

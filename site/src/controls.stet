@@ -61,6 +61,16 @@ var holds_tool = true
 // Each touch has a new number, by which its moves are known as one piece of work.
 var drag: Drag = 0
 
+// A lone finger may be the first of a pinch, so its work waits until it has been this many pixels
+// from where it landed, or is lifted.
+const finger_leeway = 30.0
+
+// It landed at `x` and `y`, and was last on `cell`.
+data Finger { id: Int, x: F64, y: F64, cell: Cell, work: List<Order> = [] }
+
+// The finger whose work is waiting, if there is one.
+var lone_finger: Finger? = none
+
 pub fn choose_tool(chosen: Tool) { @tool = chosen }
 pub fn choose_lens(chosen: Lens) { @lens = chosen }
 pub fn choose_pace(chosen: Pace) { @saved_pace.set(chosen) }
@@ -78,13 +88,37 @@ pub fn press(event: PointerEvent) {
   @pointers.press(event)
   @holds_tool = event.button == 0 and @pointers.count() == 1
   @drag += 1
+  @lone_finger = if event.touch and @holds_tool {
+    Finger { id: event.id, x: event.x, y: event.y, cell: nearest_cell(event.x, event.y) }
+  } else {
+    none
+  }
+}
+
+// A pinch's second finger may miss the hill, and land on the news or a button.
+pub fn press_anywhere(event: PointerEvent) {
+  if @lone_finger is some(first) and first.id != event.id {
+    (@lone_finger, @holds_tool) = (none, false)
+  }
 }
 
 // One finger or the main button digs or fills. Any other drag moves the view.
 pub fn move(event: PointerEvent) {
   @pointer = (event.x, event.y)
-  motion = @pointers.move(event) else return
-  if @holds_tool and @tool is :dig | :fill {
+  is_work = @holds_tool and @tool is :dig | :fill
+  moved = @pointers.move(event)
+
+  // All of a finger's path counts, and the motions leave out its first few pixels.
+  if edit @lone_finger is some(finger) and finger.id == event.id {
+    to = nearest_cell(event.x, event.y)
+    from = replace(edit finger.cell, to)
+    if is_work { finger.work.push(:drag(@tool, from, to, @drag)) }
+    if (event.x - finger.x).hypot(event.y - finger.y) >= finger_leeway { trust_finger() }
+    if is_work { return }
+  }
+
+  motion = moved else return
+  if is_work {
     from = nearest_cell(motion.x - motion.dx, motion.y - motion.dy)
     @orders.push(:drag(@tool, from, nearest_cell(motion.x, motion.y), @drag))
   } else {
@@ -92,9 +126,14 @@ pub fn move(event: PointerEvent) {
   }
 }
 
+fn trust_finger() {
+  if @lone_finger.take() is some(finger) { @orders += finger.work }
+}
+
 pub fn lift(event: PointerEvent) {
   is_tap = @pointers.lift(event)
   @pointer = (event.x, event.y)
+  if is_tap { @lone_finger = none } else { trust_finger() }
   if is_tap and @holds_tool { use_tool() }
 }
 
@@ -102,7 +141,10 @@ pub fn use_tool() {
   if @aim is some(cell) { @orders.push(:press(@tool, cell)) }
 }
 
-pub fn cancel(event: PointerEvent) { @pointers.cancel(event) }
+pub fn cancel(event: PointerEvent) {
+  @pointers.cancel(event)
+  @lone_finger = none
+}
 
 // A finger leaves as soon as it's lifted, so what it last touched stays in view.
 pub fn leave(event: PointerEvent) {
