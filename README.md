@@ -11,15 +11,6 @@ on the air that it has.
     stet test    # runs the tests, some of them in Chromium
     stet prove   # proves the claims
 
-## Open questions
-1. **Should Undo bring a family back to a home whose air went bad while it was filled in?** For now
-   it doesn't, since the brief's day and night of good air outranks "comes back as it was". The same
-   goes for a home that raiders got into. The room comes back empty, and the news says why.
-2. **Should Undo work while raiders are here?** For now it only takes back work on lamps, since all
-   other building is refused then. The rest can be taken back once they've gone.
-3. **Is a raid lost by a family that Undo has brought back?** For now it isn't, if the family is back
-   before the raiders come. The slip is forgiven, whether or not the clock was paused.
-
 ## What you can do
 You begin with four families and one stuffy room, or with a bare hill if you choose that in the Guide.
 
@@ -32,7 +23,8 @@ You begin with four families and one stuffy room, or with a bare hill if you cho
   family that raiders have an open way to, and the ground that they hold is hatched in red.
 - **Watch.** Blue threads are drafts, green murk is stale air, and the dial under a home counts its
   good hours. Two lenses map freshness and warmth, and pointing at a place gives its readings. The
-  wheel or a pinch zooms, and the clock can be paused or hurried.
+  wheel or a pinch zooms, and the clock can be paused or hurried. It stands still while you read the
+  Guide.
 - **Play by the keyboard.** I, J, K and L move the aim, and with Shift they dig or fill as they go.
   U uses the tool there. The Guide lists the other keys.
 
@@ -54,7 +46,6 @@ The brief is SPEC.md. Where it's silent, these were chosen:
   fed minute starts that count again. Its home keeps its good hours. Losing the way in turns nobody
   out by itself.
 - The news says why a family left. Raiders come first, then thin air, stale air and hunger.
-- When several families are hungry, the advice names the one that will leave first.
 - No two families ever share a name, and each keeps its own. After the 29th, names are made up.
 - A chamber's *roof* is the row just above it, across its whole width, and at least half of it must
   be rock. Carving without that is refused. Dig leaves any block that would take a roof below half,
@@ -72,10 +63,34 @@ The brief is SPEC.md. Where it's silent, these were chosen:
   count on from. A damaged save gives a new village, and its text is set aside as "layout.unread".
 - A save from before the air and the families were kept first lives through a day and a night, and
   opens at dawn on day 2.
+- A kitchen, a stable and an occupied home each have a flame of their own, which can't be put out.
+  Lamp is refused on it and on the four cells beside it. As anywhere, though, a press on or beside a
+  lamp of yours takes that out, and one that was there before the flame, or is in a save, stays.
+- No time passes while the Guide, or its question about starting over, is open in the tab that runs
+  the city. The clock then goes on at the pace that was chosen, which no key changes meanwhile.
+- **A pinch builds nothing if its second finger lands before the first has been 30 pixels from where
+  it landed.** Until then, or until it's lifted, a finger digs and fills nothing, and then all of its
+  path counts. If the second lands later, the work stays, and one Undo takes it back. The second may
+  land anywhere on the page, but a first that's on a button or the news isn't counted. A touch that's
+  interrupted within the 30 pixels builds nothing. A mouse or a pen doesn't wait.
 - Air that's in a cell when it's filled, or when a door is rolled over it, stays trapped there.
 - The people that you see follow the tenancies, and not the other way around. A family uses its
   home's air from the minute that it's admitted, wherever its members are walking. Only its home
   matters to raiders, too, and nobody sets out on a visit while they're here.
+
+### The advice
+It gives the first of these that applies:
+1. From the warning on, raiders have an open way to a family. It says to have doors ready and shut
+   them at 18:00, and only says to roll them shut once raiders are here.
+2. A family is hungry, and will wait six more hours or fewer.
+3. Raiders aren't here, and some families are *shut in*, with no open way from their homes to the sky.
+   It says to roll doors open or dig a way out, or from the warning on, to keep doors open until 18:00.
+4. A family is short of air, with more than 21% of it stale. In peace it suggests a lamp, but opening
+   doors first if any is shut. While raiders are here it says that lamps use air up.
+5. Any other hunger. Failing that, in peace it says how the city could grow.
+
+When several families are hungry, it names the one that will leave first, and says that it needs an
+open way to a kitchen or a stable. While raiders are here it adds "and no raiders inside".
 
 ### Raids
 - A lookout warns at 06:00 on any day when the city has six families or more, unless raiders are here
@@ -96,8 +111,7 @@ The brief is SPEC.md. Where it's silent, these were chosen:
 - While they're here, doors can be rolled and lamps lit or taken out, and all other work is refused.
   A door can't be shut while they hold any of its doorway.
 - From the warning on, each family that they have an open way to is marked, even if it's too far for
-  them to reach in time. The advice counts those families, ahead of hunger. It says to have doors
-  ready and shut them at 18:00, and only says to roll them shut once raiders are here.
+  them to reach in time.
 - A reload keeps all of this. A save from before there were raids has never been raided, and its first
   warning is at the next 06:00 at the soonest. Starting over forgets the raids. A save's word is taken
   for its record and for the ground that raiders hold, but any in rock or a closed door are left out.
@@ -108,6 +122,7 @@ The brief is SPEC.md. Where it's silent, these were chosen:
   nothing. If a key does other work in the middle of a drag, the rest of the drag is a new piece.
 - Undo takes back the last piece, however long ago it was done, and then the one before, up to the
   last 20. There's no redo. A reload, starting over, or another tab's having had its turn forgets them.
+- One press of a key takes back one piece at most, however long it's held. Other keys repeat.
 - What the work made goes, and a family whose home goes leaves. What it took away comes back as it
   was then: rock, passages, lamps, doors open or shut, and chambers with their families, hours and
   hunger. All else stays as it is now, including the clock, the air and any door that's been rolled.
@@ -186,6 +201,19 @@ The claims are in site/src/rules, and those about a whole minute or a whole city
   clock runs during it is only tested. (game.stet, ruins.stet)
 - **The last 20 pieces are kept, however much time passes.** Rolling a door adds none, and nor does a
   press or a drag that changes nothing. (game.stet)
+- **The advice never suggests a lamp while a family is shut in,** or a lamp alone while a door is shut.
+  While raiders are here, it's only to shut doors, about food, about saving air, or that they have no
+  way in. Raiders' way to a family is always told of first, and then hunger in its last six hours,
+  and then, unless raiders are here, how many families are shut in. Hunger that's further off never
+  hides a family that's short of air. This is proved of which advice is chosen, and its words are
+  only tested. (advice.stet)
+- **No time passes in the city while the Guide is open.** The page only passes minutes by its clock,
+  which then has no pace, and with no pace the city stays just as it is. That leaves out another
+  tab's taking its turn, and the first day of a new village or of an old save. That the Guide is
+  drawn just when the page takes it to be open is only tested. (app.stet, world.stet)
+- **Lamp never lights a lamp on or beside another, or a room's own flame.** A press there takes out
+  your own lamp if there is one, and is otherwise refused with the reason, in a raid too. That flames
+  are drawn in those same places is only tested. (works.stet)
 - **The page only starts over once the player has said yes.** A damaged save is another matter, and
   gives a new village without asking. (app.stet)
 
@@ -193,7 +221,7 @@ Where the proofs stop:
 - They don't rule out a panic, which stops what the page was doing. Some indexes and sums are checked
   as the page runs. That Undo has remembered every room that it must put back is checked on every call.
 - They're about the city, and not the page around it. That the page passes on the right presses and
-  drags, runs and pauses the clock, saves, and shows what's in the city is only tested.
+  drags, runs the clock at the chosen pace, saves, and shows what's in the city is only tested.
 - Earlier minutes aren't saved. So for the time before a reload, the proofs take the save's word that
   each room's hours were earned, with good air and no raiders. (`City.resumed`)
 - Wind that never blew would keep all of these rules. That air does move is only tested.
@@ -219,7 +247,9 @@ Where the proofs stop:
 - That names never repeat, and that the news gives the right reason.
 - That the clock pauses for a raid, which families are marked, how many are said to have left, and
   that lamps can still be lit and taken out in one.
-- That the keys build what the mouse does, a pinch builds nothing, and the aim follows the view.
+- That the keys build what the mouse does, a held key undoes once, a finger's work waits for its 30
+  pixels and is dropped in a pinch, and the aim follows the view.
+- The rest of the advice's order, and that the clock goes on at its pace after the Guide.
 - Which lack a waiting home is said to have, and that no more than one family comes in a minute.
 - The people's errands, the words on the page and the picture. app.tests opens the page on a GPU
   that's drawn in software, and looks for each kind of thing where it should be. It hasn't been run
@@ -231,7 +261,8 @@ It's all in site/src.
 - **rules/** is the city, with no drawing in it. Start with city.stet. wind.stet works out how the air
   would like to move, and air.stet decides what really does. raids.stet has the calendar of raids, and
   raiders.stet their steps. layout.stet and life.stet are what's saved. game.stet has Undo, which
-  remembers what stood by fabric.stet and watches filled rooms by ruins.stet.
+  remembers what stood by fabric.stet and watches filled rooms by ruins.stet. advice.stet chooses
+  what to advise.
 - **folk/** walks the people about, and band.stet finds places for the raiders that are drawn.
 - **scene/** has a module for each kind of thing that's drawn. There are no images, since each shape
   is cut out by its shader. world.stet puts them in order.
