@@ -1,5 +1,5 @@
 import test_tabs { becomes_true, css, open_tab, wait }
-import ./looking {
+import ./page_helpers {
   aimed_at, brightness, choose, color, column, drag, is_blue, is_gray, point, press, is_green,
   is_red, name_at, open_page, open_undrawn_page, standing, watch,
 }

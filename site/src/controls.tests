@@ -1,13 +1,13 @@
 import json
 import random
 import test_tabs { BrowserTab, css, wait }
-import ./looking {
+import ./page_helpers {
   aimed_at, choose, drag, open_paused, open_undrawn_page, pixel_of, point, standing,
 }
 import ./rules/city { City }
+import ./rules/city_helpers
 import ./rules/founding
 import ./rules/layout { Layout }
-import ./rules/town
 
 with test_tabs
 
@@ -217,7 +217,7 @@ fn caves_after(tab: BrowserTab, take city: City, tool: Tool, path: [(F64, F64)])
   (left, top) = pixel_of(tab, 0.0, 0.0)
   size = pixel_of(tab, 1.0, 0.0).0 - left
   cells = path.map(((x, y)) => {
-    town.cell(((x - left) / size).to_int_clamped(), ((y - top) / size).to_int_clamped())
+    city_helpers.cell(((x - left) / size).to_int_clamped(), ((y - top) / size).to_int_clamped())
   })
 
   for k in 1..cells.size { works.drag(edit city, tool, cells[k - 1], cells[k]) }

@@ -1,6 +1,6 @@
 import json
 import test_tabs { BrowserTab, css, wait }
-import ./looking { choose, name_at, open_undrawn_page, point, press, standing }
+import ./page_helpers { choose, name_at, open_undrawn_page, point, press, standing }
 
 with test_tabs
 

@@ -1,8 +1,8 @@
 import test_tabs { BrowserTab, css, wait }
-import ./looking { choose, open_paused }
+import ./page_helpers { choose, open_paused }
+import ./rules/city_helpers { minute_of }
 import ./rules/founding
 import ./rules/layout
-import ./rules/town { minute_of }
 
 with test_tabs
 

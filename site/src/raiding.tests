@@ -1,7 +1,9 @@
 // Raids as they're played on the page.
 import test_tabs { BrowserTab, becomes_true, css, wait }
-import ./looking { choose, color, column, drag, is_red, name_at, open_paused, point, press, watch }
-import ./rules/town { outer_doors, pass_until, town_on }
+import ./page_helpers {
+  choose, color, column, drag, is_red, name_at, open_paused, point, press, watch,
+}
+import ./rules/city_helpers { outer_doors, pass_until, town_on }
 
 with test_tabs
 
@@ -53,7 +55,7 @@ test "the clock still pauses when nothing can be saved" {
 test "a raid refuses the tools, lasts through a reload and sets a record, until the player starts over" {
   set_time_limit(10m)
   var city = town_on(4, "18:00")
-  town.roll(edit city, outer_doors[..3] + [(56, 28)])
+  city_helpers.roll(edit city, outer_doors[..3] + [(56, 28)])
   pass_until(edit city, 4, "23:00")
   tab = open_paused(city)
   expect name_at(tab, 60.5, 28.5).starts_with("Raiders have reached this kitchen")
@@ -120,7 +122,7 @@ test "from the warning on, raiders gather and the marks follow the doors, even w
 test "the ground that raiders hold is red up to a closed door, and the outline shows a refusal" {
   set_time_limit(10m)
   var city = town_on(4, "18:00")
-  town.roll(edit city, outer_doors[..3] + [(56, 28)])
+  city_helpers.roll(edit city, outer_doors[..3] + [(56, 28)])
   pass_until(edit city, 4, "23:00")
   tab = open_paused(city)
   point(tab, 70.5, 40.5)

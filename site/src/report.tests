@@ -1,17 +1,9 @@
+import ./rules/city_helpers {
+  cell, families, outer_doors, pass_hours, pass_until, press, press_at, roll, town_on,
+}
 import ./rules/founding
 import ./rules/tenancy { Family }
-import ./rules/town { outer_doors, pass_until, roll, town_on }
 import ./rules/works
-
-fn cell(column: Int, row: Int) -> Cell { grid.at(column, row) else panic("off the grid") }
-
-fn press(edit city: City, tool: works.Tool, column: Int, row: Int) {
-  works.carry_out(edit city, works.plan(city, tool, cell(column, row)))
-}
-
-fn pass_hours(edit city: City, hours: Int) {
-  for _ in 0..hours * 60 { city.pass_minute() }
-}
 
 test "following the advice turns a bare hill into a home" {
   var city = founding.bare_hill()
@@ -199,8 +191,6 @@ test headline {
 }
 
 expect stale_percent(Blend { fresh: 7499, stale: 2501 }) == 26
-
-fn families(city: City) -> List<Family> { city.chambers.filter_map(it => it.tenancy.family) }
 
 test "the 30th family doesn't take the name of one that's still at home" {
   set_time_limit(5m)
@@ -418,7 +408,7 @@ fn expect_due_advice_by_all_doors(take city: City, edit seen: Set<Text>) {
 
     seen.add(advice)
     door = city.doors.get(u64(step).trailing_zeros()) else break
-    works.carry_out(edit city, works.plan(city, :look, door.cells[0]))
+    press_at(edit city, :look, door.cells[0])
   }
 }
 

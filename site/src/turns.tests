@@ -1,5 +1,5 @@
 import test_tabs { BrowserTab, css, wait }
-import ./looking { choose, open_undrawn_page, point, press }
+import ./page_helpers { choose, open_undrawn_page, point, press }
 import ./rules/founding
 import ./rules/layout { Layout }
 

@@ -1,10 +1,10 @@
 // Undo as it's played on the page.
 import test_tabs { BrowserTab, becomes_true, css, wait }
-import ./looking { choose, drag, name_at, open_paused, open_undrawn_page, press, standing }
+import ./page_helpers { choose, drag, name_at, open_paused, open_undrawn_page, press, standing }
+import ./rules/city_helpers { town_on }
 import ./rules/founding
 import ./rules/grid
 import ./rules/layout
-import ./rules/town { town_on }
 
 with test_tabs
 

@@ -1,9 +1,9 @@
 import json
 import random
 import ./report { Report }
+import ./rules/city_helpers { time_of, town_on }
 import ./rules/founding
 import ./rules/layout { Layout }
-import ./rules/town { time_of, town_on }
 
 // The drawing is tested in app.tests. This is for all that moves between frames.
 test "the world goes on through any amount of meddling" {

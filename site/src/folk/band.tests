@@ -1,4 +1,4 @@
-import ../rules/town { outer_doors, pass_until, roll, stronghold, town_on }
+import ../rules/city_helpers { outer_doors, pass_until, roll, stronghold, town_on }
 
 // The cell that's this far above a raider's feet.
 fn cell_of(raider: Raider, up: F32) -> Cell { places.nearest_cell(raider.feet - vec2(0, up)) }

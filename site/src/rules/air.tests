@@ -1,4 +1,4 @@
-fn cell(column: Int, row: Int) -> Cell { grid.at(column, row) else panic("off the grid") }
+import ./city_helpers { cell }
 
 // A well in the valley floor, three cells deep. The sky is at row 18.
 fn well() -> Terrain {

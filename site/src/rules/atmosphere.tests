@@ -1,4 +1,4 @@
-fn cell(column: Int, row: Int) -> Cell { grid.at(column, row) else panic("off the grid") }
+import ./city_helpers { cell }
 
 // Two shafts, each two cells wide, that are joined by a passage along rows 24 and 25.
 fn two_shafts(left: Int, right: Int) -> Terrain {

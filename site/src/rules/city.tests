@@ -1,3 +1,5 @@
+import ./city_helpers { pass_hours }
+
 // A passage from a well in the valley to a shaft on the plateau. It leads through some homes, and
 // then a stable and a kitchen.
 fn street(homes: Int, has_kitchen: Bool = true, has_stable: Bool = true) -> City {
@@ -10,10 +12,6 @@ fn street(homes: Int, has_kitchen: Bool = true, has_stable: Bool = true) -> City
   if has_kitchen { city.carve(Site { kind: :kitchen, left: 68, floor: 18 }) }
   city.dig(grid.rectangle(74, 16, 2, 2))
   city
-}
-
-fn pass_hours(edit city: City, hours: Int) {
-  for _ in 0..hours * 60 { city.pass_minute() }
 }
 
 test "a family comes exactly a day after a home's air turns good" {

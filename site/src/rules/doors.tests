@@ -1,17 +1,8 @@
 // Doors that are rolled while the city lives, by the player's own tools.
 import ./city { City }
+import ./city_helpers { cell, pass_hours, press, press_at }
 import ./day
 import ./works { Tool }
-
-fn cell(column: Int, row: Int) -> Cell { grid.at(column, row) else panic("off the grid") }
-
-fn press(edit city: City, tool: Tool, at: Cell) {
-  works.carry_out(edit city, works.plan(city, tool, at))
-}
-
-fn pass_hours(edit city: City, hours: Int) {
-  for _ in 0..hours * 60 { city.pass_minute() }
-}
 
 const near_shaft = 50
 const far_shaft = 70
@@ -27,8 +18,8 @@ fn fork() -> City {
     works.drag(edit city, :dig, cell(shaft, 28), cell(shaft, 5))
   }
 
-  press(edit city, :lamp, cell(30, 29))
-  for doorway in [near_door, far_door] { press(edit city, :door, doorway) }
+  press(edit city, :lamp, 30, 29)
+  for doorway in [near_door, far_door] { press_at(edit city, :door, doorway) }
   city
 }
 
@@ -44,20 +35,20 @@ test "doors stop a draft, send it another way and let it come back" {
   (near, far) = (draft(city, near_shaft), draft(city, far_shaft))
   expect near > 0.08 and far > 0.2
 
-  press(edit city, :look, far_door)
+  press_at(edit city, :look, far_door)
   pass_hours(edit city, 24)
   expect draft(city, far_shaft).abs() < 0.01 and draft(city, near_shaft) > near * 2.0
 
-  press(edit city, :look, near_door)
+  press_at(edit city, :look, near_door)
   pass_hours(edit city, 24)
   expect draft(city, far_shaft).abs() < 0.01 and draft(city, near_shaft).abs() < 0.01
 
-  press(edit city, :look, far_door)
+  press_at(edit city, :look, far_door)
   pass_hours(edit city, 24)
   expect draft(city, far_shaft) > far * 1.2 and draft(city, near_shaft).abs() < 0.01
 
   // Taking a closed door out is as good as opening it.
-  press(edit city, :fill, near_door)
+  press_at(edit city, :fill, near_door)
   pass_hours(edit city, 24)
   expect city.doors.size == 1
   expect (draft(city, near_shaft) - near).abs() < 0.01
@@ -72,15 +63,15 @@ fn kitchen_and_cellar() -> City {
   var city = City()
   works.drag(edit city, :dig, cell(54, 5), cell(54, 28))
   works.drag(edit city, :dig, cell(54, 28), cell(68, 28))
-  press(edit city, :kitchen, cell(60, 28))
-  press(edit city, :door, cellar_door)
+  press(edit city, :kitchen, 60, 28)
+  press_at(edit city, :door, cellar_door)
   city
 }
 
 test "warmth, smoke, soot and people's way in all wait for a door to be opened or taken out" {
   var city = kitchen_and_cellar()
   expect city.survey.has_way_to(cellar[0])
-  press(edit city, :look, cellar_door)
+  press_at(edit city, :look, cellar_door)
   pass_hours(edit city, 7)
   expect not city.survey.has_way_to(cellar[0])
   shut = copy city.atmosphere
@@ -89,7 +80,7 @@ test "warmth, smoke, soot and people's way in all wait for a door to be opened o
     expect (shut.warmth[it], shut.smoke[it], shut.soot[it]) == (day.rock_warmth, 0.0, 0.0)
   }
 
-  press(edit city, each(Tool.look, Tool.fill), cellar_door)
+  press_at(edit city, each(Tool.look, Tool.fill), cellar_door)
   expect city.survey.has_way_to(cellar[0])
   pass_hours(edit city, 1)
   opened = city.atmosphere
@@ -101,16 +92,16 @@ test "a door that's rolled shut in a draft stills the wind in its doorway at onc
   var city = fork()
   pass_hours(edit city, 28)
   expect city.atmosphere.wind.at(far_door).0 > 0.1
-  press(edit city, :look, far_door)
+  press_at(edit city, :look, far_door)
   city.pass_minute()
   expect city.atmosphere.wind.at(far_door) == (0.0, 0.0)
 }
 
 test "a draft that's shut in between two doors dies away, and its air evens out" {
   var city = fork()
-  press(edit city, :door, cell(54, 28))
+  press(edit city, :door, 54, 28)
   pass_hours(edit city, 28)
-  for doorway in [cell(54, 28), far_door] { press(edit city, :look, doorway) }
+  for doorway in [cell(54, 28), far_door] { press_at(edit city, :look, doorway) }
   pass_hours(edit city, 4)
 
   (air, wind) = (city.atmosphere.air, city.atmosphere.wind)
@@ -123,10 +114,10 @@ test "a draft that's shut in between two doors dies away, and its air evens out"
 
 test "a street between two closed doors keeps its air, while its lamp turns it stale" {
   var city = fork()
-  press(edit city, :door, cell(20, 28))
-  press(edit city, :door, cell(40, 28))
+  press(edit city, :door, 20, 28)
+  press(edit city, :door, 40, 28)
   pass_hours(edit city, 6)
-  for column in [20, 40] { press(edit city, :look, cell(column, 28)) }
+  for column in [20, 40] { press(edit city, :look, column, 28) }
 
   street = grid.rectangle(21, 28, 19, 2)
   before = city.atmosphere.air.within(street)

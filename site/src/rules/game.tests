@@ -1,11 +1,11 @@
 import json
 import random { Rng }
+import ./city_helpers { cell, minute_of, outer_doors, time_of, town_on }
 import ./founding
 import ./layout { Layout }
 import ./news { Event }
 import ./tenancy { Family }
 import ./terrain { Ground }
-import ./town { cell, minute_of, outer_doors, time_of, town_on }
 
 fn village() -> Game { Game(founding.village()) }
 

@@ -1,22 +1,8 @@
 // The village, when its kitchen and its stable are filled in or walled off.
 import ./city { City, Lack }
+import ./city_helpers { missing, pass_minutes, press }
 import ./day
 import ./founding
-import ./grid { Cell }
-import ./works { Tool }
-
-fn press(edit city: City, tool: Tool, column: Int, row: Int) {
-  at = grid.at(column, row) else panic("off the grid")
-  works.carry_out(edit city, works.plan(city, tool, at))
-}
-
-fn pass_minutes(edit city: City, minutes: Int) {
-  for _ in 0..minutes { city.pass_minute() }
-}
-
-fn missing(city: City) -> List<List<Lack>> {
-  city.chambers.filter(it => it.is_occupied()).map(home => city.missing_food(home))
-}
 
 fn pass_fed_minutes(edit city: City, minutes: Int) {
   for _ in 0..minutes {

@@ -1,7 +1,7 @@
-import ./tenancy { Tenancy }
-import ./town { minute_of, outer_doors, pass_until, roll, town_on }
-import ./works { Tool }
+import ./city_helpers { minute_of, outer_doors, pass_until, press, press_at, roll, town_on }
 import ./raids
+import ./tenancy { Tenancy }
+import ./works { Tool }
 
 type Deed = press(Tool, Cell) | drag(Tool, Cell, Cell) | wait(u8)
 type Deeds = List<Deed> where it.size <= 16
@@ -12,7 +12,7 @@ fn act(edit city: City, deed: Deed) {
       // Every other press is moved into a cave, where a lamp or a door can go.
       hollows = city.survey.hollows
       at = if cell % 2 == 0 { cell } else { hollows[cell / 2 % hollows.size] }
-      works.carry_out(edit city, works.plan(city, tool, at))
+      press_at(edit city, tool, at)
     }
     :drag(tool, from, to) => works.drag(edit city, tool, from, to)
     :wait(minutes) => for _ in 0..minutes { city.pass_minute() }
@@ -56,7 +56,7 @@ test "a city that's reloaded after every deed stays just like one that never is"
 
 fn village_after(tool: Tool, column: Int, row: Int, minutes: Int) -> City {
   var city = founding.village()
-  works.carry_out(edit city, works.plan(city, tool, row * grid.columns + column))
+  press(edit city, tool, column, row)
   for _ in 0..minutes { city.pass_minute() }
   city
 }
@@ -146,7 +146,7 @@ test "a family's home that's saved with too little roof opens as a cave, with it
 
 test "a closed door is kept, though the rock around it has been dug away" {
   var city = founding.freshly_dug()
-  works.carry_out(edit city, works.plan(city, :look, city.doors[0].cells[0]))
+  press_at(edit city, :look, city.doors[0].cells[0])
   city.dig_blocks(grid.rectangle(0, 0, grid.columns, grid.rows).map(cell => [cell]))
   expect Door.across(city.terrain, city.doors[1].cells[0]) is none
   expect city.doors[0].is_closed(city.terrain)
@@ -231,7 +231,7 @@ test "a save from before there were raids opens as never raided, and is warned a
   expect opened(head + "}}").raids == raids.Raids()
 
   // This one is from before lives were kept too, and has its six families by the first dawn.
-  var city = Layout { ..Layout.of(town.stronghold()), life: none }.open()
+  var city = Layout { ..Layout.of(city_helpers.stronghold()), life: none }.open()
   expect city.family_count() == 6 and city.raids == raids.Raids()
   pass_until(edit city, 3, "06:00")
   expect city.raids.current?.warned_at == city.minute
@@ -268,9 +268,9 @@ fn with_raiders_in(city: City, cell: Cell) -> Text {
 test "a save's raiders are left out of rock and closed doors, and can't share a family's home" {
   var city = town_on(4, "18:00")
   roll(edit city, outer_doors)
-  for it in [town.cell(70, 40), town.cell(8, 24)] {
+  for it in [city_helpers.cell(70, 40), city_helpers.cell(8, 24)] {
     expect_alike(opened(with_raiders_in(city, it)), city)
   }
 
-  expect from_text(with_raiders_in(city, town.cell(36, 16))) is none
+  expect from_text(with_raiders_in(city, city_helpers.cell(36, 16))) is none
 }

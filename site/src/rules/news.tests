@@ -1,17 +1,16 @@
+import ./city_helpers { press, town_on }
 import ./day
 import ./founding
 import ./grid
-import ./town
 import ./works { Tool }
 
-fn press(edit city: City, tool: Tool, column: Int, row: Int) -> ignorable List<Event> {
+fn news_of_press(edit city: City, tool: Tool, column: Int, row: Int) -> List<Event> {
   before = copy city.chambers
-  at = grid.at(column, row) else panic("off the grid")
-  works.carry_out(edit city, works.plan(city, tool, at))
+  press(edit city, tool, column, row)
   since(before, city)
 }
 
-fn pass_minutes(edit city: City, minutes: Int) -> List<Event> {
+fn news_of_minutes(edit city: City, minutes: Int) -> List<Event> {
   var events = List<Event>()
   for _ in 0..minutes {
     before = copy city.chambers
@@ -24,15 +23,15 @@ fn pass_minutes(edit city: City, minutes: Int) -> List<Event> {
 
 test "a family whose home is filled is in the news at once" {
   var city = founding.village()
-  expect press(edit city, :fill, 36, 16) == [:departure(0, :filled_home)]
-  expect press(edit city, :fill, 34, 34).is_empty()
+  expect news_of_press(edit city, :fill, 36, 16) == [:departure(0, :filled_home)]
+  expect news_of_press(edit city, :fill, 34, 34).is_empty()
 }
 
 test "without its lamp the stuffy home gets a family, which leaves for stale air" {
   var city = founding.village()
   press(edit city, :lamp, 36, 33)
-  expect pass_minutes(edit city, 2 * 1440 + 104) == [:arrival(4)]
-  expect pass_minutes(edit city, 1) == [:departure(4, :stale_air)]
+  expect news_of_minutes(edit city, 2 * 1440 + 104) == [:arrival(4)]
+  expect news_of_minutes(edit city, 1) == [:departure(4, :stale_air)]
   expect (day.number(city.minute), day.clock(city.minute)) == (4, "07:45")
 }
 
@@ -54,7 +53,7 @@ test "thin air comes before stale air" {
 test "hunger is the reason only if the air is still good in the last minute" {
   var city = founding.village()
   press(edit city, :fill, 58, 27)
-  expect pass_minutes(edit city, 1400).is_empty()
+  expect news_of_minutes(edit city, 1400).is_empty()
 
   // A hall under the low street's home drains it. It's dug so late that both troubles come at once.
   var drained = copy city
@@ -62,22 +61,22 @@ test "hunger is the reason only if the air is still good in the last minute" {
     city.pass_minute()
     drained = copy city
     drained.dig(grid.rectangle(4, 30, 20, 12))
-    if pass_minutes(edit drained, 2 * 1440 + 359 - drained.minute).is_empty() { break }
+    if news_of_minutes(edit drained, 2 * 1440 + 359 - drained.minute).is_empty() { break }
   }
 
-  latest = pass_minutes(edit drained, 1)
+  latest = news_of_minutes(edit drained, 1)
   expect latest.has(:departure(3, :thin_air)) and latest.has(:departure(0, :hunger))
-  expect pass_minutes(edit city, 60).has(:departure(3, :hunger))
+  expect news_of_minutes(edit city, 60).has(:departure(3, :hunger))
 }
 
 test "raiders are blamed before any other cause, but only by a family that they've reached" {
-  var city = town.town_on(4, "18:00"), smoky = copy city
-  expect pass_minutes(edit city, 50) == [:departure(1, :raiders)]
+  var city = town_on(4, "18:00"), smoky = copy city
+  expect news_of_minutes(edit city, 50) == [:departure(1, :raiders)]
 
   // The same home is filled with lamps, so that its air is bad too when they come to it.
   home = copy smoky.chambers[1]
   for cell in home.cells { smoky.light_lamp(cell) }
-  expect pass_minutes(edit smoky, 49).has(:departure(1, :stale_air))
+  expect news_of_minutes(edit smoky, 49).has(:departure(1, :stale_air))
   smoky.pass_minute()
   expect not home.has_good_air(smoky.atmosphere.air)
   expect since([home], smoky)[0] == :departure(1, :raiders)

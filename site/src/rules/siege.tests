@@ -2,18 +2,17 @@
 // Aslans (3), the Sarkises (4) and the Topraks (5).
 import ./chambers { Kind }
 import ./city { City, Lack }
+import ./city_helpers {
+  cell, families, minute_of, missing, outer_doors, pass_until, press, roll, stronghold, time_of,
+  town_on,
+}
+import ./day
 import ./founding
+import ./grid
 import ./raids { Outcome, Record }
 import ./tenancy { Family }
-import ./town {
-  cell, minute_of, outer_doors, pass_until, press, roll, stronghold, time_of, town_on,
-}
-import ./grid
-import ./works { Tool }
-import ./day
 import ./terrain
-
-fn families(city: City) -> List<Family> { city.chambers.filter_map(it => it.tenancy.family) }
+import ./works { Tool }
 
 // Who leaves until then, and when.
 fn leavers(edit city: City, number: Int, clock: Str) -> List<(Family, Text)> {
@@ -29,10 +28,6 @@ fn leavers(edit city: City, number: Int, clock: Str) -> List<(Family, Text)> {
 
 fn reached(city: City) -> List<Kind> {
   city.chambers.filter(it => city.raids.reach(it.cells)).map(it => it.site.kind)
-}
-
-fn missing(city: City) -> List<List<Lack>> {
-  city.chambers.filter(it => it.is_occupied()).map(home => city.missing_food(home))
 }
 
 fn next_warning(edit city: City) -> (Text, Int) {

@@ -1,9 +1,6 @@
 import ./air { cellful }
+import ./city_helpers { cell, press, press_at }
 import ./founding
-
-fn cell(column: Int, row: Int) -> Cell { grid.at(column, row) else panic("off the grid") }
-
-fn use_tool(edit city: City, tool: Tool, at: Cell) { carry_out(edit city, plan(city, tool, at)) }
 
 // Two shafts on the plateau, with a passage between them along rows 22 and 23.
 fn loop_of_shafts() -> City {
@@ -31,7 +28,7 @@ test "a chamber snaps to the story that's pointed at" {
 test "a chamber is refused in the open, and over another" {
   var city = City()
   expect plan(city, :home, cell(6, 16)) == :refuse(:no_roof)
-  use_tool(edit city, :home, cell(60, 22))
+  press(edit city, :home, 60, 22)
   expect plan(city, :kitchen, cell(66, 22)) == :refuse(:overlaps)
   expect plan(city, :kitchen, cell(68, 22)) is :carve(_)
 }
@@ -45,17 +42,17 @@ test "a door is put in, rolled shut, rolled open and taken out" {
     (Tool.look, true),
     (Tool.look, false),
   ] {
-    use_tool(edit city, tool, doorway)
+    press_at(edit city, tool, doorway)
     expect city.terrain.is_open(doorway) == is_open
   }
 
-  use_tool(edit city, :fill, doorway)
+  press_at(edit city, :fill, doorway)
   expect city.doors.is_empty() and city.terrain.ground[doorway] == :hollow
 }
 
 test "a press on an open door's stone rolls it, but a drag digs past it" {
   var city = loop_of_shafts()
-  use_tool(edit city, :door, cell(60, 22))
+  press(edit city, :door, 60, 22)
   expect plan(city, :dig, cell(61, 20)) == :roll_door(city.doors[0])
   drag(edit city, :dig, cell(58, 20), cell(62, 20))
   expect city.terrain.is_open(cell(60, 22)) and city.terrain.is_open(cell(61, 20))
@@ -63,28 +60,28 @@ test "a press on an open door's stone rolls it, but a drag digs past it" {
 
 test "of two doors at the foot of a shaft, the one that's pressed is the one that rolls" {
   var city = loop_of_shafts()
-  use_tool(edit city, :door, cell(68, 22))
-  use_tool(edit city, :door, cell(71, 20))
-  use_tool(edit city, :look, cell(70, 20))
+  press(edit city, :door, 68, 22)
+  press(edit city, :door, 71, 20)
+  press(edit city, :look, 70, 20)
   expect city.doors.map(door => door.is_closed(city.terrain)) == [false, true]
 
   // With both shut, the edge of the shaft's stone is in front of the other door's empty slot.
-  use_tool(edit city, :look, cell(68, 22))
-  use_tool(edit city, :look, cell(70, 21))
+  press(edit city, :look, 68, 22)
+  press(edit city, :look, 70, 21)
   expect city.doors.map(door => door.is_closed(city.terrain)) == [true, false]
 }
 
 test "Fill in a doorway takes out the door, and not the lamp beside it" {
   var city = loop_of_shafts()
-  use_tool(edit city, :lamp, cell(59, 22))
-  use_tool(edit city, :door, cell(60, 22))
-  use_tool(edit city, :fill, cell(60, 22))
+  press(edit city, :lamp, 59, 22)
+  press(edit city, :door, 60, 22)
+  press(edit city, :fill, 60, 22)
   expect (city.doors.size, city.lamps.size) == (0, 1)
 }
 
 test "a drag that fills in a closed door leaves plain rock, which can be dug again" {
   var city = loop_of_shafts()
-  for column in [56, 56, 64, 64] { use_tool(edit city, :door, cell(column, 22)) }
+  for column in [56, 56, 64, 64] { press(edit city, :door, column, 22) }
   drag(edit city, :fill, cell(54, 22), cell(58, 22))
   expect city.terrain.ground[cell(56, 22)] == :rock
   expect city.doors.map(door => (door.cells[0], door.is_closed(city.terrain)))
@@ -97,24 +94,24 @@ test "a drag that fills in a closed door leaves plain rock, which can be dug aga
 test "a lamp is lit in a hollow but not in rock, and a second press takes it away" {
   var city = loop_of_shafts()
   expect plan(city, :lamp, cell(60, 30)) == :refuse(:lamp_needs_room)
-  use_tool(edit city, :lamp, cell(60, 22))
+  press(edit city, :lamp, 60, 22)
   expect city.lamps == [cell(60, 22)]
-  use_tool(edit city, :lamp, cell(61, 22))
+  press(edit city, :lamp, 61, 22)
   expect city.lamps.is_empty()
 }
 
 test "only the lamp that's pressed or buried goes out" {
   var city = loop_of_shafts()
-  for column in [54, 60, 66] { use_tool(edit city, :lamp, cell(column, 22)) }
-  use_tool(edit city, :lamp, cell(54, 22))
+  for column in [54, 60, 66] { press(edit city, :lamp, column, 22) }
+  press(edit city, :lamp, 54, 22)
   drag(edit city, :fill, cell(66, 22), cell(66, 22))
   expect city.lamps == [cell(60, 22)]
 }
 
 test "a door, a lamp and a chamber keep out of each other's way" {
   var city = loop_of_shafts()
-  use_tool(edit city, :lamp, cell(54, 23))
-  use_tool(edit city, :door, cell(64, 22))
+  press(edit city, :lamp, 54, 23)
+  press(edit city, :door, 64, 22)
   expect plan(city, :door, cell(54, 22)) == :refuse(:door_needs_gap)
   expect plan(city, :lamp, cell(64, 23)) == :refuse(:lamp_needs_room)
   expect plan(city, :home, cell(64, 22)) == :refuse(:overlaps)
@@ -150,10 +147,10 @@ test "a home is refused in an open pit until half of its roof has been filled in
   city.dig(grid.rectangle(20, 0, 40, 40))
   for column in [36, 38] {
     expect plan(city, :home, cell(40, 28)) == :refuse(:open_roof)
-    use_tool(edit city, :fill, cell(column, 24))
+    press(edit city, :fill, column, 24)
   }
 
-  use_tool(edit city, :home, cell(40, 28))
+  press(edit city, :home, 40, 28)
   expect city.chambers.map(it => it.site) == [Site { kind: :home, left: 36, floor: 30 }]
 }
 
@@ -166,7 +163,7 @@ test "a drag digs just the blocks that the outline offers along it, and they lea
 ) {
   var city = City()
   for (tool, column, row) in [(Tool.home, 54, 22), (Tool.stable, 63, 22), (Tool.kitchen, 58, 28)] {
-    use_tool(edit city, tool, cell(column, row))
+    press(edit city, tool, column, row)
   }
 
   for (start, end) in strokes + [((50, 19), (70, 19)), ((64, 24), (50, 25))] {
@@ -205,7 +202,7 @@ test "only digging and filling work by a drag" {
 
 test "lamps in one shaft draw fresh air down the other" {
   var city = loop_of_shafts()
-  for row in [18, 21] { use_tool(edit city, :lamp, cell(70, row)) }
+  for row in [18, 21] { press(edit city, :lamp, 70, row) }
   for _ in 0..1440 { city.pass_minute() }
   expect city.atmosphere.wind.at(cell(60, 22)).0 > 0.05
 }
@@ -217,7 +214,7 @@ type Row = Int where 8 <= it < 32
 test "any presses leave a city that makes sense" (presses: List<(Tool, Column, Row)>) {
   var city = loop_of_shafts()
   for (tool, column, row) in presses {
-    use_tool(edit city, tool, cell(column, row))
+    press(edit city, tool, column, row)
     for _ in 0..3 { city.pass_minute() }
   }
 
@@ -237,14 +234,14 @@ test "any presses and drags in a furnished city leave its air and its rooms' cou
     (Tool.door, 64, 22),
     (Tool.door, 50, 16),
   ] {
-    use_tool(edit city, tool, cell(column, row))
+    press(edit city, tool, column, row)
   }
 
   for _ in 0..60 { city.pass_minute() }
   for deed in deeds {
     before = copy city
     match deed {
-      :press(tool, column, row) => use_tool(edit city, tool, cell(column, row))
+      :press(tool, column, row) => press(edit city, tool, column, row)
       :dig(from, row, to) => drag(edit city, :dig, cell(from, row), cell(to, row))
       :fill(from, row, to) => drag(edit city, :fill, cell(from, row), cell(to, row))
     }
@@ -268,15 +265,15 @@ fn expect_sense(city: City) {
 
 test "air that's buried by a fill is still there when it's dug out again" {
   var city = loop_of_shafts()
-  use_tool(edit city, :lamp, cell(70, 18))
+  press(edit city, :lamp, 70, 18)
   for _ in 0..300 { city.pass_minute() }
   (air, rubble) = (copy city.atmosphere.air, block_at(cell(60, 22)))
-  use_tool(edit city, :fill, cell(60, 22))
+  press(edit city, :fill, 60, 22)
   expect city.lamps.size == 1 and rubble.all(it => city.terrain.ground[it] == :rock)
   expect city.atmosphere.air == air
 
   for _ in 0..300 { city.pass_minute() }
-  use_tool(edit city, :dig, cell(60, 22))
+  press(edit city, :dig, 60, 22)
   expect rubble.all(it => city.terrain.ground[it] == :hollow and air.amount(it) > cellful / 2)
   expect city.atmosphere.air.within(rubble) == air.within(rubble)
 }

@@ -1,5 +1,5 @@
+import ../rules/city_helpers { town_on }
 import ../rules/founding
-import ../rules/town { town_on }
 import ../rules/works
 
 test "Lamp lights an open cell just where no flame is drawn on it or beside it" {

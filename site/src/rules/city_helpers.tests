@@ -1,13 +1,15 @@
-// The cities of six families that the tests of raids are played in, and helpers to play them.
+// The helpers that all tests share for playing a city, and the cities that they play in. Those for
+// the page are in page_helpers.tests.
 import ./chambers { Kind, Site }
-import ./city { City }
+import ./city { City, Lack }
 import ./day
 import ./doors { Door }
 import ./founding
 import ./grid { Cell }
+import ./tenancy { Family }
 import ./works { Tool }
 
-pub const outer_doors: List<(Int, Int)> = [(8, 24), (24, 16), (52, 12), (66, 12)]
+// ## Places and times
 
 pub fn cell(column: Int, row: Int) -> Cell { grid.at(column, row) else panic("off the grid") }
 
@@ -18,19 +20,45 @@ pub fn minute_of(number: Int, clock: Str) -> Int {
 
 pub fn time_of(minute: Size) -> Text { "{day.number(minute)} {day.clock(minute)}" }
 
+// ## Playing
+
 pub fn press(edit city: City, tool: Tool, column: Int, row: Int) {
-  works.carry_out(edit city, works.plan(city, tool, cell(column, row)))
+  press_at(edit city, tool, cell(column, row))
+}
+
+pub fn press_at(edit city: City, tool: Tool, at: Cell) {
+  works.carry_out(edit city, works.plan(city, tool, at))
 }
 
 pub fn roll(edit city: City, doors: [(Int, Int)]) {
   for (column, row) in doors { press(edit city, :look, column, row) }
 }
 
+pub fn pass_minutes(edit city: City, minutes: Int) {
+  for _ in 0..minutes { city.pass_minute() }
+}
+
+pub fn pass_hours(edit city: City, hours: Int) { pass_minutes(edit city, hours * 60) }
+
 pub fn pass_until(edit city: City, number: Int, clock: Str) {
   while city.minute < minute_of(number, clock) { city.pass_minute() }
 }
 
-// It's built on day 2 at 06:00, and then left alone until this time.
+// ## Reading a city
+
+pub fn families(city: City) -> List<Family> { city.chambers.filter_map(it => it.tenancy.family) }
+
+// The food that each family goes without.
+pub fn missing(city: City) -> List<List<Lack>> {
+  city.chambers.filter(it => it.is_occupied()).map(home => city.missing_food(home))
+}
+
+// ## Cities of six families, which raiders come to
+
+// The doors in the town's four ways in.
+pub const outer_doors: List<(Int, Int)> = [(8, 24), (24, 16), (52, 12), (66, 12)]
+
+// The town is built from the village on day 2 at 06:00, and then left alone until this time.
 pub fn town_on(number: Int, clock: Str) -> City {
   var city = founding.village()
   works.drag(edit city, :dig, cell(40, 34), cell(52, 34))
