@@ -2,7 +2,7 @@ import json
 import random
 import test_tabs { BrowserTab, css, wait }
 import ./page_helpers {
-  aimed_at, choose, drag, open_paused, open_undrawn_page, pixel_of, point, standing,
+  aimed_at, choose, drag, open_paused, open_undrawn_page, pixel_of, point, saved, standing,
 }
 import ./rules/city { City }
 import ./rules/city_helpers
@@ -159,12 +159,6 @@ fn walk(tab: BrowserTab, from: (Int, Int), to: (Int, Int), held: Str = "") {
   for _ in from.1..to.1 { tab.press("{held}k") }
 }
 
-fn what_is_built(tab: BrowserTab) -> Text? {
-  wait(200ms)
-  saved = try layout.from_text(try tab.stored(:local, "layout"))
-  json.encode(Layout { ..saved, life: none })
-}
-
 // A job for each tool: its key, and a drag or a press. A new tool needs a row here.
 table job(tool: Tool) -> (Str, (Int, Int), (Int, Int)) {
   :look    => ("8", (47, 22), (47, 22))
@@ -180,14 +174,14 @@ table job(tool: Tool) -> (Str, (Int, Int), (Int, Int)) {
 test "every tool builds by the keys just what it does by the mouse, even past the view's edge" {
   set_time_limit(5m)
   tab = open_undrawn_page()
-  var by_mouse = List<Text?>()
+  var by_mouse = List<Layout>()
   for (key, from, to) in Tool.all.map(job) {
     tab.press(key)
     drag(tab, [from, to].map(((column, row)) => (F64(column) + 0.5, F64(row) + 0.5)))
-    by_mouse.push(what_is_built(tab))
+    by_mouse.push(Layout { ..saved(tab), life: none })
   }
 
-  expect Set.of(by_mouse).size == Tool.all.size and not by_mouse.has(none)
+  expect Set.of(by_mouse.map(it => json.encode(it))).size == Tool.all.size
   for button in ["Guide", "Start over with the village", "Start over"] { choose(tab, button) }
   wait(200ms)
   tab.reload()
@@ -199,18 +193,13 @@ test "every tool builds by the keys just what it does by the mouse, even past th
     tab.press(key)
     walk(tab, at, from)
     if from == to { tab.press("u") } else { walk(tab, from, to, held: "shift+") }
-    expect what_is_built(tab) == by_mouse[k]
+    expect Layout { ..saved(tab), life: none } == by_mouse[k]
     at = to
   }
 }
 
 // What becomes of a finger once it has slid. A second may land on the hill, or miss it.
 type Ending = lifted | canceled | pinched | pinched_off_hill
-
-fn caves(tab: BrowserTab) -> List<Cell> {
-  wait(200ms)
-  (layout.from_text(tab.stored(:local, "layout") else "") else panic("nothing is saved")).caves
-}
 
 // The caves that there would be after a drag through these pixels, by level and upright lines.
 fn caves_after(tab: BrowserTab, take city: City, tool: Tool, path: [(F64, F64)]) -> List<Cell> {
@@ -267,7 +256,7 @@ test "a finger's whole path is one piece of work once it's been 30 pixels or is 
 
       counts = is_far or ending == :lifted
       due = if counts { caves_after(tab, city, chosen, path) } else { untouched }
-      expect (slide, ending, caves(tab)) == (slide, ending, due)
+      expect (slide, ending, saved(tab).caves) == (slide, ending, due)
       for key in ["z", "0"] { tab.press(key) }
       expect tab.is_disabled("Undo")
     }

@@ -1,6 +1,8 @@
 import json
 import test_tabs { BrowserTab, css, wait }
-import ./page_helpers { choose, name_at, open_undrawn_page, point, press, standing }
+import ./page_helpers {
+  choose, name_at, open_undrawn_page, point, press, saved_now, shown_minute, standing,
+}
 
 with test_tabs
 
@@ -32,29 +34,19 @@ test "a paused city is just as it was after a reload, however long the page was 
   expect readings(open_undrawn_page()) == before
 }
 
-fn saved_minute(tab: BrowserTab) -> Int? {
-  (try layout.from_text(try tab.stored(:local, "layout"))).life?.minute
-}
-
-fn shown_minute(tab: BrowserTab) -> Int {
-  figures = tab.texts(css(".time"))[0].replace(",", "").replace(":", " ").words().list()
-  [day, hour, minute, ..] = figures.filter_map(it => it.to_int()) else panic("it has no time")
-  (day - 1) * 1440 + hour * 60 + minute
-}
-
 test "the save is never five seconds behind, and a reload in full play loses nothing" {
   set_time_limit(10m)
   tab = open_undrawn_page()
   for _ in 0..12 {
     wait(600ms)
-    expect shown_minute(tab) - (saved_minute(tab) else 1800) < 5 * 24
+    expect shown_minute(tab) - (saved_now(tab)?.life?.minute else 1800) < 5 * 24
   }
 
   wait(200ms)
   before = shown_minute(tab)
-  expect (saved_minute(tab) else 1800) < before
+  expect (saved_now(tab)?.life?.minute else 1800) < before
   tab.reload()
-  expect saved_minute(tab) == before
+  expect saved_now(tab)?.life?.minute == before
   wait(400ms)
   expect before < shown_minute(tab) <= before + 10
 }
@@ -63,11 +55,11 @@ test "a pause, a new room and leaving the tab are each saved before the next fra
   set_time_limit(10m)
   tab = open_undrawn_page()
   tab.hide()
-  expect saved_minute(tab) == shown_minute(tab)
+  expect saved_now(tab)?.life?.minute == shown_minute(tab)
   tab.show()
   wait(400ms)
   choose(tab, "Pause")
-  expect saved_minute(tab) == shown_minute(tab)
+  expect saved_now(tab)?.life?.minute == shown_minute(tab)
 
   choose(tab, "Home")
   press(tab, 60.5, 40.5)
@@ -97,7 +89,8 @@ test "a waiting tab saves nothing, and takes up the latest city before it builds
   latest = readings(second)
   first.hide()
   first.show()
-  expect standing(first) == "A hamlet of 4 families" and saved_minute(first) == shown_minute(second)
+  expect standing(first) == "A hamlet of 4 families"
+    and saved_now(first)?.life?.minute == shown_minute(second)
 
   press(first, 60.5, 40.5)
   expect readings(first) == latest and standing(first) == "A hamlet of 3 families"
@@ -112,7 +105,7 @@ test "a tab that slept through another's turn takes up its city, and doesn't sav
   tab.store(:local, "layout", json.encode(Layout.of(City(minute: 9000))), is_heard: false)
   tab.hide()
   tab.show()
-  expect saved_minute(tab) == 9000
+  expect saved_now(tab)?.life?.minute == 9000
   press(tab, 60.5, 40.5)
   expect standing(tab) == "An empty hill" and shown_minute(tab) >= 9000
   expect name_at(tab, 60.5, 40.5) == "A passage"

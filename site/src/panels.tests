@@ -1,17 +1,8 @@
 import test_tabs { BrowserTab, css, wait }
-import ./page_helpers { choose, open_paused }
-import ./rules/city_helpers { minute_of }
+import ./page_helpers { choose, open_paused, saved_now, shown_minute }
 import ./rules/founding
-import ./rules/layout
 
 with test_tabs
-
-// The minute that the heading shows.
-fn minute(tab: BrowserTab) -> Int {
-  ["Day", number, clock, ..] =
-    tab.texts(css(".time"))[0].replace(",", "").split(' ').list() else panic("there's no time")
-  minute_of(number.to_int() else panic("there's no day"), clock)
-}
 
 fn books(tab: BrowserTab) -> List<Text> { tab.texts(css(".books dd")) }
 
@@ -21,17 +12,17 @@ test "the clock stands still for the Guide and its question, and then goes on at
   choose(tab, "Hurry")
   wait(1s)
   choose(tab, "Guide")
-  (opened_at, air) = (minute(tab), books(tab))
+  (opened_at, air) = (shown_minute(tab), books(tab))
   wait(40s)
   choose(tab, "Start over with the village")
   wait(10s)
   choose(tab, "Keep my city")
-  expect minute(tab) == opened_at and books(tab) == air and air.size == 5
+  expect shown_minute(tab) == opened_at and books(tab) == air and air.size == 5
 
   choose(tab, "Close")
-  expect minute(tab) == opened_at
+  expect shown_minute(tab) == opened_at
   wait(1s)
-  expect minute(tab) - opened_at == 96
+  expect shown_minute(tab) - opened_at == 96
 }
 
 // The things that can be done with the Guide open, short of closing it.
@@ -60,21 +51,20 @@ test "at any pace, whatever is done in the Guide, no time passes and then that p
     choose(tab, pace)
     wait(1s)
     if k == 0 { tab.press_in("Guide", "enter") } else { choose(tab, "Guide") }
-    (opened_at, air) = (minute(tab), books(tab))
+    (opened_at, air) = (shown_minute(tab), books(tab))
     for deed in 0..5 {
       meddle(tab, deed)
       wait(1s)
-      expect minute(tab) == opened_at and books(tab) == air and air.size == 5
+      expect shown_minute(tab) == opened_at and books(tab) == air and air.size == 5
     }
 
     // The page may be closed from here, so nothing is left unsaved.
     wait(3s)
-    saved = layout.from_text(tab.stored(:local, "layout") else "") else panic("nothing is saved")
-    expect saved.open().minute == opened_at
+    expect saved_now(tab)?.open().minute == opened_at
 
     if k == 0 { tab.press("escape") } else { choose(tab, "Close") }
     wait(1s)
-    expect (minute(tab) - opened_at - minutes_a_second).abs() <= min(minutes_a_second, 1)
+    expect (shown_minute(tab) - opened_at - minutes_a_second).abs() <= min(minutes_a_second, 1)
     expect tab.attribute(pace, "aria-pressed") == "true"
   }
 }

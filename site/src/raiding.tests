@@ -1,20 +1,18 @@
 // Raids as they're played on the page.
 import test_tabs { BrowserTab, becomes_true, css, wait }
 import ./page_helpers {
-  choose, color, column, drag, is_red, name_at, open_paused, point, press, watch,
+  choose, color, column, drag, is_red, name_at, open_paused, point, press, shown_time, watch,
 }
 import ./rules/city_helpers { outer_doors, pass_until, town_on }
 
 with test_tabs
-
-fn time(tab: BrowserTab) -> Text { tab.texts(css(".time"))[0].cut_text(" · ").0 }
 
 // Returns the time that the clock stops itself at.
 fn play_until_paused(tab: BrowserTab, pace: Str) -> Text {
   choose(tab, pace)
   expect becomes_true(35s, () => tab.attribute("Pause", "aria-pressed") == "true")
   wait(600ms)
-  time(tab)
+  shown_time(tab)
 }
 
 fn roll(tab: BrowserTab, doors: [(Int, Int)]) {
@@ -34,7 +32,7 @@ test "the clock pauses at the warning, the arrival and the going, and the news s
   // A reload is still paused there, and doesn't stop for that warning again.
   tab.reload()
   wait(1s)
-  expect time(tab) == "Day 4, 06:00"
+  expect shown_time(tab) == "Day 4, 06:00"
   expect play_until_paused(tab, "Hurry") == "Day 4, 18:00"
   expect tab.is_visible("The raiders are here, and will stay for 6 hours.")
   expect tab.has_text(css(".advice"), "Roll doors shut to keep them out.")
@@ -79,7 +77,7 @@ test "a raid refuses the tools, lasts through a reload and sets a record, until 
   expect tab.has_text(css(".guide .raids"), "To outlast a raid, fit a door in every way in")
   for button in ["Start over with the village", "Start over"] { choose(tab, button) }
   wait(400ms)
-  expect time(tab) == "Day 2, 06:00" and tab.count(css(".raid, .record")) == 0
+  expect shown_time(tab) == "Day 2, 06:00" and tab.count(css(".raid, .record")) == 0
 }
 
 test "the page says why a room's flame stays, and the Guide which lamps can be taken out" {

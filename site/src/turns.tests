@@ -1,5 +1,5 @@
 import test_tabs { BrowserTab, css, wait }
-import ./page_helpers { choose, open_undrawn_page, point, press }
+import ./page_helpers { choose, open_undrawn_page, point, press, saved }
 import ./rules/founding
 import ./rules/layout { Layout }
 
@@ -54,6 +54,5 @@ test "Play here doesn't use the tool on what's behind it, by mouse or by finger"
     expect running([tab]) == [true]
   }
 
-  saved = layout.from_text(tab.stored(:local, "layout") else "") else panic("nothing is saved")
-  expect saved.caves == Layout.of(founding.freshly_dug()).caves
+  expect saved(tab).caves == Layout.of(founding.freshly_dug()).caves
 }

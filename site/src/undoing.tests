@@ -1,33 +1,31 @@
 // Undo as it's played on the page.
+import json
 import test_tabs { BrowserTab, becomes_true, css, wait }
-import ./page_helpers { choose, drag, name_at, open_paused, open_undrawn_page, press, standing }
+import ./page_helpers {
+  choose, drag, name_at, open_paused, open_undrawn_page, press, saved, standing,
+}
 import ./rules/city_helpers { town_on }
 import ./rules/founding
 import ./rules/grid
-import ./rules/layout
+import ./rules/layout { Layout }
 
 with test_tabs
 
 fn open_village() -> BrowserTab { open_paused(founding.village()) }
 
-fn save(tab: BrowserTab) -> Text {
-  wait(200ms)
-  tab.stored(:local, "layout") else panic("nothing is saved")
-}
-
 test "one Undo brings back all four families of a slip, says so, and leaves the save as it was" {
   set_time_limit(10m)
   tab = open_village()
-  before = save(tab)
+  before = saved(tab)
   expect tab.is_disabled("Undo")
   choose(tab, "Fill")
   drag(tab, [(36.5, 16.5), (46.5, 16.5)])
-  expect standing(tab) == "A hamlet of 2 families" and save(tab) != before
+  expect standing(tab) == "A hamlet of 2 families" and saved(tab) != before
   choose(tab, "Undo")
   expect standing(tab) == "A hamlet of 4 families" and tab.is_disabled("Undo")
   expect tab.is_visible("The Demir family is back.")
     and tab.is_visible("The Petrou family is back.")
-  expect save(tab) == before
+  expect saved(tab) == before
 
   // The keys still work, though the button that had the focus is disabled.
   wait(6s)
@@ -45,21 +43,21 @@ test "one Undo brings back all four families of a slip, says so, and leaves the 
 test "Z, Ctrl+Z and Cmd+Z each take back one drag or one keystroke" {
   set_time_limit(10m)
   tab = open_village()
-  var saves: List<Text> = [save(tab)]
+  var saves: List<Layout> = [saved(tab)]
   drag(tab, [(60.5, 40.5), (70.5, 40.5), (70.5, 44.5)])
-  saves.push(save(tab))
+  saves.push(saved(tab))
   drag(tab, [(70.5, 44.5), (50.5, 44.5)])
-  saves.push(save(tab))
+  saves.push(saved(tab))
   tab.press("shift+j")
-  saves.push(save(tab))
+  saves.push(saved(tab))
   tab.press("shift+j")
   tab.press("shift+j")
-  expect Set.of(saves + [save(tab)]).size == 5
+  expect Set.of((saves + [saved(tab)]).map(it => json.encode(it))).size == 5
 
   for key in ["z", "ctrl+z", "meta+z", "z"] {
     expect not tab.is_disabled("Undo")
     tab.press(key)
-    expect save(tab) == saves.pop()
+    expect saved(tab) == saves.pop()
   }
 
   expect tab.is_disabled("Undo")
@@ -137,10 +135,7 @@ fn dig_blocks(tab: BrowserTab, count: Int) {
   for k in 0..count { press(tab, 20.5 + 4.0 * F64(k), 44.5) }
 }
 
-fn blocks_dug(tab: BrowserTab) -> Int {
-  saved = layout.from_text(save(tab)) else panic("the save is damaged")
-  saved.caves.count(it => grid.row_of(it) >= 44) / 4
-}
+fn blocks_dug(tab: BrowserTab) -> Int { saved(tab).caves.count(it => grid.row_of(it) >= 44) / 4 }
 
 // Holds some keys down together, through this many repeats of the last.
 fn hold(tab: BrowserTab, keys: [Text], repeats: Int) {
