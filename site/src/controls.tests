@@ -288,3 +288,34 @@ test "the mouse still digs from its first few pixels, before it's let go" {
   point(tab, 31.6, 34.5)
   expect aimed_at(tab) == "A passage"
 }
+
+test "with Lamp a finger's tap works and its slide doesn't, and with Look the view follows it" {
+  set_time_limit(10m)
+  tab = open_paused(founding.village())
+  lamps = saved(tab).lamps
+  choose(tab, "Lamp")
+  (x, y) = pixel_of(tab, 30.5, 28.5)
+  tab.finger_down(css("canvas"), x, y)
+  tab.finger_move(css("canvas"), x + 25.0, y)
+  tab.finger_up()
+  expect saved(tab).lamps == lamps and tab.is_disabled("Undo")
+
+  tab.finger_down(css("canvas"), x, y)
+  tab.finger_up()
+  expect saved(tab).lamps == lamps + [city_helpers.cell(30, 28)]
+  choose(tab, "Undo")
+  expect saved(tab).lamps == lamps
+
+  // The finger lands near the end of the Kayas' home, and pulls the street to where that was.
+  choose(tab, "Look")
+  for _ in 0..3 { tab.press("+") }
+  (from, level) = pixel_of(tab, 46.0, 10.0)
+  tab.point_at(css("canvas"), from, level)
+  expect aimed_at(tab) == "The Kaya family"
+  tab.finger_down(css("canvas"), from, level)
+  tab.finger_move(css("canvas"), from - 120.0, level)
+  tab.finger_up()
+  expect aimed_at(tab) == "The Kaya family" and tab.is_disabled("Undo")
+  tab.point_at(css("canvas"), from + 1.0, level)
+  expect aimed_at(tab) == "A passage"
+}

@@ -1,7 +1,8 @@
 import json
 import test_tabs { BrowserTab, css, wait }
 import ./page_helpers {
-  choose, name_at, open_undrawn_page, point, press, saved_now, shown_minute, standing,
+  choose, name_at, open_paused, open_undrawn_page, point, press, saved_now, shown_minute,
+  shown_time, standing,
 }
 
 with test_tabs
@@ -96,6 +97,25 @@ test "a waiting tab saves nothing, and takes up the latest city before it builds
   expect readings(first) == latest and standing(first) == "A hamlet of 3 families"
   second.press("w")
   expect readings(second) == latest and name_at(second, 60.5, 40.5) == "A passage"
+}
+
+test "closing the Guide in a waiting tab takes up the other's city, and neither can undo" {
+  set_time_limit(10m)
+  first = open_paused(founding.village())
+  choose(first, "Guide")
+  second = open_undrawn_page()
+  choose(second, "Fill")
+  press(second, 36.5, 16.5)
+  choose(second, "Play")
+  wait(2s)
+  choose(second, "Pause")
+  expect standing(first) == "A hamlet of 4 families" and shown_time(first) == "Day 2, 06:00"
+  expect shown_time(second) == "Day 2, 06:48" and second.is_enabled("Undo")
+
+  choose(first, "Close")
+  expect standing(first) == "A hamlet of 3 families" and shown_time(first) == shown_time(second)
+  expect second.is_visible("This tab is waiting, since the city was last used in another.")
+  expect first.is_disabled("Undo") and second.is_disabled("Undo")
 }
 
 test "a tab that slept through another's turn takes up its city, and doesn't save over it" {

@@ -1,5 +1,8 @@
 import test_tabs { BrowserTab, css, wait }
-import ./page_helpers { choose, open_paused, saved_now, shown_minute }
+import ./page_helpers {
+  choose, drag, name_at, open_paused, press, saved, saved_now, shown_minute, shown_time,
+}
+import ./rules/city_helpers { pass_until }
 import ./rules/founding
 
 with test_tabs
@@ -67,4 +70,25 @@ test "at any pace, whatever is done in the Guide, no time passes and then that p
     expect (shown_minute(tab) - opened_at - minutes_a_second).abs() <= min(minutes_a_second, 1)
     expect tab.attribute(pace, "aria-pressed") == "true"
   }
+}
+
+test "starting over closes the Guide and stays paused, and a home on the bare hill waits for milk" {
+  set_time_limit(10m)
+  tab = open_paused(founding.village())
+  for button in ["Guide", "Start over with a bare hill", "Start over"] { choose(tab, button) }
+  wait(2s)
+  expect tab.count(css(".guide")) == 0 and shown_time(tab) == "Day 1, 08:00"
+
+  drag(tab, [(14.5, 16.5), (70.5, 16.5), (70.5, 5.5)])
+  for (tool, column) in [("Home", 36.5), ("Kitchen", 68.5)] {
+    choose(tab, tool)
+    press(tab, column, 16.5)
+  }
+
+  var city = saved(tab).open()
+  tab.close()
+  pass_until(edit city, 2, "10:00")
+  later = open_paused(city)
+  expect name_at(later, 36.5, 16.5) == "A home that waits for milk"
+  expect later.texts(css(".advice")) == ["No more families will come without milk. Carve a stable."]
 }

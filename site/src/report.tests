@@ -443,3 +443,27 @@ test "however the doors are set, before, in and after a raid, the advice is the 
     expect seen.any(it => it.contains(words))
   }
 }
+
+test "with the stable filled in, the advice is at once about milk" {
+  var city = founding.village()
+  press(edit city, :fill, 43, 27)
+  expect advise(city)
+    == "The Demir family has no milk, and will wait 24 more hours. It needs an open way to a stable with enough to spare."
+}
+
+test "the advice counts down to the town's new families, and then every home is taken" {
+  var city = town_on(2, "06:12")
+  expect advise(city).starts_with("A home is too stale to live in.")
+  for (number, clock, left) in [
+    (2, "06:13", "24 more hours"),
+    (3, "05:11", "2 more hours"),
+    (3, "05:12", "1 more hour"),
+  ] {
+    pass_until(edit city, number, clock)
+    expect advise(city) == "A family will come if the air stays good for {left}."
+  }
+
+  pass_until(edit city, 3, "06:19")
+  expect city.family_count() == 6
+  expect advise(city) == "Every home is taken. Carve more, and go deeper."
+}

@@ -2,9 +2,9 @@
 import json
 import test_tabs { BrowserTab, becomes_true, css, wait }
 import ./page_helpers {
-  choose, drag, name_at, open_paused, open_undrawn_page, press, saved, standing,
+  choose, drag, name_at, open_paused, open_undrawn_page, point, press, saved, standing,
 }
-import ./rules/city_helpers { town_on }
+import ./rules/city_helpers { cell, town_on }
 import ./rules/founding
 import ./rules/grid
 import ./rules/layout { Layout }
@@ -178,4 +178,36 @@ test "the keys that dig still repeat, and each repeat is a piece of its own" {
   expect blocks_dug(tab) == 4
   hold(tab, ["z"], 5)
   expect blocks_dug(tab) == 3
+}
+
+test "each repeat of a held U lights a lamp or takes it out, and each is undone by a Z of its own" {
+  set_time_limit(10m)
+  tab = open_village()
+  choose(tab, "Lamp")
+  point(tab, 30.5, 28.5)
+  hold(tab, ["u"], 2)
+  for is_lit in [true, false, true] {
+    expect saved(tab).lamps.has(cell(30, 28)) == is_lit and tab.is_enabled("Undo")
+    tab.press("z")
+  }
+
+  undone = saved(tab)
+  expect not undone.lamps.has(cell(30, 28)) and tab.is_disabled("Undo")
+  tab.press("z")
+  expect saved(tab) == undone and tab.count(css(".toast")) == 0
+}
+
+test "Z in the middle of a drag takes back what it has dug, and the rest is a new piece" {
+  set_time_limit(10m)
+  tab = open_village()
+  before = saved(tab)
+  point(tab, 20.5, 44.5)
+  tab.pointer_down()
+  point(tab, 30.5, 44.5)
+  tab.press("z")
+  point(tab, 40.5, 44.5)
+  tab.pointer_up()
+  expect [24.5, 30.5, 36.5].map(x => name_at(tab, x, 44.5)) == ["", "A passage", "A passage"]
+  choose(tab, "Undo")
+  expect saved(tab) == before and tab.is_disabled("Undo")
 }

@@ -108,6 +108,18 @@ test "only the lamp that's pressed or buried goes out" {
   expect city.lamps == [cell(60, 22)]
 }
 
+test "a lamp is lit in an empty home, which has no flame, and where a stable's flame once was" {
+  var city = founding.village()
+  press(edit city, :lamp, 36, 33)
+  expect city.lamps == [cell(53, 19)]
+  press(edit city, :lamp, 37, 33)
+  expect plan(city, :lamp, cell(43, 27)) == :refuse(:rooms_flame)
+  press(edit city, :fill, 40, 28)
+  expect city.chambers.all(it => it.site.kind != :stable)
+  press(edit city, :lamp, 43, 27)
+  expect city.lamps == [cell(53, 19), cell(37, 33), cell(43, 27)]
+}
+
 test "a door, a lamp and a chamber keep out of each other's way" {
   var city = loop_of_shafts()
   press(edit city, :lamp, 54, 23)
