@@ -34,22 +34,7 @@ var has_gpu: Bool? = none
 var latest: Report? = none
 var listener = shortcuts.Listener()
 
-var world = World(keeping.open())
-
-// Which of this tab's turns the work that Undo remembers was done in.
-var turn = 0
-
-live can_undo = @world.game.can_undo() and not turns.is_waiting
-
-// What has happened since the last save.
-data Unsaved { seconds_of_play: F64 = 0.0, has_work: Bool = false }
-
-var unsaved = Unsaved {}
-
-// A save takes a few milliseconds, so it waits for a second of play, or for a drag to end.
-live is_save_due = @unsaved.seconds_of_play >= 1.0
-  or (@unsaved.seconds_of_play > 0.0 and controls.clock_pace == :paused)
-  or (@unsaved.has_work and not controls.is_pressed)
+live can_undo = keeping.world.game.can_undo() and not turns.is_waiting
 
 // A browser may take its GPU away, as after a long sleep, and then have none for a while.
 task find_gpu {
@@ -79,25 +64,25 @@ task play {
 
     graphics.resize_to_display(canvas)
     controls.resize(F64(canvas.client_width), F64(canvas.client_height))
-    run_clock(seconds, if catch_up() { controls.clock_pace.times } else { 0.0 })
+    keeping.catch_up()
+    run_clock(seconds, if turns.is_waiting { 0.0 } else { controls.clock_pace.times })
 
     camera = controls.viewport.camera()
-    @world.draw(canvas, Sight {
+    keeping.world.draw(canvas, Sight {
       camera,
       lens: controls.lens,
       tool: controls.tool,
       aim: controls.aim,
     })
 
-    @latest = Report.of(@world.game.city, controls.aim)
+    @latest = Report.of(keeping.world.game.city, controls.aim)
   }
 }
 
 fn run_clock(seconds: F64, pace: F64) {
-  events = @world.advance(seconds, pace)
+  events = keeping.advance(seconds, pace)
   announce(events)
   if events.any(event => event is :alarm(_)) { controls.choose_pace(:paused) }
-  if pace > 0.0 { @unsaved.seconds_of_play += seconds }
 }
 
 // Orders don't wait for a frame, which a reload could come before.
@@ -106,42 +91,11 @@ task build {
 
   loop {
     await until controls.has_orders
-    turns.take_turn()
-    catch_up()
-    for order in controls.take_orders() { obey(edit @world, order) }
-    @unsaved.has_work = true
+    orders = controls.take_orders()
+    keeping.change((edit world) => {
+      for order in orders { obey(edit world, order) }
+    })
   }
-}
-
-task save_when_due {
-  loop {
-    await until @is_save_due and not turns.is_waiting
-    save()
-  }
-}
-
-task save_on_leaving {
-  loop {
-    await Window.wait_for(["blur", "visibilitychange", "pagehide"])
-    save()
-  }
-}
-
-// Returns whether it's this tab's turn. If it is, the world now has the latest city.
-fn catch_up() -> ignorable Bool {
-  if not turns.has_turn() { return false }
-
-  // Work is forgotten even if the other tab saved nothing, so that it never depends on that.
-  if replace(edit @turn, turns.count) != turns.count { @world.game.forget() }
-  if keeping.newer_city() is some(city) { (@world, @unsaved) = (World(city), Unsaved {}) }
-  true
-}
-
-// No tab saves its city over that of the one whose turn it is.
-fn save() {
-  if not catch_up() or @unsaved == Unsaved {} { return }
-  keeping.save(@world.game.city)
-  @unsaved = Unsaved {}
 }
 
 fn obey(edit world: World, order: Order) {

@@ -4,6 +4,7 @@ import ./page_helpers {
   choose, name_at, open_paused, open_undrawn_page, point, press, saved_now, shown_minute,
   shown_time, standing,
 }
+import ./rules/city { City }
 
 with test_tabs
 

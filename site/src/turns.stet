@@ -1,5 +1,5 @@
 // Which tab runs the city. It's the one that was last opened or used, which writes its name where
-// the others can see it.
+// the others can see it. keeping.stet has what that means for the save.
 import page
 import storage
 
@@ -14,21 +14,22 @@ pub var count = 0
 // browser wouldn't store ours, and play goes on even so.
 var runner = sign()
 
-live others = storage.watch(key, on.outside_change: _ = has_turn())
+live others = storage.watch(key, on.outside_change: look_for_runner())
 
 fn sign() -> Text? {
   _ = Storage.set(:local, key, page.uuid())
   Storage.get(:local, key)
 }
 
-// It looks for itself, since a tab that's been frozen isn't told what it missed.
-pub fn has_turn() -> Bool {
+// Starts this tab waiting if another has signed since. A tab has to look for itself, since one
+// that's been frozen isn't told what it missed.
+pub fn look_for_runner() {
   if Storage.get(:local, key) is some(name) and name != @runner { @is_waiting = true }
-  not @is_waiting
 }
 
 pub fn take_turn() {
-  if has_turn() { return }
+  look_for_runner()
+  if not @is_waiting { return }
   @runner = sign()
   @is_waiting = false
   @count += 1
