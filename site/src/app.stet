@@ -8,6 +8,7 @@ import widgets/dialog { ConfirmDialog }
 import widgets/shortcuts
 import widgets/toasts { ToastList }
 import widgets/tooltips { Tooltips }
+import ./choices
 import ./controls { Order }
 import ./keeping
 import ./panels { Readings }
@@ -26,7 +27,7 @@ claim before controls.start_over(_) { dialog.confirm returned true }
 
 // Time only passes by `run_clock`, which is given no pace while the Guide is open. A city that's
 // just been made may also live through its first day.
-claim before run_clock(_, pace) { pace == 0.0 or not controls.shows_guide }
+claim before run_clock(_, pace) { pace == 0.0 or not choices.shows_guide }
 claim never uses City.pass_minute except [run_clock, Start.city, Layout.open]
 
 var screen: HTMLCanvasElement? = none
@@ -65,13 +66,13 @@ task play {
     graphics.resize_to_display(canvas)
     controls.resize(F64(canvas.client_width), F64(canvas.client_height))
     keeping.catch_up()
-    run_clock(seconds, if turns.is_waiting { 0.0 } else { controls.clock_pace.times })
+    run_clock(seconds, if turns.is_waiting { 0.0 } else { choices.clock_pace.times })
 
     camera = controls.viewport.camera()
     keeping.world.draw(canvas, Sight {
       camera,
-      lens: controls.lens,
-      tool: controls.tool,
+      lens: choices.lens,
+      tool: choices.tool,
       aim: controls.aim,
     })
 
@@ -82,7 +83,7 @@ task play {
 fn run_clock(seconds: F64, pace: F64) {
   events = keeping.advance(seconds, pace)
   announce(events)
-  if events.any(event => event is :alarm(_)) { controls.choose_pace(:paused) }
+  if events.any(event => event is :alarm(_)) { choices.choose_pace(:paused) }
 }
 
 // Orders don't wait for a frame, which a reload could come before.
@@ -188,7 +189,7 @@ view Hill() {
   <canvas
     role="img"
     aria-label="A city carved into a hill, seen from the side, with drafts of air running through it"
-    class.looking={controls.tool == :look}
+    class.looking={choices.tool == :look}
     on.mount={@screen = element}
     on.pointerdown={controls.press(event)}
     on.pointermove={controls.move(event)}

@@ -1,24 +1,14 @@
-// What the player has chosen, and what the pointer is doing. The world takes its orders from here.
-import json { Json }
-import storage
+// Where the player is looking and pointing, and the orders that they give the world from there.
 import extra/gestures { Motion, Pointers }
+import ./choices
 import ./rules/founding { Start }
 import ./rules/game { Drag }
 import ./rules/grid { Cell }
 import ./rules/works { Tool }
-import ./scene/haze { Lens }
 import ./scene/places
 import ./viewport { Viewport }
 
 pub type Order = press(Tool, Cell) | drag(Tool, Cell, Cell, Drag?) | undo | start_over(Start)
-
-pub table Pace | times: F64 {
-  paused       | 0.0
-  usual        | 1.0
-  quick        | 4.0
-}
-
-Pace is Json
 
 pub table Heading | columns: Int | rows: Int {
   up              | 0            | -1
@@ -27,18 +17,7 @@ pub table Heading | columns: Int | rows: Int {
   right           | 1            | 0
 }
 
-pub var tool = Tool.dig
-pub var lens = Lens.plain
 pub var viewport = Viewport()
-pub var shows_guide = false
-
-// The pace is saved, so that a city that's been paused opens paused, in any tab.
-live saved_pace = storage.slot("pace", Pace.usual, shows_notice: false)
-
-pub live pace = @saved_pace.value
-
-// The Guide stops the clock, and leaves the chosen pace as it is.
-pub live clock_pace = if @shows_guide { Pace.paused } else { @pace }
 
 // The pixel that the pointer is on, and the cell that the view has there now.
 var pointer: (F64, F64)? = none
@@ -71,10 +50,6 @@ data Finger { id: Int, x: F64, y: F64, cell: Cell, work: List<Order> = [] }
 // The finger whose work is waiting, if there is one.
 var lone_finger: Finger? = none
 
-pub fn choose_tool(chosen: Tool) { @tool = chosen }
-pub fn choose_lens(chosen: Lens) { @lens = chosen }
-pub fn choose_pace(chosen: Pace) { @saved_pace.set(chosen) }
-pub fn show_guide(is_shown: Bool) { @shows_guide = is_shown }
 pub fn resize(width: F64, height: F64) { @viewport.resize(width, height) }
 pub fn move_view(motion: Motion) { @viewport.follow(motion) }
 pub fn start_over(start: Start) { @orders.push(:start_over(start)) }
@@ -105,14 +80,14 @@ pub fn press_anywhere(event: PointerEvent) {
 // One finger or the main button digs or fills. Any other drag moves the view.
 pub fn move(event: PointerEvent) {
   @pointer = (event.x, event.y)
-  is_work = @holds_tool and @tool is :dig | :fill
+  is_work = @holds_tool and choices.tool is :dig | :fill
   moved = @pointers.move(event)
 
   // All of a finger's path counts, and the motions leave out its first few pixels.
   if edit @lone_finger is some(finger) and finger.id == event.id {
     to = nearest_cell(event.x, event.y)
     from = replace(edit finger.cell, to)
-    if is_work { finger.work.push(:drag(@tool, from, to, @drag)) }
+    if is_work { finger.work.push(:drag(choices.tool, from, to, @drag)) }
     if (event.x - finger.x).hypot(event.y - finger.y) >= finger_leeway { trust_finger() }
     if is_work { return }
   }
@@ -120,7 +95,7 @@ pub fn move(event: PointerEvent) {
   motion = moved else return
   if is_work {
     from = nearest_cell(motion.x - motion.dx, motion.y - motion.dy)
-    @orders.push(:drag(@tool, from, nearest_cell(motion.x, motion.y), @drag))
+    @orders.push(:drag(choices.tool, from, nearest_cell(motion.x, motion.y), @drag))
   } else {
     move_view(motion)
   }
@@ -138,7 +113,7 @@ pub fn lift(event: PointerEvent) {
 }
 
 pub fn use_tool() {
-  if @aim is some(cell) { @orders.push(:press(@tool, cell)) }
+  if @aim is some(cell) { @orders.push(:press(choices.tool, cell)) }
 }
 
 pub fn cancel(event: PointerEvent) {
@@ -158,5 +133,5 @@ pub fn step(heading: Heading, is_drag: Bool) {
   to = grid.beside(from, heading.columns, heading.rows) else from
   @viewport.show(places.center(to))
   @pointer = @viewport.pixel_of(places.center(to))
-  if is_drag { @orders.push(:drag(@tool, from, to, none)) }
+  if is_drag { @orders.push(:drag(choices.tool, from, to, none)) }
 }

@@ -1,6 +1,7 @@
 // Keeps the city in the browser: when this tab saves it, and when it takes up another tab's. The
 // world is held here, so that nothing can change it without being noted for the next save.
 import storage
+import ./choices
 import ./controls
 import ./rules/founding
 import ./rules/layout { Layout }
@@ -71,7 +72,7 @@ pub fn catch_up() {
 
 // A save takes a few milliseconds, so it waits for a second of play, or for a drag to end.
 live is_save_due = @unsaved.seconds_of_play >= 1.0
-  or (@unsaved.seconds_of_play > 0.0 and controls.clock_pace == :paused)
+  or (@unsaved.seconds_of_play > 0.0 and choices.clock_pace == :paused)
   or (@unsaved.has_work and not controls.is_pressed)
 
 task save_when_due {

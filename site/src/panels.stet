@@ -2,6 +2,7 @@
 import icons { Icon }
 import widgets/dialog { Dialog }
 import widgets/shortcuts
+import ./choices
 import ./controls
 import ./report { Entry, Report }
 import ./rules/chambers { stale_limit_percent }
@@ -18,11 +19,11 @@ pub view Readings(report: Report) {
     for k, words in report.raid key k { <p class="raid">{words}</p> }
     if report.record is some(words) { <p class="record">{words}</p> }
   </header>
-  <button class="open-guide" on.click={controls.show_guide(true)}>
+  <button class="open-guide" on.click={choices.show_guide(true)}>
     <Icon name={icons.book_open}/>"Guide"
   </button>
-  if controls.shows_guide {
-    <Guide books={report.books} on.close={controls.show_guide(false)}/>
+  if choices.shows_guide {
+    <Guide books={report.books} on.close={choices.show_guide(false)}/>
   }
   <div class="notes">
     if report.aimed_at is some(words) { <p class="aimed-at">{words}</p> }

@@ -1,7 +1,8 @@
 // The bar of tools under the hill, and the keys that do the same things.
 import icons { Icon }
 import widgets/shortcuts { Command }
-import ./controls { Heading, Pace }
+import ./choices { Pace }
+import ./controls { Heading }
 import ./rules/works { Tool }
 import ./scene/haze { Lens }
 
@@ -99,9 +100,9 @@ pub const commands: List<Command<Choice>> = pointer_commands()
 
 pub fn choose(choice: Choice) {
   match choice {
-    :tool(tool) => controls.choose_tool(tool)
-    :lens(lens) => controls.choose_lens(lens)
-    :pace(pace) => controls.choose_pace(pace)
+    :tool(tool) => choices.choose_tool(tool)
+    :lens(lens) => choices.choose_lens(lens)
+    :pace(pace) => choices.choose_pace(pace)
     :aim(heading) => controls.step(heading, is_drag: false)
     :drag(heading) => controls.step(heading, is_drag: true)
     :use_tool => controls.use_tool()
@@ -109,7 +110,7 @@ pub fn choose(choice: Choice) {
   }
 }
 
-live chosen: List<Choice> = [:tool(controls.tool), :lens(controls.lens), :pace(controls.pace)]
+live chosen: List<Choice> = [:tool(choices.tool), :lens(choices.lens), :pace(choices.pace)]
 
 pub view Toolbar(can_undo: Bool) {
   <footer class="toolbar">
