@@ -119,8 +119,10 @@ fn obey(edit world: World, order: Order) {
 
       return
     }
-    :drag(tool, from, to, drag) => {
-      if world.game.drag(tool, from, to, drag) is some(refusal) { explain_drag(refusal) }
+    :drag(it) => {
+      if world.game.drag(it.tool, it.from, it.to, it.drag) is some(refusal) {
+        explain_drag(refusal)
+      }
     }
     :press(tool, cell) => {
       if world.game.press(tool, cell) is some(refusal) { toasts.show(refusal.reason) }
@@ -169,7 +171,7 @@ view Page() {
   <main
     class="dark"
     on.keydown={hear_key(event)}
-    on.pointerdown={controls.press_anywhere(event)}
+    on.pointerdown={controls.land_on_page(event)}
     on.wheel={turns.take_turn()}
   >
     <div class="hill">
@@ -191,7 +193,7 @@ view Hill() {
     aria-label="A city carved into a hill, seen from the side, with drafts of air running through it"
     class.looking={choices.tool == :look}
     on.mount={@screen = element}
-    on.pointerdown={controls.press(event)}
+    on.pointerdown={controls.land(event)}
     on.pointermove={controls.move(event)}
     on.pointerup={controls.lift(event)}
     on.pointercancel={controls.cancel(event)}

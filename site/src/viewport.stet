@@ -2,7 +2,8 @@
 import shading { Camera2d, Vec2, vec2 }
 import extra/gestures { Motion }
 import extra/zoomable/zoom { Extent, Zoom, drawn_at, point_at }
-import ./rules/grid
+import ./rules/grid { Cell }
+import ./scene/places
 
 const closest_zoom = 6.0
 
@@ -36,6 +37,9 @@ pub fn Viewport.place_at(self, x: F64, y: F64) -> Vec2 {
     F32(point_at(y, @zoom.y, @zoom.scale, down) * F64(grid.rows)),
   )
 }
+
+// For a pixel that's off the hill it's a cell at the edge, along which a drag goes on.
+pub fn Viewport.nearest_cell(self, x: F64, y: F64) -> Cell { places.nearest_cell(@place_at(x, y)) }
 
 pub fn Viewport.pixel_of(self, place: Vec2) -> (F64, F64) {
   (across, down) = @extents()
@@ -72,7 +76,7 @@ test "a tall canvas begins on half of the hill's width" {
   expect (viewport.camera().size.x - 40).abs() < 0.001
 }
 
-test "any cell can be shown, and is found again at its pixel" (cell: grid.Cell) {
+test "any cell can be shown, and is found again at its pixel" (cell: Cell) {
   var viewport = Viewport()
   viewport.resize(900.0, 500.0)
   viewport.follow(Motion { x: 300.0, y: 200.0, scale: each(1.0, 2.5, 6.0) })
