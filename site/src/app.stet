@@ -5,7 +5,6 @@ import gpu
 import graphics
 import extra/gestures
 import widgets/dialog { ConfirmDialog }
-import widgets/shortcuts
 import widgets/toasts { ToastList }
 import widgets/tooltips { Tooltips }
 import ./choices
@@ -33,7 +32,6 @@ claim never uses City.pass_minute except [run_clock, Start.city, Layout.open]
 var screen: HTMLCanvasElement? = none
 var has_gpu: Bool? = none
 var latest: Report? = none
-var listener = shortcuts.Listener()
 
 live can_undo = keeping.world.game.can_undo() and not turns.is_waiting
 
@@ -153,12 +151,7 @@ action explain_drag(refusal: works.Refusal) {
 }
 
 fn hear_key(event: KeyEvent) {
-  // There's no redo, so Undo's keys don't repeat.
-  if @listener.press(event, toolbar.commands) is some(choice)
-      and not (choice == :undo and event.repeat) {
-    toolbar.choose(choice)
-  }
-
+  toolbar.hear_key(event)
   canvas = @screen else return
 
   // gestures leaves a key to whatever has the focus, but a button has no use for these.

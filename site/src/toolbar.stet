@@ -98,7 +98,17 @@ pub const commands: List<Command<Choice>> = pointer_commands()
     keys: it.keys,
   })
 
-pub fn choose(choice: Choice) {
+var listener = shortcuts.Listener()
+
+pub fn hear_key(event: KeyEvent) {
+  choice = @listener.press(event, commands) else return
+
+  // There's no redo, so Undo's keys don't repeat.
+  if choice == :undo and event.repeat { return }
+  choose(choice)
+}
+
+fn choose(choice: Choice) {
   match choice {
     :tool(tool) => choices.choose_tool(tool)
     :lens(lens) => choices.choose_lens(lens)
