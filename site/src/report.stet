@@ -1,9 +1,9 @@
 // The city put into words, for the page to show.
 import ./names { name }
-import ./rules/advice { Advice }
+import ./rules/advice { Advice, Growth }
 import ./rules/air { Blend, stale_percent }
 import ./rules/chambers { Chamber }
-import ./rules/city { City, families_per_kitchen, families_per_stable }
+import ./rules/city { City, Hunger, families_per_kitchen, families_per_stable }
 import ./rules/day
 import ./rules/grid { Cell }
 import ./rules/news { Cause, Event }
@@ -36,11 +36,13 @@ pub fn Report.of(city: City, aim: Cell?) -> Report {
     record: city.raids.record.map(
       it => "Record: {it.hours} hours with {family_count(it.families)}"
     ),
-    advice: advise(city),
+    advice: advise(Advice.of(city)),
     aimed_at: if aim is some(cell) { describe(city, cell) } else { none },
     books: books(city),
   }
 }
+
+// ## The heading
 
 // A toast soon goes, so this also says how a raid ended for as long as the clock is stopped there.
 fn raid_lines(city: City) -> List<Text> {
@@ -74,6 +76,8 @@ table rank(families: Int) -> Str {
 fn family_count(count: Int) -> Text { count.with_noun("family", "families") }
 
 fn degrees(warmth: F64) -> Text { "{warmth.round().to_int_clamped()}°C" }
+
+// ## The readings
 
 fn books(city: City) -> List<Entry> {
   air = city.atmosphere.air
@@ -119,7 +123,8 @@ fn title(city: City, chamber: Chamber) -> Text {
     return "A stable, with milk for {families_per_stable} families"
   }
 
-  if chamber.tenancy.family is some(family) { return hunger(city, chamber) else name(family) }
+  if city.hunger_in(chamber) is some(hunger) { return describe_hunger(hunger) }
+  if chamber.tenancy.family is some(family) { return name(family) }
 
   hours = min(chamber.tenancy.good_minutes / 60, 24)
   match city.lack(chamber) {
@@ -130,22 +135,24 @@ fn title(city: City, chamber: Chamber) -> Text {
   }
 }
 
-// What the family in a chamber lacks and how long it will wait, if it's hungry.
-fn hunger(city: City, home: Chamber) -> Text? {
-  missing = city.missing_food(home).map(food => food.name)
-  if missing.is_empty() { return none }
-
-  patience = hours_left(home.tenancy.hungry_minutes)
-  "{name(try home.tenancy.family)} has no {missing.join(" or ")}, and will wait {patience}"
+fn describe_hunger(hunger: Hunger) -> Text {
+  missing = hunger.missing.map(food => food.name).join(" or ")
+  "{name(hunger.family)} has no {missing}, and will wait {more_hours(hunger.minutes_left())}"
 }
 
-// The most pressing thing to do next.
-fn advise(city: City) -> Text {
-  match Advice.of(city) {
+// It's rounded up, and is never less than one.
+fn more_hours(minutes: Int) -> Text {
+  max(minutes, 1).ceil_div(60).with_noun("more hour", "more hours")
+}
+
+// ## The advice
+
+fn advise(advice: Advice) -> Text {
+  match advice {
     :ready_doors(exposed) => "Raiders have an open way to {family_count(exposed)}. Have doors ready, and shut them at 18:00."
     :shut_doors(exposed) =>
       "Raiders have an open way to {family_count(exposed)}. Roll doors shut to keep them out."
-    :feed(home) => advise_on_food(city, home)
+    :feed(hunger, are_raiders_here) => advise_on_food(hunger, are_raiders_here)
     :let_out(shut_in) => "{are_shut_in(shut_in)} Roll doors open, or dig a way out."
     :keep_doors_open(shut_in) => "{are_shut_in(shut_in)} Keep doors open until 18:00."
     :save_air(family) => "{name(family)} is running out of fresh air. Lamps use it up too."
@@ -153,51 +160,34 @@ fn advise(city: City) -> Text {
     :light_lamp(family) =>
       "{name(family)} needs more of a draft. Try a lamp in the shaft that its air leaves by."
     :sit_tight => "Raiders have no open way to any family."
-    :grow => advise_on_growth(city)
+    :grow(growth) => advise_on_growth(growth)
   }
 }
 
 fn are_shut_in(count: Int) -> Text { "{count.with_noun("family is", "families are")} shut in." }
 
-fn advise_on_food(city: City, home: Chamber) -> Text {
-  trouble = hunger(city, home) else panic("that family isn't hungry")
-  needed =
-    city.missing_food(home).map(food => if food == :bread { "a kitchen" } else { "a stable" })
-  proviso = if city.raids.are_here() { ", and no raiders inside" } else { "" }
-  "{trouble}. It needs an open way to {needed.join(" and ")} with enough to spare{proviso}."
+fn advise_on_food(hunger: Hunger, are_raiders_here: Bool) -> Text {
+  needed = hunger.missing.map(food => if food == :bread { "a kitchen" } else { "a stable" })
+  proviso = if are_raiders_here { ", and no raiders inside" } else { "" }
+  cure = "It needs an open way to {needed.join(" and ")} with enough to spare{proviso}."
+  "{describe_hunger(hunger)}. {cure}"
 }
 
-fn advise_on_growth(city: City) -> Text {
-  air = city.atmosphere.air
-  homes = city.chambers.filter(it => it.site.kind == :home)
-  if not has_shaft(city) { return "Drag down from the surface to dig a shaft." }
-  if homes.is_empty() { return "Choose Home, and carve one on a passage." }
-
-  empty = homes.filter(it => not it.is_occupied())
-  likeliest = empty.max_by(it => it.tenancy.good_minutes)
-    else return "Every home is taken. Carve more, and go deeper."
-  match city.lack(likeliest) {
-    some(:way_in) => "A home is cut off. Dig a passage to it, or roll a door open."
-    _ if not likeliest.has_enough(air.within(likeliest.cells)) =>
-      "A home has too little air to live in. Give it time to flow in."
-    _ if not likeliest.has_good_air(air) => "A home is too stale to live in. Dig on from it, so that air has a way in and another way out."
-    some(:bread) => "No more families will come without bread. Carve a kitchen, and give it a flue."
-    some(:milk) => "No more families will come without milk. Carve a stable."
-    none =>
-      "A family will come if the air stays good for {hours_left(likeliest.tenancy.good_minutes)}."
+fn advise_on_growth(growth: Growth) -> Text {
+  match growth {
+    :no_shaft => "Drag down from the surface to dig a shaft."
+    :no_home => "Choose Home, and carve one on a passage."
+    :no_empty_home => "Every home is taken. Carve more, and go deeper."
+    :cut_off => "A home is cut off. Dig a passage to it, or roll a door open."
+    :thin_air => "A home has too little air to live in. Give it time to flow in."
+    :stale_air => "A home is too stale to live in. Dig on from it, so that air has a way in and another way out."
+    :no_bread => "No more families will come without bread. Carve a kitchen, and give it a flue."
+    :no_milk => "No more families will come without milk. Carve a stable."
+    :only_time(good_minutes) => "A family will come if the air stays good for {more_hours(day.minutes_per_day - good_minutes)}."
   }
 }
 
-// Whether anything has been dug through to the sky, even if a door has shut it since.
-fn has_shaft(city: City) -> Bool {
-  by_doors = city.doors.flat_map(door => door.cells.flat_map(grid.neighbors))
-  city.survey.mouths.size > 0 or by_doors.any(cell => city.terrain.ground[cell] == :sky)
-}
-
-// What's left of a day and a night.
-fn hours_left(minutes_gone: Size) -> Text {
-  max(day.minutes_per_day - minutes_gone, 1).ceil_div(60).with_noun("more hour", "more hours")
-}
+// ## The news
 
 pub fn headline(event: Event) -> Text {
   match event {

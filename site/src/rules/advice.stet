@@ -1,8 +1,9 @@
-// Which trouble is the most pressing, and what would cure it. report.stet has the words.
+// Chooses the advice: which trouble is the most pressing, and what would cure it. An Advice has all
+// that's needed to put it into words, which report.stet does.
 import ./air { stale_percent }
 import ./chambers { Chamber, stale_limit_percent }
-import ./city { City }
-import ./day
+import ./city { City, Hunger }
+import ./grid
 import ./tenancy { Family }
 
 // Hunger comes ahead of bad air once a family will wait no longer than this.
@@ -12,14 +13,26 @@ const pressing_minutes = 6 * 60
 pub type Advice =
   | ready_doors(exposed: Int)
   | shut_doors(exposed: Int)
-  | feed(Chamber)
+  | feed(Hunger, are_raiders_here: Bool)
   | let_out(shut_in: Int)
   | keep_doors_open(shut_in: Int)
   | save_air(Family)
   | try_doors_then_lamp(Family)
   | light_lamp(Family)
   | sit_tight
-  | grow
+  | grow(Growth)
+
+// What stands between the city and its next family.
+pub type Growth =
+  | no_shaft
+  | no_home
+  | no_empty_home
+  | cut_off
+  | thin_air
+  | stale_air
+  | no_bread
+  | no_milk
+  | only_time(good_minutes: Size)
 
 pub fn Advice.of(city: City) -> Advice {
   spec sealed = city.chambers.count(it => it.is_occupied() and not city.reaches(it.site))
@@ -34,7 +47,7 @@ pub fn Advice.of(city: City) -> Advice {
   // While raiders are here, it's never to open a door or to dig. Cases that are added later are
   // ruled out too.
   claim if city.raids.are_here() {
-    result is :shut_doors(_) | :feed(_) | :save_air(_) | :sit_tight
+    result is :shut_doors(_) | :feed(_, _) | :save_air(_) | :sit_tight
   }
 
   // At any other time, families that are shut in are all told of, unless raiders have a way to
@@ -42,7 +55,7 @@ pub fn Advice.of(city: City) -> Advice {
   claim if sealed > 0 and not city.raids.are_here() {
     match result {
       :ready_doors(_) => any home in city.chambers { is_exposed(city, home) }
-      :feed(home) => is_starving(city, home)
+      :feed(hunger, _) => is_starving(city, hunger.home)
       :let_out(count) => count == sealed and city.raids.current is none
       :keep_doors_open(count) => count == sealed and city.raids.current is not none
       else => false
@@ -54,12 +67,16 @@ pub fn Advice.of(city: City) -> Advice {
     == any home in city.chambers { is_exposed(city, home) }
   claim if any home in city.chambers { is_starving(city, home) } {
     result is :ready_doors(_) | :shut_doors(_)
-      or (result is :feed(home) and is_starving(city, home))
+      or (result is :feed(hunger, _) and is_starving(city, hunger.home))
   }
 
   // Nor does any lesser trouble hide a family that's short of air.
   claim if any home in city.chambers { is_short_of_air(city, home) } {
-    if result is :feed(home) { is_starving(city, home) } else { result is not :sit_tight | :grow }
+    if result is :feed(hunger, _) {
+      is_starving(city, hunger.home)
+    } else {
+      result is not :sit_tight | :grow(_)
+    }
   }
 
   (are_here, is_peace) = (city.raids.are_here(), city.raids.current is none)
@@ -70,10 +87,9 @@ pub fn Advice.of(city: City) -> Advice {
     return if are_here { :shut_doors(exposed) } else { :ready_doors(exposed) }
   }
 
-  hungry = hungriest(city)
-  if hungry is some(home)
-      and day.minutes_per_day - home.tenancy.hungry_minutes <= pressing_minutes {
-    return :feed(home)
+  worst = hungriest(city)
+  if worst is some(hunger) and hunger.minutes_left() <= pressing_minutes {
+    return :feed(hunger, are_here)
   }
 
   shut_in = city.shut_in_count()
@@ -87,22 +103,22 @@ pub fn Advice.of(city: City) -> Advice {
     return if is_any_shut { :try_doors_then_lamp(family) } else { :light_lamp(family) }
   }
 
-  if hungry is some(home) { return :feed(home) }
-  if is_peace { :grow } else { :sit_tight }
+  if worst is some(hunger) { return :feed(hunger, are_here) }
+  if is_peace { :grow(Growth.of(city)) } else { :sit_tight }
 }
 
-// Of the hungry families, this is the home of the one that will leave first.
-fn hungriest(city: City) -> Chamber? {
-  claim if result is some(home) { city.chambers.has(home) and city.is_hungry(home) }
+// Of the hungry families, this is the one that will leave first.
+fn hungriest(city: City) -> Hunger? {
+  claim if result is some(it) { city.chambers.has(it.home) and city.is_hungry(it.home) }
   claim every other in city.chambers {
     if city.is_hungry(other) {
-      result is some(home) and home.tenancy.hungry_minutes >= other.tenancy.hungry_minutes
+      result is some(it) and it.home.tenancy.hungry_minutes >= other.tenancy.hungry_minutes
     }
   }
 
   city.chambers
-    .filter(it => not city.missing_food(it).is_empty())
-    .min_by(it => (-it.tenancy.hungry_minutes, it.tenancy.family else 0))
+    .filter_map(home => city.hunger_in(home))
+    .min_by(it => (it.minutes_left(), it.family))
 }
 
 // The first family whose air is close to the limit.
@@ -121,6 +137,31 @@ fn short_of_air(city: City) -> Family? {
   })
 
   home.tenancy.family
+}
+
+// It goes by the empty home that's nearest to having a family.
+fn Growth.of(city: City) -> Growth {
+  air = city.atmosphere.air
+  homes = city.chambers.filter(it => it.site.kind == :home)
+  if not has_shaft(city) { return :no_shaft }
+  if homes.is_empty() { return :no_home }
+
+  empty = homes.filter(it => not it.is_occupied())
+  likeliest = empty.max_by(it => it.tenancy.good_minutes) else return :no_empty_home
+  match city.lack(likeliest) {
+    some(:way_in) => :cut_off
+    _ if not likeliest.has_enough(air.within(likeliest.cells)) => :thin_air
+    _ if not likeliest.has_good_air(air) => :stale_air
+    some(:bread) => :no_bread
+    some(:milk) => :no_milk
+    none => :only_time(likeliest.tenancy.good_minutes)
+  }
+}
+
+// Whether anything has been dug through to the sky, even if a door has shut it since.
+fn has_shaft(city: City) -> Bool {
+  by_doors = city.doors.flat_map(door => door.cells.flat_map(grid.neighbors))
+  city.survey.mouths.size > 0 or by_doors.any(cell => city.terrain.ground[cell] == :sky)
 }
 
 // ## The troubles for the claims, in README.md's numbers

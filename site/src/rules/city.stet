@@ -377,6 +377,17 @@ pub fn City.missing_food(self, home: Chamber) -> List<Lack> {
   missing
 }
 
+// A hungry family, and the food that it has to go without.
+pub data Hunger { home: Chamber, family: Family, missing: List<Lack> }
+
+// How long it will wait.
+pub fn Hunger.minutes_left(self) -> Int { day.minutes_per_day - @home.tenancy.hungry_minutes }
+
+pub fn City.hunger_in(self, home: Chamber) -> Hunger? {
+  missing = @missing_food(home)
+  if missing.is_empty() { none } else { Hunger { home, family: try home.tenancy.family, missing } }
+}
+
 // How many of the chambers that open ways join to this one pass a test.
 fn City.count_joined(self, home: Chamber, counts: fn(Chamber) -> Bool) -> Int {
   @chambers.count(it => counts(it) and @survey.joins(home.site.middle(), it.site.middle()))
