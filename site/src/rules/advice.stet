@@ -1,7 +1,7 @@
 // Chooses the advice: which trouble is the most pressing, and what would cure it. An Advice has all
 // that's needed to put it into words, which report.stet does.
 import ./air { stale_percent }
-import ./chambers { Chamber, stale_limit_percent }
+import ./chambers { Chamber, stale_warning_percent }
 import ./city { City, Hunger }
 import ./grid
 import ./tenancy { Family }
@@ -132,8 +132,7 @@ fn short_of_air(city: City) -> Family? {
   }
 
   home = try city.chambers.first_where(it => {
-    it.is_occupied()
-      and stale_percent(city.atmosphere.air.within(it.cells)) > stale_limit_percent - 4
+    it.is_occupied() and stale_percent(city.atmosphere.air.within(it.cells)) > stale_warning_percent
   })
 
   home.tenancy.family

@@ -13,6 +13,9 @@ pub const story_height = 6
 // Air is good until more than this share of it is stale.
 pub const stale_limit_percent = 25
 
+// Past this share it's close to the limit, and the player is warned.
+pub const stale_warning_percent = stale_limit_percent - 4
+
 pub table Kind | width: Int {
   home         | 8
   kitchen      | 8
@@ -109,10 +112,13 @@ pub fn Chamber.is_occupied(self) -> Bool { @tenancy.family is not none }
 
 pub spec fn Chamber.is_in_use(self) -> Bool { @site.kind != :home or @tenancy.family is not none }
 
-// Whether the room's own flame is in a cell, or next to it. An empty home has none.
+// Where the room's own flame burns. An empty home has none.
+pub fn Chamber.flame(self) -> Cell? {
+  if @site.kind != :home or @is_occupied() { @site.hearth() } else { none }
+}
+
 pub fn Chamber.has_flame_near(self, cell: Cell) -> Bool {
-  hearth = @site.hearth()
-  (@site.kind != :home or @is_occupied()) and (cell == hearth or grid.touch(cell, hearth))
+  @flame() is some(flame) and grid.is_near(flame, cell)
 }
 
 // A chamber that's cut off from the sky when it's carved has no air, good or bad.

@@ -64,9 +64,7 @@ fn gap(terrain: Terrain, cell: Cell, right: Int, down: Int) -> List<Cell>? {
 pub fn Door.is_closed(self, terrain: Terrain) -> Bool { terrain.ground[@cells[0]] == :stone }
 
 // Whether a cell is in the doorway, or next to it.
-pub fn Door.is_near(self, cell: Cell) -> Bool {
-  @cells.any(it => it == cell or grid.touch(it, cell))
-}
+pub fn Door.is_near(self, cell: Cell) -> Bool { @cells.any(it => grid.is_near(it, cell)) }
 
 // Whether a cell is in the slot that the stone is rolled into. That's above an upright door, and to
 // the right of the other kind.

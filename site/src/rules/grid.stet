@@ -37,6 +37,9 @@ pub fn touch(a: Cell, b: Cell) -> Bool {
   gap == columns or (gap == 1 and max(a, b) % columns != 0)
 }
 
+// Whether one cell is on or beside another.
+pub fn is_near(a: Cell, b: Cell) -> Bool { a == b or touch(a, b) }
+
 pub spec fn is_within(cell: Cell, left: Int, top: Int, width: Int, height: Int) -> Bool {
   left <= cell % columns < left + width and top <= cell / columns < top + height
 }

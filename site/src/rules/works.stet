@@ -114,7 +114,7 @@ spec fn is_on_or_beside(cell: Cell, flame: Cell) -> Bool {
 
 fn plan_in_peace(city: City, tool: Tool, cell: Cell) -> Work {
   door = Door.at(city.doors, city.terrain, cell)
-  lamp = city.lamps.first_where(it => it == cell or grid.touch(it, cell))
+  lamp = city.lamps.first_where(it => grid.is_near(it, cell))
   match tool {
     :look | :dig | :door if door is some(found) => :roll_door(found)
     :fill if door is some(found) and (lamp is none or found.cells.has(cell)) => :remove_door(found)

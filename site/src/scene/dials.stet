@@ -4,13 +4,15 @@ import gpu
 import graphics { RenderPass }
 import math { tau }
 import shading { Quad, Rgba, Vec2, abs, fract, rgb, sin, vec2 }
-import ../rules/chambers { Chamber }
+import ../rules/chambers { Chamber, stale_warning_percent }
 import ../rules/city { City }
 import ../rules/day { minutes_per_day }
 import ./brush { Brush }
 import ./haze
 import ./places
 import ./stage { Stage }
+
+const stale_warning = F32(stale_warning_percent) / 100
 
 // `stale` is none for a home that has no air.
 data Dial { at: Vec2, progress: F32, stale: F32?, is_occupied: Bool }
@@ -52,7 +54,7 @@ fn Dial.color_at(self, at: Vec2, stage: Stage) -> Rgba {
 
   // It throbs while the air is near the limit, or past it.
   if @stale is some(stale) {
-    throb = if stale > haze.stale_limit * 0.84 { sin(stage.time * 6) * 0.06 } else { 0 }
+    throb = if stale > stale_warning { sin(stage.time * 6) * 0.06 } else { 0 }
     brush.disc(vec2(0, 0), 0.3 + throb, haze.freshness_color(stale))
   }
 

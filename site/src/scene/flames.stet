@@ -21,12 +21,12 @@ pub data Flame { at: Vec2, strength: F32, is_lamp: Bool }
 pub fn all(city: City, time: F32) -> List<Flame> {
   var flames = city.lamps.map(cell => flame(city, cell, 0.9, true, time))
   for chamber in city.chambers {
-    hearth = chamber.site.hearth()
-    if chamber.is_occupied() { flames.push(flame(city, hearth, 1.3, true, time)) }
-    if chamber.site.kind == :stable { flames.push(flame(city, hearth, 0.7, true, time)) }
-    if chamber.site.kind == :kitchen {
-      flames.push(flame(city, hearth, F32(oven_heat(city.minute)) * 2.6, false, time))
-    }
+    hearth = chamber.flame() else continue
+    flames.push(match chamber.site.kind {
+      :home => flame(city, hearth, 1.3, true, time)
+      :stable => flame(city, hearth, 0.7, true, time)
+      :kitchen => flame(city, hearth, F32(oven_heat(city.minute)) * 2.6, false, time)
+    })
   }
 
   flames
