@@ -29,25 +29,19 @@ pub fn alarm(city: City) -> Alarm? {
 // the air that drove a family out could have changed.
 pub fn since(before: [Chamber], city: City) -> List<Event> {
   var events = List<Event>()
-  for home in before {
-    family = home.tenancy.family else continue
-    if not houses(city.chambers, family) { events.push(:departure(family, cause(home, city))) }
+  for (family, home) in only_in(before, not_in: city.chambers) {
+    events.push(:departure(family, cause(home, city)))
   }
 
-  for home in city.chambers {
-    family = home.tenancy.family else continue
-    if not houses(before, family) { events.push(:arrival(family)) }
-  }
-
+  for (family, _) in only_in(city.chambers, not_in: before) { events.push(:arrival(family)) }
   events
 }
 
 // The same for an Undo, of a piece that had `turned_out` these families.
 pub fn of_undo(before: [Chamber], turned_out: [Family], city: City) -> List<Event> {
   var events = List<Event>()
-  for home in before {
-    family = home.tenancy.family else continue
-    if not houses(city.chambers, family) { events.push(:departure(family, :undone_home)) }
+  for (family, _) in only_in(before, not_in: city.chambers) {
+    events.push(:departure(family, :undone_home))
   }
 
   for family in turned_out {
@@ -55,6 +49,14 @@ pub fn of_undo(before: [Chamber], turned_out: [Family], city: City) -> List<Even
   }
 
   events
+}
+
+// The families that live in one set of rooms and not in another, with their homes.
+fn only_in(rooms: [Chamber], not_in: [Chamber]) -> List<(Family, Chamber)> {
+  rooms.filter_map(home => {
+    family = try home.tenancy.family
+    if houses(not_in, family) { none } else { (family, home) }
+  })
 }
 
 fn houses(rooms: [Chamber], family: Family) -> Bool { rooms.any(it => it.tenancy.family == family) }
