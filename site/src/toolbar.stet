@@ -15,60 +15,27 @@ pub type Choice =
   | use_tool
   | undo
 
-data Button {
-  choice: Choice,
-  key label: Text,
-  keys: shortcuts.Keys,
-  icon: icons.Drawing,
-  tip: Text,
+table Button | choice: Choice    | label: Str | keys: shortcuts.Keys | icon: icons.Drawing | tip: Str {
+  dig        | :tool(:dig)       | "Dig"      | "1"                  | icons.pickaxe       | "Drag to dig passages and shafts"
+  home       | :tool(:home)      | "Home"     | "2"                  | icons.house         | "Carve a room for a family"
+  kitchen    | :tool(:kitchen)   | "Kitchen"  | "3"                  | icons.cooking_pot   | "Bread for five families. Hot and smoky"
+  stable     | :tool(:stable)    | "Stable"   | "4"                  | icons.milk          | "Milk for eight families. Warm and close"
+  lamp       | :tool(:lamp)      | "Lamp"     | "5"                  | icons.flame         | "A lamp in a shaft draws air up it"
+  door       | :tool(:door)      | "Door"     | "6"                  | icons.disc          | "Fit a stone door, or roll one"
+  fill       | :tool(:fill)      | "Fill"     | "7"                  | icons.brick_wall    | "Wall up a passage, or take something out"
+  look       | :tool(:look)      | "Look"     | "8"                  | icons.hand          | "Drag to move the view"
+  undo       | :undo             | "Undo"     | "z"                  | icons.undo_2        | "Take back your last piece of work"
+  plain      | :lens(:plain)     | "Plain"    | "q"                  | icons.eye           | "The city as it looks"
+  air        | :lens(:freshness) | "Air"      | "w"                  | icons.wind          | "Blue is fresh, and red is too stale to live in"
+  warmth     | :lens(:warmth)    | "Warmth"   | "e"                  | icons.thermometer   | "Blue is cold, and yellow is hot"
+  pause      | :pace(:paused)    | "Pause"    | "a"                  | icons.pause         | "Stop the clock"
+  play       | :pace(:usual)     | "Play"     | "s"                  | icons.play          | "A day in a minute"
+  hurry      | :pace(:quick)     | "Hurry"    | "d"                  | icons.fast_forward  | "A day in fifteen seconds"
 }
 
-fn button(
-  choice: Choice,
-  label: Str,
-  keys: shortcuts.Keys,
-  icon: icons.Drawing,
-  tip: Str,
-) -> Button {
-  Button { choice, label, keys, icon, tip }
-}
-
-const tools: List<Button> = [
-  button(:tool(:dig), "Dig", "1", icons.pickaxe, "Drag to dig passages and shafts"),
-  button(:tool(:home), "Home", "2", icons.house, "Carve a room for a family"),
-  button(
-    :tool(:kitchen),
-    "Kitchen",
-    "3",
-    icons.cooking_pot,
-    "Bread for five families. Hot and smoky",
-  ),
-  button(:tool(:stable), "Stable", "4", icons.milk, "Milk for eight families. Warm and close"),
-  button(:tool(:lamp), "Lamp", "5", icons.flame, "A lamp in a shaft draws air up it"),
-  button(:tool(:door), "Door", "6", icons.disc, "Fit a stone door, or roll one"),
-  button(:tool(:fill), "Fill", "7", icons.brick_wall, "Wall up a passage, or take something out"),
-  button(:tool(:look), "Look", "8", icons.hand, "Drag to move the view"),
-]
-
-const undo = button(:undo, "Undo", "z", icons.undo_2, "Take back your last piece of work")
-
-const lenses: List<Button> = [
-  button(:lens(:plain), "Plain", "q", icons.eye, "The city as it looks"),
-  button(
-    :lens(:freshness),
-    "Air",
-    "w",
-    icons.wind,
-    "Blue is fresh, and red is too stale to live in",
-  ),
-  button(:lens(:warmth), "Warmth", "e", icons.thermometer, "Blue is cold, and yellow is hot"),
-]
-
-const paces: List<Button> = [
-  button(:pace(:paused), "Pause", "a", icons.pause, "Stop the clock"),
-  button(:pace(:usual), "Play", "s", icons.play, "A day in a minute"),
-  button(:pace(:quick), "Hurry", "d", icons.fast_forward, "A day in fifteen seconds"),
-]
+const tools = Button.all.filter(it => it.choice is :tool(_))
+const lenses = Button.all.filter(it => it.choice is :lens(_))
+const paces = Button.all.filter(it => it.choice is :pace(_))
 
 table key_for(heading: Heading) -> Str {
   :up    => "i"
@@ -91,12 +58,12 @@ fn pointer_commands() -> List<Command<Choice>> {
   all
 }
 
+fn Button.command(self) -> Command<Choice> { Command { id: @choice, label: @label, keys: @keys } }
+
 pub const commands: List<Command<Choice>> = pointer_commands()
-  + (tools + [undo, Button { ..undo, keys: "mod+z" }] + lenses + paces).map(it => Command {
-    id: it.choice,
-    label: it.label,
-    keys: it.keys,
-  })
+  + tools.map(Button.command)
+  + [Button.undo.command(), Command { ..Button.undo.command(), keys: "mod+z" }]
+  + (lenses + paces).map(Button.command)
 
 var listener = shortcuts.Listener()
 
@@ -125,7 +92,7 @@ live chosen: List<Choice> = [:tool(choices.tool), :lens(choices.lens), :pace(cho
 pub view Toolbar(can_undo: Bool) {
   <footer class="toolbar">
     <Group label="Tools" buttons={tools}/>
-    <div><ChoiceButton of={undo} disabled={not can_undo}/></div>
+    <div><ChoiceButton of={:undo} disabled={not can_undo}/></div>
     <Group label="Lenses" buttons={lenses}/>
     <Group label="Pace" buttons={paces}/>
   </footer>
