@@ -1,4 +1,5 @@
-// The whole refuge, and how a minute passes in it. There's no drawing here or in this folder.
+// The whole refuge: how a minute passes in it, who can live there, and how it's built. There's no
+// drawing here or in this folder.
 import ./air { Air }
 import ./atmosphere {
   Atmosphere, Source, sealed_air_only_spoils, sealed_air_stays, spoiling_is_booked,
@@ -133,6 +134,9 @@ pub fn City.new(minute: Size = 0) -> City {
   City { terrain, survey: Survey.of(terrain), atmosphere: Atmosphere(), minute }
 }
 
+// The same city, if raiders had never been seen. Any raid or warning goes, and so does the record.
+pub fn City.never_raided(city: City) -> City { City { ..city, raids: Raids() } }
+
 // ## Saving
 
 // Gives a city that's been built again the life that was saved with it. A room that's not there any
@@ -153,9 +157,6 @@ pub fn City.resumed(built: City, life: Life) -> City {
     past_raids: proof_only(range_list(0, life.minute).map(_ => Raids())),
   }
 }
-
-// The same city, if the lookout hadn't warned.
-pub fn City.unwarned(city: City) -> City { City { ..city, raids: Raids() } }
 
 // ## Time
 
@@ -334,6 +335,47 @@ fn City.sources(self, minute: Size) -> List<Source> {
     + @lamps.map(cell => Source { cell, warmth: 4.0, smoke: 0.022, spoils: 1000 })
 }
 
+// ## Rooms and families
+
+pub fn City.chamber_at(self, cell: Cell) -> Chamber? {
+  @chambers.first_where(chamber => chamber.cells.has(cell))
+}
+
+pub fn City.family_count(self) -> Int { @chambers.count(chamber => chamber.is_occupied()) }
+
+fn residents(rooms: [Chamber]) -> List<Family> {
+  claim result.size == rooms.count(it => it.tenancy.family is not none)
+  claim every family: Family {
+    result.has(family) == any it in rooms { it.tenancy.family == family }
+  }
+
+  rooms.filter_map(it => it.tenancy.family)
+}
+
+// ## Ways in
+
+// Whether there's an open way from the sky to a chamber.
+fn City.has_way_in(self, chamber: Chamber) -> Bool { @survey.has_way_to(chamber.site.middle()) }
+
+// It counts a kitchen or a stable that raiders hold too, though that feeds nobody.
+fn City.count_with_way_in(self, kind: Kind) -> Int {
+  @chambers.count(it => it.site.kind == kind and @has_way_in(it))
+}
+
+// How many families' homes have no open way to the sky.
+pub fn City.shut_in_count(self) -> Int {
+  @chambers.count(it => it.is_occupied() and not @has_way_in(it))
+}
+
+// The homes of the families that raiders have an open way to, from the warning on. All that they
+// hold has a way to the sky, since nothing can be filled or shut where they've been.
+pub fn City.exposed_homes(self) -> List<Chamber> {
+  if @raids.current is none { return [] }
+  @chambers.filter(it => it.is_occupied() and @has_way_in(it))
+}
+
+// ## Newcomers
+
 // Whether one more good minute would bring this chamber a family.
 fn City.is_ready(self, chamber: Chamber) -> Bool {
   claim result == @is_due(chamber)
@@ -348,11 +390,13 @@ fn City.is_ready(self, chamber: Chamber) -> Bool {
 pub fn City.lack(self, home: Chamber) -> Lack? {
   claim (result is none) == @provides_for(home)
 
-  if not @survey.has_way_to(home.site.middle()) { return :way_in }
-  if @family_count() >= @working(:kitchen) * families_per_kitchen { return :bread }
-  if @family_count() >= @working(:stable) * families_per_stable { return :milk }
+  if not @has_way_in(home) { return :way_in }
+  if @family_count() >= @count_with_way_in(:kitchen) * families_per_kitchen { return :bread }
+  if @family_count() >= @count_with_way_in(:stable) * families_per_stable { return :milk }
   none
 }
+
+// ## Food
 
 // What the family in a chamber has to go without. Those who came first are served first.
 pub fn City.missing_food(self, home: Chamber) -> List<Lack> {
@@ -377,6 +421,11 @@ pub fn City.missing_food(self, home: Chamber) -> List<Lack> {
   missing
 }
 
+// How many of the chambers that open ways join to this one pass a test.
+fn City.count_joined(self, home: Chamber, counts: fn(Chamber) -> Bool) -> Int {
+  @chambers.count(it => counts(it) and @survey.joins(home.site.middle(), it.site.middle()))
+}
+
 // A hungry family, and the food that it has to go without.
 pub data Hunger { home: Chamber, family: Family, missing: List<Lack> }
 
@@ -388,41 +437,10 @@ pub fn City.hunger_in(self, home: Chamber) -> Hunger? {
   if missing.is_empty() { none } else { Hunger { home, family: try home.tenancy.family, missing } }
 }
 
-// How many of the chambers that open ways join to this one pass a test.
-fn City.count_joined(self, home: Chamber, counts: fn(Chamber) -> Bool) -> Int {
-  @chambers.count(it => counts(it) and @survey.joins(home.site.middle(), it.site.middle()))
-}
+// ## The same rules again for the claims
 
-fn residents(rooms: [Chamber]) -> List<Family> {
-  claim result.size == rooms.count(it => it.tenancy.family is not none)
-  claim every family: Family {
-    result.has(family) == any it in rooms { it.tenancy.family == family }
-  }
+// They're in README.md's numbers, and apart from the code above, so that a slip can't change both.
 
-  rooms.filter_map(it => it.tenancy.family)
-}
-
-pub fn City.family_count(self) -> Int { @chambers.count(chamber => chamber.is_occupied()) }
-
-// The homes of the families that raiders have an open way to, from the warning on. All that they
-// hold has a way to the sky, since nothing can be filled or shut where they've been.
-pub fn City.exposed_homes(self) -> List<Chamber> {
-  if @raids.current is none { return [] }
-  @chambers.filter(it => it.is_occupied() and @survey.has_way_to(it.site.middle()))
-}
-
-// How many families' homes have no open way to the sky.
-pub fn City.shut_in_count(self) -> Int {
-  @chambers.count(it => it.is_occupied() and not @survey.has_way_to(it.site.middle()))
-}
-
-// How many chambers of a kind can be reached from outside.
-pub fn City.working(self, kind: Kind) -> Int {
-  @chambers.count(it => it.site.kind == kind and @survey.has_way_to(it.site.middle()))
-}
-
-// The same rules again for the claims, in README.md's numbers, so that a slip above can't change
-// both.
 spec fn City.is_due(self, chamber: Chamber) -> Bool {
   chamber.site.kind == :home
     and chamber.tenancy.family is none
@@ -484,10 +502,6 @@ spec fn middle_of(site: Site) -> Cell? {
   }
 }
 
-pub fn City.chamber_at(self, cell: Cell) -> Chamber? {
-  @chambers.first_where(chamber => chamber.cells.has(cell))
-}
-
 // ## Building
 
 // Digs each block in its turn, but leaves whole any that would take a roof below half. Returns
@@ -519,10 +533,11 @@ pub fn City.dig_blocks(edit self, blocks: [List<Cell>]) -> ignorable Bool {
   has_dug_all
 }
 
-pub fn City.dig(edit self, block: [Cell]) {
+// Digs all of these cells, or none if that would take a roof below half.
+pub fn City.dig(edit self, cells: [Cell]) {
   proved require not @raids.are_here()
 
-  @dig_blocks([block])
+  @dig_blocks([cells])
 }
 
 pub fn spares_roofs(rooms: [Chamber], terrain: Terrain, block: [Cell]) -> Bool {

@@ -55,7 +55,7 @@ pub fn freshly_dug() -> City {
 // Nobody was there to hear a warning in that last minute, so the first waits for another dawn.
 pub fn settled(take city: City) -> City {
   for _ in 0..day.minutes_per_day + 6 * 60 { city.pass_minute() }
-  City.unwarned(city)
+  City.never_raided(city)
 }
 
 pub fn village() -> City { settled(freshly_dug()) }

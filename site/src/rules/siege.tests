@@ -85,7 +85,7 @@ test "the town outlasts six hours with its kitchens lost, but not the stale air 
 }
 
 test "the fires and the animals of a city that raiders hold use air just as they would without" {
-  var city = town_on(4, "21:00"), unraided = City.unwarned(city)
+  var city = town_on(4, "21:00"), unraided = City.never_raided(city)
   expect reached(city).size == city.chambers.size
   pass_until(edit city, 5, "01:00")
   pass_until(edit unraided, 5, "01:00")
