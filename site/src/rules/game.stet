@@ -117,6 +117,7 @@ pub fn Game.press(edit self, tool: Tool, cell: Cell) -> ignorable Refusal? {
 
   (fabric, rooms) = (Fabric.of(@city), copy @city.chambers)
   works.carry_out(edit @city, work)
+  prove work is :roll_door(_) or is_work_on(old @city, @city)
   if work is not :roll_door(_) { @remember(fabric, rooms, none) }
   none
 }
