@@ -1,8 +1,9 @@
 import test_tabs { becomes_true, css, open_tab, wait }
 import ./page_helpers {
   aimed_at, brightness, choose, color, column, drag, is_blue, is_gray, point, press, is_green,
-  is_red, name_at, open_page, open_undrawn_page, standing, watch,
+  is_red, name_at, open_page, open_undrawn_page, saved, shown_time, standing, watch,
 }
+import ./rules/city_helpers { families, minute_of, pass_until }
 
 with test_tabs
 
@@ -162,6 +163,37 @@ test "a stuffy home's dial fills once it's aired, and the page says who moves in
   time = tab.texts(css(".time"))
   wait(2s)
   expect tab.texts(css(".time")) == time
+}
+
+test "README.md's example brings in a fifth family, which stays" {
+  set_time_limit(10m)
+  tab = open_undrawn_page()
+  for button in ["Pause", "Guide", "Start over with the village", "Start over"] {
+    choose(tab, button)
+  }
+
+  expect standing(tab) == "A hamlet of 4 families" and shown_time(tab) == "Day 2, 06:00"
+  expect tab.has_text(css(".advice"), "A home is too stale to live in.")
+
+  choose(tab, "Dig")
+  drag(tab, [(39.5, 35.5), (53.0, 35.5), (53.0, 29.0)])
+  choose(tab, "Lamp")
+  press(tab, 53.0, 32.0)
+  choose(tab, "Play")
+  wait(1s)
+  expect tab.is_visible("A family will come if the air stays good for 24 more hours.")
+
+  choose(tab, "Hurry")
+  expect becomes_true(16s, () => tab.is_visible("The Sarkis family is moving in."))
+  expect standing(tab) == "A hamlet of 5 families"
+  expect tab.is_visible("Every home is taken. Carve more, and go deeper.")
+
+  // The days after that are quicker to play off the page.
+  choose(tab, "Pause")
+  var city = saved(tab).open()
+  expect city.minute - city.chambers[4].tenancy.good_minutes + 1440 == minute_of(3, "06:19")
+  pass_until(edit city, 10, "06:00")
+  expect families(city) == [0, 1, 2, 3, 4]
 }
 
 test "the page says who is hungry, and why each family has left" {

@@ -49,6 +49,16 @@ test "the village's stuffy home is mended by digging on from it to a shaft with 
   }
 }
 
+test "without that lamp, its family comes and then leaves that same evening" {
+  var city = founding.village()
+  works.drag(edit city, :dig, cell(38, 34), cell(52, 34))
+  works.drag(edit city, :dig, cell(52, 34), cell(52, 28))
+  pass_until(edit city, 3, "19:03")
+  expect city.chambers[4].tenancy.family == 4
+  city.pass_minute()
+  expect city.family_count() == 4 and advice_in(city).starts_with("A home is too stale")
+}
+
 test "the advice counts down to the town's new families, and then every home is taken" {
   var city = town_on(2, "06:12")
   expect advice_in(city).starts_with("A home is too stale to live in.")
