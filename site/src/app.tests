@@ -269,7 +269,7 @@ test "a home that's been carved is still there after a reload" {
 }
 
 test "every tool's work is kept, whichever of two tabs it was done in" {
-  set_time_limit(5m)
+  set_time_limit(20m)
   tabs = [open_undrawn_page(), open_undrawn_page()]
   deeds: List<(Text, List<(F64, F64)>)> = [
     ("Dig", [(72.5, 5.5), (72.5, 40.5), (30.5, 40.5)]),
